@@ -1,0 +1,88 @@
+// Scores free wording against the teacher's words and phrases.
+import text_search
+import unicode
+
+pub type Words = List<Text>
+
+// Splits text into the words that are compared. Case, accents, apostrophes and a plural's s make no
+// difference. A unit's sign, such as % or $, is a word of its own.
+pub fn words_of(text: Str) -> Words {
+  var words = Words(), word = ""
+  for c in text_search.fold(text).chars {
+    if unicode.is_letter(c) or unicode.is_digit(c) {
+      word.push_char(c)
+    } else if c is not '\'' | '’' {
+      end_word(edit words, edit word)
+      if is_unit_sign(c) { words.push("{c}") }
+    }
+  }
+
+  end_word(edit words, edit word)
+  words
+}
+
+pub fn is_unit_sign(c: Char) -> Bool { c is '%' | '°' | '$' | '€' | '£' | '¥' | '₹' }
+
+fn end_word(edit words: Words, edit word: Text) {
+  if word.size > 3 and word.ends_with("s") and not word.ends_with("ss") { _ = word.pop() }
+  if not word.is_empty() { words.push(replace(edit word, "")) }
+}
+
+pub type Spelling = exact | one_typo
+
+// Short words are left out, since so many of them are one letter from another.
+const min_typo_letters = 5
+
+// Whether one letter is missing, extra or wrong, or two neighbors are swapped.
+fn is_typo_of(word: Str, wanted: Str) -> Bool {
+  a = word.char_list()
+  b = wanted.char_list()
+  if min(a.size, b.size) < min_typo_letters { return false }
+  var start = 0, end_a = a.size, end_b = b.size
+  while start < end_a and start < end_b and a[start] == b[start] { start += 1 }
+  while start < end_a and start < end_b and a[end_a - 1] == b[end_b - 1] {
+    end_a -= 1
+    end_b -= 1
+  }
+
+  if end_a - start <= 1 and end_b - start <= 1 { return true }
+  end_a - start == 2
+    and end_b - start == 2
+    and a[start] == b[start + 1]
+    and a[start + 1] == b[start]
+}
+
+fn has_phrase(words: [Text], phrase: [Text], spelling: Spelling) -> Bool {
+  any start in 0..=words.size - phrase.size {
+    every offset in 0..phrase.size {
+      words[start + offset] == phrase[offset]
+        or (spelling is :one_typo and is_typo_of(words[start + offset], phrase[offset]))
+    }
+  }
+}
+
+// The phrases that stand for one thing.
+pub type Vocabulary { phrases: List<Words> }
+
+// A phrase that's listed twice, even as a plural, still scores once.
+pub fn Vocabulary.of(phrases: [Text]) -> Vocabulary {
+  var distinct = List<Words>()
+  for phrase in phrases { distinct.push_unique(words_of(phrase)) }
+  Vocabulary { phrases: distinct }
+}
+
+// Each phrase that appears scores a point for each of its words.
+pub fn Vocabulary.score(self, words: [Text], spelling: Spelling = :exact) -> Int {
+  @phrases.sum(phrase => if has_phrase(words, phrase, spelling) { phrase.size } else { 0 })
+}
+
+pub fn Vocabulary.appears_in(self, text: Str) -> Bool { @score(words_of(text)) > 0 }
+
+pub data Candidate { name: Text, score: Int }
+
+// Returns the names that fit best: none if nothing fits at all, and several in a tie.
+pub fn leaders(candidates: [Candidate]) -> List<Text> {
+  top = candidates.max_by(candidate => candidate.score) else return []
+  if top.score <= 0 { return [] }
+  candidates.filter(candidate => candidate.score == top.score).map(candidate => candidate.name)
+}
