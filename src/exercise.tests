@@ -1,0 +1,39 @@
+import ./samples
+
+test "a case's answers replace the usual ones, and end of input replaces the rest" {
+  tip = parse(samples.tip_json())
+  expect tip.cases[1].plans["bill"] == Plan { bad: [], valid: ["47.50"], ends_input: false }
+  expect tip.cases[2].plans["bill"] == Plan { bad: ["lots"], valid: ["80"], ends_input: false }
+  expect tip.cases[4].plans["percent"] == Plan { bad: [], valid: [], ends_input: true }
+}
+
+test "a value may have several answers" {
+  tip = parse(samples.tip_json().replace(`"lots"`, `["lots", ""]`))
+  expect tip.cases[2].plans["bill"].bad == ["lots", ""]
+}
+
+// The message for the sample with one part replaced.
+fn mistake_with(part: Str, replacement: Str) -> Text {
+  _ = parse(samples.tip_json().replace(part, replacement)) catch e { return e.message }
+  "accepted"
+}
+
+test mistake_with {
+  `"bill": "lots"`, `"bil": "lots"` => "case `a word for the bill`: there's no value `bil`"
+  `_at": "percent"`, `_at": "tip"`  => "case `input ends early`: there's no value `tip`"
+  `"share": "23"`, `"total": "92"`  => "case `round numbers`: there's no result `total`"
+  `"23"`, `"many"`                  => "case `round numbers`: `many` isn't a number"
+  `"0.01"`, `"-1"`                  => "case `round numbers`: the tolerance `-1` is negative"
+  `"cents"`, `"round numbers"`      => "two cases are named `round numbers`"
+  `["tip", "gratuity"]`, `[]`       => "result `tip` needs `words` or `choices`"
+}
+
+test "mistakes that would spoil the marks are refused" {
+  expect mistake_with(`"lots"`, `[]`).contains("it checks nothing")
+  expect mistake_with(`"lots"`, `"two\nlines"`).contains("must be one line")
+  expect mistake_with(`"meal"`, `"?"`).contains("has no words in it")
+  expect mistake_with(`"points": 2`, `"points": 0`).contains("points")
+  expect mistake_with(`"expect"`, `"expects"`).contains("expects")
+  expect mistake_with(`"title"`, `"rulings": [{"prompt": "x", "value": "y"}], "title"`)
+    .contains("unknown value `y`")
+}
