@@ -1,0 +1,57 @@
+import ./samples
+
+fn asking(question: Str) -> Prompt {
+  Prompt { student: "ann", question, bad_value: none, has_complained: false }
+}
+
+fn reading_of(question: Str) -> Reading { interpret(samples.tip(), asking(question)) }
+
+test reading_of {
+  "What was the bill? $"               => :value("bill")
+  "COST OF MEAL:"                      => :value("bill")
+  "What percent tip on the bill?"      => :value("percent")
+  "How many are splitting the check?"  => :value("people")
+  "Number of poeple"                   => :value("people")
+  "Another tip? (y/n)"                 => :value("again")
+  "Bill (press Enter to quit):"        => :value("bill")
+  "Press Enter to see your tip"        => :pause
+  "Press Enter to skip, or type a tip" => :value("percent")
+  "All done, so hit any key."          => :pause
+  "How much tip on the bill?"          => :tie(["bill", "percent"])
+  "What's your name?"                  => :unknown
+  ""                                   => :unknown
+}
+
+fn after_bad_bill(question: Str, has_complained: Bool) -> Reading {
+  interpret(samples.tip(), Prompt { ..asking(question), bad_value: "bill", has_complained })
+}
+
+test after_bad_bill {
+  "Try again:", true   => :value("bill")
+  "Once more:", true   => :value("bill")
+  "Once more:", false  => :unknown
+  "Tip percent:", true => :value("percent")
+}
+
+test "the teacher's ruling settles a tie, and a student's own comes first" {
+  for_all = `{"prompt": "tip on the bill", "value": "percent"}`
+  for_bo = `{"prompt": "Tip on the bill?", "value": "bill", "student": "bo"}`
+  lesson = samples.tip_with("\"rulings\": [{for_all}, {for_bo}]")
+  prompt = asking("Tip on the bill? ")
+  expect interpret(lesson, prompt) == :value("percent")
+  expect interpret(lesson, Prompt { ..prompt, student: "bo" }) == :value("bill")
+  expect interpret(lesson, asking("Big tip on the bill?")) is :tie(_)
+}
+
+test "a word that's spelled right is never taken for a typo of another" {
+  lesson = samples.parsed(samples.tip_json().replace("meal", "weight").replace("party", "height"))
+  expect interpret(lesson, asking("Weight?")) == :value("bill")
+  expect interpret(lesson, asking("Eight?")) == :tie(["bill", "people"])
+}
+
+test "the question is the last line that says something" {
+  tip = samples.tip()
+  expect question_line(tip, ["Tip calculator", "Name?"]) == 1
+  expect question_line(tip, ["Tip calculator", "Bill?", "-----", "Your answer:", "$ "]) == 1
+  expect question_line(tip, ["> "]) is none
+}
