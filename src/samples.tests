@@ -1,5 +1,7 @@
-// Exercises that several modules' tests share.
+// Exercises and a stand-in student that several modules' tests share.
+import ./conversation { Conversation, Reply }
 import ./exercise { Case, Exercise }
+import ./transcript { Ending, Transcript }
 
 const tip_bytes: [u8] = embed "../examples/tip/exercise.json"
 
@@ -15,4 +17,21 @@ pub fn parsed(source: Str) -> Exercise { exercise.parse(source) catch e { panic(
 
 pub fn case_named(lesson: Exercise, name: Str) -> Case {
   lesson.cases.first_where(case => case.name == name) else panic("the sample has that case")
+}
+
+// Plays a case against a program that prints `script`, waits for input at each |, and then ends.
+// The terminal echoes each answer.
+pub fn play(lesson: Exercise, name: Str, script: Str, ending: Ending = :exited(0)) -> Transcript {
+  case = case_named(lesson, name)
+  parts = script.split('|').list()
+  var talk = Conversation.new("ann"), echo = List<u8>()
+  for part in parts[..parts.size - 1] {
+    match talk.respond(lesson, case, Reply { echo, output: copy part.bytes }) {
+      :type_line(text) => echo = concat([text, "\r\n"])
+      :end_input => echo = []
+      :stop(early) => return talk.finish(Reply { output: [] }, early)
+    }
+  }
+
+  talk.finish(Reply { echo, output: copy parts[parts.size - 1].bytes }, ending)
 }

@@ -1,0 +1,97 @@
+// Plays the user in one case: hears what the program printed, and decides what to type next.
+import ./exercise { Case, Exercise }
+import ./prompts { Prompt }
+import ./screen
+import ./transcript { Answer, Ending, Event, Transcript }
+import ./vocabulary { words_of }
+
+// What came back from the terminal since the last move, with the echo of that move set apart.
+pub data Reply { echo: List<u8> = [], output: List<u8> }
+
+pub type Move = type_line(Text) | end_input | stop(Ending)
+
+// A program may pause, or ask for its remaining values after the end of input, but not forever.
+const max_pauses = 100
+const max_ends_of_input = 100
+
+pub type Conversation { student: Text, events: List<Event> = [], answers: List<Answer> = [] }
+
+pub fn Conversation.new(student: Str) -> Conversation { Conversation { student } }
+
+// Records the last reply of a program that has ended or been stopped.
+pub fn Conversation.finish(take self, reply: Reply, take ending: Ending) -> Transcript {
+  @record(reply.echo, printed_lines(reply.output), none)
+  Transcript { events: take @events, ending }
+}
+
+// Records the reply of a program that's now waiting for input, and returns the response to it.
+pub fn Conversation.respond(edit self, lesson: Exercise, case: Case, reply: Reply) -> Move {
+  lines = printed_lines(reply.output)
+  question_at = prompts.question_line(lesson, lines)
+  @record(reply.echo, lines, question_at)
+
+  // A terminal forgets Ctrl-D after one read, but input that has ended has to stay that way.
+  if @events.last_where(event => event is :end_of_input(_)) is some(ended) {
+    if @events.count(event => event is :end_of_input(_)) >= max_ends_of_input {
+      return :stop(:runaway(:asking_past_end))
+    }
+
+    @events.push(copy ended)
+    return :end_input
+  }
+
+  prompt = Prompt {
+    student: @student,
+    question: if question_at is some(at) { lines[at].trim() } else { "" },
+    bad_value: if @answers.last() is some(last) and last.is_bad { last.value } else { none },
+    has_complained: lines.any(line => lesson.complaints.appears_in(line)),
+  }
+
+  match prompts.interpret(lesson, prompt) {
+    :value(name) => @give(name, case, prompt)
+    :pause => @press_enter()
+    :tie(names) => :stop(:unclear_prompt(prompt.question, names))
+    :unknown => :stop(:unclear_prompt(prompt.question, []))
+  }
+}
+
+fn printed_lines(output: [u8]) -> List<Text> {
+  screen.lines_of(output).filter(line => not line.is_blank())
+}
+
+fn Conversation.record(edit self, echo: [u8], lines: [Text], question_at: Size?) {
+  for line in printed_lines(echo) { @events.push(:echo(line)) }
+  for at, line in lines {
+    is_prompt = question_at is some(first) and at >= first
+    @events.push(if is_prompt { :prompt(line) } else { :output(line) })
+  }
+}
+
+fn Conversation.press_enter(edit self) -> Move {
+  if @events.count(event => event is :enter) >= max_pauses { return :stop(:runaway(:pausing)) }
+  @events.push(:enter)
+  :type_line("")
+}
+
+fn Conversation.give(edit self, value: Str, case: Case, prompt: Prompt) -> Move {
+  plan = case.plans.get(value) else panic("a case has a plan for every value")
+  turn = @answers.count(answer => answer.value == value)
+  planned = plan.bad + plan.valid
+  if turn >= planned.size and plan.ends_input {
+    @events.push(:end_of_input(value))
+    return :end_input
+  }
+
+  // A program may start its questions over after a bad answer, so each one allows a repeat.
+  if turn >= planned.size + @answers.count(answer => answer.is_bad) {
+    words = words_of(prompt.question)
+    is_same = @answers.any(answer => answer.value == value and words_of(answer.question) == words)
+    return :stop(:out_of_answers(value, is_same))
+  }
+
+  text = planned[min(turn, planned.size - 1)]
+  answer = Answer { value, text, is_bad: turn < plan.bad.size, question: prompt.question }
+  @answers.push(answer)
+  @events.push(:answer(answer))
+  :type_line(text)
+}
