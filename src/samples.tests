@@ -35,3 +35,27 @@ pub fn play(lesson: Exercise, name: Str, script: Str, ending: Ending = :exited(0
 
   talk.finish(Reply { echo, output: copy parts[parts.size - 1].bytes }, ending)
 }
+
+// An exercise whose results are words, or numbers that were typed.
+pub fn largest() -> Exercise { parsed(largest_json) }
+
+const largest_json = `
+  {
+    "title": "Largest",
+    "run": [{ "file": "*", "command": ["sh", "{file}"] }],
+    "values": {
+      "number": { "words": ["number"], "answer": "1" },
+      "name": { "words": ["name"], "answer": "Ann" }
+    },
+    "results": {
+      "largest": { "words": ["largest", "biggest"] },
+      "kind": { "choices": { "prime": ["prime"], "other": ["not prime", "composite"] } },
+      "greeting": { "words": ["hello"], "choices": { "Ann": ["ann"], "Bo": ["bo"] } }
+    },
+    "cases": [
+      { "name": "two", "skill": "logic", "answers": { "number": ["3", "9"] }, "expect": { "largest": "9" } },
+      { "name": "kind", "skill": "logic", "expect": { "kind": "other" } },
+      { "name": "greet", "skill": "text", "expect": { "greeting": "Ann" } }
+    ]
+  }
+  `

@@ -16,6 +16,7 @@
   },
   "results": {
     "tip": { "words": ["tip", "gratuity"], "tolerance": "0.01" },
+    "total": { "words": ["total", "with tip", "including tip"], "tolerance": "0.01" },
     "share": { "words": ["each", "per person", "per head", "share", "apiece"], "tolerance": "0.01" }
   },
   "cases": [

@@ -1,0 +1,153 @@
+// Picks out what a program stated in its replies, and which result each statement is about.
+import unicode
+import ./exercise { Exercise }
+import ./numbers { Number, numerals_in }
+import ./transcript { Answer, Event }
+import ./vocabulary { Candidate, Words, leaders, words_of }
+
+// `at` is the position of the statement's line among the events.
+pub data Statement { at: Size, said: Said, label: Label }
+
+pub type Said = number(written: Text, exact: Number?) | choice(result: Text, name: Text)
+
+// A statement is doubtful if it's part of a prompt, fits two results equally well, or only repeats
+// what the grader typed.
+pub type Label = result(Text) | unlabeled | doubtful
+
+// What's printed before the first response can't have been worked out from it, so it's left out.
+pub fn statements_in(lesson: Exercise, events: [Event]) -> List<Statement> {
+  var found = List<Statement>(), typed = List<Answer>(), has_responded = false
+  for at, event in events {
+    match event {
+      :answer(answer) => {
+        typed.push(answer)
+        has_responded = true
+      }
+      :end_of_input(_) => has_responded = true
+      :output(line) => if has_responded {
+        for (said, label) in read_line(lesson, under_heading(events[..at], line), typed) {
+          found.push(Statement { at, said, label })
+        }
+      }
+      :prompt(line) => if has_responded {
+        for (said, _) in read_line(lesson, line, typed) {
+          found.push(Statement { at, said, label: :doubtful })
+        }
+      }
+      :echo(_) | :enter => {}
+    }
+  }
+
+  found
+}
+
+// Joins a line that has no words to the one above it, if that's a label such as "Each pays:".
+fn under_heading(earlier: [Event], line: Str) -> Text {
+  if earlier.last() is some(:output(above))
+      and above.ends_with(":")
+      and not line.chars.any(c => unicode.is_letter(c)) {
+    return "{above} {line}"
+  }
+
+  line
+}
+
+fn read_line(lesson: Exercise, line: Str, typed: [Answer]) -> List<(Said, Label)> {
+  read_numbers(lesson, line, typed) + read_choices(lesson, line, typed)
+}
+
+// A number's label is the words before it in its clause, or failing that, the words after it.
+fn read_numbers(lesson: Exercise, line: Str, typed: [Answer]) -> List<(Said, Label)> {
+  numerals = numerals_in(line)
+  first = numerals.first() else return []
+  var found = List<(Said, Label)>()
+  var before = words_of(clauses(line[..first.start]).pop() else panic("there's always one"))
+  var is_introduced = introduces(line[..first.start])
+  for at, numeral in numerals {
+    gap = line[numeral.end..numerals.get(at + 1)?.start else line.size]
+    parts = clauses(gap)
+    after = words_of(parts[0])
+    shares_clause = parts.size == 1 and at + 1 < numerals.size
+    repeated = typed.filter(answer => has_number(answer.text, numeral.number))
+
+    var label = Label.doubtful
+    if shares_clause and not is_introduced and not repeated.is_empty() {
+      // In "Total with 15% tip: 92", the 15 is only part of the next number's label.
+      before.append(after.filter(word => word != "%"))
+    } else {
+      label = label_of(lesson, before, repeated)
+      before = words_of(parts[parts.size - 1])
+      if label is :unlabeled and not (shares_clause and introduces(gap)) {
+        label = label_of(lesson, after, repeated)
+        if shares_clause and label is not :unlabeled { before.clear() }
+      }
+    }
+
+    if label is :unlabeled and not repeated.is_empty() { label = :doubtful }
+    found.push((:number(line[numeral.start..numeral.end], numeral.number), label))
+    is_introduced = introduces(gap)
+  }
+
+  found
+}
+
+const clause_ends: List<Text> = [". ", ", ", "; ", "! ", "? ", " and "]
+
+fn clauses(text: Str) -> List<Text> {
+  // Dots in a row lead the eye from a label to its number, so they end nothing.
+  var marked = text.replace(".. ", "..")
+  for end in clause_ends { marked = marked.replace(end, "\n") }
+  marked.split('\n').map(clause => "{clause}")
+}
+
+fn introduces(text: Str) -> Bool {
+  last_word = text.chars.filter(c => c is ':' | '=' or unicode.is_letter(c)).last()
+  last_word is some(':' | '=')
+}
+
+fn has_number(text: Str, number: Number?) -> Bool {
+  wanted = number else return false
+  numerals_in(text).any(numeral => numeral.number is some(other) and other.equals(wanted))
+}
+
+// `repeated` has the answers that the statement repeats. A program or its line editor may just be
+// showing those again, so then the words of their prompts don't count toward a label, and it has to
+// fit a result better than it fits their values.
+fn label_of(lesson: Exercise, words: [Text], repeated: [Answer]) -> Label {
+  own = without_prompts(words, repeated)
+  scored = lesson.results
+    .filter((_, kind) => kind.choices.is_empty())
+    .map((name, kind) => Candidate { name, score: kind.label.score(own) })
+  names = leaders(scored)
+  [name] = names else return if names.is_empty() { :unlabeled } else { :doubtful }
+  if outscores_values(lesson, name, own, repeated) { :result(name) } else { :doubtful }
+}
+
+fn without_prompts(words: [Text], repeated: [Answer]) -> Words {
+  asked = repeated.flat_map(answer => words_of(answer.question))
+  words.filter(word => not asked.has(word))
+}
+
+fn outscores_values(lesson: Exercise, name: Str, words: [Text], repeated: [Answer]) -> Bool {
+  score = lesson.results[name].label.score(words)
+  repeated.all(answer => score > lesson.values[answer.value].score(words))
+}
+
+// A line states the choice that it fits best, so "not a leap year" outweighs "leap year".
+fn read_choices(lesson: Exercise, line: Str, typed: [Answer]) -> List<(Said, Label)> {
+  words = words_of(line)
+  var found = List<(Said, Label)>()
+  for name, kind in lesson.results {
+    scored =
+      kind.choices.map((choice, wording) => Candidate { name: choice, score: wording.score(words) })
+    best = leaders(scored)
+    for choice in best {
+      repeated = typed.filter(answer => kind.choices[choice].appears_in(answer.text))
+      is_clear = best.size == 1
+        and outscores_values(lesson, name, without_prompts(words, repeated), repeated)
+      found.push((:choice(name, choice), if is_clear { :result(name) } else { :doubtful }))
+    }
+  }
+
+  found
+}
