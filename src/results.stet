@@ -1,0 +1,38 @@
+// Decides whether a program stated the result that a case expects.
+import ./exercise { Expected }
+import ./statements { Statement }
+
+// Each case but the last holds the statement that decided it.
+pub type Finding = right(Statement) | wrong(Statement) | unsure(Statement) | missing
+
+// The last statement of a result is the one that counts, so printing many guesses earns nothing.
+// `is_only` says that the exercise has no other result that's a number, so that one needs no label.
+pub fn find(stated: [Statement], name: Str, expected: Expected, is_only: Bool) -> Finding {
+  labeled = stated.last_where(statement => is_labeled(statement, name))
+  unlabeled = stated.last_where(statement => statement.label is :unlabeled)
+  last: read Statement? = labeled
+    else if is_only and expected is :number(..) { unlabeled } else { none }
+  if last is some(statement) and agrees(statement, name, expected) { return :right(statement) }
+
+  // The right answer is there, and the vocabulary may be at fault. That's no excuse if the program
+  // gave this result as one thing, and plainly called the right answer something else.
+  near_miss = stated.last_where(statement => {
+    is_other_result = statement.label is :result(other) and other != name
+    agrees(statement, name, expected) and (labeled is none or not is_other_result)
+  })
+
+  if near_miss is some(statement) { return :unsure(statement) }
+  if last is some(statement) { :wrong(statement) } else { :missing }
+}
+
+fn is_labeled(statement: Statement, name: Str) -> Bool {
+  statement.label is :result(label) and label == name
+}
+
+fn agrees(statement: Statement, name: Str, expected: Expected) -> Bool {
+  match expected {
+    :number(_, exact, tolerance) =>
+      statement.said is :number(_, some(said)) and said.is_within(tolerance, exact)
+    :choice(wanted) => statement.said is :choice(about, said) and about == name and said == wanted
+  }
+}

@@ -1,0 +1,51 @@
+import ./exercise { Exercise }
+import ./samples { case_named, largest, play, tip }
+import ./statements { statements_in }
+
+fn found(lesson: Exercise, case: Str, name: Str, script: Str, is_only: Bool) -> Text {
+  stated = statements_in(lesson, play(lesson, case, script).events)
+  match find(stated, name, case_named(lesson, case).expected[name], is_only) {
+    :right(_) => "right"
+    :wrong(_) => "wrong"
+    :unsure(_) => "unsure"
+    :missing => "missing"
+  }
+}
+
+// The tip should be 12, give or take a cent.
+fn tip_in(reply: Str) -> Text { found(tip(), "round numbers", "tip", "Bill?|{reply}", false) }
+
+test tip_in {
+  "Tip: 12.01"                => "right"
+  "Tip: 12.011"               => "wrong"
+  "Tip: -12"                  => "wrong"
+  "Tip: NaN"                  => "wrong"
+  "Tip so far: 0\nTip: 12"    => "right"
+  "Tip: 11\nTip: 12\nTip: 13" => "unsure"
+  "Tip: 23\nEach: 12"         => "wrong"
+  "Each: 12"                  => "unsure"
+  "Extra: 12"                 => "unsure"
+  "Extra: 13"                 => "missing"
+}
+
+test "an exercise's only number needs no label" {
+  expect found(tip(), "round numbers", "tip", "Bill?|12", true) == "right"
+  expect found(tip(), "round numbers", "tip", "Bill?|13", true) == "wrong"
+}
+
+// The grader types 3 and then 9, which is also the right answer.
+fn largest_in(reply: Str) -> Text {
+  found(largest(), "two", "largest", "Number?|Number?|{reply}", true)
+}
+
+test "neither the terminal's echo nor the program's earns credit" {
+  expect largest_in("") == "missing"
+  expect largest_in(each("9", "You entered 9.0", "Number? 9")) == "unsure"
+  expect largest_in("The biggest is 9") == "right"
+}
+
+test "a result may be one of several choices" {
+  expect found(largest(), "kind", "kind", "Number?|1 is not prime", true) == "right"
+  expect found(largest(), "kind", "kind", "Number?|1 is prime", true) == "wrong"
+  expect found(largest(), "kind", "kind", "Number?|Maybe 5", true) == "missing"
+}
