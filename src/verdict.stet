@@ -95,8 +95,113 @@ fn crash_in(events: [Event], code: Int) -> Note? {
 
 type Evidence { lesson: read Exercise, events: [Event], stated: List<Statement> }
 
-fn Evidence.notes(self, case: Case, _ending: Ending) -> List<Note> {
-  case.expected.map((name, expected) => @result_note(name, expected))
+fn Evidence.notes(self, case: Case, ending: Ending) -> List<Note> {
+  var notes = List<Note>()
+  for at, event in @events {
+    if event is :answer(answer) and answer.is_bad {
+      handling = @handling_of(at, answer.value, ending)
+      outcome = if handling is :quit and @lesson.must_ask_again { :lost } else { handling.outcome }
+      notes.push(Note { at, outcome, text: handling.description })
+
+      // It was within its rights to stop there, so the rest of the case doesn't apply.
+      if handling is :quit { return notes }
+    }
+  }
+
+  if ending is :out_of_answers(value, is_same_question) {
+    note = @extra_question_note(value, is_same_question)
+    notes.push(note)
+    if note.outcome is not :earned { return notes }
+  }
+
+  for value, plan in case.plans {
+    tried = @events.count(event => event is :answer(answer) and answer.value == value)
+    if tried == 0 and not plan.bad.is_empty() {
+      notes.push(at_end(:lost, "it never asked for {value}"))
+    }
+
+    if plan.ends_input {
+      notes.push(@end_of_input_note(value, not case.expected.is_empty()))
+    }
+  }
+
+  for name, expected in case.expected { notes.push(@result_note(name, expected)) }
+  notes
+}
+
+// What a program printed over a stretch of the conversation. The numbers in a complaint, as in "The
+// tip must be under 100", aren't results.
+data Reaction { has_complaint: Bool, has_result: Bool, has_other_number: Bool, is_silent: Bool }
+
+fn Evidence.reaction(self, from: Size, to: Size) -> Reaction {
+  var complaints = Set<Int>()
+  for at in from..to {
+    if @events[at] is :output(line) and @lesson.complaints.appears_in(line) { complaints.add(at) }
+  }
+
+  stated = @stated.filter(each => from <= each.at < to and not complaints.has(each.at))
+  Reaction {
+    has_complaint: not complaints.is_empty(),
+    has_result: stated.any(statement => statement.label is :result(_)),
+    has_other_number: stated.any(statement => statement.label is :unlabeled),
+    is_silent: not @events[from..to].any(event => event is :output(_)),
+  }
+}
+
+// What a program did about a bad answer.
+table Handling | outcome: Outcome | description: Str {
+  asked_again  | :earned          | "it turned this bad answer down, and asked again"
+  quit         | :earned          | "it turned this bad answer down, and quit without asking again"
+  used         | :lost            | "it took this bad answer, and gave a result for it"
+  ignored      | :lost            | "it neither asked again nor said what was wrong with this bad answer"
+  unsure       | :held            | "did it turn this bad answer down?"
+}
+
+fn Evidence.handling_of(self, at: Size, value: Str, ending: Ending) -> Handling {
+  next = @events[at + 1..].find_where(event => event.responds_to(value))
+  reaction = @reaction(at + 1, if next is some(offset) { at + 1 + offset } else { @events.size })
+  if next is not none {
+    return if reaction.has_result { :unsure } else { :asked_again }
+  }
+
+  if reaction.has_result {
+    return if reaction.has_complaint { :unsure } else { :used }
+  }
+
+  if ending is not :exited(_) { return :unsure }
+  if reaction.has_complaint and not reaction.has_other_number { return :quit }
+  if reaction.is_silent { :ignored } else { :unsure }
+}
+
+// The program wanted a value once more than the case has answers for it.
+fn Evidence.extra_question_note(self, value: Str, is_same_question: Bool) -> Note {
+  last = @events.find_last_where(event => event is :answer(_))
+    else panic("answers run out only after one was given")
+  reaction = @reaction(last + 1, @events.size)
+  if reaction.has_result {
+    return at_end(:earned, "it began another round, and was stopped")
+  }
+
+  if reaction.has_complaint or (is_same_question and not reaction.has_other_number) {
+    return at_end(:lost, "it asked for {value} again, after a valid answer")
+  }
+
+  at_end(:held, "it seemed to ask for {value} again, but did it mean something else?")
+}
+
+fn Evidence.end_of_input_note(self, value: Str, expects_results: Bool) -> Note {
+  at = @events.find_where(event => event is :end_of_input(wanted) and wanted == value)
+    else return at_end(:lost, "it never asked for the {value} at which the input was to end")
+  reaction = @reaction(at + 1, @events.size)
+  if expects_results or not reaction.has_result {
+    return Note { at, outcome: :earned, text: "it ended cleanly when the input did" }
+  }
+
+  Note {
+    at,
+    outcome: if reaction.has_complaint { :held } else { :lost },
+    text: "it gave a result after the input ended, without ever getting {value}",
+  }
 }
 
 fn Evidence.result_note(self, name: Str, expected: Expected) -> Note {

@@ -31,3 +31,70 @@ test "a note points at the line that was wrong" {
   expect note.text == "share should be 23, not 24"
   expect note.at is some(at) and record.events[at] == :output("Each 24")
 }
+
+// The first answer for the number of people is 0.
+fn after_nobody(reply: Str) -> Outcome {
+  verdict_in(tip(), "nobody to pay", questions + reply).outcome
+}
+
+test after_nobody {
+  "People?|Tip 12"                       => :earned
+  "Each must be 1 or more\nTry again:|Tip 12" => :earned
+  "Oops\nBill?|Tip rate?|People?|Tip 12" => :earned
+  "Sorry, I can't do that"               => :earned
+  "Tip 12\nEach Infinity"                => :lost
+  ""                                     => :lost
+  "People?|People?|People?|"             => :lost
+  "Nope"                                 => :held
+  "Invalid, so I'll use 1\nEach 92"      => :held
+  "Invalid, so I'll use 1\nYou owe 92"   => :held
+  "Each 0\nPeople?|Each 23"              => :held
+}
+
+test "the teacher may insist on asking again" {
+  strict = samples.tip_with(`"must_ask_again": true`)
+  expect verdict_in(strict, "nobody to pay", questions + "Invalid").outcome == :lost
+  expect verdict_in(strict, "nobody to pay", questions + "Invalid\nPeople?|").outcome == :earned
+}
+
+test "a program that asks nothing and prints nothing passes no case" {
+  for case in tip().cases { expect verdict_in(tip(), case.name, "").outcome == :lost }
+}
+
+// The input ends in place of the percentage.
+fn after_end(reply: Str, ending: Ending) -> Outcome {
+  verdict_in(tip(), "input ends early", "Bill?|Tip rate?|{reply}", ending).outcome
+}
+
+test after_end {
+  "", :exited(0)                                => :earned
+  "People?|Goodbye", :exited(1)                 => :earned
+  "Traceback (most recent call last):\nEOFError", :exited(1) => :lost
+  "People?|Tip 0", :exited(0)                   => :lost
+  "No input, so I'll use 10\nTip 8", :exited(0) => :held
+  "Tip rate?|".repeat(200), :exited(0)          => :lost
+}
+
+test "a program may start another round, but not turn down a valid answer" {
+  expect after_questions("Tip 12\nEach 23\nNext bill:|", :exited(0)) == :earned
+  expect after_questions("Tip 12\nEach 24\nBill?|", :exited(0)) == :lost
+  expect after_questions("People?|", :exited(0)) == :lost
+  expect after_questions("Cost of parking?|", :exited(0)) == :held
+}
+
+table Question | wordings: [Str; 2] {
+  bill         | ["What's the bill?", "Meal cost: $"]
+  percent      | ["Tip percentage\n> ", "Gratuity (%):"]
+  people       | ["How many of you?", "Size of the party:"]
+}
+
+test "every wording, in every order, earns the same" {
+  order = [each(Question.all), each(Question.all), each(Question.all)]
+  if Set.of(order).size < 3 { return }
+  script = order.map(question => "{question.wordings[each(0..2)]}|").join("")
+  record = play(tip(), "cents", script + "Each pays 18.68\nTip 8.55")
+  typed =
+    record.events.filter_map(event => if event is :answer(answer) { answer.value } else { none })
+  expect typed.join(" ") == order.map(question => question.name).join(" ")
+  expect judge(tip(), tip().cases[1], record).outcome == :earned
+}
