@@ -1,0 +1,30 @@
+import ./samples
+
+type Skill = loops | input
+
+test "the skills' tallies add up to the whole, and held points aren't lost" (
+  drawn: List<(Skill, Points, Outcome)>,
+) {
+  marks = drawn.map(((skill, points, outcome)) => Mark { skill: skill.name, points, outcome })
+  loops = tally_skill(marks, "loops")
+  input = tally_skill(marks, "input")
+  expect tally(marks) == Tally {
+    earned: loops.earned + input.earned,
+    lost: loops.lost + input.lost,
+    held: loops.held + input.held,
+  }
+
+  expect tally(marks).possible() == drawn.sum(((_, points, _)) => points)
+  expect tally(marks).lost == tally(marks.filter(mark => mark.outcome is not :held)).lost
+}
+
+test "each outcome has its own count" {
+  marks = [
+    Mark { skill: "a", points: 1, outcome: :earned },
+    Mark { skill: "a", points: 2, outcome: :lost },
+    Mark { skill: "a", points: 4, outcome: :held },
+  ]
+  expect tally_skill(marks, "a") == Tally { earned: 1, lost: 2, held: 4 }
+}
+
+expect skills_of(samples.tip().cases) == ["arithmetic", "bad answers", "end of input"]
