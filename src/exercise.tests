@@ -21,7 +21,7 @@ fn mistake_with(part: Str, replacement: Str) -> Text {
 test mistake_with {
   `"bill": "lots"`, `"bil": "lots"` => "case `a word for the bill`: there's no value `bil`"
   `_at": "percent"`, `_at": "tip"`  => "case `input ends early`: there's no value `tip`"
-  `"share": "23"`, `"tax": "92"`  => "case `round numbers`: there's no result `tax`"
+  `"share": "23"`, `"tax": "92"`    => "case `round numbers`: there's no result `tax`"
   `"23"`, `"many"`                  => "case `round numbers`: `many` isn't a number"
   `"0.01"`, `"-1"`                  => "case `round numbers`: the tolerance `-1` is negative"
   `"cents"`, `"round numbers"`      => "two cases are named `round numbers`"

@@ -13,7 +13,9 @@ pub fn tip_with(members: Str) -> Exercise {
   parsed(tip_json().replace(`"title"`, members + `, "title"`))
 }
 
-pub fn parsed(source: Str) -> Exercise { exercise.parse(source) catch e { panic("{e.message}") } }
+pub fn parsed(source: Str) -> Exercise {
+  exercise.parse(source) catch e { panic("{e.message}") }
+}
 
 pub fn case_named(lesson: Exercise, name: Str) -> Case {
   lesson.cases.first_where(case => case.name == name) else panic("the sample has that case")

@@ -3,9 +3,9 @@
 pub data Transcript { events: List<Event>, ending: Ending }
 
 pub type Event =
-  | output(Text)               // a line that the program printed
-  | prompt(Text)               // a line of the question that it then waited at
-  | echo(Text)                 // what the terminal or a line editor showed of the grader's typing
+  | output(Text)  // a line that the program printed
+  | prompt(Text)  // a line of the question that it then waited at
+  | echo(Text)    // what the terminal or a line editor showed of the grader's typing
   | answer(Answer)
   | enter                      // Enter alone, to get past a pause
   | end_of_input(value: Text)  // Ctrl-D in place of this value
@@ -18,7 +18,7 @@ pub type Ending =
   | runaway(Runaway)
   | unclear_prompt(question: Text, tied: List<Text>)  // `tied` is empty if no value fits
   | out_of_answers(value: Text, is_same_question: Bool)
-  | not_graded(why: Text)                             // the grader's trouble, and not the program's
+  | not_graded(why: Text)  // the grader's trouble, and not the program's
 
 pub table Runaway | description: Str {
   computing       | "it kept computing until its time ran out"

@@ -1,0 +1,73 @@
+// Takes one student through every case of the exercise.
+import io
+import system
+import ./conversation { Conversation }
+import ./exercise { Case, Exercise }
+import ./marks { Mark }
+import ./processes { Kernel }
+import ./submissions { Submission, Unusable }
+import ./terminal { Session, Trouble }
+import ./transcript { Transcript }
+import ./verdict { Note }
+
+pub data Attempt { name: Text, mark: Mark, record: Transcript, notes: List<Note> }
+pub data Graded { student: Text, attempts: List<Attempt> }
+
+pub fn Graded.marks(self) -> List<Mark> { @attempts.map(attempt => attempt.mark) }
+
+pub fn grade(lesson: Exercise, kernel: Kernel, class: Path, student: Str) -> Graded {
+  attempts = lesson.cases.map(case => {
+    record = run_case(lesson, case, kernel, class, student) catch e {
+      why = match e {
+        io.Error(failure) => "{failure}"
+        Unusable(unusable) => unusable.why
+        Trouble(trouble) => trouble.why
+        terminal.Interrupted(interrupted) => fail interrupted
+      }
+
+      Transcript { events: [], ending: :not_graded(why) }
+    }
+
+    judged = verdict.judge(lesson, case, record)
+    mark = Mark { skill: case.skill, points: case.points, outcome: judged.outcome }
+    Attempt { name: case.name, mark, record, notes: judged.notes }
+  })
+
+  Graded { student, attempts }
+}
+
+// Each case gets a new copy of the submission, a new terminal and the whole of the limits, so
+// nothing that goes wrong in one can reach the next.
+fn run_case(lesson: Exercise, case: Case, kernel: Kernel, class: Path, student: Str) -> Transcript {
+  submission = Submission.find(class, student, lesson.run)
+  io.with_temp_folder(folder => {
+    submission.copy_into(folder)
+    var session = Session.start(submission.command, folder, lesson.limits)
+    record = converse(lesson, case, kernel, student, edit session) catch e {
+      session.stop()
+      fail e
+    }
+
+    session.stop()
+    record
+  })
+}
+
+fn converse(
+  lesson: Exercise,
+  case: Case,
+  kernel: Kernel,
+  student: Str,
+  edit session: Session,
+) -> Transcript {
+  var talk = Conversation.new(student)
+  loop {
+    (reply, ending) = session.listen(kernel)
+    if ending is some(ended) { return talk.finish(reply, ended) }
+    match talk.respond(lesson, case, reply) {
+      :type_line(text) => session.type_line(kernel, text)
+      :end_input => session.end_input()
+      :stop(early) => return talk.finish(conversation.Reply { output: [] }, early)
+    }
+  }
+}
