@@ -13,6 +13,12 @@ import ./verdict { Note }
 pub data Attempt { name: Text, mark: Mark, record: Transcript, notes: List<Note> }
 pub data Graded { student: Text, attempts: List<Attempt> }
 
+pub fn Attempt.judged(lesson: Exercise, case: Case, take record: Transcript) -> Attempt {
+  judged = verdict.judge(lesson, case, record)
+  mark = Mark { skill: case.skill, points: case.points, outcome: judged.outcome }
+  Attempt { name: case.name, mark, record, notes: judged.notes }
+}
+
 pub fn Graded.marks(self) -> List<Mark> { @attempts.map(attempt => attempt.mark) }
 
 pub fn grade(lesson: Exercise, kernel: Kernel, class: Path, student: Str) -> Graded {
@@ -28,9 +34,7 @@ pub fn grade(lesson: Exercise, kernel: Kernel, class: Path, student: Str) -> Gra
       Transcript { events: [], ending: :not_graded(why) }
     }
 
-    judged = verdict.judge(lesson, case, record)
-    mark = Mark { skill: case.skill, points: case.points, outcome: judged.outcome }
-    Attempt { name: case.name, mark, record, notes: judged.notes }
+    Attempt.judged(lesson, case, record)
   })
 
   Graded { student, attempts }

@@ -1,4 +1,4 @@
-// fairmarks EXERCISE SUBMISSIONS [--jobs N]
+// fairmarks EXERCISE SUBMISSIONS REPORTS [--jobs N]
 //
 // Plays the user for each student's console program, and marks what it does.
 import cli
@@ -18,11 +18,12 @@ import ./terminal
 data Options {
   exercise: cli.File,     // the teacher's vocabulary and cases, as JSON
   submissions: cli.File,  // a folder with a file or a folder for each student
+  reports: cli.File,      // the folder to write the marks and the conversations in
   jobs: Jobs?,            // how many students to grade at once (one for each CPU)
 }
 
 Options is cli.Cli {
-  exercise as "EXERCISE", submissions as "SUBMISSIONS", jobs as "-j --jobs N"
+  exercise as "EXERCISE", submissions as "SUBMISSIONS", reports as "REPORTS", jobs as "-j --jobs N"
 }
 
 type Jobs = Int where 1 <= it
@@ -36,6 +37,11 @@ fn run(options: Options) {
   }
 
   class = options.submissions.path()
+  reports = options.reports.path()
+  if io.is_within(reports, class) or io.is_within(class, "{reports}/students") {
+    fail Problem { message: "the reports would be written among the submissions" }
+  }
+
   students = submissions.students_in(class)
   if students.is_empty() {
     fail Problem { message: "{options.submissions} has no submissions" }
@@ -50,11 +56,22 @@ fn run(options: Options) {
     fail Problem { message: "can't watch programs on this machine: {why}" }
   }
 
+  io.make_folders("{reports}/students")
   jobs = options.jobs else Process.cpu_count()
   graded =
     tasks.map(students, max_tasks: jobs, student => grading.grade(lesson, kernel, class, student))
   if tasks.is_canceled() { fail terminal.Interrupted {} }
+  save_reports(reports, lesson, graded)
   io.write_stdout(report.summary(lesson, graded))
+}
+
+fn save_reports(folder: Path, lesson: exercise.Exercise, class: [grading.Graded]) {
+  for graded in class {
+    io.save("{folder}/students/{graded.student}.txt", report.feedback(lesson, graded))
+  }
+
+  io.save("{folder}/review.txt", report.review(class))
+  io.save("{folder}/marks.csv", report.spreadsheet(lesson, class))
 }
 
 fn report_error(message: Str) -> u8 { io.report(2, "fairmarks: {system.unquoted_line(message)}") }
@@ -68,7 +85,7 @@ fn main() -> u8 {
       return match e {
         Problem(problem) => report_error(problem.message)
         io.Error(failure) => report_error(failure.unquoted())
-        terminal.Interrupted(_) => report_error("interrupted, so nothing was marked")
+        terminal.Interrupted(_) => report_error("interrupted, so nothing was saved")
       }
     }
 

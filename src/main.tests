@@ -21,11 +21,13 @@ fn refusal(message: Str) -> CommandResult {
 
 test "what would spoil every mark is refused before any grading" with scenarios {
   with_tool(() => {
-    expect run_command("nowhere.json class") == refusal("nowhere.json: no such file or folder")
-    expect run_command("broken.json class")
+    expect run_command("nowhere.json class out") == refusal("nowhere.json: no such file or folder")
+    expect run_command("broken.json class out")
       == refusal("broken.json: case `round numbers`: `lots` isn't a number")
-    expect run_command("tip.json empty") == refusal("empty has no submissions")
-    expect run_command("tip.json class").stderr.contains("can't watch programs on this machine")
+    expect run_command("tip.json empty out") == refusal("empty has no submissions")
+    expect run_command("tip.json class out").stderr.contains("can't watch programs on this machine")
+    expect run_command("tip.json class class/out")
+      == refusal("the reports would be written among the submissions")
     expect run_command("--help").stdout.contains("usage")
   })
 }
