@@ -1,0 +1,56 @@
+"""Helpers for the scripts that grade real programs with the built program, $PROGRAM."""
+import json
+import os
+import re
+import subprocess
+import textwrap
+from pathlib import Path
+
+# Add two numbers. In the last case the right answer is also one of those that were typed.
+EXERCISE = {
+    "title": "Sum",
+    "run": [
+        {"file": "*.py", "command": ["python3", "{file}"]},
+        {"file": "*.sh", "command": ["bash", "{file}"]},
+        {"file": "*.js", "command": ["node", "{file}"]},
+        {"file": "*.java", "command": ["java", "{file}"]},
+        {"file": "*.c", "command": ["sh", "-c", 'cc -w "$0" -o program && ./program', "{file}"]},
+        {"file": "*.run", "command": ["{file}"]},
+        {"file": "*.cobol", "command": ["no-such-compiler", "{file}"]},
+    ],
+    "values": {
+        "first": {"words": ["first"], "answer": "20"},
+        "second": {"words": ["second"], "answer": "22"},
+        "again": {"words": ["again"], "answer": "n"},
+    },
+    "results": {"sum": {"words": ["sum"]}},
+    "cases": [
+        {"name": "plain", "skill": "adding", "expect": {"sum": "42"}},
+        {"name": "unlucky", "skill": "adding", "answers": {"first": "13"}, "expect": {"sum": "35"}},
+        {"name": "zero", "skill": "adding", "answers": {"first": "0"}, "expect": {"sum": "22"}},
+    ],
+}
+
+
+def submit(students, **changes):
+    """Writes the exercise and the class, and returns the command that grades them."""
+    Path("exercise.json").write_text(json.dumps(EXERCISE | changes))
+    for name, source in students.items():
+        path = Path("class", name)
+        path.parent.mkdir(parents=True, exist_ok=True)
+        path.write_text(textwrap.dedent(source).lstrip())
+        path.chmod(0o755)
+    return [os.environ["PROGRAM"], "exercise.json", "class", "reports"]
+
+
+def grade(students, *options, **changes):
+    subprocess.run(submit(students, **changes) + list(options), check=True, timeout=300)
+
+
+def expect(student, outcomes, *phrases):
+    """Checks how each of a student's cases came out, and that their report has these phrases."""
+    report = Path("reports/students", student + ".txt").read_text()
+    found = " ".join(re.findall(r"^== .* (\w+)$", report, re.MULTILINE))
+    assert found == outcomes, f"expected {outcomes}, but got {found}:\n{report}"
+    for phrase in phrases:
+        assert phrase in report, f"expected {phrase!r} in:\n{report}"
