@@ -17,8 +17,13 @@ pub fn find(stated: [Statement], name: Str, expected: Expected, is_only: Bool) -
   // The right answer is there, and the vocabulary may be at fault. That's no excuse if the program
   // gave this result as one thing, and plainly called the right answer something else.
   near_miss = stated.last_where(statement => {
-    is_other_result = statement.label is :result(other) and other != name
-    agrees(statement, name, expected) and (labeled is none or not is_other_result)
+    is_possible = match statement.label {
+      :result(other) => other == name or labeled is none
+      :operand => last is none
+      :unlabeled | :doubtful => true
+    }
+
+    is_possible and agrees(statement, name, expected)
   })
 
   if near_miss is some(statement) { return :unsure(statement) }

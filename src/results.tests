@@ -41,6 +41,9 @@ fn largest_in(reply: Str) -> Text {
 test "neither the terminal's echo nor the program's earns credit" {
   expect largest_in("") == "missing"
   expect largest_in(each("9", "You entered 9.0", "Number? 9")) == "unsure"
+  expect largest_in("Finding the biggest of 3 and 9") == "unsure"
+  expect largest_in("The biggest of 3 and 9 is 12") == "wrong"
+  expect largest_in("The biggest of 3 and 9 is 9") == "right"
   expect largest_in("The biggest is 9") == "right"
 }
 

@@ -10,9 +10,11 @@ pub data Statement { at: Size, said: Said, label: Label }
 
 pub type Said = number(written: Text, exact: Number?) | choice(result: Text, name: Text)
 
-// A statement is doubtful if it's part of a prompt, fits two results equally well, or only repeats
-// what the grader typed.
-pub type Label = result(Text) | unlabeled | doubtful
+pub type Label =
+  | result(Text)
+  | unlabeled
+  | operand   // a typed number that the sentence works on, as in "the sum of 3 and 9"
+  | doubtful  // in a prompt, a tie between results, or perhaps just a typed answer shown again
 
 // What's printed before the first response can't have been worked out from it, so it's left out.
 pub fn statements_in(lesson: Exercise, events: [Event]) -> List<Statement> {
@@ -62,16 +64,16 @@ fn read_numbers(lesson: Exercise, line: Str, typed: [Answer]) -> List<(Said, Lab
   first = numerals.first() else return []
   var found = List<(Said, Label)>()
   var before = words_of(clauses(line[..first.start]).pop() else panic("there's always one"))
-  var is_introduced = introduces(line[..first.start])
   for at, numeral in numerals {
+    lead = line[if at > 0 { numerals[at - 1].end } else { 0 }..numeral.start]
     gap = line[numeral.end..numerals.get(at + 1)?.start else line.size]
-    parts = clauses(gap)
+    parts: List<Text> = if is_list_separator(gap) { [""] } else { clauses(gap) }
     after = words_of(parts[0])
     shares_clause = parts.size == 1 and at + 1 < numerals.size
     repeated = typed.filter(answer => has_number(answer.text, numeral.number))
 
-    var label = Label.doubtful
-    if shares_clause and not is_introduced and not repeated.is_empty() {
+    var label = Label.operand
+    if shares_clause and not introduces(lead) and not repeated.is_empty() {
       // In "Total with 15% tip: 92", the 15 is only part of the next number's label.
       before.append(after.filter(word => word != "%"))
     } else {
@@ -83,9 +85,15 @@ fn read_numbers(lesson: Exercise, line: Str, typed: [Answer]) -> List<(Said, Lab
       }
     }
 
-    if label is :unlabeled and not repeated.is_empty() { label = :doubtful }
+    if not repeated.is_empty() {
+      if leads_to_operand(lead) {
+        label = :operand
+      } else if label is :unlabeled {
+        label = :doubtful
+      }
+    }
+
     found.push((:number(line[numeral.start..numeral.end], numeral.number), label))
-    is_introduced = introduces(gap)
   }
 
   found
@@ -98,6 +106,13 @@ fn clauses(text: Str) -> List<Text> {
   var marked = text.replace(".. ", "..")
   for end in clause_ends { marked = marked.replace(end, "\n") }
   marked.split('\n').map(clause => "{clause}")
+}
+
+fn is_list_separator(gap: Str) -> Bool { gap.trim() is "," | "and" | ", and" }
+
+fn leads_to_operand(text: Str) -> Bool {
+  last = text.words().last() else return false
+  last.lower_ascii() is "of" | "for" | "on" | "to" | "by" | "and" | "plus" | "," | "+" | "*" | "/"
 }
 
 fn introduces(text: Str) -> Bool {

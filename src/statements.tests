@@ -1,6 +1,7 @@
 import ./samples { largest, play, tip }
 
-// Writes each statement as what was said and its label, which is ? if doubtful and - if missing.
+// Writes each statement with its label: ? if it's doubtful, - if it has none, and () for an
+// operand.
 fn summary(lesson: Exercise, case: Str, script: Str) -> Text {
   statements_in(lesson, play(lesson, case, script).events)
     .map(statement => {
@@ -12,6 +13,7 @@ fn summary(lesson: Exercise, case: Str, script: Str) -> Text {
       match statement.label {
         :result(name) => "{said}={name}"
         :unlabeled => "{said}-"
+        :operand => "({said})"
         :doubtful => "{said}?"
       }
     })
@@ -32,9 +34,11 @@ test stated {
   "12 is the tip, so 23 each"               => "12=tip 23=share"
   "12 tip 23 each"                          => "12=tip 23=share"
   "Each pays:\n  $23"                       => "23=share"
-  "Total with 15% tip: 92"                  => "15? 92=total"
-  "Each of the 4 people pays 23"            => "4? 23=share"
+  "Total with 15% tip: 92"                  => "(15) 92=total"
+  "Each of the 4 people pays 23"            => "(4) 23=share"
   "People: 4 Tip: 12"                       => "4? 12=tip"
+  "The tip for 80, 15 and 4 is 12"          => "(80) (15) (4) 12=tip"
+  "Finding the tip for 80 and 15..."        => "(80) (15)"
   "You owe 23"                              => "23-"
   "Total gratuity 12"                       => "12?"
   "Tip: NaN"                                => "NaN=tip"
