@@ -26,6 +26,9 @@ pub fn Conversation.finish(take self, reply: Reply, take ending: Ending) -> Tran
 
 // Records the reply of a program that's now waiting for input, and returns the response to it.
 pub fn Conversation.respond(edit self, lesson: Exercise, case: Case, reply: Reply) -> Move {
+  // Nothing is typed at a tie, and the case ends in a way that holds its points.
+  claim if prompts.interpret returned :tie(_) { result is :stop(:unclear_prompt(..)) }
+
   lines = printed_lines(reply.output)
   question_at = prompts.question_line(lesson, lines)
   @record(reply.echo, lines, question_at)

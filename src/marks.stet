@@ -9,7 +9,16 @@ pub data Tally { earned: Int, lost: Int, held: Int }
 
 pub fn Tally.possible(self) -> Int { @earned + @lost + @held }
 
+spec fn points_with(outcome: Outcome, marks: [Mark]) -> Int {
+  marks.sum(mark => if mark.outcome == outcome { mark.points } else { 0 })
+}
+
 pub fn tally(marks: [Mark]) -> Tally {
+  claim result.earned == points_with(:earned, marks)
+  claim result.lost == points_with(:lost, marks)
+  claim result.held == points_with(:held, marks)
+  claim result.earned + result.lost + result.held == marks.sum(mark => mark.points)
+
   var total = Tally { earned: 0, lost: 0, held: 0 }
   for mark in marks {
     match mark.outcome {
@@ -23,7 +32,34 @@ pub fn tally(marks: [Mark]) -> Tally {
 }
 
 pub fn tally_skill(marks: [Mark], skill: Str) -> Tally {
+  claim result.earned == marks.sum(mark => if mark.skill == skill and mark.outcome is :earned {
+    mark.points
+  } else {
+    0
+  })
+
+  claim result.lost == marks.sum(mark => if mark.skill == skill and mark.outcome is :lost {
+    mark.points
+  } else {
+    0
+  })
+
+  claim result.held == marks.sum(mark => if mark.skill == skill and mark.outcome is :held {
+    mark.points
+  } else {
+    0
+  })
+
   tally(marks.filter(mark => mark.skill == skill))
+}
+
+// Whatever becomes of one case, the student's other points stay as they were. And if it's held,
+// no points are lost on its account.
+pub proof fn a_case_costs_only_itself(before: [Mark], mark: Mark, after: [Mark]) {
+  claim every outcome: Outcome {
+    points_with(outcome, before + [mark] + after) - points_with(outcome, before + after)
+      == if mark.outcome == outcome { mark.points } else { 0 }
+  }
 }
 
 // The skills, in the order that the cases first name them.

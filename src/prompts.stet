@@ -1,7 +1,7 @@
 // Works out which value a freely worded prompt asks for.
 import unicode
 import ./exercise { Exercise }
-import ./vocabulary { Candidate, Spelling, Vocabulary, leaders, words_of }
+import ./vocabulary { Candidate, Spelling, Vocabulary, leaders, leads, words_of }
 
 pub data Prompt {
   student: Text,
@@ -35,7 +35,18 @@ fn says_something(lesson: Exercise, line: Str) -> Bool {
     or lesson.values.any((_, wording) => wording.score(words) > 0)
 }
 
+spec fn is_tied(scored: [Candidate]) -> Bool {
+  any a in scored {
+    any b in scored { a.name != b.name and leads(a, scored) and leads(b, scored) }
+  }
+}
+
 pub fn interpret(lesson: Exercise, prompt: Prompt) -> Reading {
+  // Only the teacher breaks a tie.
+  claim if is_tied(candidates(lesson, prompt, :exact)) and ruling_on(lesson, prompt) is none {
+    if begins_as_pause(prompt.question) { result is :pause } else { result is :tie(_) }
+  }
+
   if ruling_on(lesson, prompt) is some(name) { return :value(name) }
   if begins_as_pause(prompt.question) { return :pause }
   if best_fit(candidates(lesson, prompt, :exact)) is some(reading) { return reading }
@@ -70,6 +81,14 @@ fn candidates(lesson: Exercise, prompt: Prompt, spelling: Spelling) -> List<Cand
 }
 
 fn best_fit(scored: [Candidate]) -> Reading? {
+  claim if is_tied(scored) { result is some(:tie(_)) }
+  claim (result is none) == scored.all(candidate => candidate.score <= 0)
+  claim if result is some(:value(name)) {
+    every candidate in scored {
+      if leads(candidate, scored) { candidate.name == name }
+    }
+  }
+
   names = leaders(scored)
   match names.size {
     0 => none

@@ -8,6 +8,19 @@ pub type Finding = right(Statement) | wrong(Statement) | unsure(Statement) | mis
 // The last statement of a result is the one that counts, so printing many guesses earns nothing.
 // `is_only` says that the exercise has no other result that's a number, so that one needs no label.
 pub fn find(stated: [Statement], name: Str, expected: Expected, is_only: Bool) -> Finding {
+  claim if result is :right(statement) {
+    stated.has(statement)
+      and agrees(statement, name, expected)
+      and statement.label is :result(_) | :unlabeled
+  }
+
+  // A right answer under the right label is never marked wrong or missing.
+  claim if stated.any(
+    statement => is_labeled(statement, name) and agrees(statement, name, expected)
+  ) {
+    result is :right(_) | :unsure(_)
+  }
+
   labeled = stated.last_where(statement => is_labeled(statement, name))
   unlabeled = stated.last_where(statement => statement.label is :unlabeled)
   last: read Statement? = labeled
@@ -34,7 +47,7 @@ fn is_labeled(statement: Statement, name: Str) -> Bool {
   statement.label is :result(label) and label == name
 }
 
-fn agrees(statement: Statement, name: Str, expected: Expected) -> Bool {
+pub fn agrees(statement: Statement, name: Str, expected: Expected) -> Bool {
   match expected {
     :number(_, exact, tolerance) =>
       statement.said is :number(_, some(said)) and said.is_within(tolerance, exact)

@@ -16,8 +16,19 @@ pub type Label =
   | operand   // a typed number that the sentence works on, as in "the sum of 3 and 9"
   | doubtful  // in a prompt, a tie between results, or perhaps just a typed answer shown again
 
+pub spec fn is_from_program(statement: Statement, events: [Event]) -> Bool {
+  match events.get(statement.at) {
+    some(:output(_)) => true
+    some(:prompt(_)) => statement.label is :doubtful
+    else => false
+  }
+}
+
 // What's printed before the first response can't have been worked out from it, so it's left out.
 pub fn statements_in(lesson: Exercise, events: [Event]) -> List<Statement> {
+  // Nothing is read from an echo, and nothing in a prompt can count as a result.
+  claim every statement in result { is_from_program(statement, events) }
+
   var found = List<Statement>(), typed = List<Answer>(), has_responded = false
   for at, event in events {
     match event {

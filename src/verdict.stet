@@ -1,7 +1,7 @@
 // Judges one case from its transcript, and from nothing else.
 import ./exercise { Case, Exercise, Expected }
 import ./results
-import ./statements { Said, Statement, statements_in }
+import ./statements { Said, Statement, is_from_program, statements_in }
 import ./transcript { Ending, Event, Transcript }
 
 // A held case waits for the teacher. Its points are neither earned nor lost.
@@ -12,7 +12,33 @@ pub data Note { at: Size?, outcome: Outcome, text: Text }
 
 pub data Verdict { outcome: Outcome, notes: List<Note> }
 
+spec fn has_bad_answer(events: [Event]) -> Bool {
+  any event in events { event is :answer(answer) and answer.is_bad }
+}
+
+spec fn is_printed(stated: [Statement], events: [Event], name: Str, expected: Expected) -> Bool {
+  any statement in stated {
+    events.get(statement.at) is some(:output(_)) and results.agrees(statement, name, expected)
+  }
+}
+
 pub fn judge(lesson: Exercise, case: Case, record: Transcript) -> Verdict {
+  claim if record.ending is :unclear_prompt(..) | :not_graded(_) { result.outcome is :held }
+  claim if record.ending is :runaway(_) { result.outcome is :lost }
+
+  // Every expected result has to be in a line of the program's own, and not in an echo. A program
+  // may quit at a bad answer, so those cases are left out.
+  claim if result.outcome is :earned and not has_bad_answer(record.events) {
+    every name, expected in case.expected {
+      is_printed(statements_in(lesson, record.events), record.events, name, expected)
+    }
+  }
+
+  // A student is always told why.
+  claim if result.outcome is :lost { result.notes.any(note => note.outcome is :lost) }
+  claim if result.outcome is :held { result.notes.any(note => note.outcome is :held) }
+  claim if result.outcome is :earned { result.notes.all(note => note.outcome is :earned) }
+
   if decided_by_ending(record) is some(note) {
     return Verdict { outcome: note.outcome, notes: [note] }
   }
@@ -94,8 +120,13 @@ fn crash_in(events: [Event], code: Int) -> Note? {
 }
 
 type Evidence { lesson: read Exercise, events: [Event], stated: List<Statement> }
+  claim every statement in @stated { is_from_program(statement, @events) }
 
 fn Evidence.notes(self, case: Case, ending: Ending) -> List<Note> {
+  claim if result.all(note => note.outcome is :earned) and not has_bad_answer(@events) {
+    every name, expected in case.expected { is_printed(@stated, @events, name, expected) }
+  }
+
   var notes = List<Note>()
   for at, event in @events {
     if event is :answer(answer) and answer.is_bad {
@@ -205,6 +236,13 @@ fn Evidence.end_of_input_note(self, value: Str, expects_results: Bool) -> Note {
 }
 
 fn Evidence.result_note(self, name: Str, expected: Expected) -> Note {
+  claim if result.outcome is :earned { is_printed(@stated, @events, name, expected) }
+
+  // Credit for a result always points at a line of the program's own, and never at an echo.
+  claim if result.outcome is :earned {
+    result.at is some(at) and @events.get(at) is some(:output(_))
+  }
+
   wanted = match expected {
     :number(written, ..) | :choice(written) => written
   }

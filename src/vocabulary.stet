@@ -80,8 +80,20 @@ pub fn Vocabulary.appears_in(self, text: Str) -> Bool { @score(words_of(text)) >
 
 pub data Candidate { name: Text, score: Int }
 
+pub spec fn leads(candidate: Candidate, candidates: [Candidate]) -> Bool {
+  candidate.score > 0 and every other in candidates { other.score <= candidate.score }
+}
+
 // Returns the names that fit best: none if nothing fits at all, and several in a tie.
 pub fn leaders(candidates: [Candidate]) -> List<Text> {
+  claim every name in result {
+    any candidate in candidates { candidate.name == name and leads(candidate, candidates) }
+  }
+
+  claim every candidate in candidates {
+    if leads(candidate, candidates) { result.has(candidate.name) }
+  }
+
   top = candidates.max_by(candidate => candidate.score) else return []
   if top.score <= 0 { return [] }
   candidates.filter(candidate => candidate.score == top.score).map(candidate => candidate.name)
