@@ -164,13 +164,19 @@ fn Evidence.notes(self, case: Case, ending: Ending) -> List<Note> {
 // tip must be under 100", aren't results.
 data Reaction { has_complaint: Bool, has_result: Bool, has_other_number: Bool, is_silent: Bool }
 
-fn Evidence.reaction(self, from: Size, to: Size) -> Reaction {
-  var complaints = Set<Int>()
+// Lines that are among `earlier` too aren't results either.
+fn Evidence.reaction(self, from: Size, to: Size, earlier: [Event] = []) -> Reaction {
+  familiar = Set.of(earlier.filter_map(event => event.printed()))
+  var complaints = Set<Int>(), repeats = Set<Int>()
   for at in from..to {
-    if @events[at] is :output(line) and @lesson.complaints.appears_in(line) { complaints.add(at) }
+    :output(line) = @events[at] else continue
+    if @lesson.complaints.appears_in(line) { complaints.add(at) }
+    if familiar.has(line) { repeats.add(at) }
   }
 
-  stated = @stated.filter(each => from <= each.at < to and not complaints.has(each.at))
+  stated = @stated.filter(
+    each => from <= each.at < to and not complaints.has(each.at) and not repeats.has(each.at)
+  )
   Reaction {
     has_complaint: not complaints.is_empty(),
     has_result: stated.any(statement => statement.label is :result(_)),
@@ -190,7 +196,10 @@ table Handling | outcome: Outcome | description: Str {
 
 fn Evidence.handling_of(self, at: Size, value: Str, ending: Ending) -> Handling {
   next = @events[at + 1..].find_where(event => event.responds_to(value))
-  reaction = @reaction(at + 1, if next is some(offset) { at + 1 + offset } else { @events.size })
+  end = if next is some(offset) { at + 1 + offset } else { @events.size }
+
+  // A program that starts over shows its banner and its menus again.
+  reaction = @reaction(at + 1, end, earlier: @events[..at])
   if next is not none {
     return if reaction.has_result { :unsure } else { :asked_again }
   }

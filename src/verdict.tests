@@ -98,3 +98,8 @@ test "every wording, in every order, earns the same" {
   expect typed.join(" ") == order.map(question => question.name).join(" ")
   expect judge(tip(), tip().cases[1], record).outcome == :earned
 }
+
+test "a menu that's shown again isn't a result for the bad answer" {
+  round = "Bill?|Most people tip 20%\nTip rate?|People?|"
+  expect verdict_in(tip(), "nobody to pay", "{round}Start over\n{round}Tip 12").outcome == :earned
+}
