@@ -88,12 +88,13 @@ pub fn Session.type_line(edit self, kernel: Kernel, text: Str) {
     return @write("{text}\r")
   }
 
-  // The program is reading key by key, as a line editor does. It can't know the answer until Enter,
-  // so whatever it prints before then is echo.
+  // The program is reading key by key, as a line editor does. The answer isn't complete until
+  // Enter, so whatever it prints before then is echo.
   @write(text)
   @settle(kernel)
-  is_one_key = text.char_count() == 1 and (@received.has('\n') or @modes().has(:icanon))
-  if @ending is not none or is_one_key {
+  if @ending is not none
+      or @modes().has(:icanon)
+      or (text.char_count() == 1 and @received.has('\n')) {
     // It didn't wait for Enter after all, as at "Again? (y/n)".
     if @received.starts_with(text) { @mark_as_echo(text.size) }
     @is_waiting = true

@@ -73,6 +73,11 @@ adders["one_key.sh"] = """
     read -n 1 -p "Again? " key
     echo "Sum $((a + b))"
 """
+adders["two_keys.sh"] = """
+    read -p "First: " a && read -n 2 -p "Second: " b && [[ $b =~ [0-9] ]] || exit
+    read -p " Again? " key
+    echo "Sum $((a + b))"
+"""
 adders["folder/unflushed.c"] = """
     #include <stdio.h>
     int main() {
