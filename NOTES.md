@@ -19,3 +19,37 @@
 4. My wording and the order of my questions don't change my marks, if the vocabulary covers them.
 5. Every point is earned, lost or held for the teacher, and counts once, under its own skill.
 6. When I lose a case, my report shows where and why.
+
+## Other rules
+**Prompts**
+- The prompt is the last line before a wait, or the line above a bare one such as ">".
+- Case, accents and a plural's s don't matter. If nothing fits exactly, one typo is allowed in a word
+  of five letters or more.
+- "Press Enter" gets Enter. After a bad answer, a complaint counts as asking for that value again.
+- A program that waits with a timeout, or in `poll`, is answered after two seconds of quiet.
+
+**Results**
+- A number's label is the words before it in its clause, or else those after it. If the exercise has
+  only one result that's a number, it needs no label.
+- The last statement of a result counts. The right answer in an earlier one, or under an unclear
+  label, holds the case. Nothing printed before the first answer counts.
+- Numbers have a decimal point, and commas only between thousands.
+
+**Cases**
+- A case is all or nothing. A plain fault loses it even if another of its results is in doubt, but
+  an unclear prompt holds it whatever came before.
+- A crash loses the case: death by a signal, or an exit code other than 0 with a runtime's error
+  report. Such a code alone doesn't.
+- A bad answer is turned down if the program asks for that value again, or complains and quits,
+  without giving a result. Quitting ends the case, so its later answers and results aren't checked.
+- At the end of input a program has to end, and give no further result unless the case expects one.
+- A program that starts another round after its results is stopped, at no cost.
+- A submission that can't be read or started is held.
+
+**Running**
+- A case's seconds are CPU time plus time asleep, and include any compiling in its command. Waiting
+  for a CPU or for the grader is free.
+- A program is also stopped after 100 pauses, 100 reads past the end of input, or 100 MB in one file.
+- Each case runs in a new copy of the submission, without its links or the contents of its .git. Its
+  only variables are PATH, TERM and LANG, and HOME and TMPDIR, which name that copy.
+- Reports are saved once the whole class is graded. An earlier run's are replaced, but never removed.
