@@ -103,3 +103,47 @@ test "a menu that's shown again isn't a result for the bad answer" {
   round = "Bill?|Most people tip 20%\nTip rate?|People?|"
   expect verdict_in(tip(), "nobody to pay", "{round}Start over\n{round}Tip 12").outcome == :earned
 }
+
+const pieces: List<Text> = [
+  "Bill?|",
+  "Tip rate?|",
+  "People?|",
+  "Again?|",
+  "Press Enter to go on|",
+  "|",
+  "\n",
+  "\r",
+  " ",
+  "Tip",
+  "Each",
+  "invalid",
+  "of",
+  " and ",
+  ", ",
+  ".",
+  ":",
+  "-",
+  "€",
+  "%",
+  "e",
+  "nan",
+  "80",
+  "15",
+  "4",
+  "12",
+  "000",
+  "\u{1b}[",
+  "\u{8}",
+]
+
+// A panic over one student's output would leave the whole class without marks.
+test "any conversation can be judged, and every note has a line to go with" (picks: List<u8>) {
+  script = each("", questions) + picks.map(pick => pieces[Int(pick) % pieces.size]).join("")
+  lesson = tip()
+  for case in lesson.cases {
+    record = play(lesson, case.name, script)
+    for note in judge(lesson, case, record).notes {
+      if note.at is some(at) { expect record.events[at] is not :echo(_) }
+    }
+  }
+}
