@@ -1,17 +1,5 @@
 # Notes
 
-## Open questions about the spec
-- **What does "without a penalty" do to a total?** The case's points are *held*: neither earned nor
-  lost, and shown apart until the teacher has ruled. They aren't given away, or a vague prompt would
-  be the best way to score.
-- **What about a prompt that fits no value?** It goes to the teacher too, since the gap may be in
-  the vocabulary.
-- **Is it an echo when the program itself prints an answer back?** It's treated as one, unless the
-  program labels it as a result in words that its prompt didn't use. So "Largest: 9" can earn
-  credit, and "You typed 9" can't.
-- **Are submissions hostile?** They're taken to be buggy, not malicious. They run with the rights of
-  whoever runs the grader.
-
 ## Rules that must always hold
 1. The echo of what the grader typed never earns me credit as a result.
 2. If my prompt fits two values equally well, the grader doesn't guess, and I lose nothing for it.
@@ -22,6 +10,8 @@
 
 ## Other rules
 **Prompts**
+- A prompt that fits no value goes to the teacher, as a tie does, since the gap may be in the
+  vocabulary.
 - The prompt is the last line before a wait, or the line above a bare one such as ">".
 - Case, accents and a plural's s don't matter. If nothing fits exactly, one typo is allowed in a word
   of five letters or more.
@@ -29,6 +19,9 @@
 - A program that waits with a timeout, or in `poll`, is answered after two seconds of quiet.
 
 **Results**
+- An answer that the program prints back is treated as an echo, unless the program labels it as a
+  result in words that its prompt didn't use. So "Largest: 9" can earn credit, and "You typed 9"
+  can't.
 - A number's label is the words before it in its clause, or else those after it. If the exercise has
   only one result that's a number, it needs no label.
 - The last statement of a result counts. The right answer in an earlier one, or under an unclear
@@ -36,6 +29,9 @@
 - Numbers have a decimal point, and commas only between thousands.
 
 **Cases**
+- "Without a penalty" means that the case's points are *held*: neither earned nor lost, and shown
+  apart until the teacher has ruled. They aren't given away, or a vague prompt would be the best way
+  to score.
 - A case is all or nothing. A plain fault loses it even if another of its results is in doubt, but
   an unclear prompt holds it whatever came before.
 - A crash loses the case: death by a signal, or an exit code other than 0 with a runtime's error
@@ -47,6 +43,8 @@
 - A submission that can't be read or started is held.
 
 **Running**
+- Submissions are taken to be buggy, not malicious. They run with the rights of whoever runs the
+  grader.
 - A case's seconds are CPU time plus time asleep, and include any compiling in its command. Waiting
   for a CPU or for the grader is free.
 - A program is also stopped after 100 pauses, 100 reads past the end of input, or 100 MB in one file.
