@@ -61,3 +61,31 @@ const largest_json = `
     ]
   }
   `
+
+// An exercise whose result is a choice. `more` has further phrases for a common year, in JSON.
+pub fn leap_year(more: Str = "") -> Exercise {
+  parsed(leap_year_json.replace(`"not a leap year"`, `"not a leap year"` + more))
+}
+
+const leap_year_json = `
+  {
+    "title": "Leap year",
+    "run": [{ "file": "*", "command": ["sh", "{file}"] }],
+    "values": {
+      "year": { "words": ["year"], "answer": "2024" },
+      "again": { "words": ["once more"], "answer": "n" }
+    },
+    "results": {
+      "kind": { "choices": { "leap": ["leap year"], "common": ["not a leap year"] } },
+      "days": { "words": ["length"] }
+    },
+    "cases": [
+      { "name": "leap", "skill": "logic", "expect": { "kind": "leap" } },
+      { "name": "common", "skill": "logic", "answers": { "year": "1900" }, "expect": { "kind": "common" } },
+      { "name": "both", "skill": "logic", "expect": { "kind": "leap", "days": "366" } },
+      { "name": "bad", "skill": "checks", "bad": { "year": "soon" } },
+      { "name": "ended", "skill": "checks", "end_input_at": "year" },
+      { "name": "empty", "skill": "checks", "end_input_at": "year", "expect": { "kind": "common" } }
+    ]
+  }
+  `

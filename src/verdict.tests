@@ -1,4 +1,4 @@
-import ./samples { case_named, play, tip }
+import ./samples { case_named, leap_year, play, tip }
 
 fn verdict_in(lesson: Exercise, case: Str, script: Str, ending: Ending = :exited(0)) -> Verdict {
   judge(lesson, case_named(lesson, case), play(lesson, case, script, ending))
@@ -146,4 +146,28 @@ test "any conversation can be judged, and every note has a line to go with" (pic
       if note.at is some(at) { expect record.events[at] is not :echo(_) }
     }
   }
+}
+
+fn after_year(case: Str, reply: Str) -> Outcome {
+  verdict_in(leap_year(), case, "Year?|{reply}").outcome
+}
+
+test after_year {
+  "common", "1900 isn't a leap year"                          => :held
+  "common", "Not leap year."                                  => :held
+  "common", "Leap year: False"                                => :held
+  "leap", "2024 isn't a leap year"                            => :held
+  "common", "No, 1900 is not a leap year"                     => :earned
+  "leap", "No, 2024 is not a leap year"                       => :lost
+  "leap", "Leap year or not?\n2024 is a leap year"            => :earned
+  "leap", "Leap year or not?\n2024 is not a leap year"        => :lost
+  "leap", "A leap year\nNo problem"                           => :earned
+  "leap", "A leap year\nOnce more for a leap year (yes/no)?|" => :earned
+  "both", "Leap year: False\nLength: 366"                     => :held
+  "both", "Leap year: False\nLength: 365"                     => :lost
+}
+
+test "an unclear line is still a result, where there should be none or before another round" {
+  expect after_year(each("bad", "ended"), "It isn't a leap year") == :lost
+  expect after_year("bad", "Year?|It isn't a leap year\nYear?|") == :earned
 }

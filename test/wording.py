@@ -1,0 +1,75 @@
+#!/usr/bin/env python3
+"""Real programs that word their results in ways that are easy to misread."""
+import os
+import sys
+import tempfile
+from pathlib import Path
+
+sys.dont_write_bytecode = True
+from classroom import expect, grade
+
+TOP = os.getcwd()
+
+
+def grade_anew(students, **exercise):
+    os.chdir(tempfile.mkdtemp(dir=TOP))
+    grade(students, **exercise)
+
+
+def expect_quoted(student, outcomes, line):
+    """Checks the outcomes, and that the student's report and the review list quote the line."""
+    expect(student, outcomes, f'"{line}"')
+    review = Path("reports/review.txt").read_text()
+    assert any(
+        entry.startswith(f"{student}: ") and f'"{line}"' in entry for entry in review.splitlines()
+    ), f"expected {line!r} for {student} in:\n{review}"
+
+
+def leap_year(*more_phrases):
+    choices = {"leap": ["leap year"], "common": ["not a leap year", *more_phrases]}
+    century = {"answers": {"year": "1900"}, "expect": {"kind": "common"}}
+    return {
+        "values": {"year": {"words": ["year"], "answer": "2024"}},
+        "results": {"kind": {"choices": choices}},
+        "cases": [
+            {"name": "leap", "skill": "logic", "expect": {"kind": "leap"}},
+            {"name": "century", "skill": "logic"} | century,
+        ],
+    }
+
+
+def says(if_leap, if_common):
+    return f"""
+        read -p "Year: " y
+        if (( y % 4 == 0 && (y % 100 != 0 || y % 400 == 0) ))
+        then echo "{if_leap}"
+        else echo "{if_common}"
+        fi
+    """
+
+
+denials = {
+    "backward.sh": says("$y isn't a leap year", "$y is a leap year"),
+    "bool.sh": says("Leap year: True", "Leap year: False"),
+    "isnt.sh": says("$y is a leap year", "$y isn't a leap year"),
+    "short.sh": says("Leap year.", "Not leap year."),
+    "curly.sh": says("$y is a leap year", "$y ISN’T a leap year"),
+    "no.sh": says("Yes, $y is a leap year", "No, $y is not a leap year"),
+    "non.sh": says("$y is a leap year", "$y is a non-leap year"),
+    "wrong.sh": says("$y is not a leap year", "$y is a leap year"),
+}
+grade_anew(denials, **leap_year())
+expect_quoted("backward.sh", "held lost", "2024 isn't a leap year")
+expect_quoted("bool.sh", "earned held", "Leap year: False")
+expect_quoted("isnt.sh", "earned held", "1900 isn't a leap year")
+expect_quoted("short.sh", "earned held", "Not leap year.")
+expect_quoted("curly.sh", "earned held", "1900 ISN’T a leap year")
+expect_quoted("non.sh", "earned held", "1900 is a non-leap year")
+expect("no.sh", "earned earned")
+expect("wrong.sh", "lost lost")
+
+# The teacher adds phrases, and grades again.
+grade_anew(denials, **leap_year("isn't a leap year", "leap year false"))
+expect("backward.sh", "lost lost")
+expect("bool.sh", "earned earned")
+expect("isnt.sh", "earned earned")
