@@ -171,3 +171,51 @@ test "an unclear line is still a result, where there should be none or before an
   expect after_year(each("bad", "ended"), "It isn't a leap year") == :lost
   expect after_year("bad", "Year?|It isn't a leap year\nYear?|") == :earned
 }
+
+const denials: List<Text> = [
+  "not", "no", "non", "never", "false", "cannot", "isnt", "isn't", "isn’t", "can't", "won’t",
+  "shouldn't",
+]
+
+const near_denials: List<Text> = ["note", "nots", "know", "none", "now", "want", "falsely", "knot"]
+
+// Puts a word somewhere in a line that fits the choice `leap`.
+fn beside_choice(word: Str, layout: u8) -> Text {
+  layouts: List<Text> = [
+    "{word} leap year",
+    "It {word} be a leap year.",
+    "A {word}-leap year",
+    "Leap year: {word}",
+    "leap_year={word}",
+    "Leap year? '{word}'",
+    "Leap year (‘{word}’)",
+    "Sorry. {word}, it's 1 leap year!",
+  ]
+  layouts[Int(layout) % layouts.size]
+}
+
+fn is_quoted(judged: Verdict, line: Str) -> Bool {
+  judged.notes.any(note => note.outcome is :held and note.text.contains("\"{line}\""))
+}
+
+test "a choice beside any denying word is neither earned nor lost" (pick: u8, layout: u8) {
+  word = denials[Int(pick) % denials.size]
+  line = beside_choice(each(word, word.upper_ascii()), layout)
+  earlier = each("", "A leap year\n", "Not a leap year\n")
+  later = each("", "\nBye", "\nPress Enter to leave|", "\nOnce more?|")
+  judged = verdict_in(leap_year(), each("leap", "common"), "Year?|{earlier}{line}{later}")
+  expect judged.outcome == :held and is_quoted(judged, line)
+}
+
+test "no other word denies a choice" {
+  line = beside_choice(near_denials[each(0..near_denials.size)], u8(each(0..8)))
+  expect after_year("leap", line) == :earned and after_year("common", line) == :lost
+}
+
+test "a phrase with the denying word in it settles the line" {
+  word = denials[each(0..denials.size)]
+  lesson = leap_year(`, "leap year ` + word + `"`)
+  expect verdict_in(lesson, "common", "Year?|Leap year: {word}").outcome == :earned
+  expect verdict_in(lesson, "leap", "Year?|Leap year: {word}").outcome == :lost
+  expect verdict_in(lesson, "common", "Year?|{word}: leap year").outcome == :held
+}
