@@ -7,6 +7,7 @@
 4. My wording and the order of my questions don't change my marks, if the vocabulary covers them.
 5. Every point is earned, lost or held for the teacher, and counts once, under its own skill.
 6. When I lose a case, my report shows where and why.
+7. A line that denies a choice with a denying word never earns credit for that choice.
 
 ## Other rules
 **Prompts**
@@ -26,6 +27,7 @@
   only one result that's a number, it needs no label.
 - The last statement of a result counts. The right answer in an earlier one, or under an unclear
   label, holds the case. Nothing printed before the first answer counts.
+- An unclear line that's followed by a plain statement of the same result counts for nothing.
 - Numbers have a decimal point, and commas only between thousands.
 
 **Cases**
@@ -39,6 +41,7 @@
 - A bad answer is turned down if the program asks for that value again, or complains and quits,
   without giving a result. Quitting ends the case, so its later answers and results aren't checked.
 - At the end of input a program has to end, and give no further result unless the case expects one.
+  There, and after a bad answer, a result that's denied is still a result.
 - A program that starts another round after its results is stopped, at no cost.
 - A submission that can't be read or started is held.
 

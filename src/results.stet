@@ -3,7 +3,12 @@ import ./exercise { Expected }
 import ./statements { Statement }
 
 // Each case but the last holds the statement that decided it.
-pub type Finding = right(Statement) | wrong(Statement) | unsure(Statement) | missing
+pub type Finding =
+  | right(Statement)
+  | wrong(Statement)
+  | unsure(Statement)   // the right answer, which may not be meant as this result
+  | unclear(Statement)  // a line whose meaning the grader can't tell
+  | missing
 
 // The last statement of a result is the one that counts, so printing many guesses earns nothing.
 // `is_only` says that the exercise has no other result that's a number, so that one needs no label.
@@ -12,20 +17,33 @@ pub fn find(stated: [Statement], name: Str, expected: Expected, is_only: Bool) -
     stated.has(statement)
       and agrees(statement, name, expected)
       and statement.label is :result(_) | :unlabeled
+      and statement.stance is :plain
   }
 
-  // A right answer under the right label is never marked wrong or missing.
-  claim if stated.any(
-    statement => is_labeled(statement, name) and agrees(statement, name, expected)
-  ) {
-    result is :right(_) | :unsure(_)
+  // A right answer that's plainly stated under the right label is never marked wrong or missing.
+  claim if stated.any(statement => {
+    is_labeled(statement, name) and statement.stance is :plain and agrees(statement, name, expected)
+  }) {
+    result is :right(_) | :unsure(_) | :unclear(_)
   }
 
-  labeled = stated.last_where(statement => is_labeled(statement, name))
+  // A denial that's the last word on a result is held, whatever was expected.
+  claim every at, statement in stated {
+    if statement.stance is :denied
+        and is_about(statement, name)
+        and not stated[at + 1..].any(later => is_about(later, name)) {
+      result is :unclear(_)
+    }
+  }
+
+  labeled = stated.last_where(statement => is_about(statement, name))
   unlabeled = stated.last_where(statement => statement.label is :unlabeled)
   last: read Statement? = labeled
     else if is_only and expected is :number(..) { unlabeled } else { none }
-  if last is some(statement) and agrees(statement, name, expected) { return :right(statement) }
+  if last is some(statement) {
+    if statement.stance is :denied { return :unclear(statement) }
+    if agrees(statement, name, expected) { return :right(statement) }
+  }
 
   // The right answer is there, and the vocabulary may be at fault. That's no excuse if the program
   // gave this result as one thing, and plainly called the right answer something else.
@@ -36,11 +54,19 @@ pub fn find(stated: [Statement], name: Str, expected: Expected, is_only: Bool) -
       :unlabeled | :doubtful => true
     }
 
-    is_possible and agrees(statement, name, expected)
+    is_possible
+      and (statement.stance is :plain or labeled is none)
+      and agrees(statement, name, expected)
   })
 
   if near_miss is some(statement) { return :unsure(statement) }
   if last is some(statement) { :wrong(statement) } else { :missing }
+}
+
+// A denied choice counts under any label, or an earlier line could earn what it takes back.
+fn is_about(statement: Statement, name: Str) -> Bool {
+  is_labeled(statement, name)
+    or (statement.stance is :denied and statement.said is :choice(about, _) and about == name)
 }
 
 fn is_labeled(statement: Statement, name: Str) -> Bool {

@@ -8,6 +8,7 @@ fn found(lesson: Exercise, case: Str, name: Str, script: Str, is_only: Bool) -> 
     :right(_) => "right"
     :wrong(_) => "wrong"
     :unsure(_) => "unsure"
+    :unclear(_) => "unclear"
     :missing => "missing"
   }
 }

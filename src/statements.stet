@@ -3,10 +3,10 @@ import unicode
 import ./exercise { Exercise }
 import ./numbers { Number, numerals_in }
 import ./transcript { Answer, Event }
-import ./vocabulary { Candidate, Words, leaders, words_of }
+import ./vocabulary { Candidate, Words, has_denying_word, leaders, words_of }
 
 // `at` is the position of the statement's line among the events.
-pub data Statement { at: Size, said: Said, label: Label }
+pub data Statement { at: Size, said: Said, label: Label, stance: Stance }
 
 pub type Said = number(written: Text, exact: Number?) | choice(result: Text, name: Text)
 
@@ -15,6 +15,13 @@ pub type Label =
   | unlabeled
   | operand   // a typed number that the sentence works on, as in "the sum of 3 and 9"
   | doubtful  // in a prompt, a tie between results, or perhaps just a typed answer shown again
+
+// Whether the line asserts what it says.
+pub type Stance =
+  | plain
+  | denied  // with a denying word that the teacher's phrases don't account for
+
+type Mention = (Said, Label, Stance)
 
 pub spec fn is_from_program(statement: Statement, events: [Event]) -> Bool {
   match events.get(statement.at) {
@@ -38,13 +45,13 @@ pub fn statements_in(lesson: Exercise, events: [Event]) -> List<Statement> {
       }
       :end_of_input(_) => has_responded = true
       :output(line) => if has_responded {
-        for (said, label) in read_line(lesson, under_heading(events[..at], line), typed) {
-          found.push(Statement { at, said, label })
+        for (said, label, stance) in read_line(lesson, under_heading(events[..at], line), typed) {
+          found.push(Statement { at, said, label, stance })
         }
       }
       :prompt(line) => if has_responded {
-        for (said, _) in read_line(lesson, line, typed) {
-          found.push(Statement { at, said, label: :doubtful })
+        for (said, _, _) in read_line(lesson, line, typed) {
+          found.push(Statement { at, said, label: :doubtful, stance: :plain })
         }
       }
       :echo(_) | :enter => {}
@@ -55,7 +62,7 @@ pub fn statements_in(lesson: Exercise, events: [Event]) -> List<Statement> {
 }
 
 // Joins a line that has no words to the one above it, if that's a label such as "Each pays:".
-fn under_heading(earlier: [Event], line: Str) -> Text {
+pub fn under_heading(earlier: [Event], line: Str) -> Text {
   if earlier.last() is some(:output(above))
       and above.ends_with(":")
       and not line.chars.any(c => unicode.is_letter(c)) {
@@ -65,15 +72,15 @@ fn under_heading(earlier: [Event], line: Str) -> Text {
   line
 }
 
-fn read_line(lesson: Exercise, line: Str, typed: [Answer]) -> List<(Said, Label)> {
+fn read_line(lesson: Exercise, line: Str, typed: [Answer]) -> List<Mention> {
   read_numbers(lesson, line, typed) + read_choices(lesson, line, typed)
 }
 
 // A number's label is the words before it in its clause, or failing that, the words after it.
-fn read_numbers(lesson: Exercise, line: Str, typed: [Answer]) -> List<(Said, Label)> {
+fn read_numbers(lesson: Exercise, line: Str, typed: [Answer]) -> List<Mention> {
   numerals = numerals_in(line)
   first = numerals.first() else return []
-  var found = List<(Said, Label)>()
+  var found = List<Mention>()
   var before = words_of(clauses(line[..first.start]).pop() else panic("there's always one"))
   for at, numeral in numerals {
     lead = line[if at > 0 { numerals[at - 1].end } else { 0 }..numeral.start]
@@ -104,7 +111,7 @@ fn read_numbers(lesson: Exercise, line: Str, typed: [Answer]) -> List<(Said, Lab
       }
     }
 
-    found.push((:number(line[numeral.start..numeral.end], numeral.number), label))
+    found.push((:number(line[numeral.start..numeral.end], numeral.number), label, :plain))
   }
 
   found
@@ -160,9 +167,9 @@ fn outscores_values(lesson: Exercise, name: Str, words: [Text], repeated: [Answe
 }
 
 // A line states the choice that it fits best, so "not a leap year" outweighs "leap year".
-fn read_choices(lesson: Exercise, line: Str, typed: [Answer]) -> List<(Said, Label)> {
+fn read_choices(lesson: Exercise, line: Str, typed: [Answer]) -> List<Mention> {
   words = words_of(line)
-  var found = List<(Said, Label)>()
+  var found = List<Mention>()
   for name, kind in lesson.results {
     scored =
       kind.choices.map((choice, wording) => Candidate { name: choice, score: wording.score(words) })
@@ -171,7 +178,9 @@ fn read_choices(lesson: Exercise, line: Str, typed: [Answer]) -> List<(Said, Lab
       repeated = typed.filter(answer => kind.choices[choice].appears_in(answer.text))
       is_clear = best.size == 1
         and outscores_values(lesson, name, without_prompts(words, repeated), repeated)
-      found.push((:choice(name, choice), if is_clear { :result(name) } else { :doubtful }))
+      label: Label = if is_clear { :result(name) } else { :doubtful }
+      is_denied = has_denying_word(line) and not kind.choices[choice].fits_by_denial(words)
+      found.push((:choice(name, choice), label, if is_denied { :denied } else { :plain }))
     }
   }
 

@@ -1,7 +1,7 @@
 // Judges one case from its transcript, and from nothing else.
 import ./exercise { Case, Exercise, Expected }
 import ./results
-import ./statements { Said, Statement, is_from_program, statements_in }
+import ./statements { Said, Statement, is_from_program, statements_in, under_heading }
 import ./transcript { Ending, Event, Transcript }
 
 // A held case waits for the teacher. Its points are neither earned nor lost.
@@ -18,7 +18,9 @@ spec fn has_bad_answer(events: [Event]) -> Bool {
 
 spec fn is_printed(stated: [Statement], events: [Event], name: Str, expected: Expected) -> Bool {
   any statement in stated {
-    events.get(statement.at) is some(:output(_)) and results.agrees(statement, name, expected)
+    events.get(statement.at) is some(:output(_))
+      and statement.stance is :plain
+      and results.agrees(statement, name, expected)
   }
 }
 
@@ -26,8 +28,8 @@ pub fn judge(lesson: Exercise, case: Case, record: Transcript) -> Verdict {
   claim if record.ending is :unclear_prompt(..) | :not_graded(_) { result.outcome is :held }
   claim if record.ending is :runaway(_) { result.outcome is :lost }
 
-  // Every expected result has to be in a line of the program's own, and not in an echo. A program
-  // may quit at a bad answer, so those cases are left out.
+  // Every expected result has to be plainly stated in a line of the program's own, and not in an
+  // echo. A program may quit at a bad answer, so those cases are left out.
   claim if result.outcome is :earned and not has_bad_answer(record.events) {
     every name, expected in case.expected {
       is_printed(statements_in(lesson, record.events), record.events, name, expected)
@@ -269,8 +271,16 @@ fn Evidence.result_note(self, name: Str, expected: Expected) -> Note {
       outcome: :held,
       text: "{name} should be {wanted}, but is this {shown(found.said)} meant as {name}?",
     }
+    :unclear(found) => @unclear_note(found.at, "{name} should be {wanted}")
     :missing => at_end(:lost, "it never gave {name}, which should be {wanted}")
   }
+}
+
+// The review list has no conversations, so the note itself quotes the line.
+fn Evidence.unclear_note(self, at: Size, context: Str) -> Note {
+  line = @events[at].printed() else panic("only a printed line can be unclear")
+  quoted = under_heading(@events[..at], line)
+  Note { at, outcome: :held, text: "{context}, but what does \"{quoted}\" mean?" }
 }
 
 fn shown(said: Said) -> Str {

@@ -172,6 +172,11 @@ test "an unclear line is still a result, where there should be none or before an
   expect after_year("bad", "Year?|It isn't a leap year\nYear?|") == :earned
 }
 
+test "a line that's read with its heading is quoted with it" {
+  judged = verdict_in(leap_year(), "common", "Year?|Not leap year:\n1900")
+  expect judged.notes[0].text == `kind should be common, but what does "Not leap year: 1900" mean?`
+}
+
 const denials: List<Text> = [
   "not", "no", "non", "never", "false", "cannot", "isnt", "isn't", "isn’t", "can't", "won’t",
   "shouldn't",

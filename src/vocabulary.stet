@@ -28,6 +28,20 @@ fn end_word(edit words: Words, edit word: Text) {
   if not word.is_empty() { words.push(replace(edit word, "")) }
 }
 
+const denying_words: List<Text> = ["not", "no", "non", "never", "false", "cannot", "isnt"]
+
+// This can't use `words_of`, which drops the apostrophe that tells "won't" from "want".
+pub fn has_denying_word(text: Str) -> Bool {
+  var spaced = ""
+  for c in text_search.fold(text).replace("’", "'").chars {
+    spaced.push_char(if unicode.is_letter(c) or unicode.is_digit(c) or c == '\'' { c } else { ' ' })
+  }
+
+  spaced.words().any(word => {
+    word.trim_chars("'").ends_with("n't") or denying_words.has(word.replace("'", ""))
+  })
+}
+
 pub type Spelling = exact | one_typo
 
 // Short words are left out, since so many of them are one letter from another.
@@ -61,14 +75,15 @@ fn has_phrase(words: [Text], phrase: [Text], spelling: Spelling) -> Bool {
   }
 }
 
-// The phrases that stand for one thing.
-pub type Vocabulary { phrases: List<Words> }
+// The phrases that stand for one thing. `denials` are those of them that have a denying word.
+pub type Vocabulary { phrases: List<Words>, denials: List<Words> }
 
 // A phrase that's listed twice, even as a plural, still scores once.
 pub fn Vocabulary.of(phrases: [Text]) -> Vocabulary {
   var distinct = List<Words>()
   for phrase in phrases { distinct.push_unique(words_of(phrase)) }
-  Vocabulary { phrases: distinct }
+  denials = phrases.filter(phrase => has_denying_word(phrase)).map(phrase => words_of(phrase))
+  Vocabulary { phrases: distinct, denials }
 }
 
 // Each phrase that appears scores a point for each of its words.
@@ -77,6 +92,10 @@ pub fn Vocabulary.score(self, words: [Text], spelling: Spelling = :exact) -> Int
 }
 
 pub fn Vocabulary.appears_in(self, text: Str) -> Bool { @score(words_of(text)) > 0 }
+
+pub fn Vocabulary.fits_by_denial(self, words: [Text]) -> Bool {
+  @denials.any(phrase => has_phrase(words, phrase, :exact))
+}
 
 pub data Candidate { name: Text, score: Int }
 
