@@ -89,3 +89,23 @@ const leap_year_json = `
     ]
   }
   `
+
+// An exercise whose answers are compared. The grader types 3 and then 9.
+pub fn larger() -> Exercise { parsed(larger_json) }
+
+const larger_json = `
+  {
+    "title": "Larger",
+    "run": [{ "file": "*", "command": ["sh", "{file}"] }],
+    "values": {
+      "first": { "words": ["first"], "answer": "3" },
+      "second": { "words": ["second"], "answer": "9" }
+    },
+    "results": { "largest": { "words": ["largest", "larger"] } },
+    "cases": [
+      { "name": "typed", "skill": "logic", "expect": { "largest": "9" } },
+      { "name": "doubled", "skill": "logic", "expect": { "largest": "18" } },
+      { "name": "ended", "skill": "checks", "end_input_at": "second" }
+    ]
+  }
+  `

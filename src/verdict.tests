@@ -1,4 +1,4 @@
-import ./samples { case_named, leap_year, play, tip }
+import ./samples { case_named, larger, leap_year, play, tip }
 
 fn verdict_in(lesson: Exercise, case: Str, script: Str, ending: Ending = :exited(0)) -> Verdict {
   judge(lesson, case_named(lesson, case), play(lesson, case, script, ending))
@@ -223,4 +223,34 @@ test "a phrase with the denying word in it settles the line" {
   expect verdict_in(lesson, "common", "Year?|Leap year: {word}").outcome == :earned
   expect verdict_in(lesson, "leap", "Year?|Leap year: {word}").outcome == :lost
   expect verdict_in(lesson, "common", "Year?|{word}: leap year").outcome == :held
+}
+
+fn compared(case: Str, reply: Str) -> Verdict {
+  verdict_in(larger(), case, "First?|Second?|{reply}")
+}
+
+fn after_3_and_9(reply: Str) -> Outcome { compared("typed", reply).outcome }
+
+test after_3_and_9 {
+  "9 is larger than 3"                         => :earned
+  "3 is larger than 9"                         => :lost
+  "3 is not larger than 9"                     => :held
+  "Largest: 9"                                 => :earned
+  "9 is larger"                                => :earned
+  "The larger of 3 and 9 is 9"                 => :earned
+  "3 is smaller than 9"                        => :held
+  "9 is greater than 3"                        => :held
+  "Largest: 9 is greater than 3"               => :earned
+  "The first is larger than 9"                 => :held
+  "Largest: 9\n9 isn't larger than the first"  => :held
+  "3 is not larger than 9\nLargest: 9"         => :earned
+  "9 is not larger than 3\nLargest: 3"         => :lost
+  "3 is not larger than 9, 9 is larger than 3" => :earned
+  "3 is smaller than 9 and 9 is larger than 3" => :earned
+  "They're not equal. 9 is larger than 3"      => :earned
+  "9 is larger than 3 by 6"                    => :earned
+}
+
+test "a backward comparison is marked by its first number" {
+  expect compared("typed", "3 is larger than 9").notes[0].text == "largest should be 9, not 3"
 }

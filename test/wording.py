@@ -73,3 +73,37 @@ grade_anew(denials, **leap_year("isn't a leap year", "leap year false"))
 expect("backward.sh", "lost lost")
 expect("bool.sh", "earned earned")
 expect("isnt.sh", "earned earned")
+
+
+def compares(last_line):
+    return f"""
+        read -p "First number: " a
+        read -p "Second number: " b
+        hi=$((a > b ? a : b)); lo=$((a > b ? b : a))
+        {last_line}
+    """
+
+
+grade_anew(
+    {
+        "backward.sh": compares('echo "$lo is larger than $hi"'),
+        "right.sh": compares('echo "$hi is larger than $lo"'),
+        "after.sh": compares('echo "$hi is larger"'),
+        "denied.sh": compares('(( a > b )) || no="not "; echo "$a is ${no}larger than $b"'),
+        "label.sh": compares('echo "Largest: $hi"'),
+        "of.sh": compares('echo "The larger of $a and $b is $hi"'),
+    },
+    values={
+        "first": {"words": ["first"], "answer": "3"},
+        "second": {"words": ["second"], "answer": "9"},
+    },
+    results={"largest": {"words": ["largest", "larger"]}},
+    cases=[
+        {"name": "second", "skill": "logic", "expect": {"largest": "9"}},
+        {"name": "first", "skill": "logic", "answers": {"first": "12"}, "expect": {"largest": "12"}},
+    ],
+)
+expect("backward.sh", "lost lost", "largest should be 9, not 3")
+expect_quoted("denied.sh", "held earned", "3 is not larger than 9")
+for student in ["right.sh", "after.sh", "label.sh", "of.sh"]:
+    expect(student, "earned earned")
