@@ -254,3 +254,48 @@ test after_3_and_9 {
 test "a backward comparison is marked by its first number" {
   expect compared("typed", "3 is larger than 9").notes[0].text == "largest should be 9, not 3"
 }
+
+// Ways to say that <a> is larger than <b>.
+const comparisons: List<Text> = [
+  "<a> is larger than <b>",
+  "<a> IS LARGER THAN <b>!",
+  "Result: <a> is much larger than <b>.",
+  "$<a> is larger than $<b>",
+  "<a> is larger than or equal to <b>",
+  "<a> is larger than: <b>",
+  "<a> is larger than\n<b>",
+  "The number <a> is larger than the number <b>",
+  "The first (<a>) is larger than the second (<b>)",
+  "x = <a> is larger than y = <b>",
+  "The value of <a> is larger than the other, <b>",
+  "Between 3 and 9, <a> is larger than <b>",
+]
+
+// Tries every comparison, with the right answer and a wrong one, each typed or worked out.
+fn each_comparison() -> (Text, Text, Text, Text) {
+  (case, right) = each(("typed", "9"), ("doubled", "18"))
+  (comparisons[each(0..comparisons.size)], case, right, each("3", "6"))
+}
+
+fn filled(layout: Str, a: Str, b: Str) -> Text { layout.replace("<a>", a).replace("<b>", b) }
+
+test "a comparison earns the case if it's right, and loses it if it's backward" {
+  (layout, case, right, wrong) = each_comparison()
+  expect compared(case, filled(layout, right, wrong)).outcome == :earned
+  expect compared(case, filled(layout, wrong, right)).outcome == :lost
+}
+
+test "the number after \"than\" never earns credit, whatever is compared with it and how" {
+  (layout, case, right, wrong) = each_comparison()
+  line = filled(layout, each(wrong, "it"), right).replace("larger", each("larger", "less"))
+  expect compared(case, line).outcome != :earned
+}
+
+test "a comparison that's denied is neither earned nor lost" (pick: u8, is_backward: Bool) {
+  (layout, case, right, wrong) = each_comparison()
+  word = denials[Int(pick) % denials.size]
+  line = if is_backward { filled(layout, wrong, right) } else { filled(layout, right, wrong) }
+  denied = each(line.replace(" is ", " {word} ").replace(" IS ", " {word} "), "{line} ({word})")
+  judged = compared(case, denied)
+  expect judged.outcome == :held and is_quoted(judged, denied.replace("\n", " "))
+}
