@@ -8,6 +8,7 @@
 5. Every point is earned, lost or held for the teacher, and counts once, under its own skill.
 6. When I lose a case, my report shows where and why.
 7. A line that denies a choice with a denying word never earns credit for that choice.
+8. The number after "than" never earns credit as a result.
 
 ## Other rules
 **Prompts**
@@ -28,6 +29,12 @@
 - The last statement of a result counts. The right answer in an earlier one, or under an unclear
   label, holds the case. Nothing printed before the first answer counts.
 - An unclear line that's followed by a plain statement of the same result counts for nothing.
+- In "A is … than B", B is the next number in the clause, even after other words, as in "than the
+  number 3". But in "Scores higher than average: 2", with no A and a 2 that wasn't typed, "than" is
+  only part of a label.
+- If the words from A to "than" fit no result, A is labeled as any number is. If B is the right
+  answer and nothing is labeled as that result, as in "3 is smaller than 9", the case is held.
+- A comparison is denied by a denying word in its clause or later in its line.
 - Numbers have a decimal point, and commas only between thousands.
 
 **Cases**

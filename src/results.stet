@@ -37,7 +37,9 @@ pub fn find(stated: [Statement], name: Str, expected: Expected, is_only: Bool) -
   }
 
   labeled = stated.last_where(statement => is_about(statement, name))
-  unlabeled = stated.last_where(statement => statement.label is :unlabeled)
+  unlabeled = stated.last_where(
+    statement => statement.label is :unlabeled and statement.stance is not :compared
+  )
   last: read Statement? = labeled
     else if is_only and expected is :number(..) { unlabeled } else { none }
   if last is some(statement) {
@@ -59,7 +61,10 @@ pub fn find(stated: [Statement], name: Str, expected: Expected, is_only: Bool) -
       and agrees(statement, name, expected)
   })
 
-  if near_miss is some(statement) { return :unsure(statement) }
+  if near_miss is some(statement) {
+    return if statement.stance is :plain { :unsure(statement) } else { :unclear(statement) }
+  }
+
   if last is some(statement) { :wrong(statement) } else { :missing }
 }
 
@@ -70,7 +75,7 @@ fn is_about(statement: Statement, name: Str) -> Bool {
 }
 
 fn is_labeled(statement: Statement, name: Str) -> Bool {
-  statement.label is :result(label) and label == name
+  statement.label is :result(label) and label == name and statement.stance is not :compared
 }
 
 pub fn agrees(statement: Statement, name: Str, expected: Expected) -> Bool {

@@ -29,6 +29,12 @@ test tip_in {
   "Extra: 13"                 => "missing"
 }
 
+test "a comparison in the line leaves a labeled result as it is" {
+  expect tip_in(each("Tip: 12 is more than 10", "Tip: 12, no less than 10")) == "right"
+  expect tip_in(each("Tip higher than usual: 12", "More than enough. Tip 12")) == "right"
+  expect tip_in(each("Tip higher than: 12", "10 is less than the tip: 12")) == "unclear"
+}
+
 test "an exercise's only number needs no label" {
   expect found(tip(), "round numbers", "tip", "Bill?|12", true) == "right"
   expect found(tip(), "round numbers", "tip", "Bill?|13", true) == "wrong"

@@ -19,7 +19,8 @@ pub type Label =
 // Whether the line asserts what it says.
 pub type Stance =
   | plain
-  | denied  // with a denying word that the teacher's phrases don't account for
+  | denied    // a comparison with a denying word, or a choice with one that its phrases lack
+  | compared  // only what something else is compared with, as 3 is in "9 is larger than 3"
 
 type Mention = (Said, Label, Stance)
 
@@ -61,49 +62,64 @@ pub fn statements_in(lesson: Exercise, events: [Event]) -> List<Statement> {
   found
 }
 
-// Joins a line that has no words to the one above it, if that's a label such as "Each pays:".
+// Joins a line that has no words to the one above it, if that's a label such as "Each pays:". A
+// line that ends in "than" goes on in the next one too.
 pub fn under_heading(earlier: [Event], line: Str) -> Text {
-  if earlier.last() is some(:output(above))
-      and above.ends_with(":")
-      and not line.chars.any(c => unicode.is_letter(c)) {
-    return "{above} {line}"
-  }
-
-  line
+  some(:output(above)) = earlier.last() else return line
+  is_heading = above.ends_with(":") and not line.chars.any(c => unicode.is_letter(c))
+  is_unfinished = above.words().last() is some(word) and word.equals_no_case_ascii("than")
+  if is_heading or is_unfinished { "{above} {line}" } else { line }
 }
 
 fn read_line(lesson: Exercise, line: Str, typed: [Answer]) -> List<Mention> {
   read_numbers(lesson, line, typed) + read_choices(lesson, line, typed)
 }
 
-// A number's label is the words before it in its clause, or failing that, the words after it.
+// A number's label is the words before it in its clause, or failing that, the words after it. In
+// "A is larger than B", the words between the numbers come first, and they label A.
 fn read_numbers(lesson: Exercise, line: Str, typed: [Answer]) -> List<Mention> {
   numerals = numerals_in(line)
   first = numerals.first() else return []
   var found = List<Mention>()
-  var before = words_of(clauses(line[..first.start]).pop() else panic("there's always one"))
+  var before = words_of(last_clause(line[..first.start]))
+  gaps = List.filled_by(numerals.size, at => {
+    "{line[numerals[at].end..numerals.get(at + 1)?.start else line.size]}"
+  })
+
+  last_denial = gaps.find_last_where(gap => has_denying_word(gap))
   for at, numeral in numerals {
     lead = line[if at > 0 { numerals[at - 1].end } else { 0 }..numeral.start]
-    gap = line[numeral.end..numerals.get(at + 1)?.start else line.size]
+    gap = gaps[at]
     parts: List<Text> = if is_list_separator(gap) { [""] } else { clauses(gap) }
     after = words_of(parts[0])
     shares_clause = parts.size == 1 and at + 1 < numerals.size
     repeated = typed.filter(answer => has_number(answer.text, numeral.number))
 
+    is_compared = follows_than(lead, at > 0, not repeated.is_empty())
+    than_at = if is_compared { none } else { after.find("than") }
+    between: Label = if than_at is some(end) {
+      label_of(lesson, after[..end + 1], repeated)
+    } else {
+      :unlabeled
+    }
+
     var label = Label.operand
-    if shares_clause and not introduces(lead) and not repeated.is_empty() {
+    if between is not :unlabeled {
+      label = between
+      before = if shares_clause { [] } else { words_of(parts[parts.size - 1]) }
+    } else if shares_clause and not introduces(lead) and not repeated.is_empty() {
       // In "Total with 15% tip: 92", the 15 is only part of the next number's label.
       before.append(after.filter(word => word != "%"))
     } else {
       label = label_of(lesson, before, repeated)
       before = words_of(parts[parts.size - 1])
-      if label is :unlabeled and not (shares_clause and introduces(gap)) {
+      if label is :unlabeled and than_at is none and not (shares_clause and introduces(gap)) {
         label = label_of(lesson, after, repeated)
         if shares_clause and label is not :unlabeled { before.clear() }
       }
     }
 
-    if not repeated.is_empty() {
+    if not repeated.is_empty() and between is :unlabeled {
       if leads_to_operand(lead) {
         label = :operand
       } else if label is :unlabeled {
@@ -111,10 +127,25 @@ fn read_numbers(lesson: Exercise, line: Str, typed: [Answer]) -> List<Mention> {
       }
     }
 
-    found.push((:number(line[numeral.start..numeral.end], numeral.number), label, :plain))
+    // A denial may come after its comparison, as in "3 is larger than 9? False".
+    is_denied = (is_compared or than_at is not none)
+      and ((last_denial is some(last) and at <= last) or has_denying_word(last_clause(lead)))
+    stance: Stance = if is_denied { :denied } else if is_compared { :compared } else { :plain }
+    found.push((:number(line[numeral.start..numeral.end], numeral.number), label, stance))
   }
 
   found
+}
+
+// Whether the number after `lead` is the B of "than B", "than the number B" or "than the other, B".
+fn follows_than(lead: Str, follows_number: Bool, was_typed: Bool) -> Bool {
+  text = lead.trim_end().trim_suffix(",")
+  words = words_of(last_clause(text))
+  than_at = words.find_last_where(word => word == "than") else return false
+
+  // "Scores higher than average: 2" compares no numbers. It's only a label.
+  has_subject = follows_number and clauses(text).size == 1
+  has_subject or was_typed or than_at == words.size - 1 or not text.ends_with(":")
 }
 
 const clause_ends: List<Text> = [". ", ", ", "; ", "! ", "? ", " and "]
@@ -125,6 +156,8 @@ fn clauses(text: Str) -> List<Text> {
   for end in clause_ends { marked = marked.replace(end, "\n") }
   marked.split('\n').map(clause => "{clause}")
 }
+
+fn last_clause(text: Str) -> Text { clauses(text).pop() else panic("there's always one") }
 
 fn is_list_separator(gap: Str) -> Bool { gap.trim() is "," | "and" | ", and" }
 
