@@ -299,3 +299,31 @@ test "a comparison that's denied is neither earned nor lost" (pick: u8, is_backw
   judged = compared(case, denied)
   expect judged.outcome == :held and is_quoted(judged, denied.replace("\n", " "))
 }
+
+fn after_1900(reply: Str, ending: Ending) -> Outcome {
+  verdict_in(leap_year(), "common", "Welcome\nYear?|{reply}", ending).outcome
+}
+
+test after_1900 {
+  "1900 is a normal year", :exited(0)    => :held
+  "No", :exited(0)                       => :held
+  "No\nYear?|", :exited(0)               => :held
+  "", :exited(0)                         => :lost
+  "Press Enter to exit|", :exited(0)     => :lost
+  "Year?|", :exited(0)                   => :lost
+  "1900", :exited(0)                     => :lost
+  "Year? 1900", :exited(0)               => :lost
+  "Thanks\nOnce more?|", :exited(0)      => :lost
+  "1900 is a leap year\nBye", :exited(0) => :lost
+  "Let me see", :killed(11)              => :lost
+  "Let me see\npanic: oh", :exited(2)    => :lost
+  "Let me see", :runaway(:computing)     => :lost
+}
+
+test "a choice in other words excuses no other fault" {
+  expect after_year("both", "Yes\nLength: 366") == :held
+  expect after_year("both", each("Yes\nLength: 365", "Yes", "Yes\nYear?|")) == :lost
+  expect after_year("leap", "A leap year\nOnce more?|Pardon?\nOnce more?|") == :lost
+  expect after_year("bad", "Year?|Invalid\nYear?|") == :lost
+  expect verdict_in(leap_year(), "leap", "Hello").outcome == :lost
+}

@@ -74,6 +74,21 @@ expect("backward.sh", "lost lost")
 expect("bool.sh", "earned earned")
 expect("isnt.sh", "earned earned")
 
+grade_anew(
+    {
+        "crash.sh": 'read -p "Year: " y; echo "Let me see"; kill -SEGV $$',
+        "normal.sh": says("$y is a leap year", "$y is a normal year"),
+        "pause.sh": 'read -p "Year: " y; read -p "Press Enter to exit"',
+        "silent.sh": 'echo Welcome; read -p "Year: " y',
+        "yesno.sh": says("Yes", "No"),
+    },
+    **leap_year(),
+)
+expect_quoted("normal.sh", "earned held", "1900 is a normal year")
+expect_quoted("yesno.sh", "held held", "No")
+for student in ["crash.sh", "pause.sh", "silent.sh"]:
+    expect(student, "lost lost")
+
 
 def compares(last_line):
     return f"""
