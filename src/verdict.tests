@@ -169,7 +169,7 @@ test after_year {
 
 test "an unclear line is still a result, where there should be none or before another round" {
   expect after_year(each("bad", "ended"), "It isn't a leap year") == :lost
-  expect after_year("bad", "Year?|It isn't a leap year\nYear?|") == :earned
+  expect after_year("bad", "Year?|" + "It isn't a leap year\nYear?|".repeat(2)) == :earned
 }
 
 test "a line that's read with its heading is quoted with it" {
@@ -324,6 +324,51 @@ test "a choice in other words excuses no other fault" {
   expect after_year("both", "Yes\nLength: 366") == :held
   expect after_year("both", each("Yes\nLength: 365", "Yes", "Yes\nYear?|")) == :lost
   expect after_year("leap", "A leap year\nOnce more?|Pardon?\nOnce more?|") == :lost
-  expect after_year("bad", "Year?|Invalid\nYear?|") == :lost
+  expect after_year("bad", "Year?|" + "Invalid\nYear?|".repeat(2)) == :lost
   expect verdict_in(leap_year(), "leap", "Hello").outcome == :lost
+}
+
+// Lines from which the grader can't tell which choice is meant.
+const unreadable: List<Text> = [
+  "No",
+  "1900 is a normal year",
+  "0",
+  "1900 ✗",
+  "Sorry, that's an ordinary one",
+  "Sorry, it isn't a leap year",
+  "Año bisiesto",
+]
+
+// What a program may do once it has given its result.
+const goodbyes: List<Text> = [
+  "",
+  "\nPress Enter to leave|",
+  "\nPress Enter to try a leap year|",
+  "\nYear?|",
+  "\nAnother year?|",
+]
+
+test "a choice that the grader can't tell costs nothing, and the teacher sees the line" {
+  line = unreadable[each(0..unreadable.size)]
+  opening = each("Year?|", "Year?|Let me see\n", "Year?|Once more?|")
+  goodbye = goodbyes[each(0..goodbyes.size)]
+  judged = verdict_in(leap_year(), each("leap", "common"), "{opening}{line}{goodbye}")
+  expect judged.outcome == :held and is_quoted(judged, line)
+}
+
+test "nor does such a line cost anything in a case with a bad answer, or with no answer" {
+  for judged in [
+    verdict_in(leap_year(), "bad", "Year?|Year?|" + "No\nYear?|".repeat(2)),
+    verdict_in(leap_year(), "empty", "Year?|No"),
+  ] {
+    expect judged.outcome == :held and is_quoted(judged, "No")
+  }
+}
+
+test "a line that fits two choices equally well is held and quoted" {
+  line = "Ordinary year or leap year"
+  goodbye = each("", "\nBye", "\nYear?|", "\nOnce more?|")
+  lesson = leap_year(`, "ordinary year"`)
+  judged = verdict_in(lesson, each("leap", "common"), "Year?|{line}{goodbye}")
+  expect judged.outcome == :held and is_quoted(judged, line)
 }
