@@ -1,5 +1,13 @@
 # Notes
 
+## Open questions about the spec
+- **What if a choice in other words comes before the last answer?** A program may print "1900 is a
+  normal year", ask "Again?", and end without another word. It loses the case, since one that prints
+  nothing after its last answer is to lose, though rule 9 below would hold it. If it says "Bye", the
+  case is held, and "Bye" is the line that's quoted.
+- **What about a denial on a line of its own?** Each line is read by itself, so "Is 1900 a leap
+  year?" and then "No" states `leap`, and nothing is held.
+
 ## Rules that must always hold
 1. The echo of what the grader typed never earns me credit as a result.
 2. If my prompt fits two values equally well, the grader doesn't guess, and I lose nothing for it.
@@ -9,6 +17,8 @@
 6. When I lose a case, my report shows where and why.
 7. A line that denies a choice with a denying word never earns credit for that choice.
 8. The number after "than" never earns credit as a result.
+9. When the grader can't tell which choice I stated, the teacher sees my line, and I lose nothing
+   for it.
 
 ## Other rules
 **Prompts**
@@ -35,6 +45,9 @@
 - If the words from A to "than" fit no result, A is labeled as any number is. If B is the right
   answer and nothing is labeled as that result, as in "3 is smaller than 9", the case is held.
 - A comparison is denied by a denying word in its clause or later in its line.
+- A line that's only an answer, perhaps after its prompt, isn't a choice in other words. Any other
+  line may be, even "You typed 1900". Enter and the end of input aren't answers, but in a case with
+  no answer at all, the lines after the end of input count.
 - Numbers have a decimal point, and commas only between thousands.
 
 **Cases**
@@ -49,7 +62,10 @@
   without giving a result. Quitting ends the case, so its later answers and results aren't checked.
 - At the end of input a program has to end, and give no further result unless the case expects one.
   There, and after a bad answer, a result that's denied is still a result.
-- A program that starts another round after its results is stopped, at no cost.
+- A program that starts another round after its results is stopped, at no cost. One that asks
+  again after a valid answer, with no result, loses the case. But it's held if what it printed first
+  may be the expected choice, even if that reads like a complaint. If the case expects no result and
+  the exercise has choices, any line but a complaint holds it.
 - A submission that can't be read or started is held.
 
 **Running**

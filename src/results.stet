@@ -62,14 +62,16 @@ pub fn find(stated: [Statement], name: Str, expected: Expected, is_only: Bool) -
   })
 
   if near_miss is some(statement) {
-    return if statement.stance is :plain { :unsure(statement) } else { :unclear(statement) }
+    is_vague_choice = expected is :choice(_) and statement.label is :doubtful
+    if is_vague_choice or statement.stance is not :plain { return :unclear(statement) }
+    return :unsure(statement)
   }
 
   if last is some(statement) { :wrong(statement) } else { :missing }
 }
 
 // A denied choice counts under any label, or an earlier line could earn what it takes back.
-fn is_about(statement: Statement, name: Str) -> Bool {
+pub fn is_about(statement: Statement, name: Str) -> Bool {
   is_labeled(statement, name)
     or (statement.stance is :denied and statement.said is :choice(about, _) and about == name)
 }

@@ -142,9 +142,15 @@ fn Evidence.notes(self, case: Case, ending: Ending) -> List<Note> {
   }
 
   if ending is :out_of_answers(value, is_same_question) {
-    note = @extra_question_note(value, is_same_question)
-    notes.push(note)
-    if note.outcome is not :earned { return notes }
+    note = @extra_question_note(value, is_same_question, not case.expected.is_empty())
+    doubts = @doubts_on_choices(case)
+    match note.outcome {
+      :earned => notes.push(note)
+      :held => return notes + [note] + doubts
+
+      // A line in doubt may have been its result, and the question the start of another round.
+      :lost => if doubts.is_empty() { return notes + [note] }
+    }
   }
 
   for value, plan in case.plans {
@@ -158,7 +164,7 @@ fn Evidence.notes(self, case: Case, ending: Ending) -> List<Note> {
     }
   }
 
-  for name, expected in case.expected { notes.push(@result_note(name, expected)) }
+  for name, expected in case.expected { notes.append(@result_notes(name, expected)) }
   notes
 }
 
@@ -216,7 +222,12 @@ fn Evidence.handling_of(self, at: Size, value: Str, ending: Ending) -> Handling 
 }
 
 // The program wanted a value once more than the case has answers for it.
-fn Evidence.extra_question_note(self, value: Str, is_same_question: Bool) -> Note {
+fn Evidence.extra_question_note(
+  self,
+  value: Str,
+  is_same_question: Bool,
+  expects_results: Bool,
+) -> Note {
   last = @events.find_last_where(event => event is :answer(_))
     else panic("answers run out only after one was given")
   reaction = @reaction(last + 1, @events.size)
@@ -224,11 +235,32 @@ fn Evidence.extra_question_note(self, value: Str, is_same_question: Bool) -> Not
     return at_end(:earned, "it began another round, and was stopped")
   }
 
+  // With no result expected, no other note would show the teacher a choice in other words.
+  if not expects_results
+      and not reaction.has_complaint
+      and @lesson.results.any((_, kind) => not kind.choices.is_empty())
+      and @last_own_line() is some(at) {
+    return @unclear_note(at, "it seemed to ask for {value} again")
+  }
+
   if reaction.has_complaint or (is_same_question and not reaction.has_other_number) {
     return at_end(:lost, "it asked for {value} again, after a valid answer")
   }
 
   at_end(:held, "it seemed to ask for {value} again, but did it mean something else?")
+}
+
+// The notes that hold the case's choices, if the program printed anything after its last answer.
+fn Evidence.doubts_on_choices(self, case: Case) -> List<Note> {
+  var doubts = List<Note>()
+  if @last_own_line() is none { return doubts }
+  for name, expected in case.expected {
+    if expected is :choice(_) {
+      doubts.append(@result_notes(name, expected).filter(note => note.outcome is :held))
+    }
+  }
+
+  doubts
 }
 
 fn Evidence.end_of_input_note(self, value: Str, expects_results: Bool) -> Note {
@@ -246,34 +278,69 @@ fn Evidence.end_of_input_note(self, value: Str, expects_results: Bool) -> Note {
   }
 }
 
-fn Evidence.result_note(self, name: Str, expected: Expected) -> Note {
-  claim if result.outcome is :earned { is_printed(@stated, @events, name, expected) }
+fn Evidence.result_notes(self, name: Str, expected: Expected) -> List<Note> {
+  claim if result.all(note => note.outcome is :earned) {
+    is_printed(@stated, @events, name, expected)
+  }
 
   // Credit for a result always points at a line of the program's own, and never at an echo.
-  claim if result.outcome is :earned {
-    result.at is some(at) and @events.get(at) is some(:output(_))
+  claim every note in result {
+    if note.outcome is :earned { note.at is some(at) and @events.get(at) is some(:output(_)) }
+  }
+
+  // A choice is lost only if the program plainly stated another, or printed nothing more.
+  claim if expected is :choice(_) and result.any(note => note.outcome is :lost) {
+    @last_own_line() is none or @stated.any(statement => {
+      statement.label is :result(about)
+        and about == name
+        and statement.stance is :plain
+        and not results.agrees(statement, name, expected)
+    })
   }
 
   wanted = match expected {
     :number(written, ..) | :choice(written) => written
   }
 
+  goal = "{name} should be {wanted}"
   is_only = @lesson.results.count((_, kind) => kind.choices.is_empty()) == 1
+  var unclear_lines = List<Size>()
   match results.find(@stated, name, expected, is_only) {
-    :right(found) => Note { at: found.at, outcome: :earned, text: "{name} is right" }
-    :wrong(found) => Note {
-      at: found.at,
-      outcome: :lost,
-      text: "{name} should be {wanted}, not {shown(found.said)}",
+    :right(found) => return [Note { at: found.at, outcome: :earned, text: "{name} is right" }]
+    :wrong(found) =>
+      return [Note { at: found.at, outcome: :lost, text: "{goal}, not {shown(found.said)}" }]
+    :unsure(found) => {
+      text = "{goal}, but is this {shown(found.said)} meant as {name}?"
+      return [Note { at: found.at, outcome: :held, text }]
     }
-    :unsure(found) => Note {
-      at: found.at,
-      outcome: :held,
-      text: "{name} should be {wanted}, but is this {shown(found.said)} meant as {name}?",
-    }
-    :unclear(found) => @unclear_note(found.at, "{name} should be {wanted}")
-    :missing => at_end(:lost, "it never gave {name}, which should be {wanted}")
+    :unclear(found) => unclear_lines.push(found.at)
+    :missing => {}
   }
+
+  // It may have stated its choice in words that the vocabulary lacks.
+  if expected is :choice(_) and not @stated.any(statement => results.is_about(statement, name)) {
+    if @last_own_line() is some(at) { unclear_lines.push_unique(at) }
+  }
+
+  if unclear_lines.is_empty() {
+    return [at_end(:lost, "it never gave {name}, which should be {wanted}")]
+  }
+
+  unclear_lines.map(at => @unclear_note(at, goal))
+}
+
+// The last line that the program printed after its last answer, or after the end of input if it got
+// no answer. Prompts and echoes are left out, and so is an answer that's only printed back.
+fn Evidence.last_own_line(self) -> Size? {
+  response = try (@events.find_last_where(event => event is :answer(_))
+    else @events.find_where(event => event is :end_of_input(_)))
+  answers = @events.filter_map(event => if event is :answer(answer) { answer } else { none })
+  at = try @events.find_last_where(event => {
+    event is :output(line)
+      and not answers.any(answer => line.trim().trim_prefix(answer.question).trim() == answer.text)
+  })
+
+  if at > response { at } else { none }
 }
 
 // The review list has no conversations, so the note itself quotes the line.
