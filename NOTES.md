@@ -64,8 +64,8 @@
   There, and after a bad answer, a result that's denied is still a result.
 - A program that starts another round after its results is stopped, at no cost. One that asks
   again after a valid answer, with no result, loses the case. But it's held if what it printed first
-  may be the expected choice, even if that reads like a complaint. If the case expects no result and
-  the exercise has choices, any line but a complaint holds it.
+  may be the expected choice, or is a denied comparison, even if that reads like a complaint. If the
+  case expects no result and the exercise has choices, any line but a complaint holds it.
 - A submission that can't be read or started is held.
 
 **Running**

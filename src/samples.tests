@@ -104,8 +104,7 @@ const larger_json = `
     "results": { "largest": { "words": ["largest", "larger"] } },
     "cases": [
       { "name": "typed", "skill": "logic", "expect": { "largest": "9" } },
-      { "name": "doubled", "skill": "logic", "expect": { "largest": "18" } },
-      { "name": "ended", "skill": "checks", "end_input_at": "second" }
+      { "name": "doubled", "skill": "logic", "expect": { "largest": "18" } }
     ]
   }
   `

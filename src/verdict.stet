@@ -143,7 +143,7 @@ fn Evidence.notes(self, case: Case, ending: Ending) -> List<Note> {
 
   if ending is :out_of_answers(value, is_same_question) {
     note = @extra_question_note(value, is_same_question, not case.expected.is_empty())
-    doubts = @doubts_on_choices(case)
+    doubts = @unclear_results(case)
     match note.outcome {
       :earned => notes.push(note)
       :held => return notes + [note] + doubts
@@ -250,13 +250,15 @@ fn Evidence.extra_question_note(
   at_end(:held, "it seemed to ask for {value} again, but did it mean something else?")
 }
 
-// The notes that hold the case's choices, if the program printed anything after its last answer.
-fn Evidence.doubts_on_choices(self, case: Case) -> List<Note> {
+// The notes that hold a choice or a denied comparison, if the program printed anything after its
+// last answer.
+fn Evidence.unclear_results(self, case: Case) -> List<Note> {
   var doubts = List<Note>()
   if @last_own_line() is none { return doubts }
   for name, expected in case.expected {
-    if expected is :choice(_) {
-      doubts.append(@result_notes(name, expected).filter(note => note.outcome is :held))
+    for note in @result_notes(name, expected) {
+      is_denial = @stated.any(statement => note.at == statement.at and statement.stance is :denied)
+      if note.outcome is :held and (expected is :choice(_) or is_denial) { doubts.push(note) }
     }
   }
 

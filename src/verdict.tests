@@ -300,6 +300,12 @@ test "a comparison that's denied is neither earned nor lost" (pick: u8, is_backw
   expect judged.outcome == :held and is_quoted(judged, denied.replace("\n", " "))
 }
 
+test "a denied comparison is held before another round, even if it reads like a complaint" {
+  line = "3 {denials[each(0..denials.size)]} be larger than 9"
+  judged = compared("typed", "{line}\nFirst?|")
+  expect judged.outcome == :held and is_quoted(judged, line)
+}
+
 fn after_1900(reply: Str, ending: Ending) -> Outcome {
   verdict_in(leap_year(), "common", "Welcome\nYear?|{reply}", ending).outcome
 }
