@@ -15,6 +15,11 @@ pub data Exercise {
   limits: Limits,
 }
 
+// Whether just one of the results is a number, which then needs no label.
+pub fn Exercise.has_one_number(self) -> Bool {
+  @results.count((_, kind) => kind.choices.is_empty()) == 1
+}
+
 // How to start a submission that has exactly one file whose name matches `file`.
 pub data RunRule is Json { file: Name, command: CommandWords }
 

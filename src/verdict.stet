@@ -142,7 +142,7 @@ fn Evidence.notes(self, case: Case, ending: Ending) -> List<Note> {
   }
 
   if ending is :out_of_answers(value, is_same_question) {
-    note = @extra_question_note(value, is_same_question, not case.expected.is_empty())
+    note = @extra_question_note(case, value, is_same_question)
     doubts = @unclear_results(case)
     match note.outcome {
       :earned => notes.push(note)
@@ -222,17 +222,19 @@ fn Evidence.handling_of(self, at: Size, value: Str, ending: Ending) -> Handling 
 }
 
 // The program wanted a value once more than the case has answers for it.
-fn Evidence.extra_question_note(
-  self,
-  value: Str,
-  is_same_question: Bool,
-  expects_results: Bool,
-) -> Note {
+fn Evidence.extra_question_note(self, case: Case, value: Str, is_same_question: Bool) -> Note {
   last = @events.find_last_where(event => event is :answer(_))
     else panic("answers run out only after one was given")
   reaction = @reaction(last + 1, @events.size)
-  if reaction.has_result {
+  possible = @possible_results(last)
+  if reaction.has_result or possible.any(statement => @is_sure_result(statement, case)) {
     return at_end(:earned, "it began another round, and was stopped")
+  }
+
+  // With nothing to compare it to, "Sorry, the tip is 12" reads like "Sorry, tips stop at 12".
+  expects_results = not case.expected.is_empty()
+  if reaction.has_complaint and not expects_results and possible.last() is some(statement) {
+    return @unclear_note(statement.at, "it seemed to ask for {value} again")
   }
 
   // With no result expected, no other note would show the teacher a choice in other words.
@@ -243,11 +245,48 @@ fn Evidence.extra_question_note(
     return @unclear_note(at, "it seemed to ask for {value} again")
   }
 
-  if reaction.has_complaint or (is_same_question and not reaction.has_other_number) {
+  has_right_answer = possible.any(statement => {
+    statement.stance is :plain
+      and case.expected.any((name, expected) => results.agrees(statement, name, expected))
+  })
+
+  is_refusal = reaction.has_complaint or (is_same_question and not reaction.has_other_number)
+  if is_refusal and not has_right_answer {
     return at_end(:lost, "it asked for {value} again, after a valid answer")
   }
 
   at_end(:held, "it seemed to ask for {value} again, but did it mean something else?")
+}
+
+// What was stated after an answer that may be a result, even in a line that reads like a complaint.
+// But a complaint that the program also made of a bad answer is only that.
+fn Evidence.possible_results(self, answer_at: Size) -> List<Statement> {
+  refusals = replies_to_bad_answers(@events)
+  @stated.filter(statement => {
+    statement.at > answer_at
+      and statement.label is :result(_) | :unlabeled
+      and not (@events[statement.at] is :output(line) and refusals.has(line))
+  })
+}
+
+fn replies_to_bad_answers(events: [Event]) -> Set<Text> {
+  var lines = Set<Text>(), was_bad = false
+  for event in events {
+    if event is :answer(answer) { was_bad = answer.is_bad }
+    if was_bad and event is :output(line) { lines.add(line) }
+  }
+
+  lines
+}
+
+// A plain choice is a result whatever else its line says, as in "Sorry, 1900 is not a leap year",
+// and so is a number that's right.
+fn Evidence.is_sure_result(self, statement: Statement, case: Case) -> Bool {
+  if statement.stance is not :plain { return false }
+  statement.said is :choice(..) or case.expected.any((name, expected) => {
+    is_labeled = statement.label is :result(label) and label == name
+    results.agrees(statement, name, expected) and (is_labeled or @lesson.has_one_number())
+  })
 }
 
 // The notes that hold a choice or a denied comparison, if the program printed anything after its
@@ -305,9 +344,8 @@ fn Evidence.result_notes(self, name: Str, expected: Expected) -> List<Note> {
   }
 
   goal = "{name} should be {wanted}"
-  is_only = @lesson.results.count((_, kind) => kind.choices.is_empty()) == 1
   var unclear_lines = List<Size>()
-  match results.find(@stated, name, expected, is_only) {
+  match results.find(@stated, name, expected, @lesson.has_one_number()) {
     :right(found) => return [Note { at: found.at, outcome: :earned, text: "{name} is right" }]
     :wrong(found) =>
       return [Note { at: found.at, outcome: :lost, text: "{goal}, not {shown(found.said)}" }]

@@ -89,6 +89,17 @@ expect_quoted("yesno.sh", "held held", "No")
 for student in ["crash.sh", "pause.sh", "silent.sh"]:
     expect(student, "lost lost")
 
+# "Sorry" is also how a program turns an answer down, and these two ask for a year again.
+grade_anew(
+    {
+        "sorry.sh": "while :; do" + says("$y is a leap year", "Sorry, $y is not a leap year") + "done",
+        "wrong.sh": "while :; do" + says("$y is a leap year", "Sorry, $y is a leap year") + "done",
+    },
+    **leap_year(),
+)
+expect("sorry.sh", "earned earned", "it began another round")
+expect("wrong.sh", "earned lost", "kind should be common, not leap")
+
 
 def compares(last_line):
     return f"""

@@ -1,0 +1,140 @@
+// Stand-in students whose programs react to what's typed. They differ in their wording, the order
+// of their questions and their habits, and none of that may change their marks.
+import ./conversation { Conversation, Reply }
+import ./exercise { Case, Exercise }
+import ./samples
+import ./transcript { Ending }
+import ./verdict { Outcome, judge }
+
+// A program's terminal, with the grader at its keyboard.
+type Terminal {
+  lesson: Exercise,
+  case: Case,
+  talk: Conversation,
+  echo: Text = "",
+  output: Text = "",
+  stopped: Ending? = none,
+}
+
+fn Terminal.print(edit self, line: Str) { @output.add("{line}\r\n") }
+
+fn Terminal.reply(edit self) -> Reply {
+  Reply {
+    echo: replace(edit @echo, "").into_bytes(),
+    output: replace(edit @output, "").into_bytes(),
+  }
+}
+
+// Returns none at the end of input, or if the grader stops the program.
+fn Terminal.ask(edit self, prompt: Str) -> Text? {
+  @output.add(prompt)
+  reply = @reply()
+  match @talk.respond(@lesson, @case, reply) {
+    :type_line(text) => {
+      @echo = "{text}\r\n"
+      return text
+    }
+    :end_input => {}
+    :stop(ending) => @stopped = ending
+  }
+
+  none
+}
+
+table AtBadAnswer   | is_at_once: Bool {
+  asks_again        | true
+  starts_over       | true
+  quits             | true
+  starts_over_later | false
+  quits_later       | false
+}
+
+type Afterward = ends | pauses | offers_more | goes_round
+
+data Student { order: List<Text>, at_bad_answer: AtBadAnswer, afterward: Afterward }
+
+// Returns the answers once they're all valid, or none if the program is to end.
+fn Student.ask_all(self, edit terminal: Terminal) -> Map<Text, F64>? {
+  var answers = Map<Text, F64>(), at = 0
+  loop {
+    value = @order[at]
+    typed = try terminal.ask("{value}? ")
+    at += 1
+    if typed.to_float() is some(number) and number > 0.0 { answers[value] = number }
+    if answers.size == @order.size { return answers }
+    if answers.size == at or (at < @order.size and not @at_bad_answer.is_at_once) { continue }
+
+    terminal.print("That's invalid.")
+    match @at_bad_answer {
+      :asks_again => at -= 1
+      :starts_over | :starts_over_later => {
+        answers.clear()
+        at = 0
+      }
+      :quits | :quits_later => return none
+    }
+  }
+}
+
+fn Student.run(self, edit terminal: Terminal, results: fn(Map<Text, F64>) -> Text) {
+  loop {
+    answers = @ask_all(edit terminal) else return
+    terminal.print(results(answers))
+    match @afterward {
+      :ends => {}
+      :pauses => _ = terminal.ask("Press Enter to leave")
+      :offers_more => if terminal.ask("Once more? (y/n)") == "y" { continue }
+      :goes_round => continue
+    }
+
+    return
+  }
+}
+
+fn Student.outcomes(self, lesson: Exercise, results: fn(Map<Text, F64>) -> Text) -> List<Outcome> {
+  lesson.cases.map(case => {
+    var terminal = Terminal { lesson, case, talk: Conversation.new("ann") }
+    @run(edit terminal, results)
+    reply = terminal.reply()
+    judge(lesson, case, terminal.talk.finish(reply, terminal.stopped else :exited(0))).outcome
+  })
+}
+
+fn each_student(take order: List<Text>) -> Student {
+  Student { order, at_bad_answer: each(AtBadAnswer.all), afterward: each(Afterward.all) }
+}
+
+// Each of these but the first has a word that programs also use to turn an answer down.
+fn each_remark() -> Text { each("", "Sorry, ", "Bad luck! ", "Oops: ") }
+
+const years_json = `
+  {
+    "title": "Leap year",
+    "run": [{ "file": "*", "command": ["sh", "{file}"] }],
+    "values": {
+      "year": { "words": ["year"], "answer": "1900" },
+      "again": { "words": ["once more"], "answer": "n" }
+    },
+    "results": {
+      "kind": { "choices": { "leap": ["leap year"], "common": ["not a leap year"] } }
+    },
+    "cases": [
+      { "name": "common", "skill": "logic", "expect": { "kind": "common" } },
+      { "name": "leap", "skill": "logic", "answers": { "year": "2024" }, "expect": { "kind": "leap" } },
+      { "name": "bad", "skill": "checks", "bad": { "year": "soon" } },
+      { "name": "ended", "skill": "checks", "end_input_at": "year" }
+    ]
+  }
+  `
+
+test "a remark before a choice changes no marks, whether the choice is right or backward" {
+  remark = each_remark()
+  is_right = each(true, false)
+  outcomes = each_student(["year"]).outcomes(samples.parsed(years_json), answers => {
+    is_leap = (answers["year"] == 2024.0) == is_right
+    "{remark}{answers["year"]} is {if is_leap { "" } else { "not " }}a leap year"
+  })
+
+  logic: Outcome = if is_right { :earned } else { :lost }
+  expect outcomes == [logic, logic, :earned, :earned]
+}
