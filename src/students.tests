@@ -138,3 +138,49 @@ test "a remark before a choice changes no marks, whether the choice is right or 
   logic: Outcome = if is_right { :earned } else { :lost }
   expect outcomes == [logic, logic, :earned, :earned]
 }
+
+fn each_order(values: [Text]) -> List<Text> {
+  var left = copy values, order = List<Text>()
+  while not left.is_empty() { order.push(left.remove(each(0..left.size))) }
+  order
+}
+
+// The tip exercise, with a case that has two bad answers and expects results after them.
+fn tip() -> Exercise {
+  both = `{"name": "both", "skill": "bad answers", "bad": {"bill": "lots", "percent": "-1"}, `
+    + `"expect": {"tip": "12", "share": "23"}},`
+  samples.parsed(samples.tip_json().replace(`"cases": [`, `"cases": [` + both))
+}
+
+fn tip_results(answers: Map<Text, F64>, error: F64) -> Text {
+  gratuity = answers["bill"] * answers["percent"] / 100.0 + error
+  share = (answers["bill"] + gratuity) / answers["people"]
+  "Tip: {gratuity.to_fixed(2)}\r\nEach pays {share.to_fixed(2)}"
+}
+
+test "a right program earns every case, whatever its order and its habits" {
+  student = each_student(each_order(["bill", "percent", "people"]))
+  expect student.outcomes(tip(), answers => tip_results(answers, 0.0)) == List.filled(6, :earned)
+}
+
+test "wrong arithmetic costs the cases that check it, and no others" {
+  student = each_student(each_order(["bill", "percent", "people"]))
+  both: Outcome = if student.at_bad_answer is :quits | :quits_later { :earned } else { :lost }
+  expect student.outcomes(tip(), answers => tip_results(answers, 1.0))
+    == [both, :lost, :lost, :earned, :earned, :earned]
+}
+
+test "a choice in other words is held after a bad answer, whatever the order" {
+  lesson = samples.parsed(
+    years_json
+      .replace(`"again":`, `"era": { "words": ["era"], "answer": "1" }, "again":`)
+      .replace(`"soon" }`, `"soon" }, "expect": { "kind": "common" }`)
+  )
+  student = Student {
+    order: each_order(["year", "era"]),
+    at_bad_answer: each(:asks_again, :starts_over, :starts_over_later),
+    afterward: each(:ends, :pauses, :goes_round),
+  }
+
+  expect student.outcomes(lesson, _ => "It's a normal one") == [:held, :held, :held, :earned]
+}

@@ -49,6 +49,7 @@ pub fn judge(lesson: Exercise, case: Case, record: Transcript) -> Verdict {
     lesson,
     events: record.events,
     stated: statements_in(lesson, record.events),
+    last_answer: last_answer_in(record),
   }.notes(case, record.ending)
 
   Verdict { outcome: worst(notes), notes }
@@ -121,7 +122,30 @@ fn crash_in(events: [Event], code: Int) -> Note? {
   Note { at, outcome: :lost, text: "it crashed here" }
 }
 
-type Evidence { lesson: read Exercise, events: [Event], stated: List<Statement> }
+// Where the program got the last answer that it had to work with. The repeats that a bad answer
+// allows may run out partway through another round, and then that round's answers are left out.
+fn last_answer_in(record: Transcript) -> Size? {
+  for at, event in reverse record.events {
+    :answer(answer) = event else continue
+    is_next_round = record.ending is :out_of_answers(value, _)
+      and answer.value != value
+      and record.events[..at].any(
+        earlier => earlier is :answer(first)
+          and first.value == answer.value
+          and first.text == answer.text
+      )
+    if not is_next_round { return at }
+  }
+
+  none
+}
+
+type Evidence {
+  lesson: read Exercise,
+  events: [Event],
+  stated: List<Statement>,
+  last_answer: Size?,
+}
   claim every statement in @stated { is_from_program(statement, @events) }
 
 fn Evidence.notes(self, case: Case, ending: Ending) -> List<Note> {
@@ -223,8 +247,7 @@ fn Evidence.handling_of(self, at: Size, value: Str, ending: Ending) -> Handling 
 
 // The program wanted a value once more than the case has answers for it.
 fn Evidence.extra_question_note(self, case: Case, value: Str, is_same_question: Bool) -> Note {
-  last = @events.find_last_where(event => event is :answer(_))
-    else panic("answers run out only after one was given")
+  last = @last_answer else panic("answers run out only after one was given")
   reaction = @reaction(last + 1, @events.size)
   possible = @possible_results(last)
   if reaction.has_result or possible.any(statement => @is_sure_result(statement, case)) {
@@ -372,8 +395,7 @@ fn Evidence.result_notes(self, name: Str, expected: Expected) -> List<Note> {
 // The last line that the program printed after its last answer, or after the end of input if it got
 // no answer. Prompts and echoes are left out, and so is an answer that's only printed back.
 fn Evidence.last_own_line(self) -> Size? {
-  response = try (@events.find_last_where(event => event is :answer(_))
-    else @events.find_where(event => event is :end_of_input(_)))
+  response = try (@last_answer else @events.find_where(event => event is :end_of_input(_)))
   answers = @events.filter_map(event => if event is :answer(answer) { answer } else { none })
   at = try @events.find_last_where(event => {
     event is :output(line)
