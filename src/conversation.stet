@@ -52,7 +52,7 @@ pub fn Conversation.respond(edit self, lesson: Exercise, case: Case, reply: Repl
 
   match prompts.interpret(lesson, prompt) {
     :value(name) => @give(name, case, prompt)
-    :pause => @press_enter()
+    :pause(tied) => @press_enter(prompt.question, tied)
     :tie(names) => :stop(:unclear_prompt(prompt.question, names))
     :unknown => :stop(:unclear_prompt(prompt.question, []))
   }
@@ -70,9 +70,9 @@ fn Conversation.record(edit self, echo: [u8], lines: [Text], question_at: Size?)
   }
 }
 
-fn Conversation.press_enter(edit self) -> Move {
-  if @events.count(event => event is :enter) >= max_pauses { return :stop(:runaway(:pausing)) }
-  @events.push(:enter)
+fn Conversation.press_enter(edit self, question: Str, tied: [Text]) -> Move {
+  if @events.count(event => event is :enter(..)) >= max_pauses { return :stop(:runaway(:pausing)) }
+  @events.push(:enter(question, tied))
   :type_line("")
 }
 

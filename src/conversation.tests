@@ -4,7 +4,7 @@ fn typed_in(name: Str, script: Str) -> Text {
   play(tip(), name, script).events
     .filter_map(event => match event {
       :answer(answer) => answer.text
-      :enter => "Enter"
+      :enter(..) => "Enter"
       :end_of_input(_) => "^D"
       else => none
     })

@@ -10,7 +10,12 @@ pub data Prompt {
   has_complained: Bool,  // whether the program has complained since that answer
 }
 
-pub type Reading = value(Text) | pause | tie(List<Text>) | unknown
+pub type Reading =
+  | value(Text)
+  // `tied` is empty unless its words also fit several values equally well
+  | pause(tied: List<Text>)
+  | tie(List<Text>)
+  | unknown
 
 const fillers = Vocabulary.of([
   "enter", "type", "input", "it", "here", "please", "your", "answer", "choice", "value",
@@ -44,14 +49,17 @@ spec fn is_tied(scored: [Candidate]) -> Bool {
 pub fn interpret(lesson: Exercise, prompt: Prompt) -> Reading {
   // Only the teacher breaks a tie.
   claim if is_tied(candidates(lesson, prompt, :exact)) and ruling_on(lesson, prompt) is none {
-    if begins_as_pause(prompt.question) { result is :pause } else { result is :tie(_) }
+    if begins_as_pause(prompt.question) { result is :pause(_) } else { result is :tie(_) }
   }
 
   if ruling_on(lesson, prompt) is some(name) { return :value(name) }
-  if begins_as_pause(prompt.question) { return :pause }
-  if best_fit(candidates(lesson, prompt, :exact)) is some(reading) { return reading }
-  if pauses.appears_in(prompt.question) { return :pause }
-  if best_fit(candidates(lesson, prompt, :one_typo)) is some(reading) { return reading }
+  exact = best_fit(candidates(lesson, prompt, :exact))
+  fit = exact else best_fit(candidates(lesson, prompt, :one_typo))
+  if begins_as_pause(prompt.question) or (exact is none and pauses.appears_in(prompt.question)) {
+    return :pause(if fit is some(:tie(names)) { names } else { [] })
+  }
+
+  if fit is some(reading) { return reading }
   if prompt.has_complained and prompt.bad_value is some(name) { return :value(name) }
   :unknown
 }

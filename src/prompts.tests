@@ -7,19 +7,20 @@ fn asking(question: Str) -> Prompt {
 fn reading_of(question: Str) -> Reading { interpret(samples.tip(), asking(question)) }
 
 test reading_of {
-  "What was the bill? $"               => :value("bill")
-  "COST OF MEAL:"                      => :value("bill")
-  "What percent tip on the bill?"      => :value("percent")
-  "How many are splitting the check?"  => :value("people")
-  "Number of poeple"                   => :value("people")
-  "Another tip? (y/n)"                 => :value("again")
-  "Bill (press Enter to quit):"        => :value("bill")
-  "Press Enter to see your tip"        => :pause
-  "Press Enter to skip, or type a tip" => :value("percent")
-  "All done, so hit any key."          => :pause
-  "How much tip on the bill?"          => :tie(["bill", "percent"])
-  "What's your name?"                  => :unknown
-  ""                                   => :unknown
+  "What was the bill? $"                => :value("bill")
+  "COST OF MEAL:"                       => :value("bill")
+  "What percent tip on the bill?"       => :value("percent")
+  "How many are splitting the check?"   => :value("people")
+  "Number of poeple"                    => :value("people")
+  "Another tip? (y/n)"                  => :value("again")
+  "Bill (press Enter to quit):"         => :value("bill")
+  "Press Enter to see your tip"         => :pause([])
+  "Press Enter to see the bill and tip" => :pause(["bill", "percent"])
+  "Press Enter to skip, or type a tip"  => :value("percent")
+  "All done, so hit any key."           => :pause([])
+  "How much tip on the bill?"           => :tie(["bill", "percent"])
+  "What's your name?"                   => :unknown
+  ""                                    => :unknown
 }
 
 fn after_bad_bill(question: Str, has_complained: Bool) -> Reading {
@@ -47,6 +48,7 @@ test "a word that's spelled right is never taken for a typo of another" {
   lesson = samples.parsed(samples.tip_json().replace("meal", "weight").replace("party", "height"))
   expect interpret(lesson, asking("Weight?")) == :value("bill")
   expect interpret(lesson, asking("Eight?")) == :tie(["bill", "people"])
+  expect interpret(lesson, asking("Eight? Then press Enter")) == :pause(["bill", "people"])
 }
 
 test "the question is the last line that says something" {

@@ -124,7 +124,7 @@ fn describe(event: Event) -> Text? {
     :output(line) | :prompt(line) => "  | {unicode.truncate(line, screen.columns)}"
     :answer(answer) =>
       "  > {answer.text}   [{if answer.is_bad { "bad " } else { "" }}{answer.value}]"
-    :enter => "  > [Enter]"
+    :enter(..) => "  > [Enter]"
     :end_of_input(value) => "  > [end of input, in place of {value}]"
     :echo(_) => none
   }

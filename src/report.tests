@@ -59,3 +59,14 @@ test "a student's name can't act on a terminal or run in a spreadsheet" {
 
   expect spreadsheet(tip(), class).contains("'=")
 }
+
+test "the teacher sees a tied prompt that got Enter, and what went wrong after it" {
+  script = "Bill?|People?|Press Enter to confirm a tip on the bill:|Tip 0\nEach 23"
+  expect review([Graded { student: "ann", attempts: [attempt("round numbers", script)] }]) == """
+    ann: the prompt "Press Enter to confirm a tip on the bill:" fits bill and percent equally well, and got only Enter
+      in: round numbers
+    ann: tip should be 12, not 0
+      in: round numbers
+
+    """
+}

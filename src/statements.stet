@@ -55,7 +55,7 @@ pub fn statements_in(lesson: Exercise, events: [Event]) -> List<Statement> {
           found.push(Statement { at, said, label: :doubtful, stance: :plain })
         }
       }
-      :echo(_) | :enter => {}
+      :echo(_) | :enter(..) => {}
     }
   }
 

@@ -7,8 +7,8 @@ pub type Event =
   | prompt(Text)  // a line of the question that it then waited at
   | echo(Text)    // what the terminal or a line editor showed of the grader's typing
   | answer(Answer)
-  | enter                      // Enter alone, to get past a pause
-  | end_of_input(value: Text)  // Ctrl-D in place of this value
+  | enter(question: Text, tied: List<Text>)  // Enter alone, at a pause that may also be a tie
+  | end_of_input(value: Text)                // Ctrl-D in place of this value
 
 pub data Answer { value: Text, text: Text, is_bad: Bool, question: Text }
 
@@ -33,7 +33,7 @@ pub table Runaway | description: Str {
 pub fn Event.printed(self) -> Str? {
   match self {
     :output(line) | :prompt(line) => line
-    :echo(_) | :answer(_) | :enter | :end_of_input(_) => none
+    :echo(_) | :answer(_) | :enter(..) | :end_of_input(_) => none
   }
 }
 
@@ -42,6 +42,6 @@ pub fn Event.responds_to(self, value: Str) -> Bool {
   match self {
     :answer(answer) => answer.value == value
     :end_of_input(wanted) => wanted == value
-    :output(_) | :prompt(_) | :echo(_) | :enter => false
+    :output(_) | :prompt(_) | :echo(_) | :enter(..) => false
   }
 }

@@ -26,7 +26,9 @@ spec fn is_printed(stated: [Statement], events: [Event], name: Str, expected: Ex
 
 pub fn judge(lesson: Exercise, case: Case, record: Transcript) -> Verdict {
   claim if record.ending is :unclear_prompt(..) | :not_graded(_) { result.outcome is :held }
-  claim if record.ending is :runaway(_) { result.outcome is :lost }
+  claim if record.ending is :runaway(_) and tied_pause_in(record.events) is none {
+    result.outcome is :lost
+  }
 
   // Every expected result has to be plainly stated in a line of the program's own, and not in an
   // echo. A program may quit at a bad answer, so those cases are left out.
@@ -41,18 +43,43 @@ pub fn judge(lesson: Exercise, case: Case, record: Transcript) -> Verdict {
   claim if result.outcome is :held { result.notes.any(note => note.outcome is :held) }
   claim if result.outcome is :earned { result.notes.all(note => note.outcome is :earned) }
 
-  if decided_by_ending(record) is some(note) {
-    return Verdict { outcome: note.outcome, notes: [note] }
+  notes = notes_on(lesson, case, record)
+
+  // Enter was only a guess at such a prompt, and whatever went wrong may have come of that.
+  if worst(notes) is :lost and tied_pause_in(record.events) is some(doubt) {
+    return Verdict { outcome: :held, notes: [doubt] + notes.map(note => excused(note)) }
   }
 
-  notes = Evidence {
+  Verdict { outcome: worst(notes), notes }
+}
+
+fn notes_on(lesson: Exercise, case: Case, record: Transcript) -> List<Note> {
+  if decided_by_ending(record) is some(note) { return [note] }
+  Evidence {
     lesson,
     events: record.events,
     stated: statements_in(lesson, record.events),
     last_answer: last_answer_in(record),
   }.notes(case, record.ending)
+}
 
-  Verdict { outcome: worst(notes), notes }
+// A note on the first prompt that got Enter, though it fit several values equally well.
+fn tied_pause_in(events: [Event]) -> Note? {
+  for at, event in events {
+    if event is :enter(question, tied) and not tied.is_empty() {
+      return Note {
+        at,
+        outcome: :held,
+        text: "{describe_unclear(question, tied)}, and got only Enter",
+      }
+    }
+  }
+
+  none
+}
+
+fn excused(note: Note) -> Note {
+  if note.outcome is :lost { Note { ..note, outcome: :held } } else { note }
 }
 
 fn worst(notes: [Note]) -> Outcome {

@@ -403,3 +403,19 @@ test "turning down a valid answer still loses, even in words that fit a result" 
   refusal = each("Invalid input for the leap year test", "The length must be under 5")
   expect after_year("bad", "{refusal}\nYear?|".repeat(3)) == :lost
 }
+
+fn after_tied_pause(reply: Str, ending: Ending) -> Outcome {
+  after_questions("Press Enter to get the tip on your bill|{reply}", ending)
+}
+
+test after_tied_pause {
+  "Tip 12\nEach 23", :exited(0)                    => :earned
+  "Tip 0\nEach 20", :exited(0)                     => :held
+  "Traceback (most recent call last):", :exited(1) => :held
+  "", :runaway(:computing)                         => :held
+  "Press Enter to get the tip on your bill|".repeat(200), :exited(0) => :held
+}
+
+test "a pause that fits only one value excuses nothing" {
+  expect after_questions("Press Enter to get the tip|Tip 0\nEach 20", :exited(0)) == :lost
+}
