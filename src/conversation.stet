@@ -29,6 +29,14 @@ pub fn Conversation.respond(edit self, lesson: Exercise, case: Case, reply: Repl
   // Nothing is typed at a tie, and the case ends in a way that holds its points.
   claim if prompts.interpret returned :tie(_) { result is :stop(:unclear_prompt(..)) }
 
+  // A tie that reads as a pause gets only Enter, and goes on the record.
+  claim every prompts.interpret(_, prompt) returned reading {
+    if reading is :pause(tied) {
+      result is :stop(:runaway(:pausing))
+        or (result == :type_line("") and @events.last() == :enter(prompt.question, tied))
+    }
+  }
+
   lines = printed_lines(reply.output)
   question_at = prompts.question_line(lesson, lines)
   @record(reply.echo, lines, question_at)

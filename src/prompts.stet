@@ -1,7 +1,7 @@
 // Works out which value a freely worded prompt asks for.
 import unicode
 import ./exercise { Exercise }
-import ./vocabulary { Candidate, Spelling, Vocabulary, leaders, leads, words_of }
+import ./vocabulary { Candidate, Spelling, Vocabulary, leaders, leads, leads_alone, words_of }
 
 pub data Prompt {
   student: Text,
@@ -46,10 +46,30 @@ spec fn is_tied(scored: [Candidate]) -> Bool {
   }
 }
 
+spec fn fits_nothing(scored: [Candidate]) -> Bool {
+  every candidate in scored { candidate.score <= 0 }
+}
+
 pub fn interpret(lesson: Exercise, prompt: Prompt) -> Reading {
-  // Only the teacher breaks a tie.
-  claim if is_tied(candidates(lesson, prompt, :exact)) and ruling_on(lesson, prompt) is none {
-    if begins_as_pause(prompt.question) { result is :pause(_) } else { result is :tie(_) }
+  // Typos count only if nothing fits exactly.
+  spec exactly = candidates(lesson, prompt, :exact)
+  spec scored = if fits_nothing(exactly) { candidates(lesson, prompt, :one_typo) } else { exactly }
+
+  // Only the teacher breaks a tie, and one that looks like a pause is still reported as a tie.
+  claim if is_tied(scored) and ruling_on(lesson, prompt) is none {
+    result is :tie(_) or (result is :pause(tied) and not tied.is_empty())
+  }
+
+  // A prompt that fits one value best asks for that one, unless it reads as a pause.
+  claim every at, candidate in scored {
+    if leads_alone(at, scored) and ruling_on(lesson, prompt) is none {
+      result == :value(candidate.name) or (result is :pause(tied) and tied.is_empty())
+    }
+  }
+
+  claim if result is :pause(_) {
+    begins_as_pause(prompt.question)
+      or (fits_nothing(exactly) and pauses.appears_in(prompt.question))
   }
 
   if ruling_on(lesson, prompt) is some(name) { return :value(name) }
@@ -79,6 +99,14 @@ fn begins_as_pause(question: Str) -> Bool {
 }
 
 fn candidates(lesson: Exercise, prompt: Prompt, spelling: Spelling) -> List<Candidate> {
+  // Every value is scored, and by its own words alone unless it was just given a bad answer.
+  claim result.size == lesson.values.size
+  claim every at, entry in lesson.values.entry_list() {
+    result[at].name == entry.key
+      and (prompt.bad_value == entry.key
+        or result[at].score == entry.value.score(words_of(prompt.question), spelling))
+  }
+
   words = words_of(prompt.question)
   lesson.values.map((name, wording) => {
     // After a bad answer, "Try again" asks for that value, and doesn't offer another round.
@@ -89,7 +117,11 @@ fn candidates(lesson: Exercise, prompt: Prompt, spelling: Spelling) -> List<Cand
 }
 
 fn best_fit(scored: [Candidate]) -> Reading? {
-  claim if is_tied(scored) { result is some(:tie(_)) }
+  claim if is_tied(scored) { result is some(:tie(tied)) and not tied.is_empty() }
+  claim every at, candidate in scored {
+    if leads_alone(at, scored) { result is some(:value(name)) and name == candidate.name }
+  }
+
   claim (result is none) == scored.all(candidate => candidate.score <= 0)
   claim if result is some(:value(name)) {
     every candidate in scored {

@@ -16,6 +16,10 @@ spec fn has_bad_answer(events: [Event]) -> Bool {
   any event in events { event is :answer(answer) and answer.is_bad }
 }
 
+spec fn has_tied_pause(events: [Event]) -> Bool {
+  any event in events { event is :enter(_, tied) and not tied.is_empty() }
+}
+
 spec fn is_printed(stated: [Statement], events: [Event], name: Str, expected: Expected) -> Bool {
   any statement in stated {
     events.get(statement.at) is some(:output(_))
@@ -26,8 +30,9 @@ spec fn is_printed(stated: [Statement], events: [Event], name: Str, expected: Ex
 
 pub fn judge(lesson: Exercise, case: Case, record: Transcript) -> Verdict {
   claim if record.ending is :unclear_prompt(..) | :not_graded(_) { result.outcome is :held }
-  claim if record.ending is :runaway(_) and tied_pause_in(record.events) is none {
-    result.outcome is :lost
+  claim if has_tied_pause(record.events) { result.outcome is not :lost }
+  claim if record.ending is :runaway(_) {
+    result.outcome == if has_tied_pause(record.events) { :held } else { :lost }
   }
 
   // Every expected result has to be plainly stated in a line of the program's own, and not in an

@@ -103,6 +103,12 @@ pub spec fn leads(candidate: Candidate, candidates: [Candidate]) -> Bool {
   candidate.score > 0 and every other in candidates { other.score <= candidate.score }
 }
 
+pub spec fn leads_alone(at: Int, candidates: [Candidate]) -> Bool {
+  candidates.get(at) is some(leader)
+    and leader.score > 0
+    and every other_at, other in candidates { other_at == at or other.score < leader.score }
+}
+
 // Returns the names that fit best: none if nothing fits at all, and several in a tie.
 pub fn leaders(candidates: [Candidate]) -> List<Text> {
   claim every name in result {
@@ -111,6 +117,10 @@ pub fn leaders(candidates: [Candidate]) -> List<Text> {
 
   claim every candidate in candidates {
     if leads(candidate, candidates) { result.has(candidate.name) }
+  }
+
+  claim every at, candidate in candidates {
+    if leads_alone(at, candidates) { result == [candidate.name] }
   }
 
   top = candidates.max_by(candidate => candidate.score) else return []
