@@ -8,24 +8,70 @@ import ./vocabulary { words_of }
 // What came back from the terminal since the last move, with the echo of that move set apart.
 pub data Reply { echo: List<u8> = [], output: List<u8> }
 
+// `received` came after `echo`. If it `is_echoing`, the rest of the current line is echo too.
+pub fn Reply.split(take echo: List<u8>, take received: List<u8>, is_echoing: Bool) -> Reply {
+  claim result.echo + result.output == echo + received
+  claim result.echo.starts_with(echo)
+  claim if is_echoing {
+    not result.echo[echo.size..].has('\n')
+      and (result.output.is_empty() or result.output[0] == '\n')
+  } else {
+    result.output == received
+  }
+
+  end = if is_echoing { received.find_or_end('\n') } else { 0 }
+  Reply { echo: echo + received[..end], output: received[end..] }
+}
+
+// When the terminal shows a line that was typed, the output is just what the program printed next.
+pub proof fn the_echo_is_split_off(typed: List<u8>, printed: List<u8>, received: List<u8>) {
+  require not typed.has('\n'), received == typed + ['\r', '\n'] + printed
+
+  claim Reply.split([], received, true).output == ['\n'] + printed
+}
+
 pub type Move = type_line(Text) | end_input | stop(Ending)
 
 // A program may pause, or ask for its remaining values after the end of input, but not forever.
 const max_pauses = 100
 const max_ends_of_input = 100
 
-pub type Conversation { student: Text, events: List<Event> = [], answers: List<Answer> = [] }
+pub type Conversation {
+  student: Text,
+  pub readonly events: List<Event> = [],
+  answers: List<Answer> = [],
+}
 
 pub fn Conversation.new(student: Str) -> Conversation { Conversation { student } }
 
+// Whether each of the program's lines among `events` is a line of `output`.
+pub spec fn are_lines_of(events: [Event], output: [u8]) -> Bool {
+  every event in events {
+    if event is :output(line) | :prompt(line) { screen.lines_of(output).has(line) }
+  }
+}
+
 // Records the last reply of a program that has ended or been stopped.
 pub fn Conversation.finish(take self, reply: Reply, take ending: Ending) -> Transcript {
+  claim result.ending == ending
+  claim @events.is_prefix_of(result.events)
+    and are_lines_of(result.events[@events.size..], reply.output)
+
   @record(reply.echo, printed_lines(reply.output), none)
+  Transcript { events: take @events, ending }
+}
+
+// Ends the conversation at a prompt that gets no response.
+pub fn Conversation.stop(take self, take ending: Ending) -> Transcript {
   Transcript { events: take @events, ending }
 }
 
 // Records the reply of a program that's now waiting for input, and returns the response to it.
 pub fn Conversation.respond(edit self, lesson: Exercise, case: Case, reply: Reply) -> Move {
+  // The echo is never recorded as a line of the program's.
+  claim (old @events).is_prefix_of(@events)
+    and are_lines_of(@events[(old @events).size..], reply.output)
+
   // Nothing is typed at a tie, and the case ends in a way that holds its points.
   claim if prompts.interpret returned :tie(_) { result is :stop(:unclear_prompt(..)) }
 

@@ -5,9 +5,10 @@ import ./conversation { Conversation }
 import ./exercise { Case, Exercise }
 import ./marks { Mark }
 import ./processes { Kernel }
+import ./screen
 import ./submissions { Submission, Unusable }
 import ./terminal { Session, Trouble }
-import ./transcript { Transcript }
+import ./transcript { Event, Transcript }
 import ./verdict { Note }
 
 pub data Attempt { name: Text, mark: Mark, record: Transcript, notes: List<Note> }
@@ -57,6 +58,14 @@ fn run_case(lesson: Exercise, case: Case, kernel: Kernel, class: Path, student: 
   })
 }
 
+spec fn are_all_heard(events: [Event]) -> Bool {
+  every event in events {
+    if event is :output(line) | :prompt(line) {
+      any Session.listen(_, _) returned heard { screen.lines_of(heard.0.output).has(line) }
+    }
+  }
+}
+
 fn converse(
   lesson: Exercise,
   case: Case,
@@ -64,14 +73,26 @@ fn converse(
   student: Str,
   edit session: Session,
 ) -> Transcript {
+  // Each line that's recorded as the program's is from a reply's output, and never from its echo.
+  claim if succeeds { are_all_heard(result.events) }
+
+  // Nothing more is typed once the conversation has stopped, and the case is judged by why it did.
+  claim before Session.type_line(_, _, text) {
+    last Conversation.respond returned :type_line(chosen) and chosen == text
+  }
+
+  claim if succeeds and last Conversation.respond returned :stop(why) { result.ending == why }
+
   var talk = Conversation.new(student)
   loop {
+    invariant are_all_heard(talk.events)
+
     (reply, ending) = session.listen(kernel)
     if ending is some(ended) { return talk.finish(reply, ended) }
     match talk.respond(lesson, case, reply) {
       :type_line(text) => session.type_line(kernel, text)
       :end_input => session.end_input()
-      :stop(early) => return talk.finish(conversation.Reply { output: [] }, early)
+      :stop(early) => return talk.stop(early)
     }
   }
 }

@@ -1,3 +1,4 @@
+import ./conversation { Conversation, Reply }
 import ./exercise { Exercise }
 import ./samples { case_named, largest, play, tip }
 import ./statements { statements_in }
@@ -58,4 +59,21 @@ test "a result may be one of several choices" {
   expect found(largest(), "kind", "kind", "Number?|1 is not prime", true) == "right"
   expect found(largest(), "kind", "kind", "Number?|1 is prime", true) == "wrong"
   expect found(largest(), "kind", "kind", "Number?|Maybe 5", true) == "missing"
+}
+
+test "an echo earns nothing, even if it's redrawn under the result's own label" {
+  lesson = largest()
+  case = case_named(lesson, "two")
+  var talk = Conversation.new("ann")
+  for _ in 0..2 {
+    _ = talk.respond(lesson, case, Reply { output: concat(["\nNumber? "]) })
+  }
+
+  // A line editor's echo comes before Enter, after it, or both.
+  shown = "\rLargest: 9"
+  cut = each(0..=shown.size)
+  reply = Reply.split(concat([shown[..cut]]), concat([shown[cut..], "\r\nBye"]), true)
+  events = talk.finish(reply, :exited(0)).events
+  expect events.last_items(2) == [:echo("Largest: 9"), :output("Bye")]
+  expect find(statements_in(lesson, events), "largest", case.expected["largest"], true) is :missing
 }

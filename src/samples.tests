@@ -31,7 +31,7 @@ pub fn play(lesson: Exercise, name: Str, script: Str, ending: Ending = :exited(0
     match talk.respond(lesson, case, Reply { echo, output: copy part.bytes }) {
       :type_line(text) => echo = concat([text, "\r\n"])
       :end_input => echo = []
-      :stop(early) => return talk.finish(Reply { output: [] }, early)
+      :stop(early) => return talk.stop(early)
     }
   }
 

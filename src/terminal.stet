@@ -69,9 +69,25 @@ pub fn Session.start(command: [Text], folder: Path, limits: Limits) -> Session {
 
 // Returns what the program printed until it next waited for input, or else how it ended.
 pub fn Session.listen(edit self, kernel: Kernel) -> (Reply, Ending?) {
+  // What was set apart as echo stays so, and the line that was being echoed is never output.
+  claim if succeeds {
+    result.0.echo.starts_with(old @echo)
+      and (not old @is_echoing or result.0.output.is_empty() or result.0.output[0] == '\n')
+      and any Reply.split(_, _, _) returned reply { reply == result.0 }
+  }
+
+  // Nothing is left over to be taken for part of the next reply.
+  claim if succeeds {
+    @received.is_empty() and @echo.is_empty() and not @is_echoing and not @is_waiting
+  }
+
   if not replace(edit @is_waiting, false) { @settle(kernel) }
-  if replace(edit @is_echoing, false) { @mark_as_echo(@received.find_or_end('\n')) }
-  (Reply { echo: replace(edit @echo, []), output: replace(edit @received, []) }, @ending)
+  reply = Reply.split(
+    replace(edit @echo, []),
+    replace(edit @received, []),
+    replace(edit @is_echoing, false),
+  )
+  (reply, @ending)
 }
 
 fn Session.mark_as_echo(edit self, count: Size) {
@@ -81,6 +97,29 @@ fn Session.mark_as_echo(edit self, count: Size) {
 
 // Types a line, and sets its echo apart from the program's own output.
 pub fn Session.type_line(edit self, kernel: Kernel, text: Str) {
+  // If the kernel is echoing, the line that comes back next is taken for echo.
+  claim if succeeds
+      and every Session.modes(_) returned modes { modes.has(:icanon) and modes.has(:echo) } {
+    @is_echoing
+  }
+
+  // If the program reads key by key and waits for Enter, all that it has printed by then is echo,
+  // and so is the rest of that line.
+  claim if succeeds and Session.settle called and not @is_waiting {
+    @received.is_empty() and @is_echoing == not @echo.is_empty()
+  }
+
+  claim if succeeds
+      and not text.is_empty()
+      and every Session.modes(_) returned modes { not modes.has(:icanon) } {
+    Session.settle called
+  }
+
+  // If it doesn't wait, the keys are set apart if they came back first.
+  claim if succeeds and @is_waiting and not old @is_waiting and @received.starts_with(text) {
+    @echo.ends_with(text)
+  }
+
   modes = @modes()
   if modes.has(:icanon) or text.is_empty() {
     // The kernel edits the line, and echoes it before the program can see it.
