@@ -3,7 +3,7 @@ import unicode
 import ./exercise { Exercise }
 import ./numbers { Number, numerals_in }
 import ./transcript { Answer, Event }
-import ./vocabulary { Candidate, Words, has_denying_word, leaders, words_of }
+import ./vocabulary { Candidate, Words, has_denying_word, is_unit_sign, leaders, words_of }
 
 // `at` is the position of the statement's line among the events.
 pub data Statement { at: Size, said: Said, label: Label, stance: Stance }
@@ -67,8 +67,7 @@ pub fn statements_in(lesson: Exercise, events: [Event]) -> List<Statement> {
 pub fn under_heading(earlier: [Event], line: Str) -> Text {
   some(:output(above)) = earlier.last() else return line
   is_heading = above.ends_with(":") and not line.chars.any(c => unicode.is_letter(c))
-  is_unfinished = above.words().last() is some(word) and word.equals_no_case_ascii("than")
-  if is_heading or is_unfinished { "{above} {line}" } else { line }
+  if is_heading or ends_in_than(above) { "{above} {line}" } else { line }
 }
 
 fn read_line(lesson: Exercise, line: Str, typed: [Answer]) -> List<Mention> {
@@ -139,13 +138,31 @@ fn read_numbers(lesson: Exercise, line: Str, typed: [Answer]) -> List<Mention> {
 
 // Whether the number after `lead` is the B of "than B", "than the number B" or "than the other, B".
 fn follows_than(lead: Str, follows_number: Bool, was_typed: Bool) -> Bool {
-  text = lead.trim_end().trim_suffix(",")
-  words = words_of(last_clause(text))
-  than_at = words.find_last_where(word => word == "than") else return false
+  if ends_in_than(lead) { return true }
+  text = without_openers(lead).trim_suffix(",")
+  if not words_of(last_clause(text)).has("than") { return false }
 
   // "Scores higher than average: 2" compares no numbers. It's only a label.
   has_subject = follows_number and clauses(text).size == 1
-  has_subject or was_typed or than_at == words.size - 1 or not text.ends_with(":")
+  has_subject or was_typed or not text.ends_with(":")
+}
+
+fn ends_in_than(text: Str) -> Bool {
+  words_of(text).last_where(word => not word.chars.all(c => is_unit_sign(c))) is some(word)
+    and word == "than"
+}
+
+// Leaves off the signs, brackets and quotes that belong to the number after `text`.
+fn without_openers(text: Str) -> Text {
+  var kept = copy text
+  while kept.pop() is some(c) {
+    if not is_unit_sign(c) and c is not ' ' | '(' | '[' | '"' | '\'' | '*' {
+      kept.push_char(c)
+      break
+    }
+  }
+
+  kept
 }
 
 const clause_ends: List<Text> = [". ", ", ", "; ", "! ", "? ", " and "]

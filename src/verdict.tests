@@ -419,3 +419,17 @@ test after_tied_pause {
 test "a pause that fits only one value excuses nothing" {
   expect after_questions("Press Enter to get the tip|Tip 0\nEach 20", :exited(0)) == :lost
 }
+
+// What may stand between a word and the number after it.
+const marks: List<Text> = [" ", ": ", ", ", "; ", ". ", "... ", " - ", " -> ", "\n", ":\n", ")\n"]
+const openers: List<Text> = ["", "$", "€ ", "(", "($", "'", "**"]
+
+test "no punctuation hides \"than\" from the number after it" {
+  gap = each(marks[each(0..marks.size)], " the other, ") + openers[each(0..openers.size)]
+  expect compared("doubled", "It is {each("less than", "less-than")}{gap}18").outcome == :held
+}
+
+test "a label with \"than\" in it is still a label, whatever opens its number" {
+  line = "Larger than usual: {openers[each(0..openers.size)]}18"
+  expect compared("doubled", line).outcome == :earned
+}
