@@ -1,9 +1,11 @@
 // Picks out what a program stated in its replies, and which result each statement is about.
 import unicode
-import ./exercise { Exercise }
-import ./numbers { Number, numerals_in }
+import ./exercise { Exercise, ResultKind }
+import ./numbers { Number, Numeral, numerals_in }
 import ./transcript { Answer, Event }
-import ./vocabulary { Candidate, Words, has_denying_word, is_unit_sign, leaders, words_of }
+import ./vocabulary {
+  Candidate, Words, has_denying_word, has_one_of, is_unit_sign, leaders, words_of,
+}
 
 // `at` is the position of the statement's line among the events.
 pub data Statement { at: Size, said: Said, label: Label, stance: Stance }
@@ -32,13 +34,59 @@ pub spec fn is_from_program(statement: Statement, events: [Event]) -> Bool {
   }
 }
 
+// Whether a line has a phrase of this choice's, and no denying word unless such a phrase has one.
+pub spec fn asserts_choice(lesson: Exercise, line: Str, result_name: Str, choice: Str) -> Bool {
+  opaque
+  lesson.results.get(result_name) is some(kind)
+    and kind.choices.get(choice) is some(wording)
+    and has_one_of(words_of(line), wording.phrases)
+    and (not has_denying_word(line) or has_one_of(words_of(line), wording.denials))
+}
+
+// Whether "than" is the last word before one of a line's numerals.
+spec fn is_after_than(line: Str, numerals: [Numeral], at: Int) -> Bool {
+  numerals.get(at) is some(numeral)
+    and line.slice(numerals.get(at - 1)?.end else 0, numeral.start) is some(lead)
+    and ends_in_than(lead)
+}
+
+// Whether a line has this number, other than right after "than".
+pub spec fn asserts_number(line: Str, number: Number?) -> Bool {
+  opaque
+  any at, numeral in numerals_in(line) {
+    identical(numeral.number, number) and not is_after_than(line, numerals_in(line), at)
+  }
+}
+
+pub spec fn asserts(lesson: Exercise, line: Str, said: Said) -> Bool {
+  opaque
+  match said {
+    :number(_, exact) => asserts_number(line, exact)
+    :choice(result_name, choice) => asserts_choice(lesson, line, result_name, choice)
+  }
+}
+
+// Whether the line of a plain statement bears it out.
+pub spec fn is_borne_out(statement: Statement, lesson: Exercise, events: [Event]) -> Bool {
+  if statement.stance is :plain and events.get(statement.at) is some(:output(line)) {
+    asserts(lesson, under_heading(events[..statement.at], line), statement.said)
+  } else {
+    true
+  }
+}
+
 // What's printed before the first response can't have been worked out from it, so it's left out.
 pub fn statements_in(lesson: Exercise, events: [Event]) -> List<Statement> {
   // Nothing is read from an echo, and nothing in a prompt can count as a result.
   claim every statement in result { is_from_program(statement, events) }
+  claim every statement in result { is_borne_out(statement, lesson, events) }
 
   var found = List<Statement>(), typed = List<Answer>(), has_responded = false
   for at, event in events {
+    invariant every statement in found {
+      is_from_program(statement, events) and is_borne_out(statement, lesson, events)
+    }
+
     match event {
       :answer(answer) => {
         typed.push(answer)
@@ -47,11 +95,19 @@ pub fn statements_in(lesson: Exercise, events: [Event]) -> List<Statement> {
       :end_of_input(_) => has_responded = true
       :output(line) => if has_responded {
         for (said, label, stance) in read_line(lesson, under_heading(events[..at], line), typed) {
+          invariant every statement in found {
+            is_from_program(statement, events) and is_borne_out(statement, lesson, events)
+          }
+
           found.push(Statement { at, said, label, stance })
         }
       }
       :prompt(line) => if has_responded {
         for (said, _, _) in read_line(lesson, line, typed) {
+          invariant every statement in found {
+            is_from_program(statement, events) and is_borne_out(statement, lesson, events)
+          }
+
           found.push(Statement { at, said, label: :doubtful, stance: :plain })
         }
       }
@@ -65,18 +121,29 @@ pub fn statements_in(lesson: Exercise, events: [Event]) -> List<Statement> {
 // Joins a line that has no words to the one above it, if that's a label such as "Each pays:". A
 // line that ends in "than" goes on in the next one too.
 pub fn under_heading(earlier: [Event], line: Str) -> Text {
+  // Only another line of the program's own is ever joined to it.
+  claim result == line or (earlier.last() is some(:output(above)) and result == "{above} {line}")
+
   some(:output(above)) = earlier.last() else return line
   is_heading = above.ends_with(":") and not line.chars.any(c => unicode.is_letter(c))
   if is_heading or ends_in_than(above) { "{above} {line}" } else { line }
 }
 
 fn read_line(lesson: Exercise, line: Str, typed: [Answer]) -> List<Mention> {
+  claim every mention in result {
+    if mention.2 is :plain { asserts(lesson, line, mention.0) }
+  }
+
   read_numbers(lesson, line, typed) + read_choices(lesson, line, typed)
 }
 
 // A number's label is the words before it in its clause, or failing that, the words after it. In
 // "A is larger than B", the words between the numbers come first, and they label A.
 fn read_numbers(lesson: Exercise, line: Str, typed: [Answer]) -> List<Mention> {
+  claim every mention in result {
+    mention.0 is :number(_, exact) and (mention.2 is not :plain or asserts_number(line, exact))
+  }
+
   numerals = numerals_in(line)
   first = numerals.first() else return []
   var found = List<Mention>()
@@ -218,21 +285,40 @@ fn outscores_values(lesson: Exercise, name: Str, words: [Text], repeated: [Answe
 
 // A line states the choice that it fits best, so "not a leap year" outweighs "leap year".
 fn read_choices(lesson: Exercise, line: Str, typed: [Answer]) -> List<Mention> {
-  words = words_of(line)
+  claim every mention in result { mention.2 is not :plain or asserts(lesson, line, mention.0) }
+
   var found = List<Mention>()
-  for name, kind in lesson.results {
-    scored =
-      kind.choices.map((choice, wording) => Candidate { name: choice, score: wording.score(words) })
-    best = leaders(scored)
-    for choice in best {
-      repeated = typed.filter(answer => kind.choices[choice].appears_in(answer.text))
-      is_clear = best.size == 1
-        and outscores_values(lesson, name, without_prompts(words, repeated), repeated)
-      label: Label = if is_clear { :result(name) } else { :doubtful }
-      is_denied = has_denying_word(line) and not kind.choices[choice].fits_by_denial(words)
-      found.push((:choice(name, choice), label, if is_denied { :denied } else { :plain }))
-    }
+  for name, _ in lesson.results { found.append(read_choice(lesson, name, line, typed)) }
+  found
+}
+
+fn read_choice(lesson: Exercise, name: Str, line: Str, typed: [Answer]) -> List<Mention> {
+  claim every mention in result {
+    mention.0 is :choice(about, choice)
+      and about == name
+      and (mention.2 is not :plain or asserts_choice(lesson, line, name, choice))
+  }
+
+  kind = lesson.results[name]
+  words = words_of(line)
+  best = leaders(choices_scored(kind, words))
+  var found = List<Mention>()
+  for choice in best {
+    repeated = typed.filter(answer => kind.choices[choice].appears_in(answer.text))
+    is_clear =
+      best.size == 1 and outscores_values(lesson, name, without_prompts(words, repeated), repeated)
+    label: Label = if is_clear { :result(name) } else { :doubtful }
+    is_denied = has_denying_word(line) and not kind.choices[choice].fits_by_denial(words)
+    found.push((:choice(name, choice), label, if is_denied { :denied } else { :plain }))
   }
 
   found
+}
+
+fn choices_scored(kind: ResultKind, words: [Text]) -> List<Candidate> {
+  claim every candidate in result {
+    kind.choices.get(candidate.name) is some(wording) and candidate.score == wording.score(words)
+  }
+
+  kind.choices.map((choice, wording) => Candidate { name: choice, score: wording.score(words) })
 }

@@ -1,7 +1,11 @@
 // Judges one case from its transcript, and from nothing else.
 import ./exercise { Case, Exercise, Expected }
+import ./numbers { numerals_in }
 import ./results
-import ./statements { Said, Statement, is_from_program, statements_in, under_heading }
+import ./statements {
+  Said, Statement, asserts_choice, asserts_number, is_borne_out, is_from_program, statements_in,
+  under_heading,
+}
 import ./transcript { Ending, Event, Transcript }
 
 // A held case waits for the teacher. Its points are neither earned nor lost.
@@ -20,12 +24,34 @@ spec fn has_tied_pause(events: [Event]) -> Bool {
   any event in events { event is :enter(_, tied) and not tied.is_empty() }
 }
 
-spec fn is_printed(stated: [Statement], events: [Event], name: Str, expected: Expected) -> Bool {
-  any statement in stated {
-    events.get(statement.at) is some(:output(_))
-      and statement.stance is :plain
-      and results.agrees(statement, name, expected)
+// Whether a line has the expected number other than right after "than", or has a phrase of the
+// expected choice and doesn't deny it.
+spec fn gives(lesson: Exercise, line: Str, name: Str, expected: Expected) -> Bool {
+  opaque
+  match expected {
+    :number(_, exact, tolerance) => any numeral in numerals_in(line) {
+      numeral.number is some(number)
+        and number.is_within(tolerance, exact)
+        and asserts_number(line, number)
+    }
+    :choice(wanted) => asserts_choice(lesson, line, name, wanted)
   }
+}
+
+spec fn is_given_at(
+  at: Int,
+  lesson: Exercise,
+  events: [Event],
+  name: Str,
+  expected: Expected,
+) -> Bool {
+  events.get(at) is some(:output(line))
+    and gives(lesson, under_heading(events[..at], line), name, expected)
+}
+
+spec fn is_printed(lesson: Exercise, events: [Event], name: Str, expected: Expected) -> Bool {
+  opaque
+  any at in 0..events.size { is_given_at(at, lesson, events, name, expected) }
 }
 
 pub fn judge(lesson: Exercise, case: Case, record: Transcript) -> Verdict {
@@ -38,9 +64,7 @@ pub fn judge(lesson: Exercise, case: Case, record: Transcript) -> Verdict {
   // Every expected result has to be plainly stated in a line of the program's own, and not in an
   // echo. A program may quit at a bad answer, so those cases are left out.
   claim if result.outcome is :earned and not has_bad_answer(record.events) {
-    every name, expected in case.expected {
-      is_printed(statements_in(lesson, record.events), record.events, name, expected)
-    }
+    every name, expected in case.expected { is_printed(lesson, record.events, name, expected) }
   }
 
   // A student is always told why.
@@ -59,6 +83,10 @@ pub fn judge(lesson: Exercise, case: Case, record: Transcript) -> Verdict {
 }
 
 fn notes_on(lesson: Exercise, case: Case, record: Transcript) -> List<Note> {
+  claim if result.all(note => note.outcome is :earned) and not has_bad_answer(record.events) {
+    every name, expected in case.expected { is_printed(lesson, record.events, name, expected) }
+  }
+
   if decided_by_ending(record) is some(note) { return [note] }
   Evidence {
     lesson,
@@ -179,10 +207,11 @@ type Evidence {
   last_answer: Size?,
 }
   claim every statement in @stated { is_from_program(statement, @events) }
+  claim every statement in @stated { is_borne_out(statement, @lesson, @events) }
 
 fn Evidence.notes(self, case: Case, ending: Ending) -> List<Note> {
   claim if result.all(note => note.outcome is :earned) and not has_bad_answer(@events) {
-    every name, expected in case.expected { is_printed(@stated, @events, name, expected) }
+    every name, expected in case.expected { is_printed(@lesson, @events, name, expected) }
   }
 
   var notes = List<Note>()
@@ -376,12 +405,14 @@ fn Evidence.end_of_input_note(self, value: Str, expects_results: Bool) -> Note {
 
 fn Evidence.result_notes(self, name: Str, expected: Expected) -> List<Note> {
   claim if result.all(note => note.outcome is :earned) {
-    is_printed(@stated, @events, name, expected)
+    is_printed(@lesson, @events, name, expected)
   }
 
-  // Credit for a result always points at a line of the program's own, and never at an echo.
+  // Credit for a result always points at a line of the program's own that gives it.
   claim every note in result {
-    if note.outcome is :earned { note.at is some(at) and @events.get(at) is some(:output(_)) }
+    if note.outcome is :earned {
+      note.at is some(at) and is_given_at(at, @lesson, @events, name, expected)
+    }
   }
 
   // A choice is lost only if the program plainly stated another, or printed nothing more.
@@ -401,7 +432,11 @@ fn Evidence.result_notes(self, name: Str, expected: Expected) -> List<Note> {
   goal = "{name} should be {wanted}"
   var unclear_lines = List<Size>()
   match results.find(@stated, name, expected, @lesson.has_one_number()) {
-    :right(found) => return [Note { at: found.at, outcome: :earned, text: "{name} is right" }]
+    :right(found) => {
+      prove is_given_at(found.at, @lesson, @events, name, expected)
+      prove is_printed(@lesson, @events, name, expected)
+      return [Note { at: found.at, outcome: :earned, text: "{name} is right" }]
+    }
     :wrong(found) =>
       return [Note { at: found.at, outcome: :lost, text: "{goal}, not {shown(found.said)}" }]
     :unsure(found) => {

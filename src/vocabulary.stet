@@ -30,16 +30,35 @@ fn end_word(edit words: Words, edit word: Text) {
 
 const denying_words: List<Text> = ["not", "no", "non", "never", "false", "cannot", "isnt"]
 
-// This can't use `words_of`, which drops the apostrophe that tells "won't" from "want".
 pub fn has_denying_word(text: Str) -> Bool {
+  claim result == any word in words_as_written(text) { is_denying(word) }
+
+  words_as_written(text).any(word => {
+    word.trim_chars("'").ends_with("n't") or denying_words.has(word.replace("'", ""))
+  })
+}
+
+// The list that README.md gives.
+spec fn is_denying(word: Str) -> Bool {
+  bare = word.replace("'", "")
+  bare == "not"
+    or bare == "no"
+    or bare == "non"
+    or bare == "never"
+    or bare == "false"
+    or bare == "cannot"
+    or bare == "isnt"
+    or word.trim_chars("'").ends_with("n't")
+}
+
+// This can't use `words_of`, which drops the apostrophe that tells "won't" from "want".
+fn words_as_written(text: Str) -> Words {
   var spaced = ""
   for c in text_search.fold(text).replace("’", "'").chars {
     spaced.push_char(if unicode.is_letter(c) or unicode.is_digit(c) or c == '\'' { c } else { ' ' })
   }
 
-  spaced.words().any(word => {
-    word.trim_chars("'").ends_with("n't") or denying_words.has(word.replace("'", ""))
-  })
+  spaced.words().map(word => "{word}")
 }
 
 pub type Spelling = exact | one_typo
@@ -75,11 +94,29 @@ fn has_phrase(words: [Text], phrase: [Text], spelling: Spelling) -> Bool {
   }
 }
 
+// Whether `words` has one of the phrases, word for word.
+pub spec fn has_one_of(words: [Text], phrases: [Words]) -> Bool {
+  any phrase in phrases {
+    any start in 0..=words.size - phrase.size {
+      every offset in 0..phrase.size { words[start + offset] == phrase[offset] }
+    }
+  }
+}
+
 // The phrases that stand for one thing. `denials` are those of them that have a denying word.
-pub type Vocabulary { phrases: List<Words>, denials: List<Words> }
+pub type Vocabulary { pub readonly phrases: List<Words>, pub readonly denials: List<Words> }
 
 // A phrase that's listed twice, even as a plural, still scores once.
 pub fn Vocabulary.of(phrases: [Text]) -> Vocabulary {
+  claim every phrase in phrases { result.phrases.has(words_of(phrase)) }
+  claim every words in result.phrases {
+    any phrase in phrases { words == words_of(phrase) }
+  }
+
+  claim every words in result.denials {
+    any phrase in phrases { words == words_of(phrase) and has_denying_word(phrase) }
+  }
+
   var distinct = List<Words>()
   for phrase in phrases { distinct.push_unique(words_of(phrase)) }
   denials = phrases.filter(phrase => has_denying_word(phrase)).map(phrase => words_of(phrase))
@@ -88,12 +125,16 @@ pub fn Vocabulary.of(phrases: [Text]) -> Vocabulary {
 
 // Each phrase that appears scores a point for each of its words.
 pub fn Vocabulary.score(self, words: [Text], spelling: Spelling = :exact) -> Int {
+  claim if spelling is :exact and result > 0 { has_one_of(words, @phrases) }
+
   @phrases.sum(phrase => if has_phrase(words, phrase, spelling) { phrase.size } else { 0 })
 }
 
 pub fn Vocabulary.appears_in(self, text: Str) -> Bool { @score(words_of(text)) > 0 }
 
 pub fn Vocabulary.fits_by_denial(self, words: [Text]) -> Bool {
+  claim result == has_one_of(words, @denials)
+
   @denials.any(phrase => has_phrase(words, phrase, :exact))
 }
 
