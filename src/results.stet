@@ -16,7 +16,7 @@ pub fn find(stated: [Statement], name: Str, expected: Expected, is_only: Bool) -
   claim if result is :right(statement) {
     stated.has(statement)
       and agrees(statement, name, expected)
-      and statement.label is :result(_) | :unlabeled
+      and (statement.label == :result(name) or (statement.label is :unlabeled and is_only))
       and statement.stance is :plain
   }
 

@@ -75,16 +75,39 @@ pub spec fn is_borne_out(statement: Statement, lesson: Exercise, events: [Event]
   }
 }
 
+spec fn is_bare_repeat(statement: Statement, events: [Event]) -> Bool {
+  statement.label is :unlabeled
+    and statement.said is :number(_, exact)
+    and any at, event in events {
+      at < statement.at and event is :answer(answer) and has_number(answer.text, exact)
+    }
+}
+
+spec fn is_labeled_or_new(mention: Mention, typed: [Answer]) -> Bool {
+  mention.1 is not :unlabeled
+    or (mention.0 is :number(_, exact)
+      and every answer in typed { not has_number(answer.text, exact) })
+}
+
 // What's printed before the first response can't have been worked out from it, so it's left out.
 pub fn statements_in(lesson: Exercise, events: [Event]) -> List<Statement> {
   // Nothing is read from an echo, and nothing in a prompt can count as a result.
   claim every statement in result { is_from_program(statement, events) }
   claim every statement in result { is_borne_out(statement, lesson, events) }
 
+  // A typed number that's printed back has to have a label to count.
+  claim every statement in result { not is_bare_repeat(statement, events) }
+
   var found = List<Statement>(), typed = List<Answer>(), has_responded = false
   for at, event in events {
+    invariant every earlier in events[..at] {
+      if earlier is :answer(answer) { typed.has(answer) }
+    }
+
     invariant every statement in found {
-      is_from_program(statement, events) and is_borne_out(statement, lesson, events)
+      is_from_program(statement, events)
+        and is_borne_out(statement, lesson, events)
+        and not is_bare_repeat(statement, events)
     }
 
     match event {
@@ -96,7 +119,9 @@ pub fn statements_in(lesson: Exercise, events: [Event]) -> List<Statement> {
       :output(line) => if has_responded {
         for (said, label, stance) in read_line(lesson, under_heading(events[..at], line), typed) {
           invariant every statement in found {
-            is_from_program(statement, events) and is_borne_out(statement, lesson, events)
+            is_from_program(statement, events)
+              and is_borne_out(statement, lesson, events)
+              and not is_bare_repeat(statement, events)
           }
 
           found.push(Statement { at, said, label, stance })
@@ -105,7 +130,9 @@ pub fn statements_in(lesson: Exercise, events: [Event]) -> List<Statement> {
       :prompt(line) => if has_responded {
         for (said, _, _) in read_line(lesson, line, typed) {
           invariant every statement in found {
-            is_from_program(statement, events) and is_borne_out(statement, lesson, events)
+            is_from_program(statement, events)
+              and is_borne_out(statement, lesson, events)
+              and not is_bare_repeat(statement, events)
           }
 
           found.push(Statement { at, said, label: :doubtful, stance: :plain })
@@ -134,6 +161,8 @@ fn read_line(lesson: Exercise, line: Str, typed: [Answer]) -> List<Mention> {
     if mention.2 is :plain { asserts(lesson, line, mention.0) }
   }
 
+  claim every mention in result { is_labeled_or_new(mention, typed) }
+
   read_numbers(lesson, line, typed) + read_choices(lesson, line, typed)
 }
 
@@ -143,6 +172,8 @@ fn read_numbers(lesson: Exercise, line: Str, typed: [Answer]) -> List<Mention> {
   claim every mention in result {
     mention.0 is :number(_, exact) and (mention.2 is not :plain or asserts_number(line, exact))
   }
+
+  claim every mention in result { is_labeled_or_new(mention, typed) }
 
   numerals = numerals_in(line)
   first = numerals.first() else return []
@@ -264,6 +295,12 @@ fn has_number(text: Str, number: Number?) -> Bool {
 // showing those again, so then the words of their prompts don't count toward a label, and it has to
 // fit a result better than it fits their values.
 fn label_of(lesson: Exercise, words: [Text], repeated: [Answer]) -> Label {
+  claim if result is :result(name) {
+    lesson.results.get(name) is some(kind)
+      and kind.choices.is_empty()
+      and has_one_of(without_prompts(words, repeated), kind.label.phrases)
+  }
+
   own = without_prompts(words, repeated)
   scored = lesson.results
     .filter((_, kind) => kind.choices.is_empty())
@@ -274,6 +311,10 @@ fn label_of(lesson: Exercise, words: [Text], repeated: [Answer]) -> Label {
 }
 
 fn without_prompts(words: [Text], repeated: [Answer]) -> Words {
+  claim every word in result {
+    words.has(word) and every answer in repeated { not words_of(answer.question).has(word) }
+  }
+
   asked = repeated.flat_map(answer => words_of(answer.question))
   words.filter(word => not asked.has(word))
 }
@@ -286,6 +327,7 @@ fn outscores_values(lesson: Exercise, name: Str, words: [Text], repeated: [Answe
 // A line states the choice that it fits best, so "not a leap year" outweighs "leap year".
 fn read_choices(lesson: Exercise, line: Str, typed: [Answer]) -> List<Mention> {
   claim every mention in result { mention.2 is not :plain or asserts(lesson, line, mention.0) }
+  claim every mention in result { mention.1 is not :unlabeled }
 
   var found = List<Mention>()
   for name, _ in lesson.results { found.append(read_choice(lesson, name, line, typed)) }
@@ -298,6 +340,8 @@ fn read_choice(lesson: Exercise, name: Str, line: Str, typed: [Answer]) -> List<
       and about == name
       and (mention.2 is not :plain or asserts_choice(lesson, line, name, choice))
   }
+
+  claim every mention in result { mention.1 == :result(name) or mention.1 is :doubtful }
 
   kind = lesson.results[name]
   words = words_of(line)

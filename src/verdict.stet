@@ -54,6 +54,22 @@ spec fn is_printed(lesson: Exercise, events: [Event], name: Str, expected: Expec
   any at in 0..events.size { is_given_at(at, lesson, events, name, expected) }
 }
 
+proof fn a_right_statement_is_printed(
+  found: Statement,
+  lesson: Exercise,
+  events: [Event],
+  name: Str,
+  expected: Expected,
+) {
+  require is_from_program(found, events), is_borne_out(found, lesson, events)
+  require found.label is not :doubtful,
+    found.stance is :plain,
+    results.agrees(found, name, expected)
+
+  claim is_given_at(found.at, lesson, events, name, expected)
+  claim is_printed(lesson, events, name, expected)
+}
+
 pub fn judge(lesson: Exercise, case: Case, record: Transcript) -> Verdict {
   claim if record.ending is :unclear_prompt(..) | :not_graded(_) { result.outcome is :held }
   claim if has_tied_pause(record.events) { result.outcome is not :lost }
@@ -433,8 +449,7 @@ fn Evidence.result_notes(self, name: Str, expected: Expected) -> List<Note> {
   var unclear_lines = List<Size>()
   match results.find(@stated, name, expected, @lesson.has_one_number()) {
     :right(found) => {
-      prove is_given_at(found.at, @lesson, @events, name, expected)
-      prove is_printed(@lesson, @events, name, expected)
+      proof a_right_statement_is_printed(found, @lesson, @events, name, expected)
       return [Note { at: found.at, outcome: :earned, text: "{name} is right" }]
     }
     :wrong(found) =>
