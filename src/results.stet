@@ -10,6 +10,29 @@ pub type Finding =
   | unclear(Statement)  // a line whose meaning the grader can't tell
   | missing
 
+// Whether the program's last word on a result is plain and right. That's the last statement about
+// it, or if there's none and it's the exercise's only number, the last number with no label.
+pub spec fn is_last_and_right(
+  stated: [Statement],
+  name: Str,
+  expected: Expected,
+  is_only: Bool,
+) -> Bool {
+  any at, statement in stated {
+    statement.stance is :plain
+      and agrees(statement, name, expected)
+      and if statement.label is :result(label) {
+        label == name and not stated[at + 1..].any(later => is_about(later, name))
+      } else {
+        statement.label is :unlabeled
+          and is_only
+          and expected is :number(..)
+          and not stated.any(other => is_about(other, name))
+          and not stated[at + 1..].any(later => later.label is :unlabeled)
+      }
+  }
+}
+
 // The last statement of a result is the one that counts, so printing many guesses earns nothing.
 // `is_only` says that the exercise has no other result that's a number, so that one needs no label.
 pub fn find(stated: [Statement], name: Str, expected: Expected, is_only: Bool) -> Finding {
@@ -19,6 +42,8 @@ pub fn find(stated: [Statement], name: Str, expected: Expected, is_only: Bool) -
       and (statement.label == :result(name) or (statement.label is :unlabeled and is_only))
       and statement.stance is :plain
   }
+
+  claim if is_last_and_right(stated, name, expected, is_only) { result is :right(_) }
 
   // A right answer that's plainly stated under the right label is never marked wrong or missing.
   claim if stated.any(statement => {

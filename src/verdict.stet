@@ -2,6 +2,7 @@
 import ./exercise { Case, Exercise, Expected }
 import ./numbers { numerals_in }
 import ./results
+import ./right_run { has_bad_answer, is_right_run }
 import ./statements {
   Said, Statement, asserts_choice, asserts_number, is_borne_out, is_from_program, statements_in,
   under_heading,
@@ -15,10 +16,6 @@ pub type Outcome = earned | lost | held
 pub data Note { at: Size?, outcome: Outcome, text: Text }
 
 pub data Verdict { outcome: Outcome, notes: List<Note> }
-
-spec fn has_bad_answer(events: [Event]) -> Bool {
-  any event in events { event is :answer(answer) and answer.is_bad }
-}
 
 spec fn has_tied_pause(events: [Event]) -> Bool {
   any event in events { event is :enter(_, tied) and not tied.is_empty() }
@@ -83,6 +80,17 @@ pub fn judge(lesson: Exercise, case: Case, record: Transcript) -> Verdict {
     every name, expected in case.expected { is_printed(lesson, record.events, name, expected) }
   }
 
+  // A right program earns its case.
+  claim if is_right_run(
+    lesson,
+    case,
+    record.events,
+    statements_in(lesson, record.events),
+    record.ending,
+  ) {
+    result.outcome is :earned
+  }
+
   // A student is always told why.
   claim if result.outcome is :lost { result.notes.any(note => note.outcome is :lost) }
   claim if result.outcome is :held { result.notes.any(note => note.outcome is :held) }
@@ -101,6 +109,16 @@ pub fn judge(lesson: Exercise, case: Case, record: Transcript) -> Verdict {
 fn notes_on(lesson: Exercise, case: Case, record: Transcript) -> List<Note> {
   claim if result.all(note => note.outcome is :earned) and not has_bad_answer(record.events) {
     every name, expected in case.expected { is_printed(lesson, record.events, name, expected) }
+  }
+
+  claim if is_right_run(
+    lesson,
+    case,
+    record.events,
+    statements_in(lesson, record.events),
+    record.ending,
+  ) {
+    result.all(note => note.outcome is :earned)
   }
 
   if decided_by_ending(record) is some(note) { return [note] }
@@ -201,6 +219,8 @@ fn crash_in(events: [Event], code: Int) -> Note? {
 // Where the program got the last answer that it had to work with. The repeats that a bad answer
 // allows may run out partway through another round, and then that round's answers are left out.
 fn last_answer_in(record: Transcript) -> Size? {
+  claim if result is some(at) { record.events.get(at) is some(:answer(_)) }
+
   for at, event in reverse record.events {
     :answer(answer) = event else continue
     is_next_round = record.ending is :out_of_answers(value, _)
@@ -224,10 +244,15 @@ type Evidence {
 }
   claim every statement in @stated { is_from_program(statement, @events) }
   claim every statement in @stated { is_borne_out(statement, @lesson, @events) }
+  claim if @last_answer is some(at) { @events.get(at) is some(:answer(_)) }
 
 fn Evidence.notes(self, case: Case, ending: Ending) -> List<Note> {
   claim if result.all(note => note.outcome is :earned) and not has_bad_answer(@events) {
     every name, expected in case.expected { is_printed(@lesson, @events, name, expected) }
+  }
+
+  claim if is_right_run(@lesson, case, @events, @stated, ending) {
+    result.all(note => note.outcome is :earned)
   }
 
   var notes = List<Note>()
@@ -275,6 +300,8 @@ data Reaction { has_complaint: Bool, has_result: Bool, has_other_number: Bool, i
 
 // Lines that are among `earlier` too aren't results either.
 fn Evidence.reaction(self, from: Size, to: Size, earlier: [Event] = []) -> Reaction {
+  claim if right_run.has_no_result(@stated, from - 1, to) { not result.has_result }
+
   familiar = Set.of(earlier.filter_map(event => event.printed()))
   var complaints = Set<Int>(), repeats = Set<Int>()
   for at in from..to {
@@ -304,6 +331,8 @@ table Handling | outcome: Outcome | description: Str {
 }
 
 fn Evidence.handling_of(self, at: Size, value: Str, ending: Ending) -> Handling {
+  claim if right_run.asks_again(at, value, @events, @stated) { result is :asked_again }
+
   next = @events[at + 1..].find_where(event => event.responds_to(value))
   end = if next is some(offset) { at + 1 + offset } else { @events.size }
 
@@ -324,6 +353,8 @@ fn Evidence.handling_of(self, at: Size, value: Str, ending: Ending) -> Handling 
 
 // The program wanted a value once more than the case has answers for it.
 fn Evidence.extra_question_note(self, case: Case, value: Str, is_same_question: Bool) -> Note {
+  claim if right_run.ends_with_result(case, @events, @stated) { result.outcome is :earned }
+
   last = @last_answer else panic("answers run out only after one was given")
   reaction = @reaction(last + 1, @events.size)
   possible = @possible_results(last)
@@ -370,6 +401,8 @@ fn Evidence.possible_results(self, answer_at: Size) -> List<Statement> {
 }
 
 fn replies_to_bad_answers(events: [Event]) -> Set<Text> {
+  claim has_bad_answer(events) or result.is_empty()
+
   var lines = Set<Text>(), was_bad = false
   for event in events {
     if event is :answer(answer) { was_bad = answer.is_bad }
@@ -405,6 +438,10 @@ fn Evidence.unclear_results(self, case: Case) -> List<Note> {
 }
 
 fn Evidence.end_of_input_note(self, value: Str, expects_results: Bool) -> Note {
+  claim if right_run.ends_cleanly(value, expects_results, @events, @stated) {
+    result.outcome is :earned
+  }
+
   at = @events.find_where(event => event is :end_of_input(wanted) and wanted == value)
     else return at_end(:lost, "it never asked for the {value} at which the input was to end")
   reaction = @reaction(at + 1, @events.size)
@@ -422,6 +459,10 @@ fn Evidence.end_of_input_note(self, value: Str, expects_results: Bool) -> Note {
 fn Evidence.result_notes(self, name: Str, expected: Expected) -> List<Note> {
   claim if result.all(note => note.outcome is :earned) {
     is_printed(@lesson, @events, name, expected)
+  }
+
+  claim if results.is_last_and_right(@stated, name, expected, @lesson.has_one_number()) {
+    result.all(note => note.outcome is :earned)
   }
 
   // Credit for a result always points at a line of the program's own that gives it.
