@@ -39,7 +39,7 @@ const max_ends_of_input = 100
 pub type Conversation {
   student: Text,
   pub readonly events: List<Event> = [],
-  answers: List<Answer> = [],
+  pub readonly answers: List<Answer> = [],
 }
 
 pub fn Conversation.new(student: Str) -> Conversation { Conversation { student } }
@@ -49,6 +49,11 @@ pub spec fn are_lines_of(events: [Event], output: [u8]) -> Bool {
   every event in events {
     if event is :output(line) | :prompt(line) { screen.lines_of(output).has(line) }
   }
+}
+
+spec fn next_planned(case: Case, value: Str, answers: [Answer]) -> Text? {
+  plan = case.plans.get(value) else return none
+  (plan.bad + plan.valid).get(answers.count(answer => answer.value == value))
 }
 
 // Records the last reply of a program that has ended or been stopped.
@@ -74,6 +79,14 @@ pub fn Conversation.respond(edit self, lesson: Exercise, case: Case, reply: Repl
 
   // Nothing is typed at a tie, and the case ends in a way that holds its points.
   claim if prompts.interpret returned :tie(_) { result is :stop(:unclear_prompt(..)) }
+
+  // What's typed depends only on the value that's asked for, and on how often that one has been
+  // answered. So the order of the questions changes none of the answers.
+  claim every prompts.interpret(_, _) returned reading {
+    if reading is :value(name) and next_planned(case, name, old @answers) is some(text) {
+      result == :type_line(text) and @answers.last()?.value == name
+    }
+  }
 
   // A tie that reads as a pause gets only Enter, and goes on the record.
   claim every prompts.interpret(_, prompt) returned reading {

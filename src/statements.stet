@@ -1,4 +1,5 @@
 // Picks out what a program stated in its replies, and which result each statement is about.
+
 import unicode
 import ./exercise { Exercise, ResultKind }
 import ./numbers { Number, Numeral, numerals_in }
@@ -98,51 +99,100 @@ pub fn statements_in(lesson: Exercise, events: [Event]) -> List<Statement> {
   // A typed number that's printed back has to have a label to count.
   claim every statement in result { not is_bare_repeat(statement, events) }
 
+  // No line after that is skipped, and each is read against the answers so far, sorted.
+  claim every at in 0..events.size {
+    if events[..at].any(event => event.is_response()) {
+      identical(
+        stated_at(result, at),
+        statements_at(lesson, events, at, answers_in(events[..at]).sorted()),
+      )
+    }
+  }
+
   var found = List<Statement>(), typed = List<Answer>(), has_responded = false
   for at, event in events {
+    invariant identical(typed, answers_in(events[..at]).sorted())
+    invariant has_responded == events[..at].any(earlier => earlier.is_response())
     invariant every earlier in events[..at] {
       if earlier is :answer(answer) { typed.has(answer) }
     }
 
     invariant every statement in found {
-      is_from_program(statement, events)
+      statement.at < at
+        and is_from_program(statement, events)
         and is_borne_out(statement, lesson, events)
         and not is_bare_repeat(statement, events)
     }
 
-    match event {
-      :answer(answer) => {
-        typed.push(answer)
-        has_responded = true
+    invariant every done in 0..at {
+      if events[..done].any(earlier => earlier.is_response()) {
+        identical(
+          stated_at(found, done),
+          statements_at(lesson, events, done, answers_in(events[..done]).sorted()),
+        )
       }
-      :end_of_input(_) => has_responded = true
-      :output(line) => if has_responded {
-        for (said, label, stance) in read_line(lesson, under_heading(events[..at], line), typed) {
-          invariant every statement in found {
-            is_from_program(statement, events)
-              and is_borne_out(statement, lesson, events)
-              and not is_bare_repeat(statement, events)
-          }
+    }
 
-          found.push(Statement { at, said, label, stance })
-        }
-      }
-      :prompt(line) => if has_responded {
-        for (said, _, _) in read_line(lesson, line, typed) {
-          invariant every statement in found {
-            is_from_program(statement, events)
-              and is_borne_out(statement, lesson, events)
-              and not is_bare_repeat(statement, events)
-          }
+    if has_responded { found.append(statements_at(lesson, events, at, typed)) }
+    if event.is_response() { has_responded = true }
 
-          found.push(Statement { at, said, label: :doubtful, stance: :plain })
-        }
-      }
-      :echo(_) | :enter(..) => {}
+    // They're kept sorted, so that the order of the questions can't affect how a line is read.
+    if event is :answer(answer) {
+      typed.push(answer)
+      typed.sort()
     }
   }
 
   found
+}
+
+spec fn answers_in(events: [Event]) -> List<Answer> {
+  events.filter_map(event => if event is :answer(answer) { answer } else { none })
+}
+
+spec fn stated_at(stated: [Statement], at: Int) -> List<Statement> {
+  stated.filter(statement => statement.at == at)
+}
+
+// The same line states the same things in two conversations that had the same answers before it, in
+// any order.
+pub proof fn the_order_of_questions_is_ignored(
+  lesson: Exercise,
+  a: [Event],
+  b: [Event],
+  at: Size,
+  line: Text,
+) {
+  require a.get(at) == :output(line), b.get(at) == :output(line)
+  require under_heading(a[..at], line) == under_heading(b[..at], line)
+  require is_permutation(answers_in(a[..at]), answers_in(b[..at]))
+  require a[..at].any(event => event.is_response()), b[..at].any(event => event.is_response())
+
+  claim if statements_in(lesson, a) returns in_a and statements_in(lesson, b) returns in_b {
+    identical(stated_at(in_a, at), stated_at(in_b, at))
+  }
+
+  prove identical(answers_in(a[..at]).sorted(), answers_in(b[..at]).sorted())
+
+  spec typed = answers_in(a[..at]).sorted()
+  prove identical(statements_at(lesson, a, at, typed), statements_at(lesson, b, at, typed))
+}
+
+fn statements_at(lesson: Exercise, events: [Event], at: Size, typed: [Answer]) -> List<Statement> {
+  claim every statement in result {
+    statement.at == at
+      and is_from_program(statement, events)
+      and is_borne_out(statement, lesson, events)
+      and is_labeled_or_new((statement.said, statement.label, statement.stance), typed)
+  }
+
+  match events[at] {
+    :output(line) => read_line(lesson, under_heading(events[..at], line), typed)
+      .map(((said, label, stance)) => Statement { at, said, label, stance })
+    :prompt(line) => read_line(lesson, line, typed)
+      .map(((said, _, _)) => Statement { at, said, label: :doubtful, stance: :plain })
+    :echo(_) | :answer(_) | :enter(..) | :end_of_input(_) => []
+  }
 }
 
 // Joins a line that has no words to the one above it, if that's a label such as "Each pays:". A
@@ -310,10 +360,12 @@ fn label_of(lesson: Exercise, words: [Text], repeated: [Answer]) -> Label {
   if outscores_values(lesson, name, own, repeated) { :result(name) } else { :doubtful }
 }
 
+spec fn was_asked(word: Str, answers: [Answer]) -> Bool {
+  any answer in answers { words_of(answer.question).has(word) }
+}
+
 fn without_prompts(words: [Text], repeated: [Answer]) -> Words {
-  claim every word in result {
-    words.has(word) and every answer in repeated { not words_of(answer.question).has(word) }
-  }
+  claim result == words.filter(word => not was_asked(word, repeated))
 
   asked = repeated.flat_map(answer => words_of(answer.question))
   words.filter(word => not asked.has(word))

@@ -11,6 +11,7 @@ pub type Event =
   | end_of_input(value: Text)                // Ctrl-D in place of this value
 
 pub data Answer { value: Text, text: Text, is_bad: Bool, question: Text }
+pub Answer is Ordered
 
 pub type Ending =
   | exited(code: Int)
@@ -36,6 +37,8 @@ pub fn Event.printed(self) -> Str? {
     :echo(_) | :answer(_) | :enter(..) | :end_of_input(_) => none
   }
 }
+
+pub fn Event.is_response(self) -> Bool { self is :answer(_) | :end_of_input(_) }
 
 // Whether the grader was responding to a request for this value.
 pub fn Event.responds_to(self, value: Str) -> Bool {
