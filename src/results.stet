@@ -87,8 +87,12 @@ pub fn find(stated: [Statement], name: Str, expected: Expected, is_only: Bool) -
   })
 
   if near_miss is some(statement) {
-    is_vague_choice = expected is :choice(_) and statement.label is :doubtful
-    if is_vague_choice or statement.stance is not :plain { return :unclear(statement) }
+    // A plain choice is in doubt only because of what came after it.
+    if expected is :choice(_) and statement.label is not :doubtful and last is some(later) {
+      return :unclear(later)
+    }
+
+    if expected is :choice(_) or statement.stance is not :plain { return :unclear(statement) }
     return :unsure(statement)
   }
 

@@ -433,3 +433,8 @@ test "a label with \"than\" in it is still a label, whatever opens its number" {
   line = "Larger than usual: {openers[each(0..openers.size)]}18"
   expect compared("doubled", line).outcome == :earned
 }
+
+test "a right choice that a later line seems to take back is held, and that line is quoted" {
+  judged = verdict_in(leap_year(), "common", "Year?|Not a leap year\nThe leap year checker is done")
+  expect judged.outcome == :held and is_quoted(judged, "The leap year checker is done")
+}
