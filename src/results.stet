@@ -33,6 +33,13 @@ pub spec fn is_last_and_right(
   }
 }
 
+pub spec fn is_last_and_denied(stated: [Statement], at: Int, name: Str) -> Bool {
+  stated.get(at) is some(statement)
+    and statement.stance is :denied
+    and is_about(statement, name)
+    and not stated[at + 1..].any(later => is_about(later, name))
+}
+
 // The last statement of a result is the one that counts, so printing many guesses earns nothing.
 // `is_only` says that the exercise has no other result that's a number, so that one needs no label.
 pub fn find(stated: [Statement], name: Str, expected: Expected, is_only: Bool) -> Finding {
@@ -54,11 +61,15 @@ pub fn find(stated: [Statement], name: Str, expected: Expected, is_only: Bool) -
 
   // A denial that's the last word on a result is held, whatever was expected.
   claim every at, statement in stated {
-    if statement.stance is :denied
-        and is_about(statement, name)
-        and not stated[at + 1..].any(later => is_about(later, name)) {
-      result is :unclear(_)
+    if is_last_and_denied(stated, at, name) {
+      result is :unclear(found) and found.at == statement.at
     }
+  }
+
+  // If nothing was stated about a choice, it's neither right nor wrong.
+  claim if expected is :choice(_) {
+    result is not :unsure(_)
+      and (stated.any(statement => is_about(statement, name)) or result is :unclear(_) | :missing)
   }
 
   labeled = stated.last_where(statement => is_about(statement, name))

@@ -13,6 +13,11 @@ pub type Event =
 pub data Answer { value: Text, text: Text, is_bad: Bool, question: Text }
 pub Answer is Ordered
 
+// Whether a line is only this answer, perhaps after its prompt.
+pub fn Answer.is_printed_back_in(self, line: Str) -> Bool {
+  line.trim().trim_prefix(@question).trim() == @text
+}
+
 pub type Ending =
   | exited(code: Int)
   | killed(signal: Int)

@@ -1,4 +1,5 @@
 // Judges one case from its transcript, and from nothing else.
+import ./doubts { ends_normally, has_no_plain_fault, is_last_own_line, leaves_in_doubt }
 import ./exercise { Case, Exercise, Expected }
 import ./numbers { numerals_in }
 import ./results
@@ -67,6 +68,55 @@ proof fn a_right_statement_is_printed(
   claim is_printed(lesson, events, name, expected)
 }
 
+// Whether a note holds the case, points at this line and quotes it.
+spec fn quotes(note: Note, at: Int, events: [Event]) -> Bool {
+  opaque
+  note.outcome is :held
+    and note.at is some(noted)
+    and noted == at
+    and events.get(at) is some(:output(line) | :prompt(line))
+    and note.text.contains(line)
+}
+
+spec fn quotes_doubts(
+  notes: [Note],
+  events: [Event],
+  stated: [Statement],
+  name: Str,
+  expected: Expected,
+) -> Bool {
+  every at in 0..events.size {
+    if leaves_in_doubt(at, events, stated, name, expected) {
+      notes.any(note => quotes(note, at, events))
+    }
+  }
+}
+
+// Whether nothing is lost, and each line that leaves a choice in doubt is quoted.
+spec fn shows_doubts(notes: [Note], case: Case, events: [Event], stated: [Statement]) -> Bool {
+  notes.all(note => note.outcome is not :lost) and every name, expected in case.expected {
+    quotes_doubts(notes, events, stated, name, expected)
+  }
+}
+
+spec fn has_doubt(case: Case, events: [Event], stated: [Statement]) -> Bool {
+  any name, expected in case.expected {
+    any at in 0..events.size { leaves_in_doubt(at, events, stated, name, expected) }
+  }
+}
+
+spec fn is_only_in_doubt(
+  lesson: Exercise,
+  case: Case,
+  events: [Event],
+  stated: [Statement],
+  ending: Ending,
+) -> Bool {
+  has_doubt(case, events, stated)
+    and has_no_plain_fault(lesson, case, events, stated)
+    and ends_normally(events, ending)
+}
+
 pub fn judge(lesson: Exercise, case: Case, record: Transcript) -> Verdict {
   claim if record.ending is :unclear_prompt(..) | :not_graded(_) { result.outcome is :held }
   claim if has_tied_pause(record.events) { result.outcome is not :lost }
@@ -89,6 +139,18 @@ pub fn judge(lesson: Exercise, case: Case, record: Transcript) -> Verdict {
     record.ending,
   ) {
     result.outcome is :earned
+  }
+
+  // If all that's amiss is a choice that can't be told, the case is held and the line is quoted.
+  claim if is_only_in_doubt(
+    lesson,
+    case,
+    record.events,
+    statements_in(lesson, record.events),
+    record.ending,
+  ) {
+    result.outcome is :held
+      and shows_doubts(result.notes, case, record.events, statements_in(lesson, record.events))
   }
 
   // A student is always told why.
@@ -119,6 +181,16 @@ fn notes_on(lesson: Exercise, case: Case, record: Transcript) -> List<Note> {
     record.ending,
   ) {
     result.all(note => note.outcome is :earned)
+  }
+
+  claim if is_only_in_doubt(
+    lesson,
+    case,
+    record.events,
+    statements_in(lesson, record.events),
+    record.ending,
+  ) {
+    shows_doubts(result, case, record.events, statements_in(lesson, record.events))
   }
 
   if decided_by_ending(record) is some(note) { return [note] }
@@ -220,6 +292,7 @@ fn crash_in(events: [Event], code: Int) -> Note? {
 // allows may run out partway through another round, and then that round's answers are left out.
 fn last_answer_in(record: Transcript) -> Size? {
   claim if result is some(at) { record.events.get(at) is some(:answer(_)) }
+  claim (result is none) == not record.events.any(event => event is :answer(_))
 
   for at, event in reverse record.events {
     :answer(answer) = event else continue
@@ -245,6 +318,7 @@ type Evidence {
   claim every statement in @stated { is_from_program(statement, @events) }
   claim every statement in @stated { is_borne_out(statement, @lesson, @events) }
   claim if @last_answer is some(at) { @events.get(at) is some(:answer(_)) }
+  claim (@last_answer is none) == not @events.any(event => event is :answer(_))
 
 fn Evidence.notes(self, case: Case, ending: Ending) -> List<Note> {
   claim if result.all(note => note.outcome is :earned) and not has_bad_answer(@events) {
@@ -255,8 +329,15 @@ fn Evidence.notes(self, case: Case, ending: Ending) -> List<Note> {
     result.all(note => note.outcome is :earned)
   }
 
+  claim if is_only_in_doubt(@lesson, case, @events, @stated, ending) {
+    shows_doubts(result, case, @events, @stated)
+  }
+
+  spec is_in_doubt = is_only_in_doubt(@lesson, case, @events, @stated, ending)
   var notes = List<Note>()
   for at, event in @events {
+    invariant not is_in_doubt or notes.all(note => note.outcome is not :lost)
+
     if event is :answer(answer) and answer.is_bad {
       handling = @handling_of(at, answer.value, ending)
       outcome = if handling is :quit and @lesson.must_ask_again { :lost } else { handling.outcome }
@@ -269,17 +350,27 @@ fn Evidence.notes(self, case: Case, ending: Ending) -> List<Note> {
 
   if ending is :out_of_answers(value, is_same_question) {
     note = @extra_question_note(case, value, is_same_question)
-    doubts = @unclear_results(case)
+    unclear = @unclear_results(case)
+    prove if is_in_doubt {
+      shows_doubts(unclear, case, @events, @stated) and not unclear.is_empty()
+    }
+
+    prove if is_in_doubt and note.outcome is :held {
+      shows_doubts(notes + [note] + unclear, case, @events, @stated)
+    }
+
     match note.outcome {
       :earned => notes.push(note)
-      :held => return notes + [note] + doubts
+      :held => return notes + [note] + unclear
 
       // A line in doubt may have been its result, and the question the start of another round.
-      :lost => if doubts.is_empty() { return notes + [note] }
+      :lost => if unclear.is_empty() { return notes + [note] }
     }
   }
 
   for value, plan in case.plans {
+    invariant not is_in_doubt or notes.all(note => note.outcome is not :lost)
+
     tried = @events.count(event => event is :answer(answer) and answer.value == value)
     if tried == 0 and not plan.bad.is_empty() {
       notes.push(at_end(:lost, "it never asked for {value}"))
@@ -290,7 +381,15 @@ fn Evidence.notes(self, case: Case, ending: Ending) -> List<Note> {
     }
   }
 
-  for name, expected in case.expected { notes.append(@result_notes(name, expected)) }
+  for name, expected in case.expected {
+    invariant not is_in_doubt or notes.all(note => note.outcome is not :lost)
+    invariant every done, wanted in case.expected {
+      _rest.has(done) or quotes_doubts(notes, @events, @stated, done, wanted)
+    }
+
+    notes.append(@result_notes(name, expected))
+  }
+
   notes
 }
 
@@ -425,16 +524,25 @@ fn Evidence.is_sure_result(self, statement: Statement, case: Case) -> Bool {
 // The notes that hold a choice or a denied comparison, if the program printed anything after its
 // last answer.
 fn Evidence.unclear_results(self, case: Case) -> List<Note> {
-  var doubts = List<Note>()
-  if @last_own_line() is none { return doubts }
-  for name, expected in case.expected {
-    for note in @result_notes(name, expected) {
-      is_denial = @stated.any(statement => note.at == statement.at and statement.stance is :denied)
-      if note.outcome is :held and (expected is :choice(_) or is_denial) { doubts.push(note) }
-    }
+  claim result.all(note => note.outcome is :held)
+  claim if any at in 0..@events.size { is_last_own_line(at, @events) } {
+    shows_doubts(result, case, @events, @stated)
   }
 
-  doubts
+  var unclear = List<Note>()
+  if @last_own_line() is none { return unclear }
+  for name, expected in case.expected {
+    invariant every done, wanted in case.expected {
+      _rest.has(done) or quotes_doubts(unclear, @events, @stated, done, wanted)
+    }
+
+    unclear.append(@result_notes(name, expected).filter(note => {
+      is_denial = @stated.any(statement => note.at == statement.at and statement.stance is :denied)
+      note.outcome is :held and (expected is :choice(_) or is_denial)
+    }))
+  }
+
+  unclear
 }
 
 fn Evidence.end_of_input_note(self, value: Str, expects_results: Bool) -> Note {
@@ -463,6 +571,19 @@ fn Evidence.result_notes(self, name: Str, expected: Expected) -> List<Note> {
 
   claim if results.is_last_and_right(@stated, name, expected, @lesson.has_one_number()) {
     result.all(note => note.outcome is :earned)
+  }
+
+  claim every at in 0..@events.size {
+    if leaves_in_doubt(at, @events, @stated, name, expected) {
+      result.all(note => note.outcome is :held) and result.any(note => quotes(note, at, @events))
+    }
+  }
+
+  // Whenever a choice is held, a line is quoted.
+  claim every note in result {
+    if expected is :choice(_) and note.outcome is :held {
+      note.at is some(at) and quotes(note, at, @events)
+    }
   }
 
   // Credit for a result always points at a line of the program's own that gives it.
@@ -518,11 +639,14 @@ fn Evidence.result_notes(self, name: Str, expected: Expected) -> List<Note> {
 // The last line that the program printed after its last answer, or after the end of input if it got
 // no answer. Prompts and echoes are left out, and so is an answer that's only printed back.
 fn Evidence.last_own_line(self) -> Size? {
+  claim every at in 0..@events.size {
+    if is_last_own_line(at, @events) { result == at }
+  }
+
   response = try (@last_answer else @events.find_where(event => event is :end_of_input(_)))
   answers = @events.filter_map(event => if event is :answer(answer) { answer } else { none })
   at = try @events.find_last_where(event => {
-    event is :output(line)
-      and not answers.any(answer => line.trim().trim_prefix(answer.question).trim() == answer.text)
+    event is :output(line) and not answers.any(answer => answer.is_printed_back_in(line))
   })
 
   if at > response { at } else { none }
@@ -530,6 +654,8 @@ fn Evidence.last_own_line(self) -> Size? {
 
 // The review list has no conversations, so the note itself quotes the line.
 fn Evidence.unclear_note(self, at: Size, context: Str) -> Note {
+  claim quotes(result, at, @events)
+
   line = @events[at].printed() else panic("only a printed line can be unclear")
   quoted = under_heading(@events[..at], line)
   Note { at, outcome: :held, text: "{context}, but what does \"{quoted}\" mean?" }
