@@ -15,6 +15,15 @@ pub data Attempt { name: Text, mark: Mark, record: Transcript, notes: List<Note>
 pub data Graded { student: Text, attempts: List<Attempt> }
 
 pub fn Attempt.judged(lesson: Exercise, case: Case, take record: Transcript) -> Attempt {
+  // The mark is the verdict's, for all of the case's points and under its own skill.
+  claim result.mark == Mark {
+    skill: case.skill,
+    points: case.points,
+    outcome: verdict.judge(lesson, case, record).outcome,
+  }
+
+  claim result.notes == verdict.judge(lesson, case, record).notes
+
   judged = verdict.judge(lesson, case, record)
   mark = Mark { skill: case.skill, points: case.points, outcome: judged.outcome }
   Attempt { name: case.name, mark, record, notes: judged.notes }
@@ -23,6 +32,15 @@ pub fn Attempt.judged(lesson: Exercise, case: Case, take record: Transcript) -> 
 pub fn Graded.marks(self) -> List<Mark> { @attempts.map(attempt => attempt.mark) }
 
 pub fn grade(lesson: Exercise, kernel: Kernel, class: Path, student: Str) -> Graded {
+  // Each case gets one mark, whatever became of the others.
+  claim if succeeds {
+    result.student == student
+      and result.attempts.size == lesson.cases.size
+      and every at, case in lesson.cases {
+        identical(result.attempts[at], Attempt.judged(lesson, case, result.attempts[at].record))
+      }
+  }
+
   attempts = lesson.cases.map(case => {
     record = run_case(lesson, case, kernel, class, student) catch e {
       why = match e {

@@ -65,12 +65,20 @@ fn run(options: Options) {
   io.write_stdout(report.summary(lesson, graded))
 }
 
+fn review_path(folder: Path) -> Path { "{folder}/review.txt" }
+
 fn save_reports(folder: Path, lesson: exercise.Exercise, class: [grading.Graded]) {
+  claim if succeeds {
+    any io.save(path, saved, _) returned _ {
+      path == review_path(folder) and saved == report.review(class).bytes
+    }
+  }
+
   for graded in class {
     io.save("{folder}/students/{graded.student}.txt", report.feedback(lesson, graded))
   }
 
-  io.save("{folder}/review.txt", report.review(class))
+  io.save(review_path(folder), report.review(class))
   io.save("{folder}/marks.csv", report.spreadsheet(lesson, class))
 }
 

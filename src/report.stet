@@ -44,22 +44,65 @@ pub fn spreadsheet(lesson: Exercise, class: [Graded]) -> Text {
 
 // What the teacher has to decide. A question that holds up several cases is listed once.
 pub fn review(class: [Graded]) -> Text {
-  var text = ""
-  for graded in class {
-    var cases_by_question = Map<Text, List<Text>>()
-    for attempt in graded.attempts.filter(each => each.mark.outcome is :held) {
-      for note in attempt.notes.filter(each => each.outcome is :held) {
-        cases_by_question.get_or_insert(note.text, []).push_unique(attempt.name)
-      }
-    }
+  // Each note that holds a case is there, under its student's name.
+  claim every graded in class { lists_questions(result, graded) }
 
-    for question, cases in cases_by_question {
-      text.add(line_of("{graded.student}: {question}"))
-      text.add(line_of("  in: {cases.join("; ")}"))
-    }
+  var text = ""
+  for at, graded in class {
+    invariant every done in class[..at] { lists_questions(text, done) }
+
+    text.add(questions_for(graded))
   }
 
   if text.is_empty() { "Nothing is held.\n" } else { text }
+}
+
+spec fn lists_questions(text: [u8], graded: Graded) -> Bool {
+  every attempt in graded.attempts {
+    every note in attempt.notes {
+      if attempt.mark.outcome is :held and note.outcome is :held {
+        text.contains(question_line(graded.student, note.text))
+      }
+    }
+  }
+}
+
+fn questions_for(graded: Graded) -> Text {
+  claim lists_questions(result, graded)
+
+  by_question = cases_by_question(graded.attempts)
+  var text = ""
+  for question, cases in by_question {
+    invariant every done, _ in by_question {
+      _rest.has(done) or text.contains(question_line(graded.student, done))
+    }
+
+    text.add(question_line(graded.student, question))
+    text.add(line_of("  in: {cases.join("; ")}"))
+  }
+
+  text
+}
+
+fn question_line(student: Str, question: Str) -> Text { line_of("{student}: {question}") }
+
+fn cases_by_question(attempts: [Attempt]) -> Map<Text, List<Text>> {
+  claim every attempt in attempts {
+    every note in attempt.notes {
+      if attempt.mark.outcome is :held and note.outcome is :held { result.has(note.text) }
+    }
+  }
+
+  var cases = Map<Text, List<Text>>()
+  for attempt in attempts {
+    for note in attempt.notes {
+      if attempt.mark.outcome is :held and note.outcome is :held {
+        cases.get_or_insert(note.text, []).push_unique(attempt.name)
+      }
+    }
+  }
+
+  cases
 }
 
 // One student's marks by skill, and each case's conversation with notes on it.
