@@ -31,8 +31,23 @@ pub type Reading = working | waiting | over(Ending)
 
 pub fn Meter.new(limits: Limits) -> Meter { Meter { limits } }
 
+spec fn Meter.is_within_limits(self, seen: Snapshot) -> Bool {
+  @output_bytes <= @limits.output_kilobytes * 1000
+    and seen.processes <= @limits.processes
+    and seen.memory_bytes <= @limits.memory_megabytes * 1_000_000
+    and seen.cpu + @slept <= Duration.from_seconds(@limits.seconds)
+}
+
 // Takes a look, the bytes of output since the last one, and the time between the two.
 pub fn Meter.record(edit self, seen: Snapshot, new_bytes: Size, interval: Duration) -> Reading {
+  // A program goes on only while it's within every limit, and is an endless loop only if it isn't.
+  claim if result is not :over(_) { @is_within_limits(seen) }
+  claim if result is :over(:runaway(_)) { not @is_within_limits(seen) }
+  claim @output_bytes == old @output_bytes + new_bytes
+
+  // It isn't charged for waiting for a CPU, however long its classmates keep it waiting.
+  claim if seen.is_busy and new_bytes == 0 { @slept == old @slept and @quiet == old @quiet }
+
   @elapsed += interval
   @output_bytes += new_bytes
 

@@ -7,7 +7,7 @@ import ./grading { Attempt, Graded }
 import ./marks { Tally, skills_of, tally, tally_skill }
 import ./screen
 import ./transcript { Event }
-import ./verdict { Note }
+import ./verdict { Note, has_place }
 
 // A table with a row for each student, and a column for each skill.
 pub fn summary(lesson: Exercise, class: [Graded]) -> Text {
@@ -107,6 +107,9 @@ fn cases_by_question(attempts: [Attempt]) -> Map<Text, List<Text>> {
 
 // One student's marks by skill, and each case's conversation with notes on it.
 pub fn feedback(lesson: Exercise, graded: Graded) -> Text {
+  // No note is left out, however much a long conversation is shortened.
+  claim every attempt in graded.attempts { shows_notes(result, attempt) }
+
   marks = graded.marks()
   var rows = List<List<Text>>()
   for skill in skills_of(lesson.cases) { rows.push([skill, score(tally_skill(marks, skill))]) }
@@ -117,7 +120,12 @@ pub fn feedback(lesson: Exercise, graded: Graded) -> Text {
     text.add("\nHeld points aren't lost. They're waiting for your teacher to take a look.\n")
   }
 
-  for attempt in graded.attempts { text.add("\n" + annotated(attempt)) }
+  for at, attempt in graded.attempts {
+    invariant every done in graded.attempts[..at] { shows_notes(text, done) }
+
+    text.add("\n" + annotated(attempt))
+  }
+
   text
 }
 
@@ -132,11 +140,38 @@ fn is_shown(attempt: Attempt, at: Size) -> Bool {
     or attempt.notes.any(note => note.at is some(noted) and (noted - at).abs() <= context_shown)
 }
 
+spec fn shows_notes(text: [u8], attempt: Attempt) -> Bool {
+  every note in attempt.notes {
+    if has_place(note, attempt.record.events) { text.contains(note_line(note)) }
+  }
+}
+
+fn notes_at(notes: [Note], at: Size?) -> Text {
+  claim every note in notes {
+    if note.at == at { result.contains(note_line(note)) }
+  }
+
+  var text = ""
+  for note in notes {
+    if note.at == at { text.add(note_line(note)) }
+  }
+
+  text
+}
+
 fn annotated(attempt: Attempt) -> Text {
+  claim shows_notes(result, attempt)
+
   mark = attempt.mark
   points = mark.points.with_noun("point", "points")
   var text = line_of("== {attempt.name} ({mark.skill}): {points} {mark.outcome.name}"), skipped = 0
   for at, event in attempt.record.events {
+    invariant every note in attempt.notes {
+      if note.at is some(noted) and noted < at and has_place(note, attempt.record.events) {
+        text.contains(note_line(note))
+      }
+    }
+
     shown = describe(event) else continue
     if not is_shown(attempt, at) {
       skipped += 1
@@ -148,16 +183,10 @@ fn annotated(attempt: Attempt) -> Text {
     }
 
     text.add(line_of(shown))
-    for note in attempt.notes {
-      if note.at == at { text.add(note_line(note)) }
-    }
+    text.add(notes_at(attempt.notes, at))
   }
 
-  for note in attempt.notes {
-    if note.at is none { text.add(note_line(note)) }
-  }
-
-  text
+  text + notes_at(attempt.notes, none)
 }
 
 // Every line of the program's begins with |, so it can't pass for a note. An echo would only repeat

@@ -52,6 +52,10 @@ pub fn find(stated: [Statement], name: Str, expected: Expected, is_only: Bool) -
 
   claim if is_last_and_right(stated, name, expected, is_only) { result is :right(_) }
 
+  claim if result is :wrong(statement) | :unsure(statement) | :unclear(statement) {
+    stated.has(statement)
+  }
+
   // A right answer that's plainly stated under the right label is never marked wrong or missing.
   claim if stated.any(statement => {
     is_labeled(statement, name) and statement.stance is :plain and agrees(statement, name, expected)

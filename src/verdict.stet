@@ -16,6 +16,12 @@ pub type Outcome = earned | lost | held
 // `at` is the position of the event that the note is about, or none if it's about the ending.
 pub data Note { at: Size?, outcome: Outcome, text: Text }
 
+// Whether a note is about the ending, or about an event that a report shows.
+pub spec fn has_place(note: Note, events: [Event]) -> Bool {
+  note.at is none
+    or (note.at is some(at) and events.get(at) is some(event) and event is not :echo(_))
+}
+
 pub data Verdict { outcome: Outcome, notes: List<Note> }
 
 spec fn has_tied_pause(events: [Event]) -> Bool {
@@ -153,7 +159,8 @@ pub fn judge(lesson: Exercise, case: Case, record: Transcript) -> Verdict {
       and shows_doubts(result.notes, case, record.events, statements_in(lesson, record.events))
   }
 
-  // A student is always told why.
+  // A student is always told where and why.
+  claim every note in result.notes { has_place(note, record.events) }
   claim if result.outcome is :lost { result.notes.any(note => note.outcome is :lost) }
   claim if result.outcome is :held { result.notes.any(note => note.outcome is :held) }
   claim if result.outcome is :earned { result.notes.all(note => note.outcome is :earned) }
@@ -192,6 +199,8 @@ fn notes_on(lesson: Exercise, case: Case, record: Transcript) -> List<Note> {
   ) {
     shows_doubts(result, case, record.events, statements_in(lesson, record.events))
   }
+
+  claim every note in result { has_place(note, record.events) }
 
   if decided_by_ending(record) is some(note) { return [note] }
   Evidence {
@@ -333,6 +342,8 @@ fn Evidence.notes(self, case: Case, ending: Ending) -> List<Note> {
     shows_doubts(result, case, @events, @stated)
   }
 
+  claim every note in result { has_place(note, @events) }
+
   spec is_in_doubt = is_only_in_doubt(@lesson, case, @events, @stated, ending)
   var notes = List<Note>()
   for at, event in @events {
@@ -452,6 +463,7 @@ fn Evidence.handling_of(self, at: Size, value: Str, ending: Ending) -> Handling 
 
 // The program wanted a value once more than the case has answers for it.
 fn Evidence.extra_question_note(self, case: Case, value: Str, is_same_question: Bool) -> Note {
+  claim has_place(result, @events)
   claim if right_run.ends_with_result(case, @events, @stated) { result.outcome is :earned }
 
   last = @last_answer else panic("answers run out only after one was given")
@@ -524,7 +536,7 @@ fn Evidence.is_sure_result(self, statement: Statement, case: Case) -> Bool {
 // The notes that hold a choice or a denied comparison, if the program printed anything after its
 // last answer.
 fn Evidence.unclear_results(self, case: Case) -> List<Note> {
-  claim result.all(note => note.outcome is :held)
+  claim every note in result { note.outcome is :held and has_place(note, @events) }
   claim if any at in 0..@events.size { is_last_own_line(at, @events) } {
     shows_doubts(result, case, @events, @stated)
   }
@@ -546,6 +558,7 @@ fn Evidence.unclear_results(self, case: Case) -> List<Note> {
 }
 
 fn Evidence.end_of_input_note(self, value: Str, expects_results: Bool) -> Note {
+  claim has_place(result, @events)
   claim if right_run.ends_cleanly(value, expects_results, @events, @stated) {
     result.outcome is :earned
   }
@@ -578,6 +591,8 @@ fn Evidence.result_notes(self, name: Str, expected: Expected) -> List<Note> {
       result.all(note => note.outcome is :held) and result.any(note => quotes(note, at, @events))
     }
   }
+
+  claim every note in result { has_place(note, @events) }
 
   // Whenever a choice is held, a line is quoted.
   claim every note in result {
@@ -654,6 +669,7 @@ fn Evidence.last_own_line(self) -> Size? {
 
 // The review list has no conversations, so the note itself quotes the line.
 fn Evidence.unclear_note(self, at: Size, context: Str) -> Note {
+  claim has_place(result, @events)
   claim quotes(result, at, @events)
 
   line = @events[at].printed() else panic("only a printed line can be unclear")
