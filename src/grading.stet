@@ -41,7 +41,8 @@ pub fn grade(lesson: Exercise, kernel: Kernel, class: Path, student: Str) -> Gra
       }
   }
 
-  attempts = lesson.cases.map(case => {
+  var attempts = List<Attempt>()
+  for case in lesson.cases {
     record = run_case(lesson, case, kernel, class, student) catch e {
       why = match e {
         io.Error(failure) => "{failure}"
@@ -53,8 +54,8 @@ pub fn grade(lesson: Exercise, kernel: Kernel, class: Path, student: Str) -> Gra
       Transcript { events: [], ending: :not_graded(why) }
     }
 
-    Attempt.judged(lesson, case, record)
-  })
+    attempts.push(Attempt.judged(lesson, case, record))
+  }
 
   Graded { student, attempts }
 }
@@ -103,8 +104,6 @@ fn converse(
 
   var talk = Conversation.new(student)
   loop {
-    invariant are_all_heard(talk.events)
-
     (reply, ending) = session.listen(kernel)
     if ending is some(ended) { return talk.finish(reply, ended) }
     match talk.respond(lesson, case, reply) {

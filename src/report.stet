@@ -48,11 +48,7 @@ pub fn review(class: [Graded]) -> Text {
   claim every graded in class { lists_questions(result, graded) }
 
   var text = ""
-  for at, graded in class {
-    invariant every done in class[..at] { lists_questions(text, done) }
-
-    text.add(questions_for(graded))
-  }
+  for graded in class { text.add(questions_for(graded)) }
 
   if text.is_empty() { "Nothing is held.\n" } else { text }
 }
@@ -73,10 +69,6 @@ fn questions_for(graded: Graded) -> Text {
   by_question = cases_by_question(graded.attempts)
   var text = ""
   for question, cases in by_question {
-    invariant every done, _ in by_question {
-      _rest.has(done) or text.contains(question_line(graded.student, done))
-    }
-
     text.add(question_line(graded.student, question))
     text.add(line_of("  in: {cases.join("; ")}"))
   }

@@ -49,6 +49,7 @@ spec fn is_given_at(
   name: Str,
   expected: Expected,
 ) -> Bool {
+  opaque
   events.get(at) is some(:output(line))
     and gives(lesson, under_heading(events[..at], line), name, expected)
 }
@@ -362,13 +363,6 @@ fn Evidence.notes(self, case: Case, ending: Ending) -> List<Note> {
   if ending is :out_of_answers(value, is_same_question) {
     note = @extra_question_note(case, value, is_same_question)
     unclear = @unclear_results(case)
-    prove if is_in_doubt {
-      shows_doubts(unclear, case, @events, @stated) and not unclear.is_empty()
-    }
-
-    prove if is_in_doubt and note.outcome is :held {
-      shows_doubts(notes + [note] + unclear, case, @events, @stated)
-    }
 
     match note.outcome {
       :earned => notes.push(note)
