@@ -60,7 +60,7 @@ pub spec fn ends_cleanly(
     }
 }
 
-pub spec fn gives_results(lesson: Exercise, case: Case, stated: [Statement]) -> Bool {
+spec fn gives_results(lesson: Exercise, case: Case, stated: [Statement]) -> Bool {
   every name, expected in case.expected {
     is_last_and_right(stated, name, expected, lesson.has_one_number())
   }

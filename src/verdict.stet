@@ -1,13 +1,12 @@
 // Judges one case from its transcript, and from nothing else.
-import ./doubts { ends_normally, has_no_plain_fault, is_last_own_line, leaves_in_doubt }
+import ./doubts {
+  is_last_own_line, is_only_in_doubt, leaves_in_doubt, quotes, quotes_doubts, shows_doubts,
+}
 import ./exercise { Case, Exercise, Expected }
-import ./numbers { numerals_in }
+import ./printed { a_right_statement_is_printed, is_given_at, is_printed }
 import ./results
 import ./right_run { has_bad_answer, is_right_run }
-import ./statements {
-  Said, Statement, asserts_choice, asserts_number, is_borne_out, is_from_program, statements_in,
-  under_heading,
-}
+import ./statements { Said, Statement, is_borne_out, is_from_program, statements_in, under_heading }
 import ./transcript { Ending, Event, Transcript }
 
 // A held case waits for the teacher. Its points are neither earned nor lost.
@@ -28,103 +27,9 @@ spec fn has_tied_pause(events: [Event]) -> Bool {
   any event in events { event is :enter(_, tied) and not tied.is_empty() }
 }
 
-// Whether a line has the expected number other than right after "than", or has a phrase of the
-// expected choice and doesn't deny it.
-spec fn gives(lesson: Exercise, line: Str, name: Str, expected: Expected) -> Bool {
-  opaque
-  match expected {
-    :number(_, exact, tolerance) => any numeral in numerals_in(line) {
-      numeral.number is some(number)
-        and number.is_within(tolerance, exact)
-        and asserts_number(line, number)
-    }
-    :choice(wanted) => asserts_choice(lesson, line, name, wanted)
-  }
-}
-
-spec fn is_given_at(
-  at: Int,
-  lesson: Exercise,
-  events: [Event],
-  name: Str,
-  expected: Expected,
-) -> Bool {
-  opaque
-  events.get(at) is some(:output(line))
-    and gives(lesson, under_heading(events[..at], line), name, expected)
-}
-
-spec fn is_printed(lesson: Exercise, events: [Event], name: Str, expected: Expected) -> Bool {
-  opaque
-  any at in 0..events.size { is_given_at(at, lesson, events, name, expected) }
-}
-
-proof fn a_right_statement_is_printed(
-  found: Statement,
-  lesson: Exercise,
-  events: [Event],
-  name: Str,
-  expected: Expected,
-) {
-  require is_from_program(found, events), is_borne_out(found, lesson, events)
-  require found.label is not :doubtful,
-    found.stance is :plain,
-    results.agrees(found, name, expected)
-
-  claim is_given_at(found.at, lesson, events, name, expected)
-  claim is_printed(lesson, events, name, expected)
-}
-
-// Whether a note holds the case, points at this line and quotes it.
-spec fn quotes(note: Note, at: Int, events: [Event]) -> Bool {
-  opaque
-  note.outcome is :held
-    and note.at is some(noted)
-    and noted == at
-    and events.get(at) is some(:output(line) | :prompt(line))
-    and note.text.contains(line)
-}
-
-spec fn quotes_doubts(
-  notes: [Note],
-  events: [Event],
-  stated: [Statement],
-  name: Str,
-  expected: Expected,
-) -> Bool {
-  every at in 0..events.size {
-    if leaves_in_doubt(at, events, stated, name, expected) {
-      notes.any(note => quotes(note, at, events))
-    }
-  }
-}
-
-// Whether nothing is lost, and each line that leaves a choice in doubt is quoted.
-spec fn shows_doubts(notes: [Note], case: Case, events: [Event], stated: [Statement]) -> Bool {
-  notes.all(note => note.outcome is not :lost) and every name, expected in case.expected {
-    quotes_doubts(notes, events, stated, name, expected)
-  }
-}
-
-spec fn has_doubt(case: Case, events: [Event], stated: [Statement]) -> Bool {
-  any name, expected in case.expected {
-    any at in 0..events.size { leaves_in_doubt(at, events, stated, name, expected) }
-  }
-}
-
-spec fn is_only_in_doubt(
-  lesson: Exercise,
-  case: Case,
-  events: [Event],
-  stated: [Statement],
-  ending: Ending,
-) -> Bool {
-  has_doubt(case, events, stated)
-    and has_no_plain_fault(lesson, case, events, stated)
-    and ends_normally(events, ending)
-}
-
 pub fn judge(lesson: Exercise, case: Case, record: Transcript) -> Verdict {
+  spec stated = statements_in(lesson, record.events)
+
   claim if record.ending is :unclear_prompt(..) | :not_graded(_) { result.outcome is :held }
   claim if has_tied_pause(record.events) { result.outcome is not :lost }
   claim if record.ending is :runaway(_) {
@@ -138,26 +43,13 @@ pub fn judge(lesson: Exercise, case: Case, record: Transcript) -> Verdict {
   }
 
   // A right program earns its case.
-  claim if is_right_run(
-    lesson,
-    case,
-    record.events,
-    statements_in(lesson, record.events),
-    record.ending,
-  ) {
+  claim if is_right_run(lesson, case, record.events, stated, record.ending) {
     result.outcome is :earned
   }
 
   // If all that's amiss is a choice that can't be told, the case is held and the line is quoted.
-  claim if is_only_in_doubt(
-    lesson,
-    case,
-    record.events,
-    statements_in(lesson, record.events),
-    record.ending,
-  ) {
-    result.outcome is :held
-      and shows_doubts(result.notes, case, record.events, statements_in(lesson, record.events))
+  claim if is_only_in_doubt(lesson, case, record.events, stated, record.ending) {
+    result.outcome is :held and shows_doubts(result.notes, case, record.events, stated)
   }
 
   // A student is always told where and why.
@@ -177,28 +69,18 @@ pub fn judge(lesson: Exercise, case: Case, record: Transcript) -> Verdict {
 }
 
 fn notes_on(lesson: Exercise, case: Case, record: Transcript) -> List<Note> {
+  spec stated = statements_in(lesson, record.events)
+
   claim if result.all(note => note.outcome is :earned) and not has_bad_answer(record.events) {
     every name, expected in case.expected { is_printed(lesson, record.events, name, expected) }
   }
 
-  claim if is_right_run(
-    lesson,
-    case,
-    record.events,
-    statements_in(lesson, record.events),
-    record.ending,
-  ) {
+  claim if is_right_run(lesson, case, record.events, stated, record.ending) {
     result.all(note => note.outcome is :earned)
   }
 
-  claim if is_only_in_doubt(
-    lesson,
-    case,
-    record.events,
-    statements_in(lesson, record.events),
-    record.ending,
-  ) {
-    shows_doubts(result, case, record.events, statements_in(lesson, record.events))
+  claim if is_only_in_doubt(lesson, case, record.events, stated, record.ending) {
+    shows_doubts(result, case, record.events, stated)
   }
 
   claim every note in result { has_place(note, record.events) }
