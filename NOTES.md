@@ -7,6 +7,13 @@
   case is held, and "Bye" is the line that's quoted.
 - **What about a denial on a line of its own?** Each line is read by itself, so "Is 1900 a leap
   year?" and then "No" states `leap`, and nothing is held.
+- **Should a tie that reads as a pause always go to the teacher?** "Press Enter to see the tip on
+  your bill" gets Enter, so a right program earns its case. But any fault in such a case is held,
+  since the prompt may have wanted a value.
+- **Is "Sorry, 0 is not a leap year" a refusal of a bad answer, or a result for it?** It's taken for
+  a refusal, so with "Sorry" that program earns the case, and without it, it loses. Holding it would
+  also hold a right program's "Error: the leap year test needs a number". After a valid answer such
+  a line is a result, even "Invalid leap year", unless the program said the same of a bad answer.
 
 ## Rules that must always hold
 1. The echo of what the grader typed never earns me credit as a result.
@@ -37,11 +44,12 @@
 - A number's label is the words before it in its clause, or else those after it. If the exercise has
   only one result that's a number, it needs no label.
 - The last statement of a result counts. The right answer in an earlier one, or under an unclear
-  label, holds the case. Nothing printed before the first answer counts.
+  label, holds the case. For a choice that's right only in an earlier one, the last is quoted.
+  Nothing printed before the first answer counts.
 - An unclear line that's followed by a plain statement of the same result counts for nothing.
-- In "A is … than B", B is the next number in the clause, even after other words, as in "than the
-  number 3". But in "Scores higher than average: 2", with no A and a 2 that wasn't typed, "than" is
-  only part of a label.
+- In "A is … than B", B is the next number, after any punctuation, or after other words in the same
+  clause, as in "than the number 3". But in "Scores higher than average: 2", with no A and a 2 that
+  wasn't typed, "than" is only part of a label.
 - If the words from A to "than" fit no result, A is labeled as any number is. If B is the right
   answer and nothing is labeled as that result, as in "3 is smaller than 9", the case is held.
 - A comparison is denied by a denying word in its clause or later in its line.
@@ -66,6 +74,11 @@
   again after a valid answer, with no result, loses the case. But it's held if what it printed first
   may be the expected choice, or is a denied comparison, even if that reads like a complaint. If the
   case expects no result and the exercise has choices, any line but a complaint holds it.
+- Before another round, a plain choice or a right number is a result even in a line that reads like
+  a complaint, unless the program printed the same line after a bad answer. Any other such line that
+  may be a result holds the case, if it has a right answer or the case expects none.
+- Each bad answer lets every value be asked for once more. If those repeats run out partway through
+  another round, that round's answers are ignored.
 - A submission that can't be read or started is held.
 
 **Running**
