@@ -438,3 +438,9 @@ test "a right choice that a later line seems to take back is held, and that line
   judged = verdict_in(leap_year(), "common", "Year?|Not a leap year\nThe leap year checker is done")
   expect judged.outcome == :held and is_quoted(judged, "The leap year checker is done")
 }
+
+test "answers that are only listed after a result's word earn nothing" {
+  expect after_3_and_9("Finding the largest of 3 9\nAnswer: 3") == :held
+  expect after_3_and_9("Which is larger 3 or 9?") == :held
+  expect after_3_and_9("Finding the largest of: 9, 3\n3") == :held
+}
