@@ -444,3 +444,28 @@ test "answers that are only listed after a result's word earn nothing" {
   expect after_3_and_9("Which is larger 3 or 9?") == :held
   expect after_3_and_9("Finding the largest of: 9, 3\n3") == :held
 }
+
+// Lines that name the result and list the answers, and don't say which of them it is.
+const listings: List<Text> = [
+  "Finding the largest of <a><and><b>",
+  "Finding the largest of: <a><and><b>",
+  "Looking for the largest: <a><and><b>...",
+  "Which is larger <a><and><b>?",
+  "Is <a><and><b> larger?",
+  "The largest of first number <a><and>second number <b>",
+]
+
+const joiners: List<Text> = [" ", ", ", ",", " and ", " or ", " & ", " vs ", " versus ", "/", " | "]
+
+test "a list of the answers earns nothing, however it's joined and in either order" {
+  layout = listings[each(0..listings.size)].replace("<and>", joiners[each(0..joiners.size)])
+  (a, b) = each(("3", "9"), ("9", "3"))
+  expect after_3_and_9(filled(layout, a, b) + each("", "\nAnswer: 3")) != :earned
+}
+
+test "an answer that's given as the result after such a list earns its case" {
+  list = "3{joiners[each(0..joiners.size)]}9"
+  link = each(" is ", " was ", ": ", " = ", " -> ", " - ", " equals ", " would be ", " is:\n")
+  expect after_3_and_9("The largest of {list}{link}9") == :earned
+  expect after_3_and_9("Out of {list} the largest number is 9") == :earned
+}
