@@ -40,7 +40,8 @@
 **Results**
 - An answer that the program prints back is treated as an echo, unless the program labels it as a
   result in words that its prompt didn't use. So "Largest: 9" can earn credit, and "You typed 9"
-  can't.
+  can't. Nor can answers that are only listed, as in "Which is larger, 3 or 9?" After such a list, a
+  result needs a label of its own, or a link such as "is" or "=".
 - A number's label is the words before it in its clause, or else those after it. If the exercise has
   only one result that's a number, it needs no label.
 - The last statement of a result counts. The right answer in an earlier one, or under an unclear

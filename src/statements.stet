@@ -5,7 +5,7 @@ import ./exercise { Exercise, ResultKind }
 import ./numbers { Number, Numeral, numerals_in }
 import ./transcript { Answer, Event }
 import ./vocabulary {
-  Candidate, Words, has_denying_word, has_one_of, is_unit_sign, leaders, words_of,
+  Candidate, Vocabulary, Words, has_denying_word, has_one_of, is_unit_sign, leaders, words_of,
 }
 
 // `at` is the position of the statement's line among the events.
@@ -267,7 +267,13 @@ fn read_numbers(lesson: Exercise, line: Str, typed: [Answer]) -> List<Mention> {
     }
 
     if not repeated.is_empty() and between is :unlabeled {
-      if leads_to_operand(lead) {
+      follows_operand = found.last() is some(previous) and previous.1 is :operand
+      goes_on_list = follows_operand and not ends_list(lesson, lead, repeated)
+      opens_list = numerals.get(at + 1) is some(next)
+        and typed.any(answer => has_number(answer.text, next.number))
+        and is_joiner(gap)
+        and is_joiner(clauses(gaps[at + 1])[0])
+      if leads_to_operand(lead) or goes_on_list or opens_list {
         label = :operand
       } else if label is :unlabeled {
         label = :doubtful
@@ -327,8 +333,35 @@ fn last_clause(text: Str) -> Text { clauses(text).pop() else panic("there's alwa
 fn is_list_separator(gap: Str) -> Bool { gap.trim() is "," | "and" | ", and" }
 
 fn leads_to_operand(text: Str) -> Bool {
+  // As in "the largest of the numbers 9", with no "is" to make it the result.
+  if last_clause(text).split_text(" of ").list() is [_, .., rest] and not has_link(rest) {
+    return true
+  }
+
   last = text.words().last() else return false
   last.lower_ascii() is "of" | "for" | "on" | "to" | "by" | "and" | "plus" | "," | "+" | "*" | "/"
+}
+
+const joiners = Vocabulary.of(["and", "or", "vs", "versus"])
+const links = Vocabulary.of(["is", "are", "was", "be", "equals", "gives", "makes"])
+
+// Whether nothing but a joining word or sign stands between two numbers.
+fn is_joiner(gap: Str) -> Bool {
+  not has_link(gap) and words_of(gap).all(word => {
+    joiners.appears_in(word) or word.chars.all(c => is_unit_sign(c))
+  })
+}
+
+// Whether a text leads to a result, as "is" does in "the larger of 3 and 9 is 9".
+fn has_link(text: Str) -> Bool {
+  text.chars.any(c => c is ':' | '=' | '-' | '>' | '→') or links.appears_in(text)
+}
+
+// Whether the words after a list of answers set the next number apart from it.
+fn ends_list(lesson: Exercise, lead: Str, repeated: [Answer]) -> Bool {
+  has_link(lead)
+    or clauses(lead).size > 1
+    or label_of(lesson, words_of(lead), repeated) is not :unlabeled
 }
 
 fn introduces(text: Str) -> Bool {

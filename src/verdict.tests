@@ -455,7 +455,7 @@ const listings: List<Text> = [
   "The largest of first number <a><and>second number <b>",
 ]
 
-const joiners: List<Text> = [" ", ", ", ",", " and ", " or ", " & ", " vs ", " versus ", "/", " | "]
+const joiners: List<Text> = [" ", ", ", ",", " and ", " or ", " & ", " vs ", " versus ", "/", " + "]
 
 test "a list of the answers earns nothing, however it's joined and in either order" {
   layout = listings[each(0..listings.size)].replace("<and>", joiners[each(0..joiners.size)])
