@@ -469,3 +469,8 @@ test "an answer that's given as the result after such a list earns its case" {
   expect after_3_and_9("The largest of {list}{link}9") == :earned
   expect after_3_and_9("Out of {list} the largest number is 9") == :earned
 }
+
+test "a hint in the next prompt isn't a refusal of the bad answer before it" {
+  script = "Bill?|Tip (must be a number):|People?|Tip 0\nEach 0"
+  expect verdict_in(tip(), "a word for the bill", script).outcome == :held
+}
