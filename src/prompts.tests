@@ -57,3 +57,21 @@ test "the question is the last line that says something" {
   expect question_line(tip, ["Tip calculator", "Bill?", "-----", "Your answer:", "$ "]) == 1
   expect question_line(tip, ["> "]) is none
 }
+
+const hints: List<Text> = [
+  " (must be a number)",
+  " (cannot be negative)",
+  ", which has to be a valid one",
+  " (sorry to ask; zero is not allowed)",
+]
+
+test "a complaint's words never take a prompt away from another value that it fits" {
+  wording = each("Tip", "Poeple", "How many", "Tip percent", "Tip on the bill", "Quit? y/n")
+  question = wording + hints[each(0..hints.size)]
+  expect after_bad_bill(question, true) is :tie(_) | :value("percent" | "people" | "again")
+}
+
+test "a complaint that fits no other value as well asks for the same one again" {
+  wording = each("Bill", "Amount", "Try again", "Enter the bill again", "Enter another bill")
+  expect after_bad_bill(wording + hints[each(0..hints.size)], true) == :value("bill")
+}
