@@ -109,11 +109,29 @@ fn candidates(lesson: Exercise, prompt: Prompt, spelling: Spelling) -> List<Cand
 
   words = words_of(prompt.question)
   lesson.values.map((name, wording) => {
-    // After a bad answer, "Try again" asks for that value, and doesn't offer another round.
+    own = wording.score(words, spelling)
     is_retry = prompt.bad_value is some(bad) and bad == name
-    complaint = if is_retry { lesson.complaints.score(words) } else { 0 }
-    Candidate { name, score: wording.score(words, spelling) + complaint }
+    score = if is_retry { retry_score(lesson, name, own, words, spelling) } else { own }
+    Candidate { name, score }
   })
+}
+
+const retry_words = Vocabulary.of(["again", "another"])
+
+// After a bad answer, a complaint such as "Try again" scores for that value, on top of its `own`
+// words. But "Tip (must be a number)" may be the next question, so there it can only make a tie.
+fn retry_score(lesson: Exercise, name: Str, own: Int, words: [Text], spelling: Spelling) -> Int {
+  score = own + lesson.complaints.score(words)
+  rest = retry_words.remove_from(lesson.complaints.remove_from(words))
+  var best_other = 0, has_rival = false
+  for other, wording in lesson.values {
+    if other == name { continue }
+    best_other = max(best_other, wording.score(words, spelling))
+    fit = wording.score(rest, if own > 0 { spelling } else { :one_typo })
+    if fit >= max(own, 1) { has_rival = true }
+  }
+
+  if has_rival { min(score, max(own, best_other)) } else { score }
 }
 
 fn best_fit(scored: [Candidate]) -> Reading? {

@@ -132,6 +132,12 @@ pub fn Vocabulary.score(self, words: [Text], spelling: Spelling = :exact) -> Int
 
 pub fn Vocabulary.appears_in(self, text: Str) -> Bool { @score(words_of(text)) > 0 }
 
+// Leaves out the words of each phrase that appears.
+pub fn Vocabulary.remove_from(self, words: [Text]) -> Words {
+  found = @phrases.filter(phrase => has_phrase(words, phrase, :exact))
+  words.filter(word => not found.any(phrase => phrase.has(word)))
+}
+
 pub fn Vocabulary.fits_by_denial(self, words: [Text]) -> Bool {
   claim result == has_one_of(words, @denials)
 
