@@ -474,3 +474,8 @@ test "a hint in the next prompt isn't a refusal of the bad answer before it" {
   script = "Bill?|Tip (must be a number):|People?|Tip 0\nEach 0"
   expect verdict_in(tip(), "a word for the bill", script).outcome == :held
 }
+
+test "the shell's own error is a crash, and not a refusal of a bad answer" {
+  error = `./ann.sh: line 3: (b+t)/n: division by 0 (error token is "n")`
+  expect verdict_in(tip(), "nobody to pay", questions + error, :exited(1)).outcome == :lost
+}
