@@ -133,3 +133,20 @@ expect("backward.sh", "lost lost", "largest should be 9, not 3")
 expect_quoted("denied.sh", "held earned", "3 is not larger than 9")
 for student in ["right.sh", "after.sh", "label.sh", "of.sh"]:
     expect(student, "earned earned")
+
+# What a real shell says of a bad answer isn't the student's own complaint.
+ASKS = 'printf "First: "; read a; printf "Second: "; read b\n'
+grade_anew(
+    {
+        "bash.sh": ASKS + "echo $((a / b))",
+        "dash.run": "#!/bin/sh\n" + ASKS + "echo $((a / b))",
+        "checks.sh": ASKS + '[ "$b" -gt 0 ] || { echo Invalid; exit 1; }',
+    },
+    cases=[
+        {"name": "zero", "skill": "checks", "bad": {"second": "0"}},
+        {"name": "words", "skill": "checks", "bad": {"second": "a lot"}},
+    ],
+)
+expect("bash.sh", "lost lost", "it crashed here")
+expect("dash.run", "lost lost", "it crashed here")
+expect("checks.sh", "earned earned")
