@@ -69,7 +69,8 @@
 - A case is all or nothing. A plain fault loses it even if another of its results is in doubt, but
   an unclear prompt holds it whatever came before.
 - A crash loses the case: death by a signal, or an exit code other than 0 with a runtime's error
-  report. Such a code alone doesn't.
+  report. Such a code alone doesn't. A shell's error, as in "./tip.sh: line 3: …", is such a report
+  if it's the last line, and is never a complaint or a result.
 - A bad answer is turned down if the program asks for that value again, or complains and quits,
   without giving a result. Quitting ends the case, so its later answers and results aren't checked.
 - At the end of input a program has to end, and give no further result unless the case expects one.

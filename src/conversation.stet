@@ -114,7 +114,7 @@ pub fn Conversation.respond(edit self, lesson: Exercise, case: Case, reply: Repl
     student: @student,
     question: if question_at is some(at) { lines[at].trim() } else { "" },
     bad_value: if @answers.last() is some(last) and last.is_bad { last.value } else { none },
-    has_complained: lines.any(line => lesson.complaints.appears_in(line)),
+    has_complained: lines.any(line => lesson.is_complaint(line)),
   }
 
   match prompts.interpret(lesson, prompt) {

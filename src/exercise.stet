@@ -1,6 +1,7 @@
 // The teacher's exercise, and how it's read from its file. README.md describes the format.
 import json { Json }
 import ./numbers { Number }
+import ./transcript { is_shell_error }
 import ./vocabulary { Vocabulary, Words, words_of }
 
 pub data Exercise {
@@ -18,6 +19,10 @@ pub data Exercise {
 // Whether just one of the results is a number, which then needs no label.
 pub fn Exercise.has_one_number(self) -> Bool {
   @results.count((_, kind) => kind.choices.is_empty()) == 1
+}
+
+pub fn Exercise.is_complaint(self, line: Str) -> Bool {
+  @complaints.appears_in(line) and not is_shell_error(line)
 }
 
 // How to start a submission that has exactly one file whose name matches `file`.

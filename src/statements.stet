@@ -3,7 +3,7 @@
 import unicode
 import ./exercise { Exercise, ResultKind }
 import ./numbers { Number, Numeral, numerals_in }
-import ./transcript { Answer, Event }
+import ./transcript { Answer, Event, is_shell_error }
 import ./vocabulary {
   Candidate, Vocabulary, Words, has_denying_word, has_one_of, is_unit_sign, leaders, words_of,
 }
@@ -187,6 +187,7 @@ fn statements_at(lesson: Exercise, events: [Event], at: Size, typed: [Answer]) -
   }
 
   match events[at] {
+    :output(line) if is_shell_error(line) => []
     :output(line) => read_line(lesson, under_heading(events[..at], line), typed)
       .map(((said, label, stance)) => Statement { at, said, label, stance })
     :prompt(line) => read_line(lesson, line, typed)

@@ -53,3 +53,11 @@ pub fn Event.responds_to(self, value: Str) -> Bool {
     :output(_) | :prompt(_) | :echo(_) | :enter(..) => false
   }
 }
+
+// Whether a line is the shell's report on a script, such as "./tip.sh: line 3: division by 0", and
+// so isn't the student's own wording. Dash leaves out the word "line".
+pub fn is_shell_error(line: Str) -> Bool {
+  (script, some(rest)) = line.cut_text(": ") else return false
+  (number, some(_)) = rest.trim_prefix("line ").cut_text(": ") else return false
+  (script.starts_with("./") or script.ends_with(".sh")) and number.to_u64() is not none
+}

@@ -7,7 +7,7 @@ import ./printed { a_right_statement_is_printed, is_given_at, is_printed }
 import ./results
 import ./right_run { has_bad_answer, is_right_run }
 import ./statements { Said, Statement, is_borne_out, is_from_program, statements_in, under_heading }
-import ./transcript { Ending, Event, Transcript }
+import ./transcript { Ending, Event, Transcript, is_shell_error }
 
 // A held case waits for the teacher. Its points are neither earned nor lost.
 pub type Outcome = earned | lost | held
@@ -173,11 +173,18 @@ fn crash_in(events: [Event], code: Int) -> Note? {
     return at_end(:lost, "it was killed by {name}")
   }
 
-  at = try events.find_where(event => {
+  report = events.find_where(event => {
     event is :output(line) and crash_marks.any(mark => line.contains(mark))
   })
 
+  at = try (report else final_shell_error(events))
   Note { at, outcome: :lost, text: "it crashed here" }
+}
+
+// A shell goes on after most errors, so one is a crash only if nothing came after it.
+fn final_shell_error(events: [Event]) -> Size? {
+  some(:output(line)) = events.last() else return none
+  if is_shell_error(line) { events.size - 1 } else { none }
 }
 
 // Where the program got the last answer that it had to work with. The repeats that a bad answer
@@ -292,7 +299,7 @@ fn Evidence.reaction(self, from: Size, to: Size, earlier: [Event] = []) -> React
   var complaints = Set<Int>(), repeats = Set<Int>()
   for at in from..to {
     :output(line) = @events[at] else continue
-    if @lesson.complaints.appears_in(line) { complaints.add(at) }
+    if @lesson.is_complaint(line) { complaints.add(at) }
     if familiar.has(line) { repeats.add(at) }
   }
 
