@@ -504,3 +504,10 @@ test "a script has crashed only if the shell's error is its last word, and it fa
   expect verdict_in(leap_year(), "bad", "Year?|{error}\nInvalid", :exited(1)).outcome == :earned
   expect after_year("bad", "{error}\nYear?|A leap year") == :earned
 }
+
+test "a result with no label, or in other words, isn't overlooked where there should be none" {
+  expect after_end("People?|You owe 20.00", :exited(0)) == :held
+
+  rounds = "0 is a normal year\nYear?|" + "A leap year\nYear?|".repeat(2)
+  expect after_year("bad", rounds) == :held
+}
