@@ -511,3 +511,34 @@ test "a result with no label, or in other words, isn't overlooked where there sh
   rounds = "0 is a normal year\nYear?|" + "A leap year\nYear?|".repeat(2)
   expect after_year("bad", rounds) == :held
 }
+
+// Ways to state a number: labeled, unlabeled, under two labels, and equal to what was typed.
+fn each_amount() -> Text {
+  each("Tip: <n>", "You owe <n>", "<n>", "Each one's total: <n>").replace("<n>", each("20", "80"))
+}
+
+test "no number that's printed after the end of input earns that case, however it's labeled" {
+  expect after_end(each("", "People?|") + each_amount() + each("", "\nBye"), :exited(0)) != :earned
+}
+
+test "a goodbye or a complaint after the end of input does earn it" {
+  expect after_end(each("Bye", "Error 1: no input", "People (1-9)?|"), :exited(0)) == :earned
+}
+
+// The program asks again after every answer, and gives a plain result for each valid one.
+fn in_rounds(reply: Str) -> (Outcome, Outcome) {
+  years = "{reply}\nYear?|" + "A leap year\nYear?|".repeat(2)
+  bills = "Bill?|{reply}\nBill?|" + "Tip 12\nBill?|".repeat(2)
+  (after_year("bad", years), verdict_in(tip(), "a word for the bill", bills).outcome)
+}
+
+test "going round again isn't a refusal, whatever the result for the bad answer looked like" {
+  expect in_rounds(each_amount()) == (:held, :held)
+  expect in_rounds(each("No", "A normal year")).0 == :held
+}
+
+test "a program that goes round may still refuse, by a complaint or without a word" {
+  expect in_rounds(each("", "It must be from 1 to 9999")) == (:earned, :earned)
+  expect in_rounds("Nope").1 == :earned
+  expect after_year("bad", "Pick from 1 to 9999\nYear?|A leap year") == :earned
+}
