@@ -74,7 +74,10 @@
 - A bad answer is turned down if the program asks for that value again, or complains and quits,
   without giving a result. Quitting ends the case, so its later answers and results aren't checked.
 - At the end of input a program has to end, and give no further result unless the case expects one.
-  There, and after a bad answer, a result that's denied is still a result.
+  Any other number that it then prints, outside a prompt or a complaint, holds the case. There, and
+  after a bad answer, a result that's denied is still a result.
+- A program that goes round asks again after every answer. So if it meets a bad one with no
+  complaint, but with a number, or any new line in an exercise with choices, the case is held.
 - A program that starts another round after its results is stopped, at no cost. One that asks
   again after a valid answer, with no result, loses the case. But it's held if what it printed first
   may be the expected choice, or is a denied comparison, even if that reads like a complaint. If the

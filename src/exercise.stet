@@ -21,6 +21,8 @@ pub fn Exercise.has_one_number(self) -> Bool {
   @results.count((_, kind) => kind.choices.is_empty()) == 1
 }
 
+pub fn Exercise.has_choices(self) -> Bool { @results.any((_, kind) => not kind.choices.is_empty()) }
+
 pub fn Exercise.is_complaint(self, line: Str) -> Bool {
   @complaints.appears_in(line) and not is_shell_error(line)
 }

@@ -56,8 +56,15 @@ pub spec fn ends_cleanly(
 ) -> Bool {
   (any event in events { event is :end_of_input(wanted) and wanted == value })
     and every at, event in events {
-      event is not :end_of_input(_) or expects_results or has_no_result(stated, at, events.size)
+      event is not :end_of_input(_) or expects_results or states_nothing(events, stated, at)
     }
+}
+
+// Any later number or choice is in a prompt.
+pub spec fn states_nothing(events: [Event], stated: [Statement], after: Int) -> Bool {
+  every statement in stated {
+    statement.at <= after or events.get(statement.at) is some(:prompt(_))
+  }
 }
 
 spec fn gives_results(lesson: Exercise, case: Case, stated: [Statement]) -> Bool {

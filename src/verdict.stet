@@ -289,11 +289,19 @@ fn Evidence.notes(self, case: Case, ending: Ending) -> List<Note> {
 
 // What a program printed over a stretch of the conversation. The numbers in a complaint, as in "The
 // tip must be under 100", aren't results.
-data Reaction { has_complaint: Bool, has_result: Bool, has_other_number: Bool, is_silent: Bool }
+data Reaction {
+  has_complaint: Bool,
+  has_result: Bool,
+  has_other_number: Bool,
+  has_statement: Bool,  // any number or choice in a line of its own, however it's labeled
+  has_new_line: Bool,
+  is_silent: Bool,
+}
 
 // Lines that are among `earlier` too aren't results either.
 fn Evidence.reaction(self, from: Size, to: Size, earlier: [Event] = []) -> Reaction {
   claim if right_run.has_no_result(@stated, from - 1, to) { not result.has_result }
+  claim if right_run.states_nothing(@events, @stated, from - 1) { not result.has_statement }
 
   familiar = Set.of(earlier.filter_map(event => event.printed()))
   var complaints = Set<Int>(), repeats = Set<Int>()
@@ -310,6 +318,8 @@ fn Evidence.reaction(self, from: Size, to: Size, earlier: [Event] = []) -> React
     has_complaint: not complaints.is_empty(),
     has_result: stated.any(statement => statement.label is :result(_)),
     has_other_number: stated.any(statement => statement.label is :unlabeled),
+    has_statement: stated.any(statement => @events[statement.at] is :output(_)),
+    has_new_line: @events[from..to].any(event => event is :output(line) and not familiar.has(line)),
     is_silent: not @events[from..to].any(event => event is :output(_)),
   }
 }
@@ -324,7 +334,9 @@ table Handling | outcome: Outcome | description: Str {
 }
 
 fn Evidence.handling_of(self, at: Size, value: Str, ending: Ending) -> Handling {
-  claim if right_run.asks_again(at, value, @events, @stated) { result is :asked_again }
+  claim if right_run.asks_again(at, value, @events, @stated) {
+    result is :asked_again or (result is :unsure and ending is :out_of_answers(..))
+  }
 
   next = @events[at + 1..].find_where(event => event.responds_to(value))
   end = if next is some(offset) { at + 1 + offset } else { @events.size }
@@ -332,7 +344,10 @@ fn Evidence.handling_of(self, at: Size, value: Str, ending: Ending) -> Handling 
   // A program that starts over shows its banner and its menus again.
   reaction = @reaction(at + 1, end, earlier: @events[..at])
   if next is not none {
-    return if reaction.has_result { :unsure } else { :asked_again }
+    // A program that goes round asks again after any answer, so that alone shows nothing.
+    may_be_result = reaction.has_statement or (reaction.has_new_line and @lesson.has_choices())
+    is_next_round = ending is :out_of_answers(..) and may_be_result and not reaction.has_complaint
+    return if reaction.has_result or is_next_round { :unsure } else { :asked_again }
   }
 
   if reaction.has_result {
@@ -365,7 +380,7 @@ fn Evidence.extra_question_note(self, case: Case, value: Str, is_same_question: 
   // With no result expected, no other note would show the teacher a choice in other words.
   if not expects_results
       and not reaction.has_complaint
-      and @lesson.results.any((_, kind) => not kind.choices.is_empty())
+      and @lesson.has_choices()
       and @last_own_line() is some(at) {
     return @unclear_note(at, "it seemed to ask for {value} again")
   }
@@ -449,8 +464,12 @@ fn Evidence.end_of_input_note(self, value: Str, expects_results: Bool) -> Note {
   at = @events.find_where(event => event is :end_of_input(wanted) and wanted == value)
     else return at_end(:lost, "it never asked for the {value} at which the input was to end")
   reaction = @reaction(at + 1, @events.size)
-  if expects_results or not reaction.has_result {
+  if expects_results or not (reaction.has_result or reaction.has_statement) {
     return Note { at, outcome: :earned, text: "it ended cleanly when the input did" }
+  }
+
+  if not reaction.has_result {
+    return Note { at, outcome: :held, text: "is what it printed after the input ended a result?" }
   }
 
   Note {
