@@ -542,3 +542,8 @@ test "a program that goes round may still refuse, by a complaint or without a wo
   expect in_rounds("Nope").1 == :earned
   expect after_year("bad", "Pick from 1 to 9999\nYear?|A leap year") == :earned
 }
+
+test "a question isn't a statement if the next line says no to it" {
+  expect after_year("common", "Is 1900 a leap year?\nNo") == :held
+  expect after_year("leap", "Is 2024 a leap year?\nNo") == :held
+}
