@@ -547,3 +547,20 @@ test "a question isn't a statement if the next line says no to it" {
   expect after_year("common", "Is 1900 a leap year?\nNo") == :held
   expect after_year("leap", "Is 2024 a leap year?\nNo") == :held
 }
+
+test "a line that's only a denial holds whatever it denies, as it would on the same line" {
+  word = denials[each(0..denials.size)]
+  denial = each(word, "  {word.upper_ascii()}!", "Answer: {word}", "No, it {word}.")
+  (lesson, case, lines) = each(
+    (leap_year(), "leap", "Year?|Is 2024 a leap year?"),
+    (leap_year(), "common", "Year?|Leap year:"),
+    (larger(), "typed", "First?|Second?|Is 9 larger than 3?"),
+  )
+  expect verdict_in(lesson, case, "{lines}\n{denial}").outcome == :held
+}
+
+test "a phrase settles a denial on a line of its own too" {
+  lesson = leap_year(`, "leap year no"`)
+  expect verdict_in(lesson, "common", "Year?|Is 1900 a leap year?\nNo").outcome == :earned
+  expect verdict_in(lesson, "leap", "Year?|Is 2024 a leap year?\nNo").outcome == :lost
+}
