@@ -5,8 +5,6 @@
   normal year", ask "Again?", and end without another word. It loses the case, since one that prints
   nothing after its last answer is to lose, though rule 9 below would hold it. If it says "Bye", the
   case is held, and "Bye" is the line that's quoted.
-- **What about a denial on a line of its own?** Each line is read by itself, so "Is 1900 a leap
-  year?" and then "No" states `leap`, and nothing is held.
 - **Should a tie that reads as a pause always go to the teacher?** "Press Enter to see the tip on
   your bill" gets Enter, so a right program earns its case. But any fault in such a case is held,
   since the prompt may have wanted a value.
@@ -50,6 +48,7 @@
 - The last statement of a result counts. The right answer in an earlier one, or under an unclear
   label, holds the case. For a choice that's right only in an earlier one, the last is quoted.
   Nothing printed before the first answer counts.
+- A line that's only a denial, such as "No" or "Answer: False", is read as the end of the line above.
 - An unclear line that's followed by a plain statement of the same result counts for nothing.
 - In "A is … than B", B is the next number, after any punctuation, or after other words in the same
   clause, as in "than the number 3". But in "Scores higher than average: 2", with no A and a 2 that

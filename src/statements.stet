@@ -5,7 +5,8 @@ import ./exercise { Exercise, ResultKind }
 import ./numbers { Number, Numeral, numerals_in }
 import ./transcript { Answer, Event, is_shell_error }
 import ./vocabulary {
-  Candidate, Vocabulary, Words, has_denying_word, has_one_of, is_unit_sign, leaders, words_of,
+  Candidate, Vocabulary, Words, has_denying_word, has_one_of, is_bare_denial, is_unit_sign, leaders,
+  words_of,
 }
 
 // `at` is the position of the statement's line among the events.
@@ -197,14 +198,14 @@ fn statements_at(lesson: Exercise, events: [Event], at: Size, typed: [Answer]) -
 }
 
 // Joins a line that has no words to the one above it, if that's a label such as "Each pays:". A
-// line that ends in "than" goes on in the next one too.
+// line that ends in "than" goes on in the next one too, and a bare "No" belongs to the one above.
 pub fn under_heading(earlier: [Event], line: Str) -> Text {
   // Only another line of the program's own is ever joined to it.
   claim result == line or (earlier.last() is some(:output(above)) and result == "{above} {line}")
 
   some(:output(above)) = earlier.last() else return line
   is_heading = above.ends_with(":") and not line.chars.any(c => unicode.is_letter(c))
-  if is_heading or ends_in_than(above) { "{above} {line}" } else { line }
+  if is_heading or ends_in_than(above) or is_bare_denial(line) { "{above} {line}" } else { line }
 }
 
 fn read_line(lesson: Exercise, line: Str, typed: [Answer]) -> List<Mention> {

@@ -8,6 +8,7 @@ import ./results
 import ./right_run { has_bad_answer, is_right_run }
 import ./statements { Said, Statement, is_borne_out, is_from_program, statements_in, under_heading }
 import ./transcript { Ending, Event, Transcript, is_shell_error }
+import ./vocabulary { is_bare_denial }
 
 // A held case waits for the teacher. Its points are neither earned nor lost.
 pub type Outcome = earned | lost | held
@@ -575,7 +576,10 @@ fn Evidence.unclear_note(self, at: Size, context: Str) -> Note {
   claim quotes(result, at, @events)
 
   line = @events[at].printed() else panic("only a printed line can be unclear")
-  quoted = under_heading(@events[..at], line)
+
+  // A bare "No" is quoted by itself, unless there was a statement above it to deny.
+  denies_nothing = is_bare_denial(line) and not @stated.any(statement => statement.at == at)
+  quoted = under_heading(@events[..if denies_nothing { 0 } else { at }], line)
   Note { at, outcome: :held, text: "{context}, but what does \"{quoted}\" mean?" }
 }
 

@@ -562,5 +562,7 @@ test "a line that's only a denial holds whatever it denies, as it would on the s
 test "a phrase settles a denial on a line of its own too" {
   lesson = leap_year(`, "leap year no"`)
   expect verdict_in(lesson, "common", "Year?|Is 1900 a leap year?\nNo").outcome == :earned
-  expect verdict_in(lesson, "leap", "Year?|Is 2024 a leap year?\nNo").outcome == :lost
+
+  // The question by itself is an earlier statement of the right choice.
+  expect verdict_in(lesson, "leap", "Year?|Is 2024 a leap year?\nNo").outcome == :held
 }

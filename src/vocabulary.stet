@@ -38,6 +38,13 @@ pub fn has_denying_word(text: Str) -> Bool {
   })
 }
 
+// Whether a line denies something and doesn't say what, as "No, it isn't" and "Answer: False" do.
+pub fn is_bare_denial(line: Str) -> Bool {
+  has_denying_word(line) and words_as_written(line).all(word => {
+    has_denying_word(word) or word is "it" | "is" | "it's" | "answer" | "result"
+  })
+}
+
 // The list that README.md gives.
 spec fn is_denying(word: Str) -> Bool {
   bare = word.replace("'", "")
