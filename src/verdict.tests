@@ -566,3 +566,8 @@ test "a phrase settles a denial on a line of its own too" {
   // The question by itself is an earlier statement of the right choice.
   expect verdict_in(lesson, "leap", "Year?|Is 2024 a leap year?\nNo").outcome == :held
 }
+
+test "a question in unknown words costs nothing, even if it says to press Enter" {
+  script = "Type the amount and press Enter: |Traceback (most recent call last):"
+  expect verdict_in(tip(), "round numbers", script, :exited(1)).outcome == :held
+}
