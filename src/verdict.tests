@@ -571,3 +571,31 @@ test "a question in unknown words costs nothing, even if it says to press Enter"
   script = "Type the amount and press Enter: |Traceback (most recent call last):"
   expect verdict_in(tip(), "round numbers", script, :exited(1)).outcome == :held
 }
+
+// Prompts that want a value, though they mention Enter.
+const questions_with_enter: List<Text> = [
+  "Type the amount and press Enter:",
+  "Amount, then hit return",
+  "Amount (press Enter to quit):",
+  "Amount? Press Enter to skip",
+  "Type the amount. Press Enter to confirm.",
+  "Press Enter after typing the amount",
+  "Press Enter to skip, or give an amount",
+  "Number of poeple, then press Enter",
+]
+
+test "whatever comes of Enter at a prompt that may want a value, the teacher sees that prompt" {
+  question = questions_with_enter[each(0..questions_with_enter.size)]
+  rest = each("", "Tip 0\nEach 0", "Traceback (most recent call last):", "{question}|".repeat(101))
+  judged = verdict_in(tip(), "round numbers", "{question}|{rest}", :exited(1))
+  expect judged.outcome == :held and is_quoted(judged, question)
+}
+
+test "a plain pause excuses nothing, and no prompt excuses what was already wrong" {
+  pause = each("Press Enter", "Hi! Please hit return to go on", "All done, so hit any key.")
+  expect after_questions("{pause}|Tip 0\nEach 20", :exited(0)) == :lost
+
+  question = questions_with_enter[each(0..questions_with_enter.size)]
+  expect after_questions("Tip 0\nEach 20\n{question}|", :exited(0)) == :lost
+  expect after_questions("Tip 12\nEach 23\n{question}|", :exited(0)) == :earned
+}
