@@ -32,7 +32,8 @@
 - The prompt is the last line before a wait, or the line above a bare one such as ">".
 - Case, accents and a plural's s don't matter. If nothing fits exactly, one typo is allowed in a word
   of five letters or more.
-- "Press Enter" gets Enter.
+- "Press Enter" gets Enter. If the prompt may also want a value, as "Type the amount and press
+  Enter" does, a fault that comes after it holds the case and doesn't lose it.
 - After a bad answer, a complaint counts as asking for that value again. But if the prompt's other
   words fit another value as well, as in "Tip (must be a number):", the complaint can at most make a
   tie.

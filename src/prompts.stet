@@ -98,6 +98,26 @@ fn begins_as_pause(question: Str) -> Bool {
   pause_openers.score(words.first_items(3)) > 0 and not words.has("or")
 }
 
+const requests = Vocabulary.of(["type", "enter", "input", "write", "give"])
+const sentence_ends = ascii_set(".!")
+
+// Whether a prompt that reads as a pause can only be one. "Type it and press Enter" and "Amount
+// (press Enter to quit)" may want a value for which the vocabulary has no word.
+pub fn is_plain_pause(question: Str) -> Bool {
+  words = words_of(question)
+  if words.has("or") or words.has("after") { return false }
+  if words.has("any") and words.has("key") { return true }
+  for sentence in question.split_in(sentence_ends) {
+    if pauses.appears_in(sentence) {
+      return pauses.score(words_of(sentence).filter(word => word != "please").first_items(2)) > 0
+    }
+
+    if requests.appears_in(sentence) or sentence.contains("?") { return false }
+  }
+
+  false
+}
+
 fn candidates(lesson: Exercise, prompt: Prompt, spelling: Spelling) -> List<Candidate> {
   // Every value is scored, and by its own words alone unless it was just given a bad answer.
   claim result.size == lesson.values.size

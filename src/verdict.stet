@@ -4,6 +4,7 @@ import ./doubts {
 }
 import ./exercise { Case, Exercise, Expected }
 import ./printed { a_right_statement_is_printed, is_given_at, is_printed }
+import ./prompts { is_plain_pause }
 import ./results
 import ./right_run { has_bad_answer, is_right_run }
 import ./statements { Said, Statement, is_borne_out, is_from_program, statements_in, under_heading }
@@ -28,13 +29,19 @@ spec fn has_tied_pause(events: [Event]) -> Bool {
   any event in events { event is :enter(_, tied) and not tied.is_empty() }
 }
 
+spec fn has_only_plain_pauses(events: [Event]) -> Bool {
+  every event in events {
+    if event is :enter(question, tied) { tied.is_empty() and is_plain_pause(question) }
+  }
+}
+
 pub fn judge(lesson: Exercise, case: Case, record: Transcript) -> Verdict {
   spec stated = statements_in(lesson, record.events)
 
   claim if record.ending is :unclear_prompt(..) | :not_graded(_) { result.outcome is :held }
   claim if has_tied_pause(record.events) { result.outcome is not :lost }
   claim if record.ending is :runaway(_) {
-    result.outcome == if has_tied_pause(record.events) { :held } else { :lost }
+    result.outcome == if has_only_plain_pauses(record.events) { :lost } else { :held }
   }
 
   // Every expected result has to be plainly stated in a line of the program's own, and not in an
@@ -62,7 +69,7 @@ pub fn judge(lesson: Exercise, case: Case, record: Transcript) -> Verdict {
   notes = notes_on(lesson, case, record)
 
   // Enter was only a guess at such a prompt, and whatever went wrong may have come of that.
-  if worst(notes) is :lost and tied_pause_in(record.events) is some(doubt) {
+  if worst(notes) is :lost and guessed_enter_in(record.events, notes) is some(doubt) {
     return Verdict { outcome: :held, notes: [doubt] + notes.map(note => excused(note)) }
   }
 
@@ -95,10 +102,13 @@ fn notes_on(lesson: Exercise, case: Case, record: Transcript) -> List<Note> {
   }.notes(case, record.ending)
 }
 
-// A note on the first prompt that got Enter, though it fit several values equally well.
-fn tied_pause_in(events: [Event]) -> Note? {
+// A note on the first prompt that got Enter, though it fit several values equally well, or may have
+// wanted a value and came before anything went wrong.
+fn guessed_enter_in(events: [Event], notes: [Note]) -> Note? {
   for at, event in events {
-    if event is :enter(question, tied) and not tied.is_empty() {
+    :enter(question, tied) = event else continue
+    was_lost = notes.any(note => note.outcome is :lost and note.at is some(noted) and noted < at)
+    if not tied.is_empty() or not (is_plain_pause(question) or was_lost) {
       return Note {
         at,
         outcome: :held,
