@@ -599,3 +599,8 @@ test "a plain pause excuses nothing, and no prompt excuses what was already wron
   expect after_questions("Tip 0\nEach 20\n{question}|", :exited(0)) == :lost
   expect after_questions("Tip 12\nEach 23\n{question}|", :exited(0)) == :earned
 }
+
+test "a number that runs into the word before it isn't read by its decimals alone" {
+  script = questions + "Tip is8.55\nEach: R18.68"
+  expect verdict_in(tip(), "cents", script).outcome == :earned
+}
