@@ -43,3 +43,9 @@ test "numerals are in order, and can be cut out of any line" (line: Text) {
     done = numeral.end
   }
 }
+
+test "a number is read whole or not at all, whatever letters it follows" (whole: u32, cents: u8) {
+  written = each("{whole}", Int(whole).with_commas()) + each("", ".{cents}")
+  line = each("is", "R", "USD", "é") + written + each("", ".", "kg")
+  expect written_in(line) == written or written_in(line) == ""
+}
