@@ -60,7 +60,9 @@
 - A line that's only an answer, perhaps after its prompt, isn't a choice in other words. Any other
   line may be, even "You typed 1900". Enter and the end of input aren't answers, but in a case with
   no answer at all, the lines after the end of input count.
-- Numbers have a decimal point, and commas only between thousands.
+- Numbers have a decimal point, and commas only between thousands. Digits right after a letter are a
+  number only if they have a decimal point. A right answer that only lacks a space before it, as in
+  "Tip is12" or "Tip:-12", holds the case.
 
 **Cases**
 - "Without a penalty" means that the case's points are *held*: neither earned nor lost, and shown

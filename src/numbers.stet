@@ -35,9 +35,30 @@ pub fn numerals_in(line: Str) -> List<Numeral> {
   while at < line.size {
     if numeral_at(line, at) is some(numeral) {
       at = numeral.end
-      found.push(numeral)
+      if not is_part_of_word(line, numeral) { found.push(numeral) }
     } else {
       at += 1
+    }
+  }
+
+  found
+}
+
+// The 2 of "m2" is no number, but the 8.55 of "R8.55" is.
+fn is_part_of_word(line: Str, numeral: Numeral) -> Bool {
+  follows_letter(line, numeral.start) and not line[numeral.start..numeral.end].has('.')
+}
+
+fn follows_letter(line: Str, at: Int) -> Bool { line.get(at - 1) is some(c) and c.is_letter() }
+
+// The numbers that a line would have if it were only missing a space, as in "is12", "is-12" and
+// "Tip:-12".
+pub fn run_on_numbers(line: Str) -> List<Number> {
+  var found = List<Number>()
+  for at, byte in line.bytes {
+    if byte is not '0'..='9' | '-' { continue }
+    if follows_letter(line, at) or line.bytes[..at].ends_with(":-") {
+      if numeral_at(line[at..], 0)?.number is some(number) { found.push(number) }
     }
   }
 
@@ -55,8 +76,9 @@ const max_exponent_digits = 3
 fn numeral_at(line: Str, start: Size) -> Numeral? {
   bytes = line.bytes
 
-  // This leaves out the 2 of "m2", and makes the dash of "10-20" no minus sign.
-  if start > 0 and (bytes[start - 1].is_digit() or bytes[start - 1].is_letter()) { return none }
+  // The dash of "10-20" or "Tip-5" is no minus sign.
+  if start > 0 and bytes[start - 1].is_digit() { return none }
+  if follows_letter(line, start) and not bytes[start].is_digit() { return none }
   word_end = bytes.skip(start, letter_bytes)
   if word_end > start {
     is_non_number = non_numbers.any(word => bytes[start..word_end].equals_no_case_ascii(word))

@@ -3,6 +3,7 @@ import ./doubts {
   is_last_own_line, is_only_in_doubt, leaves_in_doubt, quotes, quotes_doubts, shows_doubts,
 }
 import ./exercise { Case, Exercise, Expected }
+import ./numbers { run_on_numbers }
 import ./printed { a_right_statement_is_printed, is_given_at, is_printed }
 import ./prompts { is_plain_pause }
 import ./results
@@ -542,14 +543,16 @@ fn Evidence.result_notes(self, name: Str, expected: Expected) -> List<Note> {
       proof a_right_statement_is_printed(found, @lesson, @events, name, expected)
       return [Note { at: found.at, outcome: :earned, text: "{name} is right" }]
     }
-    :wrong(found) =>
+    :wrong(found) => {
+      if @run_on_line(found.at, expected) is some(at) { return [@unclear_note(at, goal)] }
       return [Note { at: found.at, outcome: :lost, text: "{goal}, not {shown(found.said)}" }]
+    }
     :unsure(found) => {
       text = "{goal}, but is this {shown(found.said)} meant as {name}?"
       return [Note { at: found.at, outcome: :held, text }]
     }
     :unclear(found) => unclear_lines.push(found.at)
-    :missing => {}
+    :missing => if @run_on_line(0, expected) is some(at) { unclear_lines.push(at) }
   }
 
   // It may have stated its choice in words that the vocabulary lacks.
@@ -562,6 +565,18 @@ fn Evidence.result_notes(self, name: Str, expected: Expected) -> List<Note> {
   }
 
   unclear_lines.map(at => @unclear_note(at, goal))
+}
+
+// The last line since `from` that would have the expected number, but for a missing space.
+fn Evidence.run_on_line(self, from: Size, expected: Expected) -> Size? {
+  :number(_, exact, tolerance) = expected else return none
+  first_response = try @events.find_where(event => event.is_response())
+  at = try @events.find_last_where(event => {
+    event is :output(line)
+      and run_on_numbers(line).any(number => number.is_within(tolerance, exact))
+  })
+
+  if at >= max(from, first_response) { at } else { none }
 }
 
 // The last line that the program printed after its last answer, or after the end of input if it got
