@@ -184,3 +184,35 @@ test "a choice in other words is held after a bad answer, whatever the order" {
 
   expect student.outcomes(lesson, _ => "It's a normal one") == [:held, :held, :held, :earned]
 }
+
+// One value is asked for twice, and the order of its answers matters.
+const difference_json = `
+  {
+    "title": "Difference",
+    "run": [{ "file": "*", "command": ["sh", "{file}"] }],
+    "values": {
+      "number": { "words": ["number"], "answer": "1" },
+      "scale": { "words": ["scale"], "answer": "10" },
+      "again": { "words": ["once more"], "answer": "n" }
+    },
+    "results": { "gap": { "words": ["gap"] } },
+    "cases": [
+      { "name": "number", "skill": "checks", "answers": { "number": ["9", "3"] },
+        "bad": { "number": "x" }, "expect": { "gap": "60" } },
+      { "name": "scale", "skill": "checks", "answers": { "number": ["9", "3"] },
+        "bad": { "scale": "x" }, "expect": { "gap": "60" } }
+    ]
+  }
+  `
+
+test "a program that starts over, or goes round, gets a whole list of answers again" {
+  lesson = samples.parsed(difference_json)
+  round = "Number?|Number?|Scale?|"
+  for (name, script) in [
+    ("scale", "{round}Invalid\n{round}Gap: 60"),
+    ("number", "Number?|Invalid\n" + "{round}Gap: 60\n".repeat(3)),
+  ] {
+    record = samples.play(lesson, name, script)
+    expect judge(lesson, samples.case_named(lesson, name), record).outcome == :earned
+  }
+}
