@@ -53,7 +53,8 @@ type Afterward = ends | pauses | offers_more | goes_round
 
 data Student { order: List<Text>, at_bad_answer: AtBadAnswer, afterward: Afterward }
 
-// Returns the answers once they're all valid, or none if the program is to end.
+// Returns the answers once they're all valid, or none if the program is to end. "number 1" and
+// "number 2" are two questions for one value.
 fn Student.ask_all(self, edit terminal: Terminal) -> Map<Text, F64>? {
   var answers = Map<Text, F64>(), at = 0
   loop {
@@ -214,5 +215,36 @@ test "a program that starts over, or goes round, gets a whole list of answers ag
   ] {
     record = samples.play(lesson, name, script)
     expect judge(lesson, samples.case_named(lesson, name), record).outcome == :earned
+  }
+}
+
+fn gap_of(answers: Map<Text, F64>, error: F64) -> Text {
+  "Gap: {(answers["number 1"] - answers["number 2"]) * answers["scale"] + error}"
+}
+
+fn each_subtracter() -> Student {
+  var order: List<Text> = ["number 1", "number 2"]
+  order.insert(each(0..=2), "scale")
+  each_student(order)
+}
+
+test "no order or habit costs a right program a case with a list of answers" {
+  student = each_subtracter()
+  outcomes = student.outcomes(samples.parsed(difference_json), answers => gap_of(answers, 0.0))
+  expect not outcomes.has(:lost)
+
+  // Starting over partway through the list gets it the rest of the list first.
+  if student.at_bad_answer is not :starts_over | :starts_over_later {
+    expect outcomes == [:earned, :earned]
+  }
+}
+
+test "a wrong program earns no such case, and loses it unless it started over" {
+  student = each_subtracter()
+  outcomes = student.outcomes(samples.parsed(difference_json), answers => gap_of(answers, 1.0))
+  match student.at_bad_answer {
+    :asks_again => expect outcomes == [:lost, :lost]
+    :starts_over | :starts_over_later => expect not outcomes.has(:earned)
+    :quits | :quits_later => expect outcomes == [:earned, :earned]
   }
 }
