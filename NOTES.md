@@ -87,8 +87,11 @@
 - Before another round, a plain choice or a right number is a result even in a line that reads like
   a complaint, unless the program printed the same line after a bad answer. Any other such line that
   may be a result holds the case, if it has a right answer or the case expects none.
-- Each bad answer lets every value be asked for once more. If those repeats run out partway through
-  another round, that round's answers are ignored.
+- Each bad answer lets every value's valid answers be given once more, in turn. If those repeats run
+  out partway through another round, that round's answers are ignored.
+- A list of answers may have gone to the wrong questions if, before any result, it begins again, or
+  the program complains and quits partway through it after a bad one. Then only a crash or an
+  endless loop loses the case, and any other fault holds it.
 - A submission that can't be read or started is held.
 
 **Running**

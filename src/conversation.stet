@@ -152,14 +152,14 @@ fn Conversation.give(edit self, value: Str, case: Case, prompt: Prompt) -> Move 
     return :end_input
   }
 
-  // A program may start its questions over after a bad answer, so each one allows a repeat.
-  if turn >= planned.size + @answers.count(answer => answer.is_bad) {
+  // A program may start over after a bad answer, so each one allows a repeat of the valid ones.
+  if turn >= planned.size + @answers.count(answer => answer.is_bad) * plan.valid.size {
     words = words_of(prompt.question)
     is_same = @answers.any(answer => answer.value == value and words_of(answer.question) == words)
     return :stop(:out_of_answers(value, is_same))
   }
 
-  text = planned[min(turn, planned.size - 1)]
+  text = planned.get(turn) else plan.valid[(turn - planned.size) % plan.valid.size]
   answer = Answer { value, text, is_bad: turn < plan.bad.size, question: prompt.question }
   @answers.push(answer)
   @events.push(:answer(answer))

@@ -233,9 +233,14 @@ test "no order or habit costs a right program a case with a list of answers" {
   outcomes = student.outcomes(samples.parsed(difference_json), answers => gap_of(answers, 0.0))
   expect not outcomes.has(:lost)
 
-  // Starting over partway through the list gets it the rest of the list first.
-  if student.at_bad_answer is not :starts_over | :starts_over_later {
-    expect outcomes == [:earned, :earned]
+  match student.at_bad_answer {
+    :asks_again | :quits => expect outcomes == [:earned, :earned]
+
+    // Its question for the second number looks like a repeat of the first.
+    :quits_later => expect outcomes == [:held, :earned]
+
+    // Starting over partway through the list gets it the rest of the list first.
+    :starts_over | :starts_over_later => {}
   }
 }
 
@@ -245,6 +250,7 @@ test "a wrong program earns no such case, and loses it unless it started over" {
   match student.at_bad_answer {
     :asks_again => expect outcomes == [:lost, :lost]
     :starts_over | :starts_over_later => expect not outcomes.has(:earned)
-    :quits | :quits_later => expect outcomes == [:earned, :earned]
+    :quits => expect outcomes == [:earned, :earned]
+    :quits_later => expect outcomes == [:held, :earned]
   }
 }

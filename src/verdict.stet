@@ -2,7 +2,7 @@
 import ./doubts {
   is_last_own_line, is_only_in_doubt, leaves_in_doubt, quotes, quotes_doubts, shows_doubts,
 }
-import ./exercise { Case, Exercise, Expected }
+import ./exercise { Case, Exercise, Expected, Plan }
 import ./numbers { run_on_numbers }
 import ./printed { a_right_statement_is_printed, is_given_at, is_printed }
 import ./prompts { is_plain_pause }
@@ -95,12 +95,19 @@ fn notes_on(lesson: Exercise, case: Case, record: Transcript) -> List<Note> {
   claim every note in result { has_place(note, record.events) }
 
   if decided_by_ending(record) is some(note) { return [note] }
-  Evidence {
+  evidence = Evidence {
     lesson,
     events: record.events,
     stated: statements_in(lesson, record.events),
     last_answer: last_answer_in(record),
-  }.notes(case, record.ending)
+  }
+
+  notes = evidence.notes(case, record.ending)
+  if worst(notes) is :lost and evidence.list_in_doubt(case) is some(doubt) {
+    return [doubt] + notes.map(note => excused(note))
+  }
+
+  notes
 }
 
 // A note on the first prompt that got Enter, though it fit several values equally well, or may have
@@ -297,6 +304,35 @@ fn Evidence.notes(self, case: Case, ending: Ending) -> List<Note> {
   }
 
   notes
+}
+
+// A note on a list of answers that may have gone to the wrong questions, since the grader can't
+// tell a repeat of one question from the next.
+fn Evidence.list_in_doubt(self, case: Case) -> Note? {
+  claim if result is some(note) { note.outcome is :held and has_place(note, @events) }
+
+  for value, plan in case.plans {
+    if plan.valid.size > 1 and @is_out_of_step(value, plan) {
+      return at_end(:held, "did each of its questions for {value} get the right answer?")
+    }
+  }
+
+  none
+}
+
+// Whether the program began a list again before any result, perhaps from partway through it, or
+// complained and quit partway through, perhaps having taken the bad answer for one of the list.
+fn Evidence.is_out_of_step(self, value: Str, plan: Plan) -> Bool {
+  var given = List<Size>()
+  for at, event in @events {
+    if event is :answer(answer) and answer.value == value and not answer.is_bad { given.push(at) }
+  }
+
+  first_repeat = given.get(plan.valid.size)
+  reaction = @reaction(0, first_repeat else @events.size)
+  if reaction.has_result or reaction.has_other_number { return false }
+  first_repeat is not none
+    or (reaction.has_complaint and not plan.bad.is_empty() and 0 < given.size < plan.valid.size)
 }
 
 // What a program printed over a stretch of the conversation. The numbers in a complaint, as in "The
