@@ -59,5 +59,6 @@ pub fn Event.responds_to(self, value: Str) -> Bool {
 pub fn is_shell_error(line: Str) -> Bool {
   (script, some(rest)) = line.cut_text(": ") else return false
   (number, some(_)) = rest.trim_prefix("line ").cut_text(": ") else return false
-  (script.starts_with("./") or script.ends_with(".sh")) and number.to_u64() is not none
+  is_script = script.trim_prefix(".").starts_with("/") or script.ends_with(".sh")
+  is_script and number.to_u64() is not none
 }

@@ -483,7 +483,7 @@ test "the shell's own error is a crash, and not a refusal of a bad answer" {
 // What bash and dash print of a script's mistakes. A name or a line's number may look like a
 // result.
 fn each_shell_error() -> Text {
-  script = each("./leap year.sh", "main.sh", "./run")
+  script = each("./leap year.sh", "main.sh", "./run", "/class/./run")
   place = each("line 18", "18")
   problem = each("soon: syntax error", "bad substitution", "calc: command not found")
   "{script}: {place}: {problem}"
