@@ -58,6 +58,21 @@ def ask(prompt):
     print()
     return line
 """,
+    # It redraws a prompt of two lines at every key, so even one digit brings back a new line.
+    "form": """
+import os, termios, tty
+def ask(prompt):
+    modes, line = termios.tcgetattr(0), ""
+    tty.setcbreak(0)
+    print(prompt + "\\n> ", end="", flush=True)
+    while (key := os.read(0, 1).decode()) not in "\\r\\n":
+        if key == "\\x04": raise EOFError
+        line += key
+        print("\\r\\x1b[A\\x1b[J" + prompt + "\\n> " + line, end="", flush=True)
+    termios.tcsetattr(0, termios.TCSANOW, modes)
+    print()
+    return line
+""",
 }
 PYTHON = """
 {ask}
