@@ -32,6 +32,9 @@ pub fn lines_of(output: [u8]) -> List<Text> {
   screen.lines
 }
 
+// Whether the output leaves the cursor below the row where it began.
+pub fn moves_down(output: [u8]) -> Bool { output.has('\n') }
+
 fn Screen.put(edit self, c: Char) {
   @cells.grow_to(@column + 1, ' ')
   @cells[@column] = c

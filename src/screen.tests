@@ -22,3 +22,12 @@ test "the cursor can't be sent far away" {
 test "no output puts a control character in a line" (output: List<u8>) {
   for line in lines_of(output) { expect not line.chars.any(c => c.is_unsafe_to_print()) }
 }
+
+test "a redraw ends on the row where it began, and anything more goes below it" {
+  height = each(0..4)
+  up = each("~[{height}A", "~[{height}F", "~[2K~[A".repeat(height), "~M".repeat(height))
+  redraw = "\r{if height == 0 { "" } else { up }}~[J" + "Bill\r\n".repeat(height) + "> 4"
+  hint = each("", "\r\nin dollars~[1A~[4G")
+  expect not moves_down("{redraw}{hint}".replace("~", "\u{1b}"))
+  expect moves_down("{redraw}{hint}{each("\r\n", "\r\n~[2J~[HTip 5")}".replace("~", "\u{1b}"))
+}

@@ -133,7 +133,7 @@ pub fn Session.type_line(edit self, kernel: Kernel, text: Str) {
   @settle(kernel)
   if @ending is not none
       or @modes().has(:icanon)
-      or (text.char_count() == 1 and @received.has('\n')) {
+      or (text.char_count() == 1 and screen.moves_down(@received)) {
     // It didn't wait for Enter after all, as at "Again? (y/n)".
     if @received.starts_with(text) { @mark_as_echo(text.size) }
     @is_waiting = true
