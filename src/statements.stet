@@ -269,8 +269,13 @@ fn read_numbers(lesson: Exercise, line: Str, typed: [Answer]) -> List<Mention> {
     }
 
     if not repeated.is_empty() and between is :unlabeled {
+      // Answers that are only listed, as in "the largest of 3 9", are operands too.
       follows_operand = found.last() is some(previous) and previous.1 is :operand
-      goes_on_list = follows_operand and not ends_list(lesson, lead, repeated)
+      is_subject = after.first() == "is"
+        and not is_joiner(lead)
+        and label_of(lesson, after, repeated) is :result(_)
+      goes_on_list = not is_subject
+        and (ends_in_open_of(lead) or (follows_operand and not ends_list(lesson, lead, repeated)))
       opens_list = numerals.get(at + 1) is some(next)
         and typed.any(answer => has_number(answer.text, next.number))
         and is_joiner(gap)
@@ -335,11 +340,6 @@ fn last_clause(text: Str) -> Text { clauses(text).pop() else panic("there's alwa
 fn is_list_separator(gap: Str) -> Bool { gap.trim() is "," | "and" | ", and" }
 
 fn leads_to_operand(text: Str) -> Bool {
-  // As in "the largest of the numbers 9", with no "is" to make it the result.
-  if last_clause(text).split_text(" of ").list() is [_, .., rest] and not has_link(rest) {
-    return true
-  }
-
   last = text.words().last() else return false
   last.lower_ascii() is "of" | "for" | "on" | "to" | "by" | "and" | "plus" | "," | "+" | "*" | "/"
 }
@@ -359,9 +359,15 @@ fn has_link(text: Str) -> Bool {
   text.chars.any(c => c is ':' | '=' | '-' | '>' | '→') or links.appears_in(text)
 }
 
+// As in "the largest of the numbers", with no "is" to make the next number its result.
+fn ends_in_open_of(text: Str) -> Bool {
+  last_clause(text).split_text(" of ").list() is [_, .., rest] and not has_link(rest)
+}
+
 // Whether the words after a list of answers set the next number apart from it.
 fn ends_list(lesson: Exercise, lead: Str, repeated: [Answer]) -> Bool {
   has_link(lead)
+    or lead.contains("..")
     or clauses(lead).size > 1
     or label_of(lesson, words_of(lead), repeated) is not :unlabeled
 }

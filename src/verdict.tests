@@ -452,6 +452,7 @@ const listings: List<Text> = [
   "Looking for the largest: <a><and><b>...",
   "Which is larger <a><and><b>?",
   "Is <a><and><b> larger?",
+  "Checking whether <a><and><b> is larger",
   "The largest of first number <a><and>second number <b>",
 ]
 
@@ -468,6 +469,8 @@ test "an answer that's given as the result after such a list earns its case" {
   link = each(" is ", " was ", ": ", " = ", " -> ", " - ", " equals ", " would be ", " is:\n")
   expect after_3_and_9("The largest of {list}{link}9") == :earned
   expect after_3_and_9("Out of {list} the largest number is 9") == :earned
+  expect after_3_and_9("The largest of {list}... 9") == :earned
+  expect after_3_and_9("{each("Out of the two", "9 > 3 so")} 9 is larger") == :earned
 }
 
 test "a hint in the next prompt isn't a refusal of the bad answer before it" {
