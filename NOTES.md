@@ -12,6 +12,22 @@
   a refusal, so with "Sorry" that program earns the case, and without it, it loses. Holding it would
   also hold a right program's "Error: the leap year test needs a number". After a valid answer such
   a line is a result, even "Invalid leap year", unless the program said the same of a bad answer.
+- **Should a greeting or a goodbye count as a choice?** "Thanks for using the leap year checker"
+  states `leap`. So it earns that case for a program that had just said the opposite, and loses a
+  right one the case in which input ends. Holding whenever two choices are stated would also hold a
+  right "Checking if 1900 is a leap year…".
+- **Should denying words count around any number?** "9 is not the largest" earns 9, as README.md
+  says. Holding it would also hold "Tip, not rounded: 12".
+- **Should a typed number count when it's named like a result?** "The largest of a=9 and b=3" earns
+  9, since it reads like "The largest of them: 9".
+- **Is a result's word in an unknown complaint a result?** "You need at least 1 person to share
+  with", and then quitting, loses the case as a result for the bad answer, and nothing is held. It
+  earns once "at least" is among the `complaints`.
+- **What if one prompt asks for two values?** "Bill and tip percent:" gets only the one that scores
+  better, so a right program crashes and loses. Holding every prompt that fits two values would also
+  hold "What percent tip on the bill?"
+- **Should a case with a list and a bad answer have to `expect` something?** Without that, a program
+  that takes the bad answer for the first of its list earns the case. README.md only warns of it.
 
 ## Rules that must always hold
 1. The echo of what the grader typed never earns me credit as a result.
