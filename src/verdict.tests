@@ -618,3 +618,11 @@ test "a right number is never lost for what it runs into, and a wrong one never 
   expect verdict_in(tip(), case, "{questions}{label}{right}\nEach {share}").outcome != :lost
   expect verdict_in(tip(), case, "{questions}{label}{wrong}\nEach {share}").outcome == :lost
 }
+
+const farewell = "Thanks for using the leap year checker"
+
+test "a goodbye that names a choice doesn't state it" {
+  expect after_year("leap", "2024 is not a leap year\n{farewell}") == :lost
+  expect after_year("common", "1900 is not a leap year\n{farewell}") == :earned
+  expect after_year("ended", farewell) == :earned
+}

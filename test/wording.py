@@ -150,3 +150,33 @@ grade_anew(
 expect("bash.sh", "lost lost", "it crashed here")
 expect("dash.run", "lost lost", "it crashed here")
 expect("checks.sh", "earned earned")
+
+# A goodbye that names the exercise states no choice.
+FAREWELL = "Thanks for using the leap year checker"
+IS, IS_NOT = "$y is a leap year", "$y is not a leap year"
+
+
+def says_or_leaves(if_leap, if_common, at_end="exit 0"):
+    return says(if_leap, if_common).replace('" y\n', '" y || { %s; }\n' % at_end)
+
+
+def thanks(if_leap, if_common):
+    return says_or_leaves(if_leap, if_common, f"echo {FAREWELL}; exit 0") + f"echo {FAREWELL}"
+
+
+ending = leap_year()
+ending["values"]["again"] = {"words": ["again"], "answer": "n"}
+ending["cases"].append({"name": "no input", "skill": "ending", "end_input_at": "year"})
+grade_anew(
+    {
+        "backward.sh": thanks(IS_NOT, IS),
+        "goodbye.sh": says_or_leaves(f"{IS}. Goodbye!", f"Thanks! {IS_NOT}"),
+        "only.sh": thanks("", ""),
+        "right.sh": thanks(IS, IS_NOT),
+    },
+    **ending,
+)
+expect("backward.sh", "lost lost earned")
+expect("goodbye.sh", "earned earned earned")
+expect_quoted("only.sh", "held held earned", FAREWELL)
+expect("right.sh", "earned earned earned")
