@@ -12,10 +12,6 @@
   a refusal, so with "Sorry" that program earns the case, and without it, it loses. Holding it would
   also hold a right program's "Error: the leap year test needs a number". After a valid answer such
   a line is a result, even "Invalid leap year", unless the program said the same of a bad answer.
-- **Should a greeting or a goodbye count as a choice?** "Thanks for using the leap year checker"
-  states `leap`. So it earns that case for a program that had just said the opposite, and loses a
-  right one the case in which input ends. Holding whenever two choices are stated would also hold a
-  right "Checking if 1900 is a leap year…".
 - **Should denying words count around any number?** "9 is not the largest" earns 9, as README.md
   says. Holding it would also hold "Tip, not rounded: 12".
 - **Should a typed number count when it's named like a result?** "The largest of a=9 and b=3" earns
@@ -65,6 +61,9 @@
 - The last statement of a result counts. The right answer in an earlier one, or under an unclear
   label, holds the case. For a choice that's right only in an earlier one, the last is quoted.
   Nothing printed before the first answer counts.
+- A greeting's sentence ends at "!", "?", a dot that isn't inside a word, or the end of its line.
+  "Thank" alone begins one too, and a denying word in one still counts. Only the choices' phrases can
+  exempt a greeting's word, and not a result's `words`.
 - A line that's only a denial, such as "No" or "Answer: False", is read as the end of the line above.
 - An unclear line that's followed by a plain statement of the same result counts for nothing.
 - In "A is … than B", B is the next number, after any punctuation, or after other words in the same

@@ -2,11 +2,12 @@
 
 import unicode
 import ./exercise { Exercise, ResultKind }
+import ./greetings { words_outside_greetings }
 import ./numbers { Number, Numeral, numerals_in }
 import ./transcript { Answer, Event, is_shell_error }
 import ./vocabulary {
-  Candidate, Vocabulary, Words, has_denying_word, has_one_of, is_bare_denial, is_unit_sign, leaders,
-  words_of,
+  Candidate, Vocabulary, Words, has_denying_word, has_one_of, is_bare_denial, is_blanked_from,
+  is_unit_sign, leaders, words_of,
 }
 
 // `at` is the position of the statement's line among the events.
@@ -189,9 +190,9 @@ fn statements_at(lesson: Exercise, events: [Event], at: Size, typed: [Answer]) -
 
   match events[at] {
     :output(line) if is_shell_error(line) => []
-    :output(line) => read_line(lesson, under_heading(events[..at], line), typed)
+    :output(line) => read_line(lesson, under_heading(events[..at], line), line, typed)
       .map(((said, label, stance)) => Statement { at, said, label, stance })
-    :prompt(line) => read_line(lesson, line, typed)
+    :prompt(line) => read_line(lesson, line, line, typed)
       .map(((said, _, _)) => Statement { at, said, label: :doubtful, stance: :plain })
     :echo(_) | :answer(_) | :enter(..) | :end_of_input(_) => []
   }
@@ -208,14 +209,16 @@ pub fn under_heading(earlier: [Event], line: Str) -> Text {
   if is_heading or ends_in_than(above) or is_bare_denial(line) { "{above} {line}" } else { line }
 }
 
-fn read_line(lesson: Exercise, line: Str, typed: [Answer]) -> List<Mention> {
+// `text` is `line` under its heading, if it has one.
+fn read_line(lesson: Exercise, text: Str, line: Str, typed: [Answer]) -> List<Mention> {
   claim every mention in result {
-    if mention.2 is :plain { asserts(lesson, line, mention.0) }
+    if mention.2 is :plain { asserts(lesson, text, mention.0) }
   }
 
   claim every mention in result { is_labeled_or_new(mention, typed) }
 
-  read_numbers(lesson, line, typed) + read_choices(lesson, line, typed)
+  words = words_outside_greetings(lesson, text, line)
+  read_numbers(lesson, text, typed) + read_choices(lesson, text, words, typed)
 }
 
 // A number's label is the words before it in its clause, or failing that, the words after it. In
@@ -417,17 +420,28 @@ fn outscores_values(lesson: Exercise, name: Str, words: [Text], repeated: [Answe
   repeated.all(answer => score > lesson.values[answer.value].score(words))
 }
 
-// A line states the choice that it fits best, so "not a leap year" outweighs "leap year".
-fn read_choices(lesson: Exercise, line: Str, typed: [Answer]) -> List<Mention> {
+// A line states the choice that it fits best, so "not a leap year" outweighs "leap year". Only
+// `words` can fit a choice, but a denying word counts anywhere in the line.
+fn read_choices(lesson: Exercise, line: Str, words: [Text], typed: [Answer]) -> List<Mention> {
+  proved require is_blanked_from(words, words_of(line))
+
   claim every mention in result { mention.2 is not :plain or asserts(lesson, line, mention.0) }
   claim every mention in result { mention.1 is not :unlabeled }
 
   var found = List<Mention>()
-  for name, _ in lesson.results { found.append(read_choice(lesson, name, line, typed)) }
+  for name, _ in lesson.results { found.append(read_choice(lesson, name, line, words, typed)) }
   found
 }
 
-fn read_choice(lesson: Exercise, name: Str, line: Str, typed: [Answer]) -> List<Mention> {
+fn read_choice(
+  lesson: Exercise,
+  name: Str,
+  line: Str,
+  words: [Text],
+  typed: [Answer],
+) -> List<Mention> {
+  proved require is_blanked_from(words, words_of(line))
+
   claim every mention in result {
     mention.0 is :choice(about, choice)
       and about == name
@@ -437,7 +451,6 @@ fn read_choice(lesson: Exercise, name: Str, line: Str, typed: [Answer]) -> List<
   claim every mention in result { mention.1 == :result(name) or mention.1 is :doubtful }
 
   kind = lesson.results[name]
-  words = words_of(line)
   best = leaders(choices_scored(kind, words))
   var found = List<Mention>()
   for choice in best {

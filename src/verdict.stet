@@ -3,6 +3,7 @@ import ./doubts {
   is_last_own_line, is_only_in_doubt, leaves_in_doubt, quotes, quotes_doubts, shows_doubts,
 }
 import ./exercise { Case, Exercise, Expected, Plan }
+import ./greetings { has_greeting }
 import ./numbers { run_on_numbers }
 import ./printed { a_right_statement_is_printed, is_given_at, is_printed }
 import ./prompts { is_plain_pause }
@@ -261,7 +262,13 @@ fn Evidence.notes(self, case: Case, ending: Ending) -> List<Note> {
     if event is :answer(answer) and answer.is_bad {
       handling = @handling_of(at, answer.value, ending)
       outcome = if handling is :quit and @lesson.must_ask_again { :lost } else { handling.outcome }
-      notes.push(Note { at, outcome, text: handling.description })
+      reply = if handling is :unsure {
+        @quoted_reply(at, @next_response(at, answer.value))
+      } else {
+        ""
+      }
+
+      notes.push(Note { at, outcome, text: "{handling.description}{reply}" })
 
       // It was within its rights to stop there, so the rest of the case doesn't apply.
       if handling is :quit { return notes }
@@ -381,16 +388,27 @@ table Handling | outcome: Outcome | description: Str {
   unsure       | :held            | "did it turn this bad answer down?"
 }
 
+fn Evidence.next_response(self, at: Size, value: Str) -> Size? {
+  offset = try @events[at + 1..].find_where(event => event.responds_to(value))
+  at + 1 + offset
+}
+
+// A sentence to end a note with, which quotes the last line of the program's reply to an event.
+fn Evidence.quoted_reply(self, at: Size, end: Size?) -> Text {
+  reply = @events[at + 1..end else @events.size]
+  some(:output(line)) = reply.last_where(event => event is :output(_)) else return ""
+  " It said \"{line}\""
+}
+
 fn Evidence.handling_of(self, at: Size, value: Str, ending: Ending) -> Handling {
   claim if right_run.asks_again(at, value, @events, @stated) {
     result is :asked_again or (result is :unsure and ending is :out_of_answers(..))
   }
 
-  next = @events[at + 1..].find_where(event => event.responds_to(value))
-  end = if next is some(offset) { at + 1 + offset } else { @events.size }
+  next = @next_response(at, value)
 
   // A program that starts over shows its banner and its menus again.
-  reaction = @reaction(at + 1, end, earlier: @events[..at])
+  reaction = @reaction(at + 1, next else @events.size, earlier: @events[..at])
   if next is not none {
     // A program that goes round asks again after any answer, so that alone shows nothing.
     may_be_result = reaction.has_statement or (reaction.has_new_line and @lesson.has_choices())
@@ -593,6 +611,7 @@ fn Evidence.result_notes(self, name: Str, expected: Expected) -> List<Note> {
 
   // It may have stated its choice in words that the vocabulary lacks.
   if expected is :choice(_) and not @stated.any(statement => results.is_about(statement, name)) {
+    if @last_own_line(skips_greetings: true) is some(at) { unclear_lines.push_unique(at) }
     if @last_own_line() is some(at) { unclear_lines.push_unique(at) }
   }
 
@@ -617,15 +636,17 @@ fn Evidence.run_on_line(self, from: Size, expected: Expected) -> Size? {
 
 // The last line that the program printed after its last answer, or after the end of input if it got
 // no answer. Prompts and echoes are left out, and so is an answer that's only printed back.
-fn Evidence.last_own_line(self) -> Size? {
+fn Evidence.last_own_line(self, skips_greetings: Bool = false) -> Size? {
   claim every at in 0..@events.size {
-    if is_last_own_line(at, @events) { result == at }
+    if is_last_own_line(at, @events) and not skips_greetings { result == at }
   }
 
   response = try (@last_answer else @events.find_where(event => event is :end_of_input(_)))
   answers = @events.filter_map(event => if event is :answer(answer) { answer } else { none })
   at = try @events.find_last_where(event => {
-    event is :output(line) and not answers.any(answer => answer.is_printed_back_in(line))
+    event is :output(line)
+      and not answers.any(answer => answer.is_printed_back_in(line))
+      and not (skips_greetings and has_greeting(@lesson, line))
   })
 
   if at > response { at } else { none }

@@ -630,7 +630,7 @@ test "a goodbye that names a choice doesn't state it" {
 // A greeting that has the phrase of either choice.
 fn each_greeting() -> Text {
   opening = each("Thanks", "THANK YOU", "Welcome", "Goodbye,", "Good-bye", "Ok, bye")
-  "{opening} from the v1.0 {each("leap year", "not a leap year")} checker"
+  "{opening} from check.py, the {each("leap year", "not a leap year")} checker"
 }
 
 test "a greeting changes no mark, before a choice or after it" {

@@ -7,6 +7,8 @@ pub type Words = List<Text>
 // Splits text into the words that are compared. Case, accents, apostrophes and a plural's s make no
 // difference. A unit's sign, such as % or $, is a word of its own.
 pub fn words_of(text: Str) -> Words {
+  claim not result.has("")
+
   var words = Words(), word = ""
   for c in text_search.fold(text).chars {
     if unicode.is_letter(c) or unicode.is_digit(c) {
@@ -110,8 +112,16 @@ pub spec fn has_one_of(words: [Text], phrases: [Words]) -> Bool {
   }
 }
 
+// Whether `words` is `whole` with some words blanked. No phrase can span a blank, as it could a gap
+// where words were removed.
+pub spec fn is_blanked_from(words: [Text], whole: [Text]) -> Bool {
+  words.size == whole.size and every at, word in words { word == "" or word == whole[at] }
+}
+
 // The phrases that stand for one thing. `denials` are those of them that have a denying word.
 pub type Vocabulary { pub readonly phrases: List<Words>, pub readonly denials: List<Words> }
+  claim every phrase in @phrases { not phrase.has("") }
+  claim every phrase in @denials { not phrase.has("") }
 
 // A phrase that's listed twice, even as a plural, still scores once.
 pub fn Vocabulary.of(phrases: [Text]) -> Vocabulary {
