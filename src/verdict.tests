@@ -676,3 +676,8 @@ test "a word that the choices use begins no greeting, though the others still do
   expect verdict_in(lesson, "leap", "Year?|{word}, it's a leap year").outcome == :earned
   expect verdict_in(lesson, "leap", "Year?|Bye, leap year fans").outcome == :held
 }
+
+test "a refusal of a valid answer isn't its result" {
+  expect compared("doubled", "Invalid: it must be at least 18\nSecond?|").outcome == :held
+  expect after_year("leap", "Invalid leap year\nYear?|") == :held
+}

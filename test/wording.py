@@ -180,3 +180,59 @@ expect("backward.sh", "lost lost earned")
 expect("goodbye.sh", "earned earned earned")
 expect_quoted("only.sh", "held held earned", FAREWELL)
 expect("right.sh", "earned earned earned")
+
+# A refusal that happens to have the right answer in it.
+grade_anew(
+    {
+        "refuses.sh": 'while read -p "Year: " y; do echo "Invalid leap year"; done',
+        "sorry.sh": "while :; do" + says_or_leaves(IS, f"Sorry, {IS_NOT}") + "done",
+    },
+    **ending,
+)
+expect_quoted("refuses.sh", "held lost earned", "Invalid leap year")
+expect("sorry.sh", "earned earned earned")
+
+
+def factorial(at_zero, label="Factorial:"):
+    return f"""
+        while read -p "Number: " n && (( n < 1 )); do {at_zero}; done
+        f=1; for ((i = 2; i <= n; i++)); do f=$((f * i)); done
+        echo "{label} $f"
+    """
+
+
+REFUSAL = "Invalid: it must be at least 1"
+grade_anew(
+    {
+        "asks.sh": factorial(f"echo {REFUSAL}"),
+        "bare.sh": factorial("break", "It comes to"),
+        "quits.sh": factorial(f"echo {REFUSAL}; exit 0"),
+        "sorry.sh": factorial("echo Sorry, I start from 1; exit 0"),
+    },
+    values={"n": {"words": ["number"], "answer": "5"}},
+    results={"factorial": {"words": ["factorial"]}},
+    cases=[
+        {"name": "five", "skill": "logic", "expect": {"factorial": "120"}},
+        {"name": "zero", "skill": "logic", "answers": {"n": "0"}, "expect": {"factorial": "1"}},
+    ],
+)
+expect_quoted("asks.sh", "earned held", REFUSAL)
+expect("bare.sh", "earned earned")
+expect_quoted("quits.sh", "earned held", REFUSAL)
+expect_quoted("sorry.sh", "earned held", "Sorry, I start from 1")
+
+CHECKS = 'read -p "Password: " p; if (( ${#p} >= 8 )); then echo %s; else echo %s; fi'
+grade_anew(
+    {
+        "backward.sh": CHECKS % ("Invalid password", "Valid password"),
+        "right.sh": CHECKS % ("That is a valid password", "Invalid password"),
+    },
+    values={"password": {"words": ["password"], "answer": "longenough"}},
+    results={"verdict": {"choices": {"good": ["valid password"], "poor": ["invalid password"]}}},
+    cases=[
+        {"name": "long", "skill": "logic", "expect": {"verdict": "good"}},
+        {"name": "short", "skill": "logic", "answers": {"password": "abc"}, "expect": {"verdict": "poor"}},
+    ],
+)
+expect("backward.sh", "lost lost")
+expect("right.sh", "earned earned")
