@@ -25,6 +25,11 @@
 - **Should a case with a list and a bad answer have to `expect` something?** Without that, a program
   that takes the bad answer for the first of its list earns the case. README.md only warns of it.
 
+- **How far does a refusal reach beyond its line?** So that rule 10 holds for "Invalid input" and
+  then "Start from 1", a number with no label is also held right below a complaint other than
+  "sorry". A labeled number or a choice there still earns, and so does any result further off, or in
+  a refusal with no known complaint, such as "The smallest I take is 1".
+
 ## Rules that must always hold
 1. The echo of what the grader typed never earns me credit as a result.
 2. If my prompt fits two values equally well, the grader doesn't guess, and I lose nothing for it.
@@ -36,6 +41,7 @@
 8. The number after "than" never earns credit as a result.
 9. When the grader can't tell which choice I stated, the teacher sees my line, and I lose nothing
    for it.
+10. Turning down a valid answer never earns me a result, with the two exceptions in README.md.
 
 ## Other rules
 **Prompts**
@@ -65,6 +71,8 @@
   "Thank" alone begins one too, and a denying word in one still counts. Only the choices' phrases can
   exempt a greeting's word, and not a result's `words`.
 - A line that's only a denial, such as "No" or "Answer: False", is read as the end of the line above.
+- Only a phrase that's in the line excuses a complaint: one that overlaps it or repeats part of it.
+  So "Invalid input: give a valid password" is a refusal, even if "invalid password" is a choice.
 - An unclear line that's followed by a plain statement of the same result counts for nothing.
 - In "A is … than B", B is the next number, after any punctuation, or after other words in the same
   clause, as in "than the number 3". But in "Scores higher than average: 2", with no A and a 2 that
@@ -100,8 +108,9 @@
   may be the expected choice, or is a denied comparison, even if that reads like a complaint. If the
   case expects no result and the exercise has choices, any line but a complaint holds it.
 - Before another round, a plain choice or a right number is a result even in a line that reads like
-  a complaint, unless the program printed the same line after a bad answer. Any other such line that
-  may be a result holds the case, if it has a right answer or the case expects none.
+  a complaint, unless the program printed the same line after a bad answer. But one that can't earn
+  for its complaint holds the case, even if it expects no result. Any other such line that may be a
+  result holds the case, if it has a right answer or the case expects none.
 - Each bad answer lets every value's valid answers be given once more, in turn. If those repeats run
   out partway through another round, that round's answers are ignored.
 - A list of answers may have gone to the wrong questions if, before any result, it begins again, or

@@ -5,13 +5,15 @@ import ./statements { Statement }
 // Each case but the last holds the statement that decided it.
 pub type Finding =
   | right(Statement)
+  | refused(Statement)  // it would be right, but for a complaint
   | wrong(Statement)
   | unsure(Statement)   // the right answer, which may not be meant as this result
   | unclear(Statement)  // a line whose meaning the grader can't tell
   | missing
 
-// Whether the program's last word on a result is plain and right. That's the last statement about
-// it, or if there's none and it's the exercise's only number, the last number with no label.
+// Whether the program's last word on a result is plain and right, and no refusal. That's the last
+// statement about it, or if there's none and it's the exercise's only number, the last number with
+// no label.
 pub spec fn is_last_and_right(
   stated: [Statement],
   name: Str,
@@ -20,6 +22,7 @@ pub spec fn is_last_and_right(
 ) -> Bool {
   any at, statement in stated {
     statement.stance is :plain
+      and not statement.may_be_refusal
       and agrees(statement, name, expected)
       and if statement.label is :result(label) {
         label == name and not stated[at + 1..].any(later => is_about(later, name))
@@ -48,11 +51,15 @@ pub fn find(stated: [Statement], name: Str, expected: Expected, is_only: Bool) -
       and agrees(statement, name, expected)
       and (statement.label == :result(name) or (statement.label is :unlabeled and is_only))
       and statement.stance is :plain
+      and not statement.may_be_refusal
   }
 
   claim if is_last_and_right(stated, name, expected, is_only) { result is :right(_) }
 
-  claim if result is :wrong(statement) | :unsure(statement) | :unclear(statement) {
+  claim if result is :refused(statement)
+      | :wrong(statement)
+      | :unsure(statement)
+      | :unclear(statement) {
     stated.has(statement)
   }
 
@@ -60,7 +67,7 @@ pub fn find(stated: [Statement], name: Str, expected: Expected, is_only: Bool) -
   claim if stated.any(statement => {
     is_labeled(statement, name) and statement.stance is :plain and agrees(statement, name, expected)
   }) {
-    result is :right(_) | :unsure(_) | :unclear(_)
+    result is :right(_) | :refused(_) | :unsure(_) | :unclear(_)
   }
 
   // A denial that's the last word on a result is held, whatever was expected.
@@ -84,7 +91,9 @@ pub fn find(stated: [Statement], name: Str, expected: Expected, is_only: Bool) -
     else if is_only and expected is :number(..) { unlabeled } else { none }
   if last is some(statement) {
     if statement.stance is :denied { return :unclear(statement) }
-    if agrees(statement, name, expected) { return :right(statement) }
+    if agrees(statement, name, expected) {
+      return if statement.may_be_refusal { :refused(statement) } else { :right(statement) }
+    }
   }
 
   // The right answer is there, and the vocabulary may be at fault. That's no excuse if the program

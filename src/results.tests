@@ -7,6 +7,7 @@ fn found(lesson: Exercise, case: Str, name: Str, script: Str, is_only: Bool) -> 
   stated = statements_in(lesson, play(lesson, case, script).events)
   match find(stated, name, case_named(lesson, case).expected[name], is_only) {
     :right(_) => "right"
+    :refused(_) => "refused"
     :wrong(_) => "wrong"
     :unsure(_) => "unsure"
     :unclear(_) => "unclear"

@@ -79,6 +79,7 @@ spec fn gives_results(lesson: Exercise, case: Case, stated: [Statement]) -> Bool
 pub spec fn ends_with_result(case: Case, events: [Event], stated: [Statement]) -> Bool {
   not has_bad_answer(events) and any statement in stated {
     statement.stance is :plain
+      and not statement.may_be_refusal
       and statement.label is :result(name)
       and case.expected.get(name) is some(expected)
       and agrees(statement, name, expected)

@@ -4,14 +4,16 @@ import unicode
 import ./exercise { Exercise, ResultKind }
 import ./greetings { words_outside_greetings }
 import ./numbers { Number, Numeral, numerals_in }
+import ./refusals { ends_in_refusal, refused_labels }
 import ./transcript { Answer, Event, is_shell_error }
 import ./vocabulary {
   Candidate, Vocabulary, Words, has_denying_word, has_one_of, is_bare_denial, is_blanked_from,
   is_unit_sign, leaders, words_of,
 }
 
-// `at` is the position of the statement's line among the events.
-pub data Statement { at: Size, said: Said, label: Label, stance: Stance }
+// `at` is the position of the statement's line among the events. One that `may_be_refusal` comes
+// with a complaint, as the 1 of "It must be at least 1" does.
+pub data Statement { at: Size, said: Said, label: Label, stance: Stance, may_be_refusal: Bool }
 
 pub type Said = number(written: Text, exact: Number?) | choice(result: Text, name: Text)
 
@@ -167,6 +169,7 @@ pub proof fn the_order_of_questions_is_ignored(
 ) {
   require a.get(at) == :output(line), b.get(at) == :output(line)
   require under_heading(a[..at], line) == under_heading(b[..at], line)
+  require ends_in_refusal(lesson, a[..at]) == ends_in_refusal(lesson, b[..at])
   require is_permutation(answers_in(a[..at]), answers_in(b[..at]))
   require a[..at].any(event => event.is_response()), b[..at].any(event => event.is_response())
 
@@ -190,10 +193,22 @@ fn statements_at(lesson: Exercise, events: [Event], at: Size, typed: [Answer]) -
 
   match events[at] {
     :output(line) if is_shell_error(line) => []
-    :output(line) => read_line(lesson, under_heading(events[..at], line), line, typed)
-      .map(((said, label, stance)) => Statement { at, said, label, stance })
-    :prompt(line) => read_line(lesson, line, line, typed)
-      .map(((said, _, _)) => Statement { at, said, label: :doubtful, stance: :plain })
+    :output(line) => {
+      text = under_heading(events[..at], line)
+      mentions = read_line(lesson, text, line, typed)
+      if mentions.is_empty() { return [] }
+      refused = refused_labels(lesson, text, ends_in_refusal(lesson, events[..at]))
+      mentions.map(((said, label, stance)) => {
+        Statement { at, said, label, stance, may_be_refusal: refused.has(label) }
+      })
+    }
+    :prompt(line) => read_line(lesson, line, line, typed).map(((said, _, _)) => Statement {
+      at,
+      said,
+      label: :doubtful,
+      stance: :plain,
+      may_be_refusal: false,
+    })
     :echo(_) | :answer(_) | :enter(..) | :end_of_input(_) => []
   }
 }

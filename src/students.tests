@@ -105,9 +105,6 @@ fn each_student(take order: List<Text>) -> Student {
   Student { order, at_bad_answer: each(AtBadAnswer.all), afterward: each(Afterward.all) }
 }
 
-// Each of these but the first has a word that programs also use to turn an answer down.
-fn each_remark() -> Text { each("", "Sorry, ", "Bad luck! ", "Oops: ") }
-
 const years_json = `
   {
     "title": "Leap year",
@@ -128,16 +125,31 @@ const years_json = `
   }
   `
 
-test "a remark before a choice changes no marks, whether the choice is right or backward" {
-  remark = each_remark()
-  is_right = each(true, false)
-  outcomes = each_student(["year"]).outcomes(samples.parsed(years_json), answers => {
+fn Student.with_remark(self, remark: Str, is_right: Bool) -> List<Outcome> {
+  @outcomes(samples.parsed(years_json), answers => {
     is_leap = (answers["year"] == 2024.0) == is_right
     "{remark}{answers["year"]} is {if is_leap { "" } else { "not " }}a leap year"
   })
+}
 
+test "\"sorry\" before a choice changes no marks, whether the choice is right or backward" {
+  is_right = each(true, false)
   logic: Outcome = if is_right { :earned } else { :lost }
-  expect outcomes == [logic, logic, :earned, :earned]
+  expect each_student(["year"]).with_remark(each("", "Sorry, "), is_right)
+    == [logic, logic, :earned, :earned]
+}
+
+test "any other complaint before a choice holds what it would have earned" {
+  student = each_student(["year"])
+  is_right = each(true, false)
+  logic: Outcome = if is_right { :held } else { :lost }
+
+  // Going round after such a line looks like turning down the valid answer.
+  goes_round =
+    student.afterward is :goes_round and student.at_bad_answer is not :quits | :quits_later
+  checks: Outcome = if goes_round { :held } else { :earned }
+  expect student.with_remark(each("Bad luck! ", "Oops: "), is_right)
+    == [logic, logic, checks, :earned]
 }
 
 fn each_order(values: [Text]) -> List<Text> {

@@ -276,15 +276,15 @@ fn Evidence.notes(self, case: Case, ending: Ending) -> List<Note> {
   }
 
   if ending is :out_of_answers(value, is_same_question) {
-    note = @extra_question_note(case, value, is_same_question)
-    unclear = @unclear_results(case)
-
-    match note.outcome {
-      :earned => notes.push(note)
-      :held => return notes + [note] + unclear
+    if @next_round_note(case, value) is some(note) {
+      notes.push(note)
+    } else {
+      note = @extra_question_note(case, value, is_same_question)
+      unclear = @unclear_results(case)
+      if note.outcome is :held { return notes + [note] + unclear }
 
       // A line in doubt may have been its result, and the question the start of another round.
-      :lost => if unclear.is_empty() { return notes + [note] }
+      if unclear.is_empty() { return notes + [note] }
     }
   }
 
@@ -425,17 +425,31 @@ fn Evidence.handling_of(self, at: Size, value: Str, ending: Ending) -> Handling 
   if reaction.is_silent { :ignored } else { :unsure }
 }
 
-// The program wanted a value once more than the case has answers for it.
+// The program wanted a value once more than the case has answers for it. Returns none unless it had
+// stated a result first.
+fn Evidence.next_round_note(self, case: Case, value: Str) -> Note? {
+  claim if result is some(note) { has_place(note, @events) and note.outcome is not :lost }
+  claim if right_run.ends_with_result(case, @events, @stated) {
+    result is some(note) and note.outcome is :earned
+  }
+
+  last = @last_answer else panic("answers run out only after one was given")
+  sure = @possible_results(last).filter(statement => @is_sure_result(statement, case))
+  if @reaction(last + 1, @events.size).has_result or sure.any(each => not each.may_be_refusal) {
+    return at_end(:earned, "it began another round, and was stopped")
+  }
+
+  refusal = try sure.last()
+  @unclear_note(refusal.at, "it seemed to ask for {value} again")
+}
+
+// The same, where it hadn't.
 fn Evidence.extra_question_note(self, case: Case, value: Str, is_same_question: Bool) -> Note {
-  claim has_place(result, @events)
-  claim if right_run.ends_with_result(case, @events, @stated) { result.outcome is :earned }
+  claim has_place(result, @events) and result.outcome is not :earned
 
   last = @last_answer else panic("answers run out only after one was given")
   reaction = @reaction(last + 1, @events.size)
   possible = @possible_results(last)
-  if reaction.has_result or possible.any(statement => @is_sure_result(statement, case)) {
-    return at_end(:earned, "it began another round, and was stopped")
-  }
 
   // With nothing to compare it to, "Sorry, the tip is 12" reads like "Sorry, tips stop at 12".
   expects_results = not case.expected.is_empty()
@@ -487,8 +501,8 @@ fn replies_to_bad_answers(events: [Event]) -> Set<Text> {
   lines
 }
 
-// A plain choice is a result whatever else its line says, as in "Sorry, 1900 is not a leap year",
-// and so is a number that's right.
+// A plain choice reads as a result whatever else its line says, as in "Sorry, 1900 is not a leap
+// year", and so does a number that's right.
 fn Evidence.is_sure_result(self, statement: Statement, case: Case) -> Bool {
   if statement.stance is not :plain { return false }
   statement.said is :choice(..) or case.expected.any((name, expected) => {
@@ -512,6 +526,8 @@ fn Evidence.unclear_results(self, case: Case) -> List<Note> {
       _rest.has(done) or quotes_doubts(unclear, @events, @stated, done, wanted)
     }
 
+    // A refusal is no excuse for asking again.
+    if results.find(@stated, name, expected, @lesson.has_one_number()) is :refused(_) { continue }
     unclear.append(@result_notes(name, expected).filter(note => {
       is_denial = @stated.any(statement => note.at == statement.at and statement.stance is :denied)
       note.outcome is :held and (expected is :choice(_) or is_denial)
@@ -605,7 +621,7 @@ fn Evidence.result_notes(self, name: Str, expected: Expected) -> List<Note> {
       text = "{goal}, but is this {shown(found.said)} meant as {name}?"
       return [Note { at: found.at, outcome: :held, text }]
     }
-    :unclear(found) => unclear_lines.push(found.at)
+    :refused(found) | :unclear(found) => unclear_lines.push(found.at)
     :missing => if @run_on_line(0, expected) is some(at) { unclear_lines.push(at) }
   }
 

@@ -382,7 +382,7 @@ test "a line that fits two choices equally well is held and quoted" {
 test "a result that reads like a complaint is still a result, before another round" {
   expect after_year("common", "Sorry, 1900 is not a leap year\nYear?|") == :earned
   expect after_questions("Sorry, the tip is 12 and each pays 23\nBill?|", :exited(0)) == :earned
-  expect compared("doubled", each("18", "Sorry, 18", "Sorry\n18") + "\nFirst?|").outcome == :earned
+  expect compared("doubled", each("18", "Sorry\n18") + "\nFirst?|").outcome == :earned
 
   backward = verdict_in(leap_year(), "leap", "Year?|Sorry, 2024 is not a leap year\nYear?|")
   expect backward.outcome == :lost and backward.notes[1].text == "kind should be leap, not common"
@@ -390,6 +390,7 @@ test "a result that reads like a complaint is still a result, before another rou
 
 test "a complaint that may be a result is held" {
   expect after_questions("Sorry, that's 12 extra and 23 from you\nBill?|", :exited(0)) == :held
+  expect compared("doubled", "Sorry, 18\nFirst?|").outcome == :held
 
   line = each("Sorry, it isn't a leap year", "Sorry, its length is 365")
   judged = verdict_in(leap_year(), "bad", "Year?|Invalid\nYear?|" + "{line}\nYear?|".repeat(2))

@@ -94,13 +94,15 @@ fn is_typo_of(word: Str, wanted: Str) -> Bool {
     and a[start + 1] == b[start]
 }
 
-fn has_phrase(words: [Text], phrase: [Text], spelling: Spelling) -> Bool {
-  any start in 0..=words.size - phrase.size {
-    every offset in 0..phrase.size {
-      words[start + offset] == phrase[offset]
-        or (spelling is :one_typo and is_typo_of(words[start + offset], phrase[offset]))
-    }
+fn has_phrase_at(words: [Text], start: Size, phrase: [Text], spelling: Spelling) -> Bool {
+  every offset in 0..phrase.size {
+    words[start + offset] == phrase[offset]
+      or (spelling is :one_typo and is_typo_of(words[start + offset], phrase[offset]))
   }
+}
+
+fn has_phrase(words: [Text], phrase: [Text], spelling: Spelling) -> Bool {
+  any start in 0..=words.size - phrase.size { has_phrase_at(words, start, phrase, spelling) }
 }
 
 // Whether `words` has one of the phrases, word for word.
@@ -149,9 +151,29 @@ pub fn Vocabulary.score(self, words: [Text], spelling: Spelling = :exact) -> Int
 
 pub fn Vocabulary.appears_in(self, text: Str) -> Bool { @score(words_of(text)) > 0 }
 
+pub fn Vocabulary.phrases_in(self, words: [Text]) -> List<Words> {
+  @phrases.filter(phrase => has_phrase(words, phrase, :exact))
+}
+
+// Where a phrase stands among a line's words.
+pub data Place { start: Size, end: Size }
+
+pub fn Vocabulary.places_in(self, words: [Text]) -> List<Place> {
+  var places = List<Place>()
+  for phrase in @phrases {
+    for start in 0..=words.size - phrase.size {
+      if has_phrase_at(words, start, phrase, :exact) {
+        places.push(Place { start, end: start + phrase.size })
+      }
+    }
+  }
+
+  places
+}
+
 // Leaves out the words of each phrase that appears.
 pub fn Vocabulary.remove_from(self, words: [Text]) -> Words {
-  found = @phrases.filter(phrase => has_phrase(words, phrase, :exact))
+  found = @phrases_in(words)
   words.filter(word => not found.any(phrase => phrase.has(word)))
 }
 
