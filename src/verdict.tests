@@ -768,3 +768,8 @@ test "a number's own label makes no complaint, but another result's does" {
   expect verdict_in(lesson, "round numbers", "{questions}Error: 12\nEach 23").outcome == :earned
   expect verdict_in(lesson, "round numbers", "{questions}Error: 12, each 23").outcome == :held
 }
+
+test "answers that are listed by name aren't the result" {
+  expect after_3_and_9("The largest of b=9 and a=3 is 3") == :lost
+  expect after_3_and_9("The largest of a=3 and b=9 is 9") == :earned
+}

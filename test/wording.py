@@ -101,6 +101,19 @@ expect("sorry.sh", "earned earned", "it began another round")
 expect("wrong.sh", "earned lost", "kind should be common, not leap")
 
 
+LARGEST = {
+    "values": {
+        "first": {"words": ["first"], "answer": "3"},
+        "second": {"words": ["second"], "answer": "9"},
+    },
+    "results": {"largest": {"words": ["largest", "larger"]}},
+    "cases": [
+        {"name": "second", "skill": "logic", "expect": {"largest": "9"}},
+        {"name": "first", "skill": "logic", "answers": {"first": "12"}, "expect": {"largest": "12"}},
+    ],
+}
+
+
 def compares(last_line):
     return f"""
         read -p "First number: " a
@@ -119,15 +132,7 @@ grade_anew(
         "label.sh": compares('echo "Largest: $hi"'),
         "of.sh": compares('echo "The larger of $a and $b is $hi"'),
     },
-    values={
-        "first": {"words": ["first"], "answer": "3"},
-        "second": {"words": ["second"], "answer": "9"},
-    },
-    results={"largest": {"words": ["largest", "larger"]}},
-    cases=[
-        {"name": "second", "skill": "logic", "expect": {"largest": "9"}},
-        {"name": "first", "skill": "logic", "answers": {"first": "12"}, "expect": {"largest": "12"}},
-    ],
+    **LARGEST,
 )
 expect("backward.sh", "lost lost", "largest should be 9, not 3")
 expect_quoted("denied.sh", "held earned", "3 is not larger than 9")
@@ -236,3 +241,18 @@ grade_anew(
 )
 expect("backward.sh", "lost lost")
 expect("right.sh", "earned earned")
+
+# The answers are printed back, each after a name.
+grade_anew(
+    {
+        "label.sh": compares('echo "largest=$hi"'),
+        "listed.sh": compares('echo "The largest of a=$a and b=$b"'),
+        "right.sh": compares('echo "The largest of a=$a and b=$b is $hi"'),
+        "wrong.sh": compares('echo "The largest of a=$a and b=$b is $lo"'),
+    },
+    **LARGEST,
+)
+expect("label.sh", "earned earned")
+expect_quoted("listed.sh", "held held", "The largest of a=12 and b=9")
+expect("right.sh", "earned earned")
+expect("wrong.sh", "lost lost")
