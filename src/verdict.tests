@@ -773,3 +773,58 @@ test "answers that are listed by name aren't the result" {
   expect after_3_and_9("The largest of b=9 and a=3 is 3") == :lost
   expect after_3_and_9("The largest of a=3 and b=9 is 9") == :earned
 }
+
+// The two answers, each with a name and "=" before it.
+fn each_naming(a: Str, b: Str) -> (Text, Text) {
+  (first, second) = each(
+    ("a=", "b="),
+    ("x = ", "y = "),
+    ("num1=", "num2="),
+    ("num_1=", "num_2="),
+    ("año=$", "mes=$"),
+  )
+  (first + a, second + b)
+}
+
+test "a list of named answers is marked as it would be without the names" {
+  list = "<a>{each(", ", " and ", " ", " vs ", " + ")}<b>"
+  layout = each(
+    "The largest of {list}",
+    "The largest of {list} is 9",
+    "The largest of {list} = 3",
+    "Looking for the largest: {list}",
+    "Which is larger {list}?",
+    "{list}. Largest: 9",
+    "{list}, largest=3",
+  )
+  (a, b) = each(("3", "9"), ("9", "3"))
+  (named_a, named_b) = each_naming(a, b)
+  expect after_3_and_9(filled(layout, named_a, named_b)) == after_3_and_9(filled(layout, a, b))
+}
+
+test "such a list alone earns nothing, and the teacher sees it" {
+  (a, b) = each(each_naming("9", "3"), ("second number=9", "first number=3"))
+  line = "The largest of {a} and {b}"
+  judged = compared("typed", line)
+  expect judged.outcome == :held and is_quoted(judged, line)
+}
+
+fn with_names(reply: Str) -> Outcome { after_3_and_9(reply) }
+
+test with_names {
+  "The largest of second number=9 and first number=3 is 3" => :lost
+  "The largest of the second=9 and the first=3 is 3"       => :lost
+  "The largest of n=9 is 3"                                => :lost
+  "The largest of n=3 is 9"                                => :earned
+  "smallest=3, largest=9"                                  => :earned
+  "a=3 b=9 largest=9"                                      => :earned
+  "Largest number=9 smallest number=3"                     => :earned
+  "The largest of the two = 9"                             => :earned
+  "The largest is b=9, not a=3"                            => :earned
+  "The largest of a=3 and b=9 is b=9"                      => :earned
+}
+
+test "an answer that's no number may be in such a list" {
+  script = "Number?|Number?|Name?|The largest of b=9, name=Ann, a=3 is 3"
+  expect verdict_in(samples.largest(), "two", script).outcome != :earned
+}
