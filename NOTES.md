@@ -14,8 +14,6 @@
   a line is a result, even "Invalid leap year", unless the program said the same of a bad answer.
 - **Should denying words count around any number?** "9 is not the largest" earns 9, as README.md
   says. Holding it would also hold "Tip, not rounded: 12".
-- **Should a typed number count when it's named like a result?** "The largest of a=9 and b=3" earns
-  9, since it reads like "The largest of them: 9".
 - **Is a result's word in an unknown complaint a result?** "You need at least 1 person to share
   with", and then quitting, loses the case as a result for the bad answer, and nothing is held. It
   earns once "at least" is among the `complaints`.
@@ -29,6 +27,9 @@
   then "Start from 1", a number with no label is also held right below a complaint other than
   "sorry". A labeled number or a choice there still earns, and so does any result further off, or in
   a refusal with no known complaint, such as "The smallest I take is 1".
+- **Is one named answer an echo, or the result?** If 1 was typed, "The factorial of n=1" earns 1,
+  since it reads like "Absolute value of x = 1". It's only the answer if the line goes on to another
+  number, as in "The factorial of n=1 is 7".
 
 ## Rules that must always hold
 1. The echo of what the grader typed never earns me credit as a result.
@@ -62,6 +63,8 @@
   result in words that its prompt didn't use. So "Largest: 9" can earn credit, and "You typed 9"
   can't. Nor can answers that are only listed, as in "Which is larger, 3 or 9?" After such a list, a
   result needs a label of its own, or a link such as "is" or "=".
+- In a list of answers, a name is the word before "=", with any "the", "your", "number", "value" or
+  word of that value's before it. A result's label is no name, so "a=3 b=9 largest=9" earns 9.
 - A number's label is the words before it in its clause, or else those after it. If the exercise has
   only one result that's a number, it needs no label.
 - The last statement of a result counts. The right answer in an earlier one, or under an unclear

@@ -1,4 +1,5 @@
 // Picks out what a program stated in its replies, and which result each statement is about.
+part named_answers
 
 import unicode
 import ./exercise { Exercise, ResultKind }
@@ -245,24 +246,26 @@ fn read_numbers(lesson: Exercise, line: Str, typed: [Answer]) -> List<Mention> {
 
   claim every mention in result { is_labeled_or_new(mention, typed) }
 
-  numerals = numerals_in(line)
+  text = without_names(lesson, line, typed)
+  kept = numerals_outside_names(line, text)
+  numerals = kept.map(((numeral, _)) => numeral)
   first = numerals.first() else return []
   var found = List<Mention>()
-  var before = words_of(last_clause(line[..first.start]))
+  var before = words_of(last_clause(text[..first.start]))
   gaps = List.filled_by(numerals.size, at => {
-    "{line[numerals[at].end..numerals.get(at + 1)?.start else line.size]}"
+    "{text[numerals[at].end..numerals.get(at + 1)?.start else text.size]}"
   })
 
   last_denial = gaps.find_last_where(gap => has_denying_word(gap))
   for at, numeral in numerals {
-    lead = line[if at > 0 { numerals[at - 1].end } else { 0 }..numeral.start]
+    lead = text[if at > 0 { numerals[at - 1].end } else { 0 }..numeral.start]
     gap = gaps[at]
     parts: List<Text> = if is_list_separator(gap) { [""] } else { clauses(gap) }
     after = words_of(parts[0])
     shares_clause = parts.size == 1 and at + 1 < numerals.size
     repeated = typed.filter(answer => has_number(answer.text, numeral.number))
 
-    is_compared = follows_than(lead, at > 0, not repeated.is_empty())
+    is_compared = kept[at].1 or follows_than(lead, at > 0, not repeated.is_empty())
     than_at = if is_compared { none } else { after.find("than") }
     between: Label = if than_at is some(end) {
       label_of(lesson, after[..end + 1], repeated)

@@ -551,7 +551,8 @@ fn Evidence.end_of_input_note(self, value: Str, expects_results: Bool) -> Note {
   }
 
   if not reaction.has_result {
-    return Note { at, outcome: :held, text: "is what it printed after the input ended a result?" }
+    text = "is what it printed after the input ended a result?{@quoted_reply(at, none)}"
+    return Note { at, outcome: :held, text }
   }
 
   Note {
@@ -618,7 +619,8 @@ fn Evidence.result_notes(self, name: Str, expected: Expected) -> List<Note> {
       return [Note { at: found.at, outcome: :lost, text: "{goal}, not {shown(found.said)}" }]
     }
     :unsure(found) => {
-      text = "{goal}, but is this {shown(found.said)} meant as {name}?"
+      text =
+        "{goal}, but is this {shown(found.said)} meant as {name}? It said \"{@quote(found.at)}\""
       return [Note { at: found.at, outcome: :held, text }]
     }
     :refused(found) | :unclear(found) => unclear_lines.push(found.at)
@@ -673,12 +675,17 @@ fn Evidence.unclear_note(self, at: Size, context: Str) -> Note {
   claim has_place(result, @events)
   claim quotes(result, at, @events)
 
-  line = @events[at].printed() else panic("only a printed line can be unclear")
+  Note { at, outcome: :held, text: "{context}, but what does \"{@quote(at)}\" mean?" }
+}
+
+fn Evidence.quote(self, at: Size) -> Text {
+  claim @events.get(at) is some(:output(printed) | :prompt(printed)) and result.contains(printed)
+
+  line = @events[at].printed() else panic("only a printed line can be quoted")
 
   // A bare "No" is quoted by itself, unless there was a statement above it to deny.
   denies_nothing = is_bare_denial(line) and not @stated.any(statement => statement.at == at)
-  quoted = under_heading(@events[..if denies_nothing { 0 } else { at }], line)
-  Note { at, outcome: :held, text: "{context}, but what does \"{quoted}\" mean?" }
+  under_heading(@events[..if denies_nothing { 0 } else { at }], line)
 }
 
 fn shown(said: Said) -> Str {

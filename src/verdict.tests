@@ -125,6 +125,8 @@ const pieces: List<Text> = [
   "-",
   "€",
   "%",
+  "=",
+  "n_",
   "e",
   "nan",
   "80",
@@ -776,13 +778,8 @@ test "answers that are listed by name aren't the result" {
 
 // The two answers, each with a name and "=" before it.
 fn each_naming(a: Str, b: Str) -> (Text, Text) {
-  (first, second) = each(
-    ("a=", "b="),
-    ("x = ", "y = "),
-    ("num1=", "num2="),
-    ("num_1=", "num_2="),
-    ("año=$", "mes=$"),
-  )
+  (first, second) =
+    each(("a=", "b="), ("x = ", "y = "), ("num1=", "num2="), ("num_1=", "num_2="), ("año=", "mes="))
   (first + a, second + b)
 }
 
@@ -797,7 +794,7 @@ test "a list of named answers is marked as it would be without the names" {
     "{list}. Largest: 9",
     "{list}, largest=3",
   )
-  (a, b) = each(("3", "9"), ("9", "3"))
+  (a, b) = each(("3", "9"), ("9", "3"), ("$9", "$3"))
   (named_a, named_b) = each_naming(a, b)
   expect after_3_and_9(filled(layout, named_a, named_b)) == after_3_and_9(filled(layout, a, b))
 }
