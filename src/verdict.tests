@@ -825,3 +825,7 @@ test "an answer that's no number may be in such a list" {
   script = "Number?|Number?|Name?|The largest of b=9, name=Ann, a=3 is 3"
   expect verdict_in(samples.largest(), "two", script).outcome != :earned
 }
+
+test "\"at least\" turns a bad answer down" {
+  expect after_nobody("You need at least 1 person to share with") == :earned
+}
