@@ -829,3 +829,18 @@ test "an answer that's no number may be in such a list" {
 test "\"at least\" turns a bad answer down" {
   expect after_nobody("You need at least 1 person to share with") == :earned
 }
+
+test "a least value is a complaint wherever \"must be\" is one" {
+  layout = each(
+    "Each needs <words> 1",
+    "<words> 1 to share\nPeople?|Tip 12\nEach 23",
+    "<words> 1, please:|Tip 12\nEach 23",
+    "The tip: <words> 12\nEach 23",
+  )
+  script = questions + layout.replace("<words>", each("at least", "At Least"))
+  usual = questions + layout.replace("<words>", "must be")
+  for case in tip().cases {
+    expect verdict_in(tip(), case.name, script).outcome
+      == verdict_in(tip(), case.name, usual).outcome
+  }
+}
