@@ -14,9 +14,6 @@
   a line is a result, even "Invalid leap year", unless the program said the same of a bad answer.
 - **Should denying words count around any number?** "9 is not the largest" earns 9, as README.md
   says. Holding it would also hold "Tip, not rounded: 12".
-- **Is a result's word in an unknown complaint a result?** "You need at least 1 person to share
-  with", and then quitting, loses the case as a result for the bad answer, and nothing is held. It
-  earns once "at least" is among the `complaints`.
 - **What if one prompt asks for two values?** "Bill and tip percent:" gets only the one that scores
   better, so a right program crashes and loses. Holding every prompt that fits two values would also
   hold "What percent tip on the bill?"

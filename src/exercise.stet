@@ -111,8 +111,8 @@ pub data Mistake { message: Text }
 // How programs usually say that an answer won't do. The teacher's `complaints` add to these.
 const usual_complaints: List<Text> = [
   "invalid", "not valid", "a valid", "error", "sorry", "oops", "wrong", "bad", "try again",
-  "must be", "has to be", "needs to be", "cannot", "can't", "not allowed", "not a number",
-  "isn't a number", "not an integer", "no input",
+  "must be", "has to be", "needs to be", "at least", "cannot", "can't", "not allowed",
+  "not a number", "isn't a number", "not an integer", "no input",
 ]
 
 pub fn parse(source: [u8]) -> Exercise {
