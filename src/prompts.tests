@@ -75,3 +75,7 @@ test "a complaint that fits no other value as well asks for the same one again" 
   wording = each("Bill", "Amount", "Try again", "Enter the bill again", "Enter another bill")
   expect after_bad_bill(wording + hints[each(0..hints.size)], true) == :value("bill")
 }
+
+test "a prompt for two values is a tie" {
+  expect reading_of("Bill and tip percent:") == :tie(["bill", "percent"])
+}

@@ -256,3 +256,39 @@ expect("label.sh", "earned earned")
 expect_quoted("listed.sh", "held held", "The largest of a=12 and b=9")
 expect("right.sh", "earned earned")
 expect("wrong.sh", "lost lost")
+
+
+def splits(questions):
+    return f"""
+        {questions}
+        read -p "People: " n
+        if (( n < 1 )); then echo "You need at least 1 person to share with"; exit 0; fi
+        echo "Tip: $((b * p / 100))"
+        echo "Share: $(((b + b * p / 100) / n))"
+    """
+
+
+# A prompt may ask for two values, or only seem to.
+grade_anew(
+    {
+        "both.sh": splits('read -p "Bill and tip percent: " b p'),
+        "one.sh": splits(
+            'read -p "Type the bill for food and drink: " b; read -p "What percent tip on the bill? " p'
+        ),
+        "ruled.sh": splits('read -p "Bill before tax and tip percent: " b; read -p "Tip: " p'),
+    },
+    values={
+        "bill": {"words": ["bill"], "answer": "80"},
+        "percent": {"words": ["tip", "percent"], "answer": "15"},
+        "people": {"words": ["people"], "answer": "4"},
+    },
+    results={"tip": {"words": ["tip"]}, "share": {"words": ["share"]}},
+    rulings=[{"prompt": "Bill before tax and tip percent:", "value": "bill"}],
+    cases=[
+        {"name": "round", "skill": "sums", "expect": {"tip": "12", "share": "23"}},
+        {"name": "nobody", "skill": "checks", "bad": {"people": "0"}},
+    ],
+)
+expect_quoted("both.sh", "held held", "Bill and tip percent:")
+expect("one.sh", "earned earned")
+expect("ruled.sh", "earned earned")
