@@ -1,7 +1,9 @@
 // Works out which value a freely worded prompt asks for.
 import unicode
 import ./exercise { Exercise }
-import ./vocabulary { Candidate, Spelling, Vocabulary, leaders, leads, leads_alone, words_of }
+import ./vocabulary {
+  Candidate, Spelling, Vocabulary, leaders, has_one_of, leads, leads_alone, words_of,
+}
 
 pub data Prompt {
   student: Text,
@@ -50,6 +52,17 @@ spec fn fits_nothing(scored: [Candidate]) -> Bool {
   every candidate in scored { candidate.score <= 0 }
 }
 
+// Whether "and" stands between a phrase of one value and a phrase of another.
+spec fn joins_two_values(lesson: Exercise, words: [Text]) -> Bool {
+  any at, word in words {
+    word == "and" and any first, before in lesson.values {
+      has_one_of(words[..at], before.phrases) and any second, after in lesson.values {
+        first != second and has_one_of(words[at + 1..], after.phrases)
+      }
+    }
+  }
+}
+
 pub fn interpret(lesson: Exercise, prompt: Prompt) -> Reading {
   // Typos count only if nothing fits exactly.
   spec exactly = candidates(lesson, prompt, :exact)
@@ -57,6 +70,12 @@ pub fn interpret(lesson: Exercise, prompt: Prompt) -> Reading {
 
   // Only the teacher breaks a tie, and one that looks like a pause is still reported as a tie.
   claim if is_tied(scored) and ruling_on(lesson, prompt) is none {
+    result is :tie(_) or (result is :pause(tied) and not tied.is_empty())
+  }
+
+  // So is a prompt that may ask for two values, whatever they score.
+  claim if joins_two_values(lesson, words_of(prompt.question))
+      and ruling_on(lesson, prompt) is none {
     result is :tie(_) or (result is :pause(tied) and not tied.is_empty())
   }
 

@@ -79,3 +79,27 @@ test "a complaint that fits no other value as well asks for the same one again" 
 test "a prompt for two values is a tie" {
   expect reading_of("Bill and tip percent:") == :tie(["bill", "percent"])
 }
+
+test "\"and\" between the words of two values makes a tie, whatever they score" {
+  bill = each("bill", "the cost of the meal ($)")
+  percent = each("tip", "your tip percent, please")
+  joiner = each(" and ", ", AND then ", " and tax and ")
+  question = each(bill + joiner + percent, percent + joiner + bill)
+  expect reading_of(question) == :tie(["bill", "percent"])
+  expect after_bad_bill("Invalid. {question}", true) == :tie(["bill", "percent"])
+  expect reading_of("Press Enter to see {question}") == :pause(["bill", "percent"])
+
+  ruling = "\"rulings\": [\{\"prompt\": \"{question}\", \"value\": \"bill\"}]"
+  expect interpret(samples.tip_with(ruling), asking(question)) == :value("bill")
+}
+
+fn reading_with_and(question: Str) -> Reading { reading_of(question) }
+
+test reading_with_and {
+  "Bill for food and drink"              => :value("bill")
+  "The meal and its price"               => :value("bill")
+  "And what percent tip on the bill?"    => :value("percent")
+  "Tip percent on the bill, and be kind" => :value("percent")
+  "Bill, tip percent and people"         => :tie(["bill", "percent", "people"])
+  "Gratuety precent and poeple"          => :tie(["percent", "people"])
+}
