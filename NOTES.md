@@ -14,9 +14,6 @@
   a line is a result, even "Invalid leap year", unless the program said the same of a bad answer.
 - **Should denying words count around any number?** "9 is not the largest" earns 9, as README.md
   says. Holding it would also hold "Tip, not rounded: 12".
-- **What if one prompt asks for two values?** "Bill and tip percent:" gets only the one that scores
-  better, so a right program crashes and loses. Holding every prompt that fits two values would also
-  hold "What percent tip on the bill?"
 - **Should a case with a list and a bad answer have to `expect` something?** Without that, a program
   that takes the bad answer for the first of its list earns the case. README.md only warns of it.
 
@@ -48,6 +45,8 @@
 - The prompt is the last line before a wait, or the line above a bare one such as ">".
 - Case, accents and a plural's s don't matter. If nothing fits exactly, one typo is allowed in a word
   of five letters or more.
+- "And" makes a tie wherever it stands between two values' words, even inside a phrase, and even after
+  a bad answer, as in "Check the bill and try again". "&" doesn't.
 - "Press Enter" gets Enter. If the prompt may also want a value, as "Type the amount and press
   Enter" does, a fault that comes after it holds the case and doesn't lose it.
 - After a bad answer, a complaint counts as asking for that value again. But if the prompt's other

@@ -2,7 +2,7 @@
 import unicode
 import ./exercise { Exercise }
 import ./vocabulary {
-  Candidate, Spelling, Vocabulary, leaders, has_one_of, leads, leads_alone, words_of,
+  Candidate, Spelling, Vocabulary, leaders, leads, leads_alone, stands_at, words_of,
 }
 
 pub data Prompt {
@@ -54,12 +54,23 @@ spec fn fits_nothing(scored: [Candidate]) -> Bool {
 
 // Whether "and" stands between a phrase of one value and a phrase of another.
 spec fn joins_two_values(lesson: Exercise, words: [Text]) -> Bool {
+  any first, before in lesson.values { joins_another(lesson, words, first, before) }
+}
+
+spec fn joins_another(lesson: Exercise, words: [Text], first: Str, before: Vocabulary) -> Bool {
+  any second, after in lesson.values { first != second and joins(words, before, after) }
+}
+
+spec fn joins(words: [Text], before: Vocabulary, after: Vocabulary) -> Bool {
+  opaque
   any at, word in words {
-    word == "and" and any first, before in lesson.values {
-      has_one_of(words[..at], before.phrases) and any second, after in lesson.values {
-        first != second and has_one_of(words[at + 1..], after.phrases)
+    word == "and"
+      and (any phrase in before.phrases {
+        any start in 0..=at - phrase.size { stands_at(words, start, phrase) }
+      })
+      and any phrase in after.phrases {
+        any start in at + 1..=words.size { stands_at(words, start, phrase) }
       }
-    }
   }
 }
 
@@ -79,9 +90,12 @@ pub fn interpret(lesson: Exercise, prompt: Prompt) -> Reading {
     result is :tie(_) or (result is :pause(tied) and not tied.is_empty())
   }
 
-  // A prompt that fits one value best asks for that one, unless it reads as a pause.
+  // A prompt that fits one value best asks for that one, unless it reads as a pause or joins two.
+  spec spelling = if fits_nothing(exactly) { Spelling.one_typo } else { Spelling.exact }
   claim every at, candidate in scored {
-    if leads_alone(at, scored) and ruling_on(lesson, prompt) is none {
+    if leads_alone(at, scored)
+        and ruling_on(lesson, prompt) is none
+        and joined_values(lesson, words_of(prompt.question), spelling).is_empty() {
       result == :value(candidate.name) or (result is :pause(tied) and tied.is_empty())
     }
   }
@@ -93,7 +107,14 @@ pub fn interpret(lesson: Exercise, prompt: Prompt) -> Reading {
 
   if ruling_on(lesson, prompt) is some(name) { return :value(name) }
   exact = best_fit(candidates(lesson, prompt, :exact))
-  fit = exact else best_fit(candidates(lesson, prompt, :one_typo))
+  joined =
+    joined_values(lesson, words_of(prompt.question), if exact is none { :one_typo } else { :exact })
+  fit: Reading? = if joined.is_empty() {
+    exact else best_fit(candidates(lesson, prompt, :one_typo))
+  } else {
+    :tie(joined)
+  }
+
   if begins_as_pause(prompt.question) or (exact is none and pauses.appears_in(prompt.question)) {
     return :pause(if fit is some(:tie(names)) { names } else { [] })
   }
@@ -101,6 +122,43 @@ pub fn interpret(lesson: Exercise, prompt: Prompt) -> Reading {
   if fit is some(reading) { return reading }
   if prompt.has_complained and prompt.bad_value is some(name) { return :value(name) }
   :unknown
+}
+
+// The values that have "and" between their words and another value's.
+fn joined_values(lesson: Exercise, words: [Text], spelling: Spelling) -> List<Text> {
+  claim if joins_two_values(lesson, words) { not result.is_empty() }
+  claim words.has("and") or result.is_empty()
+
+  var joined = List<Text>()
+  for name, own in lesson.values {
+    invariant every first, before in lesson.values {
+      _rest.has(first) or not joined.is_empty() or not joins_another(lesson, words, first, before)
+    }
+
+    is_joined = lesson.values.any((other_name, other) => {
+      other_name != name
+        and (has_and_between(words, own, other, spelling)
+          or has_and_between(words, other, own, spelling))
+    })
+
+    if is_joined { joined.push(name) }
+  }
+
+  joined
+}
+
+fn has_and_between(
+  words: [Text],
+  before: Vocabulary,
+  after: Vocabulary,
+  spelling: Spelling,
+) -> Bool {
+  claim if joins(words, before, after) { result }
+  claim words.has("and") or not result
+
+  first = before.places_in(words, spelling).min_by(place => place.end) else return false
+  last = after.places_in(words, spelling).max_by(place => place.start) else return false
+  first.end < last.start and words[first.end..last.start].has("and")
 }
 
 // A ruling for this student comes before one for the whole class.

@@ -158,13 +158,49 @@ pub fn Vocabulary.phrases_in(self, words: [Text]) -> List<Words> {
 // Where a phrase stands among a line's words.
 pub data Place { start: Size, end: Size }
 
-pub fn Vocabulary.places_in(self, words: [Text]) -> List<Place> {
+pub spec fn stands_at(words: [Text], start: Int, phrase: [Text]) -> Bool {
+  0 <= start <= words.size - phrase.size
+    and every offset in 0..phrase.size { words[start + offset] == phrase[offset] }
+}
+
+pub spec fn is_among(places: [Place], start: Int, phrase: [Text]) -> Bool {
+  any place in places { place.start == start and place.end == start + phrase.size }
+}
+
+pub fn Vocabulary.places_in(self, words: [Text], spelling: Spelling = :exact) -> List<Place> {
+  claim every phrase in @phrases {
+    every start in 0..=words.size {
+      if stands_at(words, start, phrase) { is_among(result, start, phrase) }
+    }
+  }
+
   var places = List<Place>()
-  for phrase in @phrases {
-    for start in 0..=words.size - phrase.size {
-      if has_phrase_at(words, start, phrase, :exact) {
-        places.push(Place { start, end: start + phrase.size })
+  for done, phrase in @phrases {
+    invariant every earlier in @phrases[..done] {
+      every start in 0..=words.size {
+        if stands_at(words, start, earlier) { is_among(places, start, earlier) }
       }
+    }
+
+    places.append(places_of(words, phrase, spelling))
+  }
+
+  places
+}
+
+fn places_of(words: [Text], phrase: [Text], spelling: Spelling) -> List<Place> {
+  claim every start in 0..=words.size {
+    if stands_at(words, start, phrase) { is_among(result, start, phrase) }
+  }
+
+  var places = List<Place>()
+  for start in 0..words.size - phrase.size + 1 {
+    invariant every done in 0..start {
+      if stands_at(words, done, phrase) { is_among(places, done, phrase) }
+    }
+
+    if has_phrase_at(words, start, phrase, spelling) {
+      places.push(Place { start, end: start + phrase.size })
     }
   }
 
