@@ -844,3 +844,7 @@ test "a least value is a complaint wherever \"must be\" is one" {
       == verdict_in(tip(), case.name, usual).outcome
   }
 }
+
+test "a choice in other words may come before \"Again?\"" {
+  expect after_year("common", "1900 is a normal year\nOnce more?|") == :held
+}

@@ -292,3 +292,7 @@ grade_anew(
 expect_quoted("both.sh", "held held", "Bill and tip percent:")
 expect("one.sh", "earned earned")
 expect("ruled.sh", "earned earned")
+
+# A choice in other words, with nothing after the last answer.
+grade_anew({"again.sh": says_or_leaves(IS, "$y is a normal year") + 'read -p "Again? " a'}, **ending)
+expect_quoted("again.sh", "earned held earned", "1900 is a normal year")
