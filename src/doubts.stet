@@ -23,13 +23,19 @@ pub spec fn leaves_in_doubt(
 }
 
 // Whether this is the last line that the program printed, leaving out answers that it only printed
-// back, and comes after all that the grader typed.
+// back, and comes after something that the grader typed.
 pub spec fn is_last_own_line(at: Int, events: [Event]) -> Bool {
   is_own_line(at, events)
-    and events.any(event => event.is_response())
-    and every other, event in events {
-      (other < at or not event.is_response()) and (other <= at or not is_own_line(other, events))
-    }
+    and (any other, event in events { other < at and event.is_response() })
+    and every other in 0..events.size { other <= at or not is_own_line(other, events) }
+}
+
+// Whether that line comes after all that the grader typed.
+pub spec fn ends_with_own_line(events: [Event]) -> Bool {
+  any at in 0..events.size {
+    is_last_own_line(at, events)
+      and every other, event in events { other < at or not event.is_response() }
+  }
 }
 
 spec fn is_own_line(at: Int, events: [Event]) -> Bool {
@@ -40,8 +46,7 @@ spec fn is_own_line(at: Int, events: [Event]) -> Bool {
 
 // Whether the program ended, or went on to another round after a line of its own.
 spec fn ends_normally(events: [Event], ending: Ending) -> Bool {
-  ending is :exited(0)
-    or (ending is :out_of_answers(..) and any at in 0..events.size { is_last_own_line(at, events) })
+  ending is :exited(0) or (ending is :out_of_answers(..) and ends_with_own_line(events))
 }
 
 // Whether each result is right or in doubt, and all else is as a right program's would be.

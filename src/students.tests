@@ -192,7 +192,7 @@ test "a choice in other words is held after a bad answer, whatever the order" {
   student = Student {
     order: each_order(["year", "era"]),
     at_bad_answer: each(:asks_again, :starts_over, :starts_over_later),
-    afterward: each(:ends, :pauses, :goes_round),
+    afterward: each(Afterward.all),
   }
 
   expect student.outcomes(lesson, _ => "It's a normal one") == [:held, :held, :held, :earned]

@@ -1,6 +1,7 @@
 // Judges one case from its transcript, and from nothing else.
 import ./doubts {
-  is_last_own_line, is_only_in_doubt, leaves_in_doubt, quotes, quotes_doubts, shows_doubts,
+  ends_with_own_line, is_last_own_line, is_only_in_doubt, leaves_in_doubt, quotes, quotes_doubts,
+  shows_doubts,
 }
 import ./exercise { Case, Exercise, Expected, Plan }
 import ./greetings { has_greeting }
@@ -515,9 +516,7 @@ fn Evidence.is_sure_result(self, statement: Statement, case: Case) -> Bool {
 // last answer.
 fn Evidence.unclear_results(self, case: Case) -> List<Note> {
   claim every note in result { note.outcome is :held and has_place(note, @events) }
-  claim if any at in 0..@events.size { is_last_own_line(at, @events) } {
-    shows_doubts(result, case, @events, @stated)
-  }
+  claim if ends_with_own_line(@events) { shows_doubts(result, case, @events, @stated) }
 
   var unclear = List<Note>()
   if @last_own_line() is none { return unclear }

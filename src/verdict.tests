@@ -848,3 +848,15 @@ test "a least value is a complaint wherever \"must be\" is one" {
 test "a choice in other words may come before \"Again?\"" {
   expect after_year("common", "1900 is a normal year\nOnce more?|") == :held
 }
+
+test "a choice that the grader can't tell is held after any answer" {
+  line = unreadable[each(0..unreadable.size)]
+  later = each("", "n", "Press Enter to leave|")
+  judged = verdict_in(leap_year(), each("leap", "common"), "Year?|{line}\nOnce more?|{later}")
+  expect judged.outcome == :held and is_quoted(judged, line)
+}
+
+test "an earlier line doesn't excuse asking again after a valid answer" {
+  expect after_year("common", "A normal year\nOnce more?|Once more?|") == :lost
+  expect after_year("bad", "Invalid\nYear?|Year?|Year?|") == :lost
+}
