@@ -1,10 +1,6 @@
 # Notes
 
 ## Open questions about the spec
-- **What if a choice in other words comes before the last answer?** A program may print "1900 is a
-  normal year", ask "Again?", and end without another word. It loses the case, since one that prints
-  nothing after its last answer is to lose, though rule 9 below would hold it. If it says "Bye", the
-  case is held, and "Bye" is the line that's quoted.
 - **Should a tie that reads as a pause always go to the teacher?** "Press Enter to see the tip on
   your bill" gets Enter, so a right program earns its case. But any fault in such a case is held,
   since the prompt may have wanted a value.
@@ -103,7 +99,7 @@
 - A program that goes round asks again after every answer. So if it meets a bad one with no
   complaint, but with a number, or any new line in an exercise with choices, the case is held.
 - A program that starts another round after its results is stopped, at no cost. One that asks
-  again after a valid answer, with no result, loses the case. But it's held if what it printed first
+  again after a valid answer, with no result, loses the case. But it's held if it replied to that answer, and what it printed
   may be the expected choice, or is a denied comparison, even if that reads like a complaint. If the
   case expects no result and the exercise has choices, any line but a complaint holds it.
 - Before another round, a plain choice or a right number is a result even in a line that reads like

@@ -462,7 +462,7 @@ fn Evidence.extra_question_note(self, case: Case, value: Str, is_same_question: 
   if not expects_results
       and not reaction.has_complaint
       and @lesson.has_choices()
-      and @last_own_line() is some(at) {
+      and @last_reply() is some(at) {
     return @unclear_note(at, "it seemed to ask for {value} again")
   }
 
@@ -519,7 +519,7 @@ fn Evidence.unclear_results(self, case: Case) -> List<Note> {
   claim if ends_with_own_line(@events) { shows_doubts(result, case, @events, @stated) }
 
   var unclear = List<Note>()
-  if @last_own_line() is none { return unclear }
+  if @last_reply() is none { return unclear }
   for name, expected in case.expected {
     invariant every done, wanted in case.expected {
       _rest.has(done) or quotes_doubts(unclear, @events, @stated, done, wanted)
@@ -651,14 +651,14 @@ fn Evidence.run_on_line(self, from: Size, expected: Expected) -> Size? {
   if at >= max(from, first_response) { at } else { none }
 }
 
-// The last line that the program printed after its last answer, or after the end of input if it got
+// The last line that the program printed after any answer, or after the end of input if it got
 // no answer. Prompts and echoes are left out, and so is an answer that's only printed back.
 fn Evidence.last_own_line(self, skips_greetings: Bool = false) -> Size? {
   claim every at in 0..@events.size {
     if is_last_own_line(at, @events) and not skips_greetings { result == at }
   }
 
-  response = try (@last_answer else @events.find_where(event => event is :end_of_input(_)))
+  response = try @events.find_where(event => event.is_response())
   answers = @events.filter_map(event => if event is :answer(answer) { answer } else { none })
   at = try @events.find_last_where(event => {
     event is :output(line)
@@ -667,6 +667,12 @@ fn Evidence.last_own_line(self, skips_greetings: Bool = false) -> Size? {
   })
 
   if at > response { at } else { none }
+}
+
+// That line, if it came after the last answer.
+fn Evidence.last_reply(self) -> Size? {
+  at = try @last_own_line()
+  if @last_answer is some(answer_at) and at < answer_at { none } else { at }
 }
 
 // The review list has no conversations, so the note itself quotes the line.

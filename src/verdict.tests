@@ -321,7 +321,7 @@ test after_1900 {
   "Year?|", :exited(0)                   => :lost
   "1900", :exited(0)                     => :lost
   "Year? 1900", :exited(0)               => :lost
-  "Thanks\nOnce more?|", :exited(0)      => :lost
+  "Thanks\nOnce more?|", :exited(0)      => :held
   "1900 is a leap year\nBye", :exited(0) => :lost
   "Let me see", :killed(11)              => :lost
   "Let me see\npanic: oh", :exited(2)    => :lost
