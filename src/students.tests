@@ -266,3 +266,11 @@ test "a wrong program earns no such case, and loses it unless it started over" {
     :quits_later => expect outcomes == [:held, :earned]
   }
 }
+
+test "subtracting backward doesn't earn by starting over partway through the list" {
+  lesson = samples.parsed(difference_json)
+  record = samples.play(lesson, "scale", "Number?|Scale?|Invalid\nNumber?|Scale?|Number?|Gap: 60")
+  judged = judge(lesson, samples.case_named(lesson, "scale"), record)
+  expect judged.outcome == :held
+  expect judged.notes.any(note => note.outcome is :held and note.text.contains(`"Gap: 60"`))
+}
