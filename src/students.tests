@@ -274,3 +274,21 @@ test "subtracting backward doesn't earn by starting over partway through the lis
   expect judged.outcome == :held
   expect judged.notes.any(note => note.outcome is :held and note.text.contains(`"Gap: 60"`))
 }
+
+test "no order or habit lets a program that subtracts backward earn its result" {
+  student = each_subtracter()
+  outcomes = student.outcomes(samples.parsed(difference_json), answers => {
+    "Gap: {(answers["number 2"] - answers["number 1"]) * answers["scale"]}"
+  })
+
+  // One that quits at the bad answer gives no result.
+  expect not outcomes.has(:earned) or student.at_bad_answer is :quits | :quits_later
+}
+
+test "a result earns after whole lists, and is held partway through a repeat" {
+  lesson = samples.parsed(difference_json.replace(`["9", "3"]`, `["9", "3", "1"]`))
+  asked = each(1..=6)
+  script = "Scale?|Invalid\nScale?|" + "Number?|".repeat(asked) + "Gap: 60"
+  judged = judge(lesson, samples.case_named(lesson, "scale"), samples.play(lesson, "scale", script))
+  expect judged.outcome == if asked is 4 | 5 { :held } else { :earned }
+}
