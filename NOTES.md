@@ -111,6 +111,7 @@
 - A list of answers may have gone to the wrong questions if, before any result, it begins again, or
   the program complains and quits partway through it after a bad one. Then only a crash or an
   endless loop loses the case, and any other fault holds it.
+- A result that comes partway through a repeat of a list holds the case only if the case expects it.
 - A submission that can't be read or started is held.
 
 **Running**

@@ -57,6 +57,11 @@ pub data Case {
 pub data Plan { bad: List<Text>, valid: List<Text>, ends_input: Bool }
   where ends_input or not valid.is_empty()
 
+// Whether this many valid answers go past the end of the list, and stop short of another whole one.
+pub fn Plan.is_partway_through_repeat(self, given: Size) -> Bool {
+  given > @valid.size > 0 and given % @valid.size != 0
+}
+
 pub type Expected = number(written: Text, exact: Number, tolerance: Number) | choice(Text)
 
 pub type Points = Int where 1 <= it <= 1_000_000

@@ -4,7 +4,7 @@
 import ./exercise { Case, Exercise }
 import ./results { agrees, is_last_and_right }
 import ./statements { Statement }
-import ./transcript { Ending, Event }
+import ./transcript { Ending, Event, valid_answers_in }
 
 pub spec fn is_right_run(
   lesson: Exercise,
@@ -16,6 +16,7 @@ pub spec fn is_right_run(
   turns_down_bad_answers(events, stated)
     and follows_plans(case, events, stated)
     and gives_results(lesson, case, stated)
+    and has_whole_lists(case, events, stated)
     and (ending is :exited(0)
       or (ending is :out_of_answers(..) and ends_with_result(case, events, stated)))
 }
@@ -70,6 +71,19 @@ pub spec fn states_nothing(events: [Event], stated: [Statement], after: Int) -> 
 spec fn gives_results(lesson: Exercise, case: Case, stated: [Statement]) -> Bool {
   every name, expected in case.expected {
     is_last_and_right(stated, name, expected, lesson.has_one_number())
+  }
+}
+
+// It gives no right answer partway through a repeat of a list.
+pub spec fn has_whole_lists(case: Case, events: [Event], stated: [Statement]) -> Bool {
+  every statement in stated {
+    every name, expected in case.expected {
+      if agrees(statement, name, expected) and events.slice(0, statement.at) is some(earlier) {
+        every value, plan in case.plans {
+          not plan.is_partway_through_repeat(valid_answers_in(earlier, value))
+        }
+      }
+    }
   }
 }
 

@@ -54,6 +54,10 @@ pub fn Event.responds_to(self, value: Str) -> Bool {
   }
 }
 
+pub fn valid_answers_in(events: [Event], value: Str) -> Size {
+  events.count(event => event is :answer(answer) and answer.value == value and not answer.is_bad)
+}
+
 // Whether a line is the shell's report on a script, such as "./tip.sh: line 3: division by 0", and
 // so isn't the student's own wording. Dash leaves out the word "line".
 pub fn is_shell_error(line: Str) -> Bool {

@@ -11,7 +11,7 @@ import ./prompts { is_plain_pause }
 import ./results
 import ./right_run { has_bad_answer, is_right_run }
 import ./statements { Said, Statement, is_borne_out, is_from_program, statements_in, under_heading }
-import ./transcript { Ending, Event, Transcript, is_shell_error }
+import ./transcript { Ending, Event, Transcript, is_shell_error, valid_answers_in }
 import ./vocabulary { is_bare_denial }
 
 // A held case waits for the teacher. Its points are neither earned nor lost.
@@ -107,6 +107,10 @@ fn notes_on(lesson: Exercise, case: Case, record: Transcript) -> List<Note> {
   notes = evidence.notes(case, record.ending)
   if worst(notes) is :lost and evidence.list_in_doubt(case) is some(doubt) {
     return [doubt] + notes.map(note => excused(note))
+  }
+
+  if worst(notes) is :earned and evidence.result_out_of_step(case) is some(doubt) {
+    return notes + [doubt]
   }
 
   notes
@@ -322,6 +326,25 @@ fn Evidence.list_in_doubt(self, case: Case) -> Note? {
   for value, plan in case.plans {
     if plan.valid.size > 1 and @is_out_of_step(value, plan) {
       return at_end(:held, "did each of its questions for {value} get the right answer?")
+    }
+  }
+
+  none
+}
+
+// A note on a right result that came partway through a repeat of a list. The program may have had
+// the answers in another order, and then a wrong one can be right by chance.
+fn Evidence.result_out_of_step(self, case: Case) -> Note? {
+  claim if result is some(note) { note.outcome is :held and has_place(note, @events) }
+  claim if right_run.has_whole_lists(case, @events, @stated) { result is none }
+
+  for name, expected in case.expected {
+    :right(found) = results.find(@stated, name, expected, @lesson.has_one_number()) else continue
+    for value, plan in case.plans {
+      if plan.is_partway_through_repeat(valid_answers_in(@events[..found.at], value)) {
+        text = "\"{@quote(found.at)}\" came partway through a repeat of the answers for {value}"
+        return Note { at: found.at, outcome: :held, text: "{text}. Did it have them in order?" }
+      }
     }
   }
 
