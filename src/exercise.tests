@@ -37,3 +37,8 @@ test "mistakes that would spoil the marks are refused" {
   expect mistake_with(`"title"`, `"rulings": [{"prompt": "x", "value": "y"}], "title"`)
     .contains("unknown value `y`")
 }
+
+test "a list and a bad answer for one value need a result to check" {
+  expect mistake_with(`"bad": { "bill"`, `"answers": { "bill": ["10", "4"] }, "bad": { "bill"`)
+    == "case `a word for the bill`: `bill` has a list of answers and a bad one, so it needs `expect`"
+}

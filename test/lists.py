@@ -1,9 +1,10 @@
 #!/usr/bin/env python3
 """Real programs that ask for one value twice, and meet a bad answer in between."""
+import subprocess
 import sys
 
 sys.dont_write_bytecode = True
-from classroom import expect, grade
+from classroom import expect, grade, submit
 
 A, B, OP = 'read -p "Number: " a', 'read -p "Number: " b', 'read -p "Operator: " o'
 STARTS_OVER = "if [[ $o != - ]]; then echo Invalid; continue; fi"
@@ -31,3 +32,7 @@ expect("backward.sh", "held", '"Result: 6"')
 expect("over.sh", "held")
 expect("stays.sh", "earned")
 expect("whole.sh", "earned")
+
+unchecked = listed | {"name": "letters", "bad": {"number": "abc"}}
+refused = subprocess.run(submit(students, **exercise, cases=[unchecked]), capture_output=True, text=True)
+assert (refused.returncode, refused.stdout) == (2, "") and "letters" in refused.stderr, refused
