@@ -42,3 +42,13 @@ test "a list and a bad answer for one value need a result to check" {
   expect mistake_with(`"bad": { "bill"`, `"answers": { "bill": ["10", "4"] }, "bad": { "bill"`)
     == "case `a word for the bill`: `bill` has a list of answers and a bad one, so it needs `expect`"
 }
+
+test "such a case is refused just when nothing would show a bad answer that was skipped" {
+  (list, is_several) = each((`"10"`, false), (`["10"]`, false), (`["10", "4"]`, true))
+  listed_value = each("bill", "people")
+  bad = each(`"lots"`, `["lots", ""]`)
+  more = each("", `, "end_input_at": "bill"`, `, "expect": {}`, `, "expect": { "tip": "12" }`)
+  members = "\"answers\": \{ \"{listed_value}\": {list} }, \"bad\": \{ \"bill\": {bad} }{more}"
+  is_refused = mistake_with(`"bad": { "bill": "lots" }`, members) != "accepted"
+  expect is_refused == (is_several and listed_value == "bill" and not more.contains("tip"))
+}
