@@ -10,9 +10,6 @@
   a line is a result, even "Invalid leap year", unless the program said the same of a bad answer.
 - **Should denying words count around any number?** "9 is not the largest" earns 9, as README.md
   says. Holding it would also hold "Tip, not rounded: 12".
-- **Should a case with a list and a bad answer have to `expect` something?** Without that, a program
-  that takes the bad answer for the first of its list earns the case. README.md only warns of it.
-
 - **How far does a refusal reach beyond its line?** So that rule 10 holds for "Invalid input" and
   then "Start from 1", a number with no label is also held right below a complaint other than
   "sorry". A labeled number or a choice there still earns, and so does any result further off, or in

@@ -184,6 +184,15 @@ fn read_case(entry: CaseEntry, file: ExerciseFile) -> Case {
     not expected.is_empty() or plans.any((_, plan) => plan.ends_input or not plan.bad.is_empty()),
     "it checks nothing, so it needs `expect`, `bad` or `end_input_at`",
   )
+
+  // A program that took the bad answer for one of the list would seem to have asked again.
+  for name, plan in plans {
+    insist(
+      plan.valid.size <= 1 or plan.bad.is_empty() or not expected.is_empty(),
+      "`{name}` has a list of answers and a bad one, so it needs `expect`",
+    )
+  }
+
   Case { name: entry.name, skill: entry.skill, points: entry.points, plans, expected }
 }
 
