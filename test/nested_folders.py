@@ -33,3 +33,22 @@ expect_prompt_clearing("""
     for i in {1..20}; do mkdir -p "$p" && cd -P "$p" 2>/dev/null; done
     while true; do :; done
 """)
+
+# These go on until they're stopped. A link may lead out of the folder, and mustn't be followed.
+KEPT = Path("kept/inner/file").resolve()
+KEPT.parent.mkdir(parents=True)
+KEPT.touch()
+for step in [
+    "os.mkdir('a'); os.chdir('a')",
+    "os.mkdir(str(n)); os.mkdir(str(n + 1)); open('log', 'w').close(); os.chdir(str(n))",
+    f"os.symlink('{KEPT.parent.parent}', 'link'); os.mkdir(b'\\xff' * 255); os.chdir(b'\\xff' * 255)",
+    "os.makedirs(f'{n}/a')",
+]:
+    expect_prompt_clearing(f"""
+        exec python3 - <<'END'
+        import itertools, os
+        for n in itertools.count():
+            {step}
+        END
+    """)
+    assert KEPT.exists()
