@@ -119,4 +119,6 @@
 - A program is also stopped after 100 pauses, 100 reads past the end of input, or 100 MB in one file.
 - Each case runs in a new copy of the submission, without its links or the contents of its .git. Its
   only variables are PATH, TERM and LANG, and HOME and TMPDIR, which name that copy.
+- Each copy is removed before that student's next case. After Ctrl-C that gets ten seconds, so
+  hundreds of thousands of folders may be left behind then.
 - Reports are saved once the whole class is graded. An earlier run's are replaced, but never removed.

@@ -1,6 +1,7 @@
 // Takes one student through every case of the exercise.
 import io
 import system
+import ./clearing
 import ./conversation { Conversation }
 import ./exercise { Case, Exercise }
 import ./marks { Mark }
@@ -66,13 +67,18 @@ fn run_case(lesson: Exercise, case: Case, kernel: Kernel, class: Path, student: 
   submission = Submission.find(class, student, lesson.run)
   io.with_temp_folder(folder => {
     submission.copy_into(folder)
+
+    // It's opened first, since the program may put something else in its place.
+    top = io.Folder.open_to_edit(folder)
     var session = Session.start(submission.command, folder, lesson.limits)
     record = converse(lesson, case, kernel, student, edit session) catch e {
       session.stop()
+      clearing.empty_folder(top)
       fail e
     }
 
     session.stop()
+    clearing.empty_folder(top)
     record
   })
 }

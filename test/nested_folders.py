@@ -1,7 +1,9 @@
 #!/usr/bin/env python3
-"""Clearing up after a loop takes about as long as its mess did to make, and leaves nothing."""
+"""Clearing up after a loop takes about as long as rm would, and leaves nothing."""
 import os
+import subprocess
 import sys
+import textwrap
 import time
 from pathlib import Path
 
@@ -12,17 +14,26 @@ TEMPORARY = Path("temporary").resolve()
 TEMPORARY.mkdir()
 os.environ["TMPDIR"] = str(TEMPORARY)
 
-SECONDS = 2
+SECONDS = 1
 CASES = [{"name": "plain", "skill": "adding", "expect": {"sum": "42"}}]
 GOOD = "read -p First a; read -p Second b; echo Sum $((a + b))"
 
 
+def seconds_to_make_and_remove(source):
+    """Runs the loop for as long as the grader will, and clears up with rm, at this disk's speed."""
+    Path("alone").mkdir()
+    start = time.monotonic()
+    subprocess.run(["timeout", str(SECONDS), "bash", "-c", textwrap.dedent(source)], cwd="alone")
+    subprocess.run(["rm", "-rf", "alone"], check=True)
+    return time.monotonic() - start
+
+
 def expect_prompt_clearing(source):
-    """The loop has SECONDS to make its mess, and the margin is for a busy machine."""
+    allowed = 4 * seconds_to_make_and_remove(source) + 5  # The margin is for a busy machine.
     start = time.monotonic()
     grade({"loop.sh": source, "good.sh": GOOD}, "-j", "1", cases=CASES, limits={"seconds": SECONDS})
     taken = time.monotonic() - start
-    assert taken < 8 * SECONDS, f"it took {taken:.0f} s to grade:\n{source}"
+    assert taken < allowed, f"it took {taken:.0f} s to grade, of {allowed:.0f}:\n{source}"
     expect("loop.sh", "lost", "endless loop")
     expect("good.sh", "earned")
     assert not os.listdir(TEMPORARY), os.listdir(TEMPORARY)
@@ -34,7 +45,7 @@ expect_prompt_clearing("""
     while true; do :; done
 """)
 
-# These go on until they're stopped. A link may lead out of the folder, and mustn't be followed.
+# Trees of other shapes. A link may lead out of the folder, and mustn't be followed.
 KEPT = Path("kept/inner/file").resolve()
 KEPT.parent.mkdir(parents=True)
 KEPT.touch()
@@ -46,9 +57,10 @@ for step in [
 ]:
     expect_prompt_clearing(f"""
         exec python3 - <<'END'
-        import itertools, os
-        for n in itertools.count():
+        import os
+        for n in range(25_000):
             {step}
+        while True: pass
         END
     """)
     assert KEPT.exists()
