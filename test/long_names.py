@@ -27,3 +27,20 @@ def reports_of(names):
 
 names = ["x" * 249 + "1.sh", "x" * 249 + "2.sh"]
 reports_of(names)
+
+# Every length near the limit, with a character of each size at the cut. A name that fits is kept.
+for letter in "yé語😀":
+    for size in range(248, 256):
+        count, padding = divmod(size - len(".sh"), len(letter.encode()))
+        names.append("z" * padding + letter * count + ".sh")
+first = reports_of(names)
+for name, report in zip(names, first):
+    assert (report == f"{name}.txt") == (len(name.encode()) <= 251), report
+assert reports_of(names) == first
+
+# A classmate may have the very name that another's was shortened to.
+twin = first[0].removesuffix(".txt")
+Path("class", twin).mkdir()
+Path("class", twin, "main.sh").write_text(ADDS % 0)
+assert reports_of(names)[0] != first[0]
+assert Path("reports/students", first[0]).read_text().startswith(f"Sum: {twin}\n")
