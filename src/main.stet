@@ -11,6 +11,7 @@ import ./exercise
 import ./grading
 import ./processes { Kernel }
 import ./report
+import ./report_names { report_names }
 import ./submissions
 import ./terminal
 
@@ -74,8 +75,9 @@ fn save_reports(folder: Path, lesson: exercise.Exercise, class: [grading.Graded]
     }
   }
 
-  for graded in class {
-    io.save("{folder}/students/{graded.student}.txt", report.feedback(lesson, graded))
+  names = report_names(class.map(graded => graded.student))
+  for at, graded in class {
+    io.save("{folder}/students/{names[at]}", report.feedback(lesson, graded))
   }
 
   io.save(review_path(folder), report.review(class))
