@@ -1,22 +1,14 @@
 # Notes
 
 ## Open questions about the spec
-- **Should a tie that reads as a pause always go to the teacher?** "Press Enter to see the tip on
-  your bill" gets Enter, so a right program earns its case. But any fault in such a case is held,
-  since the prompt may have wanted a value.
-- **Is "Sorry, 0 is not a leap year" a refusal of a bad answer, or a result for it?** It's taken for
-  a refusal, so with "Sorry" that program earns the case, and without it, it loses. Holding it would
-  also hold a right program's "Error: the leap year test needs a number". After a valid answer such
-  a line is a result, even "Invalid leap year", unless the program said the same of a bad answer.
-- **Should denying words count around any number?** "9 is not the largest" earns 9, as README.md
-  says. Holding it would also hold "Tip, not rounded: 12".
 - **How far does a refusal reach beyond its line?** So that rule 10 holds for "Invalid input" and
   then "Start from 1", a number with no label is also held right below a complaint other than
-  "sorry". A labeled number or a choice there still earns, and so does any result further off, or in
-  a refusal with no known complaint, such as "The smallest I take is 1".
+  "sorry". A labeled number or a choice there still earns, and so does any result further off, or
+  below a lone "Sorry", or in a refusal with no known complaint, such as "The smallest I take is 1".
 - **Is one named answer an echo, or the result?** If 1 was typed, "The factorial of n=1" earns 1,
-  since it reads like "Absolute value of x = 1". It's only the answer if the line goes on to another
-  number, as in "The factorial of n=1 is 7".
+  since it reads like "Absolute value of x = 1". It's taken for an echo only if the line goes on to
+  another number, as in "The factorial of n=1 is 7". Names of several unknown words hide a list too,
+  so "The largest of side one=12 and side two=9" earns 12.
 
 ## Rules that must always hold
 1. The echo of what the grader typed never earns me credit as a result.
@@ -96,9 +88,10 @@
 - A program that goes round asks again after every answer. So if it meets a bad one with no
   complaint, but with a number, or any new line in an exercise with choices, the case is held.
 - A program that starts another round after its results is stopped, at no cost. One that asks
-  again after a valid answer, with no result, loses the case. But it's held if it replied to that answer, and what it printed
-  may be the expected choice, or is a denied comparison, even if that reads like a complaint. If the
-  case expects no result and the exercise has choices, any line but a complaint holds it.
+  again after a valid answer, with no result, loses the case. But it's held if it replied to that
+  answer, and what it printed may be the expected choice, or is a denied comparison, even if that
+  reads like a complaint. If the case expects no result and the exercise has choices, any line but a
+  complaint holds it.
 - Before another round, a plain choice or a right number is a result even in a line that reads like
   a complaint, unless the program printed the same line after a bad answer. But one that can't earn
   for its complaint holds the case, even if it expects no result. Any other such line that may be a
