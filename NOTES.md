@@ -7,8 +7,8 @@
   below a lone "Sorry", or in a refusal with no known complaint, such as "The smallest I take is 1".
 - **Is one named answer an echo, or the result?** If 1 was typed, "The factorial of n=1" earns 1,
   since it reads like "Absolute value of x = 1". It's taken for an echo only if the line goes on to
-  another number, as in "The factorial of n=1 is 7". Names of several unknown words hide a list too,
-  so "The largest of side one=12 and side two=9" earns 12.
+  another number, as in "The factorial of n=1 is 7". A name of several words can hide a list too:
+  "The largest of side one=12 and side two=9" earns 12 unless the prompts have "side".
 
 ## Rules that must always hold
 1. The echo of what the grader typed never earns me credit as a result.
@@ -45,7 +45,8 @@
   can't. Nor can answers that are only listed, as in "Which is larger, 3 or 9?" After such a list, a
   result needs a label of its own, or a link such as "is" or "=".
 - In a list of answers, a name is the word before "=", with any "the", "your", "number", "value" or
-  word of that value's before it. A result's label is no name, so "a=3 b=9 largest=9" earns 9.
+  words of that value or its prompt before it. A result's label is no name, so "a=3 b=9 largest=9"
+  earns 9.
 - A number's label is the words before it in its clause, or else those after it. If the exercise has
   only one result that's a number, it needs no label.
 - The last statement of a result counts. The right answer in an earlier one, or under an unclear

@@ -63,8 +63,7 @@ fn name_start(lesson: Exercise, lead: Str, repeated: [Answer]) -> Size? {
   loop {
     before = lead[..start].trim_end()
     word = before[last_word_start(before)..]
-    is_value_word = repeated.any(answer => lesson.values[answer.value].appears_in(word))
-    if not (is_value_word or name_openers.appears_in(word)) { break }
+    if not is_name_word(lesson, word, repeated) { break }
     start = before.size - word.size
   }
 
@@ -76,14 +75,18 @@ fn name_start(lesson: Exercise, lead: Str, repeated: [Answer]) -> Size? {
   if is_label { none } else { start }
 }
 
-fn last_word_start(text: Str) -> Size {
-  var start = 0, end = 0
-  for c in text.chars {
-    end += c.utf8_size()
-    if not (unicode.is_letter(c) or unicode.is_digit(c) or c == '_') { start = end }
-  }
+fn is_name_word(lesson: Exercise, word: Str, repeated: [Answer]) -> Bool {
+  if is_joiner(word) or has_link(word) or leads_to_operand(word) { return false }
+  name_openers.appears_in(word) or repeated.any(answer => {
+    lesson.values[answer.value].appears_in(word)
+      or Vocabulary.of([word]).appears_in(answer.question)
+  })
+}
 
-  start
+// Any character outside ASCII counts as a letter.
+fn last_word_start(text: Str) -> Size {
+  gap = text.bytes.find_last_where(c => c < 128 and not (c.is_letter() or c.is_digit() or c == '_'))
+  if gap is some(at) { at + 1 } else { 0 }
 }
 
 // A line's numerals, but for those in a name, such as the 1 of "num_1". Each comes with whether

@@ -860,3 +860,10 @@ test "an earlier line doesn't excuse asking again after a valid answer" {
   expect after_year("common", "A normal year\nOnce more?|Once more?|") == :lost
   expect after_year("bad", "Invalid\nYear?|Year?|Year?|") == :lost
 }
+
+test "a name may have several words of its prompt" {
+  script = "Size of the first box:|Size of the second box:|"
+  line = "The largest of box two=9 and box one=3 is"
+  expect verdict_in(larger(), "typed", "{script}{line} 3").outcome == :lost
+  expect verdict_in(larger(), "typed", "{script}{line} 9").outcome == :earned
+}
