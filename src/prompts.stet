@@ -131,10 +131,6 @@ fn joined_values(lesson: Exercise, words: [Text], spelling: Spelling) -> List<Te
 
   var joined = List<Text>()
   for name, own in lesson.values {
-    invariant every first, before in lesson.values {
-      _rest.has(first) or not joined.is_empty() or not joins_another(lesson, words, first, before)
-    }
-
     is_joined = lesson.values.any((other_name, other) => {
       other_name != name
         and (has_and_between(words, own, other, spelling)

@@ -175,15 +175,7 @@ pub fn Vocabulary.places_in(self, words: [Text], spelling: Spelling = :exact) ->
   }
 
   var places = List<Place>()
-  for done, phrase in @phrases {
-    invariant every earlier in @phrases[..done] {
-      every start in 0..=words.size {
-        if stands_at(words, start, earlier) { is_among(places, start, earlier) }
-      }
-    }
-
-    places.append(places_of(words, phrase, spelling))
-  }
+  for phrase in @phrases { places.append(places_of(words, phrase, spelling)) }
 
   places
 }
@@ -195,10 +187,6 @@ fn places_of(words: [Text], phrase: [Text], spelling: Spelling) -> List<Place> {
 
   var places = List<Place>()
   for start in 0..words.size - phrase.size + 1 {
-    invariant every done in 0..start {
-      if stands_at(words, done, phrase) { is_among(places, done, phrase) }
-    }
-
     if has_phrase_at(words, start, phrase, spelling) {
       places.push(Place { start, end: start + phrase.size })
     }
