@@ -1,27 +1,31 @@
 # Notes
 
 ## Open questions about the spec
-- **How far does a refusal reach beyond its line?** So that rule 10 holds for "Invalid input" and
-  then "Start from 1", a number with no label is also held right below a complaint other than
-  "sorry". A labeled number or a choice there still earns, and so does any result further off, or
-  below a lone "Sorry", or in a refusal with no known complaint, such as "The smallest I take is 1".
-- **Is one named answer an echo, or the result?** If 1 was typed, "The factorial of n=1" earns 1,
-  since it reads like "Absolute value of x = 1". It's taken for an echo only if the line goes on to
-  another number, as in "The factorial of n=1 is 7". A name of several words can hide a list too:
-  "The largest of side one=12 and side two=9" earns 12 unless the prompts have "side".
+- **Is a decision on a submission that can't be read kept when I grade again?** Nothing shows that
+  its files are as they were, so by rule 11 it counts only until the next grading, and is then set
+  aside as changed. One that can be read but not started keeps its decisions like any other.
+- **Does a command that fails tidy up after one that was killed?** The ticket says both that a
+  failure changes nothing and that the next command brings every report up to date. It does tidy up,
+  or a killed `undo` that's given again would leave the reports wrong. With nothing left unfinished,
+  it changes nothing.
 
 ## Rules that must always hold
 1. The echo of what the grader typed never earns me credit as a result.
 2. If my prompt fits two values equally well, the grader doesn't guess, and I lose nothing for it.
 3. An endless loop costs me only the case in which it happened, and costs my classmates nothing.
 4. My wording and the order of my questions don't change my marks, if the vocabulary covers them.
-5. Every point is earned, lost or held for the teacher, and counts once, under its own skill.
+5. Every point is earned, lost or held for the teacher, and counts once, under its own skill. The
+   table, marks.csv and my report agree.
 6. When I lose a case, my report shows where and why.
 7. A line that denies a choice with a denying word never earns credit for that choice.
 8. The number after "than" never earns credit as a result.
 9. When the grader can't tell which choice I stated, the teacher sees my line, and I lose nothing
    for it.
 10. Turning down a valid answer never earns me a result, with the two exceptions in README.md.
+11. A decision counts only for the work and the case that it was made on.
+12. A decision is never lost, unless it's undone or replaced.
+
+Rules 1 to 4 and 7 to 10 bind the grader, and not the teacher, who may decide any case.
 
 ## Other rules
 **Prompts**
@@ -47,6 +51,13 @@
 - In a list of answers, a name is the word before "=", with any "the", "your", "number", "value" or
   words of that value or its prompt before it. A result's label is no name, so "a=3 b=9 largest=9"
   earns 9.
+- One named answer is an echo only if the line goes on to another number, as in "The factorial of
+  n=1 is 7". So if 1 was typed, "The factorial of n=1" earns 1, as "Absolute value of x = 1" does.
+  And "The largest of side one=12 and side two=9" earns 12 unless the prompts have "side".
+- A number with no label is held right below a complaint other than "sorry", as in "Invalid input"
+  and then "Start from 1". A labeled number or a choice there still earns, and so does any result
+  further off, or below a lone "Sorry", or in a refusal with no known complaint, such as "The
+  smallest I take is 1".
 - A number's label is the words before it in its clause, or else those after it. If the exercise has
   only one result that's a number, it needs no label.
 - The last statement of a result counts. The right answer in an earlier one, or under an unclear
@@ -76,8 +87,8 @@
 - "Without a penalty" means that the case's points are *held*: neither earned nor lost, and shown
   apart until the teacher has ruled. They aren't given away, or a vague prompt would be the best way
   to score.
-- A case is all or nothing. A plain fault loses it even if another of its results is in doubt, but
-  an unclear prompt holds it whatever came before.
+- To the grader, a case is all or nothing. A plain fault loses it even if another of its results is
+  in doubt, but an unclear prompt holds it whatever came before.
 - A crash loses the case: death by a signal, or an exit code other than 0 with a runtime's error
   report. Such a code alone doesn't. A shell's error, as in "./tip.sh: line 3: …", is such a report
   if it's the last line, and is never a complaint or a result.
@@ -105,6 +116,22 @@
 - A result that comes partway through a repeat of a list holds the case only if the case expects it.
 - A submission that can't be read or started is held.
 
+**Decisions**
+- A student has one decision on a case at most. So `decide` replaces one that's set aside, and so
+  does `accept` if the case is held.
+- A case is known by its name, and a student by their submission's. One that's renamed is gone.
+- A submission's modes, links, empty folders and the contents of its .git aren't part of its work.
+- In a case, the order of members doesn't matter, one answer is the same as a list of one, an empty
+  list is the same as none, and `"points": 1` is the same as leaving it out. Answers and results are
+  compared as written, so "7.5" for "7.50" is a change.
+- A command that's given during a grading decides on the grading before it. The new one then keeps
+  that decision or sets it aside, like any other.
+- A command rewrites each report that differs from what it should say, so edits by hand don't last.
+- Decisions that are missing beside a saved grading are damaged. A saved grading that's damaged stops
+  only the commands, and grading again replaces it.
+- If the reports can't be written once a decision is saved, the command says so and exits with 2,
+  and the decision stands.
+
 **Running**
 - Submissions are taken to be buggy, not malicious. They run with the rights of whoever runs the
   grader.
@@ -116,3 +143,4 @@
 - Each copy is removed before that student's next case. After Ctrl-C that gets ten seconds, so
   hundreds of thousands of folders may be left behind then.
 - Reports are saved once the whole class is graded. An earlier run's are replaced, but never removed.
+  If a student is gone, their last report stays, with the grader's marks in place of any decisions.
