@@ -1,5 +1,6 @@
 // The teacher's exercise, and how it's read from its file. README.md describes the format.
 import json { Json }
+import ./fingerprints { Fingerprint, fingerprint }
 import ./numbers { Number }
 import ./transcript { is_shell_error }
 import ./vocabulary { Vocabulary, Words, words_of }
@@ -50,6 +51,7 @@ pub data Case {
   points: Points,
   plans: Map<Text, Plan>,  // one for every value
   expected: Map<Text, Expected>,
+  terms: Fingerprint,  // of its own `answers`, `bad`, `end_input_at` and `expect`
 }
 
 // What to type each time that a value is asked for: the bad answers, then the valid ones, and then
@@ -193,7 +195,33 @@ fn read_case(entry: CaseEntry, file: ExerciseFile) -> Case {
     )
   }
 
-  Case { name: entry.name, skill: entry.skill, points: entry.points, plans, expected }
+  Case {
+    name: entry.name,
+    skill: entry.skill,
+    points: entry.points,
+    plans,
+    expected,
+    terms: terms_of(entry),
+  }
+}
+
+// The names are sorted, since the file's layout doesn't matter.
+fn terms_of(entry: CaseEntry) -> Fingerprint {
+  var parts = List<Text>()
+  for name in entry.answers.keys().sorted() {
+    for answer in listed(entry.answers, name) { parts.append(["answers", name, answer]) }
+  }
+
+  for name in entry.bad.keys().sorted() {
+    for answer in listed(entry.bad, name) { parts.append(["bad", name, answer]) }
+  }
+
+  if entry.end_input_at is some(name) { parts.append(["end_input_at", name, ""]) }
+  for name in entry.expected.keys().sorted() {
+    parts.append(["expect", name, entry.expected[name]])
+  }
+
+  fingerprint(parts)
 }
 
 fn listed(answers: Map<Text, Answers>, name: Str) -> List<Text> {

@@ -1,3 +1,4 @@
+import codec
 import ./samples
 
 test "a case's answers replace the usual ones, and end of input replaces the rest" {
@@ -51,4 +52,48 @@ test "such a case is refused just when nothing would show a bad answer that was 
   members = "\"answers\": \{ \"{listed_value}\": {list} }, \"bad\": \{ \"bill\": {bad} }{more}"
   is_refused = mistake_with(`"bad": { "bill": "lots" }`, members) != "accepted"
   expect is_refused == (is_several and listed_value == "bill" and not more.contains("tip"))
+}
+
+const decided_json = `
+  {
+    "title": "Sum",
+    "run": [{ "file": "*", "command": ["sh", "{file}"] }],
+    "values": { "a": { "words": ["first"], "answer": "7" }, "b": { "words": ["second"], "answer": "8" },
+      "c": { "words": ["third"], "answer": "9" } },
+    "results": { "sum": { "words": ["sum"] }, "mean": { "words": ["mean"], "tolerance": "0.1" } },
+    "cases": [{ "name": "one", "skill": "adding", "answers": { "a": "1", "b": ["2", "3"] },
+      "bad": { "a": "x", "b": "y" }, "end_input_at": "b", "expect": { "sum": "6", "mean": "2" } }]
+  }
+  `
+
+fn keeps_terms(part: Str, replacement: Str) -> Bool {
+  require decided_json.contains(part)
+
+  changed = samples.parsed(decided_json.replace(part, replacement))
+  changed.cases[0].terms == samples.parsed(decided_json).cases[0].terms
+}
+
+test keeps_terms {
+  `"a": "1", "b": ["2", "3"]`, `"b": ["2", "3"], "a": "1"` => true
+  `"a": "x", "b": "y"`, `"b": "y", "a": "x"`           => true
+  `"sum": "6", "mean": "2"`, `"mean": "2", "sum": "6"` => true
+  `"a": "1"`, `"a": ["1"], "c": []`                    => true
+  `"adding"`, `"sums"`                                 => true
+  `"9"`, `"10"`                                        => true
+  `"first"`, `"top"`                                   => true
+  `"0.1"`, `"0.5"`                                     => true
+  `"a": "1"`, `"a": "4"`                               => false
+  `"a": "1"`, `"c": "1"`                               => false
+  `"a": "1"`, `"a": "1", "c": "9"`                     => false
+  `["2", "3"]`, `["3", "2"]`                           => false
+  `"x"`, `"z"`                                         => false
+  `_at": "b"`, `_at": "a"`                             => false
+  `"end_input_at": "b",`, ""                           => false
+  `"6"`, `"6.0"`                                       => false
+  `, "mean": "2"`, ""                                  => false
+}
+
+test "a case's fingerprint is the one that earlier versions saved" {
+  expect codec.hex(samples.parsed(decided_json).cases[0].terms)
+    == "8896807182291718af352bfaec01dcfdab732a726a13ac55e2dbea801e365bfc"
 }
