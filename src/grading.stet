@@ -3,7 +3,8 @@ import io
 import system
 import ./clearing
 import ./conversation { Conversation }
-import ./exercise { Case, Exercise }
+import ./exercise { Case, Exercise, Points }
+import ./fingerprints { Fingerprint }
 import ./marks { Mark }
 import ./processes { Kernel }
 import ./screen
@@ -12,10 +13,18 @@ import ./terminal { Session, Trouble }
 import ./transcript { Event, Transcript }
 import ./verdict { Note }
 
-pub data Attempt { name: Text, mark: Mark, record: Transcript, notes: List<Note> }
+// What a case was tried on: the submission's files, and the case's own terms and points.
+pub data Basis { work: Fingerprint, terms: Fingerprint, points: Points }
+
+pub data Attempt { name: Text, basis: Basis, mark: Mark, record: Transcript, notes: List<Note> }
 pub data Graded { student: Text, attempts: List<Attempt> }
 
-pub fn Attempt.judged(lesson: Exercise, case: Case, take record: Transcript) -> Attempt {
+pub fn Attempt.judged(
+  lesson: Exercise,
+  case: Case,
+  work: Fingerprint,
+  take record: Transcript,
+) -> Attempt {
   // The mark is the verdict's, for all of the case's points and under its own skill.
   claim result.mark == Mark {
     skill: case.skill,
@@ -24,10 +33,13 @@ pub fn Attempt.judged(lesson: Exercise, case: Case, take record: Transcript) -> 
   }
 
   claim result.notes == verdict.judge(lesson, case, record).notes
+  claim result.name == case.name
+    and result.basis == Basis { work, terms: case.terms, points: case.points }
 
   judged = verdict.judge(lesson, case, record)
   mark = Mark { skill: case.skill, points: case.points, outcome: judged.outcome }
-  Attempt { name: case.name, mark, record, notes: judged.notes }
+  basis = Basis { work, terms: case.terms, points: case.points }
+  Attempt { name: case.name, basis, mark, record, notes: judged.notes }
 }
 
 pub fn Graded.marks(self) -> List<Mark> { @attempts.map(attempt => attempt.mark) }
@@ -38,13 +50,16 @@ pub fn grade(lesson: Exercise, kernel: Kernel, class: Path, student: Str) -> Gra
     result.student == student
       and result.attempts.size == lesson.cases.size
       and every at, case in lesson.cases {
-        identical(result.attempts[at], Attempt.judged(lesson, case, result.attempts[at].record))
+        identical(
+          result.attempts[at],
+          Attempt.judged(lesson, case, result.attempts[at].basis.work, result.attempts[at].record),
+        )
       }
   }
 
   var attempts = List<Attempt>()
   for case in lesson.cases {
-    record = run_case(lesson, case, kernel, class, student) catch e {
+    (work, record) = run_case(lesson, case, kernel, class, student) catch e {
       why = match e {
         io.Error(failure) => "{failure}"
         Unusable(unusable) => unusable.why
@@ -52,10 +67,13 @@ pub fn grade(lesson: Exercise, kernel: Kernel, class: Path, student: Str) -> Gra
         terminal.Interrupted(interrupted) => fail interrupted
       }
 
-      Transcript { events: [], ending: :not_graded(why) }
+      (
+        submissions.fingerprint_in_place(class, student),
+        Transcript { events: [], ending: :not_graded(why) },
+      )
     }
 
-    attempts.push(Attempt.judged(lesson, case, record))
+    attempts.push(Attempt.judged(lesson, case, work, record))
   }
 
   Graded { student, attempts }
@@ -63,10 +81,16 @@ pub fn grade(lesson: Exercise, kernel: Kernel, class: Path, student: Str) -> Gra
 
 // Each case gets a new copy of the submission, a new terminal and the whole of the limits, so
 // nothing that goes wrong in one can reach the next.
-fn run_case(lesson: Exercise, case: Case, kernel: Kernel, class: Path, student: Str) -> Transcript {
+fn run_case(
+  lesson: Exercise,
+  case: Case,
+  kernel: Kernel,
+  class: Path,
+  student: Str,
+) -> (Fingerprint, Transcript) {
   submission = Submission.find(class, student, lesson.run)
   io.with_temp_folder(folder => {
-    submission.copy_into(folder)
+    work = submission.copy_into(folder)
 
     // It's opened first, since the program may put something else in its place.
     top = io.Folder.open_to_edit(folder)
@@ -79,7 +103,7 @@ fn run_case(lesson: Exercise, case: Case, kernel: Kernel, class: Path, student: 
 
     session.stop()
     clearing.empty_folder(top)
-    record
+    (work, record)
   })
 }
 

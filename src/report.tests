@@ -2,7 +2,7 @@ import ./samples { case_named, play, tip }
 import ./transcript { Ending }
 
 fn attempt(case: Str, script: Str, ending: Ending = :exited(0)) -> Attempt {
-  Attempt.judged(tip(), case_named(tip(), case), play(tip(), case, script, ending))
+  Attempt.judged(tip(), case_named(tip(), case), [0; 32], play(tip(), case, script, ending))
 }
 
 test "a student sees each note beside the line that it's about" {
