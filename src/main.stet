@@ -8,6 +8,7 @@ import system
 import tasks
 import unix
 import ./exercise
+import ./gradebook { Gradebook }
 import ./grading
 import ./processes { Kernel }
 import ./report
@@ -62,26 +63,27 @@ fn run(options: Options) {
   graded =
     tasks.map(students, max_tasks: jobs, student => grading.grade(lesson, kernel, class, student))
   if tasks.is_canceled() { fail terminal.Interrupted {} }
-  save_reports(reports, lesson, graded)
-  io.write_stdout(report.summary(lesson, graded))
+  book = report.write_up(lesson, graded)
+  save_reports(reports, book)
+  io.write_stdout(report.summary(book))
 }
 
 fn review_path(folder: Path) -> Path { "{folder}/review.txt" }
 
-fn save_reports(folder: Path, lesson: exercise.Exercise, class: [grading.Graded]) {
+fn save_reports(folder: Path, book: Gradebook) {
   claim if succeeds {
     any io.save(path, saved, _) returned _ {
-      path == review_path(folder) and saved == report.review(class).bytes
+      path == review_path(folder) and saved == report.review(book).bytes
     }
   }
 
-  names = report_names(class.map(graded => graded.student))
-  for at, graded in class {
-    io.save("{folder}/students/{names[at]}", report.feedback(lesson, graded))
+  names = report_names(book.sheets.map(sheet => sheet.student))
+  for at, sheet in book.sheets {
+    io.save("{folder}/students/{names[at]}", report.feedback(book, sheet))
   }
 
-  io.save(review_path(folder), report.review(class))
-  io.save("{folder}/marks.csv", report.spreadsheet(lesson, class))
+  io.save(review_path(folder), report.review(book))
+  io.save("{folder}/marks.csv", report.spreadsheet(book))
 }
 
 fn report_error(message: Str) -> u8 { io.report(2, "fairmarks: {system.unquoted_line(message)}") }

@@ -3,21 +3,54 @@ import csv
 import printf
 import unicode
 import ./exercise { Exercise }
+import ./gradebook { Entry, Gradebook, Sheet }
 import ./grading { Attempt, Graded }
 import ./marks { Tally, skills_of, tally, tally_skill }
 import ./screen
 import ./transcript { Event }
 import ./verdict { Note, has_place }
 
+pub fn write_up(lesson: Exercise, class: [Graded]) -> Gradebook {
+  Gradebook {
+    title: lesson.title,
+    skills: skills_of(lesson.cases),
+    sheets: class.map(graded => sheet_for(graded)),
+  }
+}
+
+fn sheet_for(graded: Graded) -> Sheet {
+  Sheet { student: graded.student, entries: graded.attempts.map(attempt => entry_for(attempt)) }
+}
+
+fn entry_for(attempt: Attempt) -> Entry {
+  // No note is left out, however much a long conversation is shortened.
+  claim shows_notes(result.conversation, attempt)
+
+  claim every note in attempt.notes {
+    if attempt.mark.outcome is :held and note.outcome is :held { result.questions.has(note.text) }
+  }
+
+  is_held = attempt.mark.outcome is :held
+  Entry {
+    case: attempt.name,
+    skill: attempt.mark.skill,
+    basis: attempt.basis,
+    outcome: attempt.mark.outcome,
+    questions: attempt.notes
+      .filter(note => is_held and note.outcome is :held)
+      .map(note => note.text),
+    conversation: annotated(attempt),
+  }
+}
+
 // A table with a row for each student, and a column for each skill.
-pub fn summary(lesson: Exercise, class: [Graded]) -> Text {
-  skills = skills_of(lesson.cases)
+pub fn summary(book: Gradebook) -> Text {
   var rows = List<List<Text>>()
-  rows.push(["student"] + skills + ["total"])
-  for graded in class {
-    marks = graded.marks()
-    by_skill = skills.map(skill => score(tally_skill(marks, skill)))
-    rows.push([printf.replace_control_chars(graded.student)] + by_skill + [score(tally(marks))])
+  rows.push(["student"] + book.skills + ["total"])
+  for sheet in book.sheets {
+    marks = sheet.marks()
+    by_skill = book.skills.map(skill => score(tally_skill(marks, skill)))
+    rows.push([printf.replace_control_chars(sheet.student)] + by_skill + [score(tally(marks))])
   }
 
   unicode.format_table(rows, [])
@@ -29,47 +62,44 @@ fn score(points: Tally) -> Text {
 }
 
 // A row for each student and skill, for a spreadsheet or a gradebook.
-pub fn spreadsheet(lesson: Exercise, class: [Graded]) -> Text {
-  var sheet = csv.Writer.for_people(',')
-  sheet.write_row(["student", "skill", "earned", "lost", "held"])
-  for graded in class {
-    for skill in skills_of(lesson.cases) {
-      points = tally_skill(graded.marks(), skill)
-      sheet.write_row([graded.student, skill, "{points.earned}", "{points.lost}", "{points.held}"])
+pub fn spreadsheet(book: Gradebook) -> Text {
+  var rows = csv.Writer.for_people(',')
+  rows.write_row(["student", "skill", "earned", "lost", "held"])
+  for sheet in book.sheets {
+    marks = sheet.marks()
+    for skill in book.skills {
+      points = tally_skill(marks, skill)
+      rows.write_row([sheet.student, skill, "{points.earned}", "{points.lost}", "{points.held}"])
     }
   }
 
-  sheet.take_text()
+  rows.take_text()
 }
 
 // What the teacher has to decide. A question that holds up several cases is listed once.
-pub fn review(class: [Graded]) -> Text {
+pub fn review(book: Gradebook) -> Text {
   // Each note that holds a case is there, under its student's name.
-  claim every graded in class { lists_questions(result, graded) }
+  claim every sheet in book.sheets { lists_questions(result, sheet) }
 
   var text = ""
-  for graded in class { text.add(questions_for(graded)) }
+  for sheet in book.sheets { text.add(questions_for(sheet)) }
 
   if text.is_empty() { "Nothing is held.\n" } else { text }
 }
 
-spec fn lists_questions(text: [u8], graded: Graded) -> Bool {
-  every attempt in graded.attempts {
-    every note in attempt.notes {
-      if attempt.mark.outcome is :held and note.outcome is :held {
-        text.contains(question_line(graded.student, note.text))
-      }
-    }
+spec fn lists_questions(text: [u8], sheet: Sheet) -> Bool {
+  every entry in sheet.entries {
+    every question in entry.questions { text.contains(question_line(sheet.student, question)) }
   }
 }
 
-fn questions_for(graded: Graded) -> Text {
-  claim lists_questions(result, graded)
+fn questions_for(sheet: Sheet) -> Text {
+  claim lists_questions(result, sheet)
 
-  by_question = cases_by_question(graded.attempts)
+  by_question = cases_by_question(sheet)
   var text = ""
   for question, cases in by_question {
-    text.add(question_line(graded.student, question))
+    text.add(question_line(sheet.student, question))
     text.add(line_of("  in: {cases.join("; ")}"))
   }
 
@@ -78,47 +108,46 @@ fn questions_for(graded: Graded) -> Text {
 
 fn question_line(student: Str, question: Str) -> Text { line_of("{student}: {question}") }
 
-fn cases_by_question(attempts: [Attempt]) -> Map<Text, List<Text>> {
-  claim every attempt in attempts {
-    every note in attempt.notes {
-      if attempt.mark.outcome is :held and note.outcome is :held { result.has(note.text) }
-    }
+fn cases_by_question(sheet: Sheet) -> Map<Text, List<Text>> {
+  claim every entry in sheet.entries {
+    every question in entry.questions { result.has(question) }
   }
 
   var cases = Map<Text, List<Text>>()
-  for attempt in attempts {
-    for note in attempt.notes {
-      if attempt.mark.outcome is :held and note.outcome is :held {
-        cases.get_or_insert(note.text, []).push_unique(attempt.name)
-      }
-    }
+  for entry in sheet.entries {
+    for question in entry.questions { cases.get_or_insert(question, []).push_unique(entry.case) }
   }
 
   cases
 }
 
 // One student's marks by skill, and each case's conversation with notes on it.
-pub fn feedback(lesson: Exercise, graded: Graded) -> Text {
-  // No note is left out, however much a long conversation is shortened.
-  claim every attempt in graded.attempts { shows_notes(result, attempt) }
+pub fn feedback(book: Gradebook, sheet: Sheet) -> Text {
+  claim every entry in sheet.entries { result.contains(entry.conversation) }
 
-  marks = graded.marks()
+  marks = sheet.marks()
   var rows = List<List<Text>>()
-  for skill in skills_of(lesson.cases) { rows.push([skill, score(tally_skill(marks, skill))]) }
+  for skill in book.skills { rows.push([skill, score(tally_skill(marks, skill))]) }
   rows.push(["total", score(tally(marks))])
 
-  var text = line_of("{lesson.title}: {graded.student}") + "\n" + unicode.format_table(rows, [])
+  var text = line_of("{book.title}: {sheet.student}") + "\n" + unicode.format_table(rows, [])
   if tally(marks).held > 0 {
     text.add("\nHeld points aren't lost. They're waiting for your teacher to take a look.\n")
   }
 
-  for at, attempt in graded.attempts {
-    invariant every done in graded.attempts[..at] { shows_notes(text, done) }
+  for at, entry in sheet.entries {
+    invariant every done in sheet.entries[..at] { text.contains(done.conversation) }
 
-    text.add("\n" + annotated(attempt))
+    text.add("\n" + heading(entry))
+    text.add(entry.conversation)
   }
 
   text
+}
+
+fn heading(entry: Entry) -> Text {
+  points = entry.basis.points.with_noun("point", "points")
+  line_of("== {entry.case} ({entry.skill}): {points} {entry.outcome.name}")
 }
 
 // An endless loop's conversation is shown by its beginning, its end and what's near a note.
@@ -154,9 +183,7 @@ fn notes_at(notes: [Note], at: Size?) -> Text {
 fn annotated(attempt: Attempt) -> Text {
   claim shows_notes(result, attempt)
 
-  mark = attempt.mark
-  points = mark.points.with_noun("point", "points")
-  var text = line_of("== {attempt.name} ({mark.skill}): {points} {mark.outcome.name}"), skipped = 0
+  var text = "", skipped = 0
   for at, event in attempt.record.events {
     invariant every note in attempt.notes {
       if note.at is some(noted) and noted < at and has_place(note, attempt.record.events) {

@@ -5,13 +5,18 @@ fn attempt(case: Str, script: Str, ending: Ending = :exited(0)) -> Attempt {
   Attempt.judged(tip(), case_named(tip(), case), [0; 32], play(tip(), case, script, ending))
 }
 
+fn book_of(student: Str, attempts: [Attempt]) -> Gradebook {
+  write_up(tip(), [Graded { student, attempts }])
+}
+
 test "a student sees each note beside the line that it's about" {
   attempts = [
     attempt("round numbers", "Bill?|Tip 13\nBye"),
     attempt("nobody to pay", "People?|Sorry"),
     attempt("input ends early", "Tip on the bill?|"),
   ]
-  expect feedback(tip(), Graded { student: "ann", attempts }) == """
+  book = book_of("ann", attempts)
+  expect feedback(book, book.sheets[0]) == """
     Tip calculator: ann
 
     arithmetic    0/2
@@ -52,17 +57,17 @@ test "a long conversation is shortened, but keeps its notes" {
 }
 
 test "a student's name can't act on a terminal or run in a spreadsheet" {
-  class = [Graded { student: "=\u{1b}[2J", attempts: [attempt("cents", "Name?|")] }]
-  for text in [summary(tip(), class), review(class), feedback(tip(), class[0])] {
+  book = book_of("=\u{1b}[2J", [attempt("cents", "Name?|")])
+  for text in [summary(book), review(book), feedback(book, book.sheets[0])] {
     expect not text.contains("\u{1b}")
   }
 
-  expect spreadsheet(tip(), class).contains("'=")
+  expect spreadsheet(book).contains("'=")
 }
 
 test "the teacher sees a tied prompt that got Enter, and what went wrong after it" {
   script = "Bill?|People?|Press Enter to confirm a tip on the bill:|Tip 0\nEach 23"
-  expect review([Graded { student: "ann", attempts: [attempt("round numbers", script)] }]) == """
+  expect review(book_of("ann", [attempt("round numbers", script)])) == """
     ann: the prompt "Press Enter to confirm a tip on the bill:" fits bill and percent equally well, and got only Enter
       in: round numbers
     ann: tip should be 12, not 0

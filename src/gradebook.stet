@@ -1,0 +1,24 @@
+// All that the reports need of one grading, without the exercise or the class.
+import ./grading { Basis }
+import ./marks { Mark }
+import ./verdict { Outcome }
+
+pub data Gradebook { title: Text, skills: List<Text>, sheets: List<Sheet> }
+
+pub data Sheet { student: Text, entries: List<Entry> }
+
+// What the grader found in one case.
+pub data Entry {
+  case: Text,
+  skill: Text,
+  basis: Basis,
+  outcome: Outcome,
+  questions: List<Text>,  // the notes that hold the case
+  conversation: Text,     // as the report shows it, so that an endless loop takes little room
+}
+
+pub fn Entry.mark(self) -> Mark {
+  Mark { skill: @skill, points: @basis.points, outcome: @outcome }
+}
+
+pub fn Sheet.marks(self) -> List<Mark> { @entries.map(entry => entry.mark()) }
