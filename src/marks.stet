@@ -2,15 +2,26 @@
 import ./exercise { Points }
 import ./verdict { Outcome }
 
-// How one case went.
-pub data Mark { skill: Text, points: Points, outcome: Outcome }
+// How one case went. If the teacher has `awarded` some of its points, the grader's `outcome` counts
+// for nothing, and the rest are lost.
+pub data Mark { skill: Text, points: Points, outcome: Outcome, awarded: Int? = none }
+  where if awarded is some(some_points) { 0 <= some_points <= points }
 
 pub data Tally { earned: Int, lost: Int, held: Int }
 
 pub fn Tally.possible(self) -> Int { @earned + @lost + @held }
 
+spec fn share_of(outcome: Outcome, mark: Mark) -> Int {
+  awarded = mark.awarded else return if mark.outcome == outcome { mark.points } else { 0 }
+  match outcome {
+    :earned => awarded
+    :lost => mark.points - awarded
+    :held => 0
+  }
+}
+
 spec fn points_with(outcome: Outcome, marks: [Mark]) -> Int {
-  marks.sum(mark => if mark.outcome == outcome { mark.points } else { 0 })
+  marks.sum(mark => share_of(outcome, mark))
 }
 
 pub fn tally(marks: [Mark]) -> Tally {
@@ -21,6 +32,12 @@ pub fn tally(marks: [Mark]) -> Tally {
 
   var total = Tally { earned: 0, lost: 0, held: 0 }
   for mark in marks {
+    if mark.awarded is some(awarded) {
+      total.earned += awarded
+      total.lost += mark.points - awarded
+      continue
+    }
+
     match mark.outcome {
       :earned => total.earned += mark.points
       :lost => total.lost += mark.points
@@ -32,23 +49,12 @@ pub fn tally(marks: [Mark]) -> Tally {
 }
 
 pub fn tally_skill(marks: [Mark], skill: Str) -> Tally {
-  claim result.earned == marks.sum(mark => if mark.skill == skill and mark.outcome is :earned {
-    mark.points
-  } else {
-    0
-  })
-
-  claim result.lost == marks.sum(mark => if mark.skill == skill and mark.outcome is :lost {
-    mark.points
-  } else {
-    0
-  })
-
-  claim result.held == marks.sum(mark => if mark.skill == skill and mark.outcome is :held {
-    mark.points
-  } else {
-    0
-  })
+  claim result.earned
+    == marks.sum(mark => if mark.skill == skill { share_of(:earned, mark) } else { 0 })
+  claim result.lost
+    == marks.sum(mark => if mark.skill == skill { share_of(:lost, mark) } else { 0 })
+  claim result.held
+    == marks.sum(mark => if mark.skill == skill { share_of(:held, mark) } else { 0 })
 
   tally(marks.filter(mark => mark.skill == skill))
 }
@@ -58,7 +64,7 @@ pub fn tally_skill(marks: [Mark], skill: Str) -> Tally {
 pub proof fn a_case_costs_only_itself(before: [Mark], mark: Mark, after: [Mark]) {
   claim every outcome: Outcome {
     points_with(outcome, before + [mark] + after) - points_with(outcome, before + after)
-      == if mark.outcome == outcome { mark.points } else { 0 }
+      == share_of(outcome, mark)
   }
 }
 

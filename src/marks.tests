@@ -27,4 +27,10 @@ test "each outcome has its own count" {
   expect tally_skill(marks, "a") == Tally { earned: 1, lost: 2, held: 4 }
 }
 
+test "what the teacher awards is earned and the rest is lost, whatever the grader found" {
+  awarded = each(0..=3)
+  mark = Mark { skill: "a", points: 3, outcome: each(Outcome.all), awarded }
+  expect tally_skill([mark], "a") == Tally { earned: awarded, lost: 3 - awarded, held: 0 }
+}
+
 expect skills_of(samples.tip().cases) == ["arithmetic", "bad answers", "end of input"]
