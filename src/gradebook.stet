@@ -22,3 +22,11 @@ pub fn Entry.mark(self) -> Mark {
 }
 
 pub fn Sheet.marks(self) -> List<Mark> { @entries.map(entry => entry.mark()) }
+
+pub fn Gradebook.sheet(self, student: Str) -> read Sheet? {
+  @sheets.first_where(sheet => sheet.student == student)
+}
+
+pub fn Sheet.entry(self, case: Str) -> read Entry? {
+  @entries.first_where(entry => entry.case == case)
+}

@@ -1,7 +1,10 @@
 // Exercises and a stand-in student that several modules' tests share.
 import ./conversation { Conversation, Reply }
-import ./exercise { Case, Exercise }
+import ./exercise { Case, Exercise, Points }
+import ./gradebook { Entry, Gradebook, Sheet }
+import ./grading { Basis }
 import ./transcript { Ending, Transcript }
+import ./verdict { Outcome }
 
 const tip_bytes: [u8] = embed "../examples/tip/exercise.json"
 
@@ -108,3 +111,34 @@ const larger_json = `
     ]
   }
   `
+
+// A class of two. Ann has earned, lost and held a case, and all of Bo's are held.
+pub fn small_class() -> Gradebook {
+  Gradebook {
+    title: "Tip",
+    skills: ["arithmetic", "ending"],
+    sheets: [sheet("ann", [:earned, :lost, :held]), sheet("bo", [:held, :held, :held])],
+  }
+}
+
+fn sheet(student: Str, outcomes: [Outcome; 3]) -> Sheet {
+  Sheet {
+    student,
+    entries: [
+      entry("round", "arithmetic", 2, outcomes[0]),
+      entry("cents", "arithmetic", 3, outcomes[1]),
+      entry("no input", "ending", 1, outcomes[2]),
+    ],
+  }
+}
+
+fn entry(case: Str, skill: Str, points: Points, outcome: Outcome) -> Entry {
+  Entry {
+    case,
+    skill,
+    basis: Basis { work: [0; 32], terms: [0; 32], points },
+    outcome,
+    questions: if outcome is :held { ["which total?"] } else { [] },
+    conversation: "  | Total tip: 12\n",
+  }
+}
