@@ -1,6 +1,5 @@
 // All that the reports need of one grading, without the exercise or the class.
 import ./grading { Basis }
-import ./marks { Mark }
 import ./verdict { Outcome }
 
 pub data Gradebook { title: Text, skills: List<Text>, sheets: List<Sheet> }
@@ -16,12 +15,6 @@ pub data Entry {
   questions: List<Text>,  // the notes that hold the case
   conversation: Text,     // as the report shows it, so that an endless loop takes little room
 }
-
-pub fn Entry.mark(self) -> Mark {
-  Mark { skill: @skill, points: @basis.points, outcome: @outcome }
-}
-
-pub fn Sheet.marks(self) -> List<Mark> { @entries.map(entry => entry.mark()) }
 
 pub fn Gradebook.sheet(self, student: Str) -> read Sheet? {
   @sheets.first_where(sheet => sheet.student == student)

@@ -42,8 +42,6 @@ pub fn Attempt.judged(
   Attempt { name: case.name, basis, mark, record, notes: judged.notes }
 }
 
-pub fn Graded.marks(self) -> List<Mark> { @attempts.map(attempt => attempt.mark) }
-
 pub fn grade(lesson: Exercise, kernel: Kernel, class: Path, student: Str) -> Graded {
   // Each case gets one mark, whatever became of the others.
   claim if succeeds {

@@ -7,6 +7,7 @@ import sockets
 import system
 import tasks
 import unix
+import ./decisions { Decisions }
 import ./exercise
 import ./gradebook { Gradebook }
 import ./grading
@@ -64,26 +65,27 @@ fn run(options: Options) {
     tasks.map(students, max_tasks: jobs, student => grading.grade(lesson, kernel, class, student))
   if tasks.is_canceled() { fail terminal.Interrupted {} }
   book = report.write_up(lesson, graded)
-  save_reports(reports, book)
-  io.write_stdout(report.summary(book))
+  decided = Decisions.new()
+  save_reports(reports, book, decided)
+  io.write_stdout(report.summary(book, decided))
 }
 
 fn review_path(folder: Path) -> Path { "{folder}/review.txt" }
 
-fn save_reports(folder: Path, book: Gradebook) {
+fn save_reports(folder: Path, book: Gradebook, decided: Decisions) {
   claim if succeeds {
     any io.save(path, saved, _) returned _ {
-      path == review_path(folder) and saved == report.review(book).bytes
+      path == review_path(folder) and saved == report.review(book, decided).bytes
     }
   }
 
   names = report_names(book.sheets.map(sheet => sheet.student))
   for at, sheet in book.sheets {
-    io.save("{folder}/students/{names[at]}", report.feedback(book, sheet))
+    io.save("{folder}/students/{names[at]}", report.feedback(book, decided, sheet))
   }
 
-  io.save(review_path(folder), report.review(book))
-  io.save("{folder}/marks.csv", report.spreadsheet(book))
+  io.save(review_path(folder), report.review(book, decided))
+  io.save("{folder}/marks.csv", report.spreadsheet(book, decided))
 }
 
 fn report_error(message: Str) -> u8 { io.report(2, "fairmarks: {system.unquoted_line(message)}") }

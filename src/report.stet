@@ -2,6 +2,7 @@
 import csv
 import printf
 import unicode
+import ./decisions { Decision, Decisions, SetAside }
 import ./exercise { Exercise }
 import ./gradebook { Entry, Gradebook, Sheet }
 import ./grading { Attempt, Graded }
@@ -44,11 +45,11 @@ fn entry_for(attempt: Attempt) -> Entry {
 }
 
 // A table with a row for each student, and a column for each skill.
-pub fn summary(book: Gradebook) -> Text {
+pub fn summary(book: Gradebook, decided: Decisions) -> Text {
   var rows = List<List<Text>>()
   rows.push(["student"] + book.skills + ["total"])
   for sheet in book.sheets {
-    marks = sheet.marks()
+    marks = decided.marks(sheet)
     by_skill = book.skills.map(skill => score(tally_skill(marks, skill)))
     rows.push([printf.replace_control_chars(sheet.student)] + by_skill + [score(tally(marks))])
   }
@@ -62,11 +63,11 @@ fn score(points: Tally) -> Text {
 }
 
 // A row for each student and skill, for a spreadsheet or a gradebook.
-pub fn spreadsheet(book: Gradebook) -> Text {
+pub fn spreadsheet(book: Gradebook, decided: Decisions) -> Text {
   var rows = csv.Writer.for_people(',')
   rows.write_row(["student", "skill", "earned", "lost", "held"])
   for sheet in book.sheets {
-    marks = sheet.marks()
+    marks = decided.marks(sheet)
     for skill in book.skills {
       points = tally_skill(marks, skill)
       rows.write_row([sheet.student, skill, "{points.earned}", "{points.lost}", "{points.held}"])
@@ -76,27 +77,34 @@ pub fn spreadsheet(book: Gradebook) -> Text {
   rows.take_text()
 }
 
-// What the teacher has to decide. A question that holds up several cases is listed once.
-pub fn review(book: Gradebook) -> Text {
-  // Each note that holds a case is there, under its student's name.
-  claim every sheet in book.sheets { lists_questions(result, sheet) }
+// What the teacher has to decide, and the decisions that are set aside. A question that holds up
+// several cases is listed once.
+pub fn review(book: Gradebook, decided: Decisions) -> Text {
+  // Each note that holds a case is there, under its student's name, until the case is decided.
+  claim every sheet in book.sheets { lists_questions(result, decided, sheet) }
 
   var text = ""
-  for sheet in book.sheets { text.add(questions_for(sheet)) }
+  for sheet in book.sheets { text.add(questions_for(decided, sheet)) }
 
-  if text.is_empty() { "Nothing is held.\n" } else { text }
+  if text.is_empty() { text.add("Nothing is held.\n") }
+  for aside in decided.set_aside(book) { text.add(set_aside_lines(aside)) }
+  text
 }
 
-spec fn lists_questions(text: [u8], sheet: Sheet) -> Bool {
+spec fn lists_questions(text: [u8], decided: Decisions, sheet: Sheet) -> Bool {
   every entry in sheet.entries {
-    every question in entry.questions { text.contains(question_line(sheet.student, question)) }
+    every question in entry.questions {
+      if decided.on(sheet.student, entry) is none {
+        text.contains(question_line(sheet.student, question))
+      }
+    }
   }
 }
 
-fn questions_for(sheet: Sheet) -> Text {
-  claim lists_questions(result, sheet)
+fn questions_for(decided: Decisions, sheet: Sheet) -> Text {
+  claim lists_questions(result, decided, sheet)
 
-  by_question = cases_by_question(sheet)
+  by_question = cases_by_question(decided, sheet)
   var text = ""
   for question, cases in by_question {
     text.add(question_line(sheet.student, question))
@@ -108,24 +116,37 @@ fn questions_for(sheet: Sheet) -> Text {
 
 fn question_line(student: Str, question: Str) -> Text { line_of("{student}: {question}") }
 
-fn cases_by_question(sheet: Sheet) -> Map<Text, List<Text>> {
+fn cases_by_question(decided: Decisions, sheet: Sheet) -> Map<Text, List<Text>> {
   claim every entry in sheet.entries {
-    every question in entry.questions { result.has(question) }
+    every question in entry.questions {
+      if decided.on(sheet.student, entry) is none { result.has(question) }
+    }
   }
 
   var cases = Map<Text, List<Text>>()
   for entry in sheet.entries {
+    if decided.on(sheet.student, entry) is not none { continue }
     for question in entry.questions { cases.get_or_insert(question, []).push_unique(entry.case) }
   }
 
   cases
 }
 
+fn set_aside_lines(aside: SetAside) -> Text {
+  line_of(
+    "{aside.student}: the decision on {aside.case} is set aside, since {aside.cause.description}"
+  ) + line_of("  {award(aside.decision)}: {aside.decision.reason}")
+}
+
+fn award(decision: Decision) -> Text {
+  "{decision.awarded.with_commas()} of {decision.basis.points.with_noun("point", "points")}"
+}
+
 // One student's marks by skill, and each case's conversation with notes on it.
-pub fn feedback(book: Gradebook, sheet: Sheet) -> Text {
+pub fn feedback(book: Gradebook, decided: Decisions, sheet: Sheet) -> Text {
   claim every entry in sheet.entries { result.contains(entry.conversation) }
 
-  marks = sheet.marks()
+  marks = decided.marks(sheet)
   var rows = List<List<Text>>()
   for skill in book.skills { rows.push([skill, score(tally_skill(marks, skill))]) }
   rows.push(["total", score(tally(marks))])
@@ -138,16 +159,21 @@ pub fn feedback(book: Gradebook, sheet: Sheet) -> Text {
   for at, entry in sheet.entries {
     invariant every done in sheet.entries[..at] { text.contains(done.conversation) }
 
-    text.add("\n" + heading(entry))
+    text.add("\n" + heading(entry, decided.on(sheet.student, entry)))
     text.add(entry.conversation)
   }
 
   text
 }
 
-fn heading(entry: Entry) -> Text {
-  points = entry.basis.points.with_noun("point", "points")
-  line_of("== {entry.case} ({entry.skill}): {points} {entry.outcome.name}")
+fn heading(entry: Entry, decision: Decision?) -> Text {
+  title = "== {entry.case} ({entry.skill})"
+  if decision is some(made) {
+    return line_of("{title}: {award(made)}, decided by the teacher")
+      + line_of("  TEACHER: {made.reason}")
+  }
+
+  line_of("{title}: {entry.basis.points.with_noun("point", "points")} {entry.outcome.name}")
 }
 
 // An endless loop's conversation is shown by its beginning, its end and what's near a note.

@@ -1,4 +1,4 @@
-import ./samples { case_named, play, tip }
+import ./samples { case_named, play, small_class, tip }
 import ./transcript { Ending }
 
 fn attempt(case: Str, script: Str, ending: Ending = :exited(0)) -> Attempt {
@@ -16,7 +16,7 @@ test "a student sees each note beside the line that it's about" {
     attempt("input ends early", "Tip on the bill?|"),
   ]
   book = book_of("ann", attempts)
-  expect feedback(book, book.sheets[0]) == """
+  expect feedback(book, Decisions.new(), book.sheets[0]) == """
     Tip calculator: ann
 
     arithmetic    0/2
@@ -58,20 +58,75 @@ test "a long conversation is shortened, but keeps its notes" {
 
 test "a student's name can't act on a terminal or run in a spreadsheet" {
   book = book_of("=\u{1b}[2J", [attempt("cents", "Name?|")])
-  for text in [summary(book), review(book), feedback(book, book.sheets[0])] {
+  for text in [
+    summary(book, Decisions.new()),
+    review(book, Decisions.new()),
+    feedback(book, Decisions.new(), book.sheets[0]),
+  ] {
     expect not text.contains("\u{1b}")
   }
 
-  expect spreadsheet(book).contains("'=")
+  expect spreadsheet(book, Decisions.new()).contains("'=")
 }
 
 test "the teacher sees a tied prompt that got Enter, and what went wrong after it" {
   script = "Bill?|People?|Press Enter to confirm a tip on the bill:|Tip 0\nEach 23"
-  expect review(book_of("ann", [attempt("round numbers", script)])) == """
+  expect review(book_of("ann", [attempt("round numbers", script)]), Decisions.new()) == """
     ann: the prompt "Press Enter to confirm a tip on the bill:" fits bill and percent equally well, and got only Enter
       in: round numbers
     ann: tip should be 12, not 0
       in: round numbers
+
+    """
+}
+
+test "a decided case keeps its conversation, counts under its skill and leaves the review" {
+  book = small_class()
+  var decided = Decisions.new()
+  decided.decide(book, "bo", "cents", 1, "Say which total is the tip")
+  decided.accept(book, "bo", "The tip is right")
+  expect feedback(book, decided, book.sheets[1]) == """
+    Tip: bo
+
+    arithmetic  3/5
+    ending      1/1
+    total       4/6
+
+    == round (arithmetic): 2 of 2 points, decided by the teacher
+      TEACHER: The tip is right
+      | Total tip: 12
+
+    == cents (arithmetic): 1 of 3 points, decided by the teacher
+      TEACHER: Say which total is the tip
+      | Total tip: 12
+
+    == no input (ending): 1 of 1 point, decided by the teacher
+      TEACHER: The tip is right
+      | Total tip: 12
+
+    """
+  expect summary(book, decided).ends_with("bo       3/5         1/1           4/6\n")
+  expect spreadsheet(book, decided).contains("bo,arithmetic,3,2,0")
+  expect review(book, decided) == "ann: which total?\n  in: no input\n"
+}
+
+test "only the teacher sees a decision that's set aside" {
+  var decided = Decisions.new(), later = small_class()
+  decided.decide(small_class(), "bo", "round", 2, "Fine")
+  decided.decide(small_class(), "bo", "cents", 1, "Say which")
+  later.sheets[1].entries[0].basis.points = 4
+  later.sheets[1].entries[1].basis.work = [1; 32]
+  expect feedback(later, decided, later.sheets[1])
+    == feedback(later, Decisions.new(), later.sheets[1])
+  expect review(later, decided) == """
+    ann: which total?
+      in: no input
+    bo: which total?
+      in: round; cents; no input
+    bo: the decision on cents is set aside, since the submission changed
+      1 of 3 points: Say which
+    bo: the decision on round is set aside, since the case changed
+      2 of 2 points: Fine
 
     """
 }
