@@ -1,4 +1,5 @@
 // The teacher's decisions on single cases, and when each one counts.
+import bytes { Bytes }
 import unicode
 import ./gradebook { Entry, Gradebook, Sheet }
 import ./grading { Basis }
@@ -8,6 +9,7 @@ pub data Decision { basis: Basis, awarded: Int, reason: Text } where 0 <= awarde
 
 // The keys are a student's name and a case's. One that's set aside is kept here like any other.
 pub type Decisions { pub readonly by_case: Map<(Text, Text), Decision> = Map() }
+pub Decisions is Bytes { is_saved = true }
 
 pub fn Decisions.new() -> Decisions { Decisions {} }
 

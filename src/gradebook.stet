@@ -1,8 +1,10 @@
 // All that the reports need of one grading, without the exercise or the class.
+import bytes { Bytes }
 import ./grading { Basis }
 import ./verdict { Outcome }
 
 pub data Gradebook { title: Text, skills: List<Text>, sheets: List<Sheet> }
+pub Gradebook is Bytes { is_saved = true }
 
 pub data Sheet { student: Text, entries: List<Entry> }
 

@@ -7,13 +7,12 @@ import sockets
 import system
 import tasks
 import unix
-import ./decisions { Decisions }
+import ./decisions { Refusal }
 import ./exercise
-import ./gradebook { Gradebook }
 import ./grading
 import ./processes { Kernel }
 import ./report
-import ./report_names { report_names }
+import ./reports_folder
 import ./submissions
 import ./terminal
 
@@ -50,6 +49,9 @@ fn run(options: Options) {
     fail Problem { message: "{options.submissions} has no submissions" }
   }
 
+  // Damage is better found now than after the whole class has been run.
+  _ = reports_folder.load_decisions(reports)
+
   kernel = Kernel.inspect() catch e {
     why = match e {
       io.Error(failure) => "{failure}"
@@ -65,27 +67,15 @@ fn run(options: Options) {
     tasks.map(students, max_tasks: jobs, student => grading.grade(lesson, kernel, class, student))
   if tasks.is_canceled() { fail terminal.Interrupted {} }
   book = report.write_up(lesson, graded)
-  decided = Decisions.new()
-  save_reports(reports, book, decided)
+  decided = reports_folder.save_grading(reports, book)
+  count = decided.set_aside(book).size
+  if count > 0 {
+    io.print_error(
+      "fairmarks: {count.with_noun("decision is", "decisions are")} set aside. See review.txt"
+    )
+  }
+
   io.write_stdout(report.summary(book, decided))
-}
-
-fn review_path(folder: Path) -> Path { "{folder}/review.txt" }
-
-fn save_reports(folder: Path, book: Gradebook, decided: Decisions) {
-  claim if succeeds {
-    any io.save(path, saved, _) returned _ {
-      path == review_path(folder) and saved == report.review(book, decided).bytes
-    }
-  }
-
-  names = report_names(book.sheets.map(sheet => sheet.student))
-  for at, sheet in book.sheets {
-    io.save("{folder}/students/{names[at]}", report.feedback(book, decided, sheet))
-  }
-
-  io.save(review_path(folder), report.review(book, decided))
-  io.save("{folder}/marks.csv", report.spreadsheet(book, decided))
 }
 
 fn report_error(message: Str) -> u8 { io.report(2, "fairmarks: {system.unquoted_line(message)}") }
@@ -98,6 +88,7 @@ fn main() -> u8 {
     run(options) catch e {
       return match e {
         Problem(problem) => report_error(problem.message)
+        Refusal(refusal) => report_error(refusal.message)
         io.Error(failure) => report_error(failure.unquoted())
         terminal.Interrupted(_) => report_error("interrupted, so nothing was saved")
       }

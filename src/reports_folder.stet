@@ -1,0 +1,85 @@
+// Keeps the last grading and the teacher's decisions in REPORTS, with the reports that they make.
+// Each change takes the folder's lock and replaces one of the two, so it's made whole or not at
+// all.
+import bytes
+import crc
+import io
+import ./decisions { Decisions, Refusal }
+import ./gradebook { Gradebook }
+import ./report
+import ./report_names { report_names }
+
+fn gradebook_path(folder: Path) -> Path { "{folder}/grading.dat" }
+fn decisions_path(folder: Path) -> Path { "{folder}/decisions.dat" }
+fn review_path(folder: Path) -> Path { "{folder}/review.txt" }
+
+// Returns the decisions as they are by now, since some may have been made during the grading.
+pub fn save_grading(folder: Path, book: Gradebook) -> Decisions {
+  _lock = io.lock("{folder}/")
+  decided = load_decisions(folder)
+
+  // There's a file even for no decisions, so that one that goes missing is noticed.
+  save_decisions(folder, decided)
+  io.save(gradebook_path(folder), sealed(bytes.encode(book)))
+  save_reports(folder, book, decided)
+  decided
+}
+
+// This needs no lock, since the decisions are saved before the first gradebook, and read after it.
+pub fn load_decisions(folder: Path) -> Decisions {
+  was_graded = io.exists(gradebook_path(folder))
+  saved = io.read(decisions_path(folder)) catch io.Error { reason: :missing, .. } {
+    if was_graded { fail damage_in(folder) }
+    return Decisions.new()
+  }
+
+  contents = unsealed(saved) else fail damage_in(folder)
+  bytes.try_decode<Decisions>(contents) else fail damage_in(folder)
+}
+
+fn damage_in(folder: Path) -> Refusal {
+  Refusal {
+    message: "the saved decisions in {folder.display()} are damaged. Restore decisions.dat from a backup, or "
+      + "to give them all up, remove both it and grading.dat and grade again",
+  }
+}
+
+fn save_decisions(folder: Path, decided: Decisions) {
+  save_if_changed(decisions_path(folder), sealed(bytes.encode(decided)))
+}
+
+// Damage could otherwise read as other points, or another reason.
+fn sealed(take contents: List<u8>) -> List<u8> {
+  contents.put_be32(crc.crc32(0, contents))
+  contents
+}
+
+fn unsealed(saved: [u8]) -> [u8]? {
+  end = saved.size - 4
+  checksum = try saved.be32(end)
+  if checksum == crc.crc32(0, saved[..end]) { saved[..end] } else { none }
+}
+
+fn save_reports(folder: Path, book: Gradebook, decided: Decisions) {
+  claim if succeeds {
+    any save_if_changed(path, saved) returned _ {
+      path == review_path(folder) and saved == report.review(book, decided).bytes
+    }
+  }
+
+  io.make_folders("{folder}/students")
+  names = report_names(book.sheets.map(sheet => sheet.student))
+  for at, sheet in book.sheets {
+    save_if_changed("{folder}/students/{names[at]}", report.feedback(book, decided, sheet))
+  }
+
+  save_if_changed(review_path(folder), report.review(book, decided))
+  save_if_changed("{folder}/marks.csv", report.spreadsheet(book, decided))
+}
+
+// Reading a file is far quicker than saving it. One that can't be read is left to the save, which
+// replaces it or says what's wrong.
+fn save_if_changed(path: Path, contents: [u8]) {
+  is_current = (io.read(path, max_bytes: contents.size) == contents) catch _ { false }
+  if not is_current { io.save(path, contents) }
+}
