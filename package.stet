@@ -2,7 +2,7 @@ stet 55 sha384:26ddffcae810c9e652173bd82c143449b901fbec22662ef3d37be99e9c436ea6b
 
 // All that this program may access. If its code needs more, stet check says what to add.
 limits src/main.stet
-  may read $1, $2, /proc, /dev/tty
-  may edit $3, $TMPDIR, /tmp
+  may read $2, /proc, /dev/tty
+  may edit $1, $3, $TMPDIR, /tmp  // REPORTS is $3 in a grading, and $1 after a command.
   may run anything  // The teacher's exercise says how to start a submission.
   only src/terminal may use programs

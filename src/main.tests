@@ -1,6 +1,6 @@
 // These run the real main on a simulated machine, which has no /proc. The scripts in test/ grade
 // real programs.
-import server/scenarios { CommandResult, run_command }
+import server/scenarios { CommandResult, read_file, run_command, write_file }
 import ./samples
 
 fn with_tool(scene: fn()) {
@@ -29,5 +29,110 @@ test "what would spoil every mark is refused before any grading" with scenarios 
     expect run_command("tip.json class class/out")
       == refusal("the reports would be written among the submissions")
     expect run_command("--help").stdout.contains("usage")
+  })
+}
+
+// No program can be run here, so the command "regrade" stands in for a grading: it saves the
+// sample.
+fn main_or_regrade() -> u8 {
+  if not (Env.args() is [word] and word == "regrade") { return main() }
+  io.make_folders("out") catch _ { return 2 }
+  _ = reports_folder.save_grading("out", samples.small_class()) catch _ { return 2 }
+  0
+}
+
+fn with_grading(scene: fn()) {
+  tip = samples.tip_json()
+  files: [(Str, [u8])] = [("tip.json", tip.bytes), ("class/ann.py", "print(1)")]
+  scenarios.run(main_or_regrade, autostart: false, files: files, () => {
+    expect run_command("regrade").exit_code == 0
+    scene()
+  })
+}
+
+fn reports() -> List<Text?> {
+  ["marks.csv", "review.txt", "students/ann.txt", "students/bo.txt"].map(
+    name => read_file("out/{name}")
+  )
+}
+
+test "each command prints the table, and brings the reports up to date" with scenarios {
+  with_grading(() => {
+    before = reports()
+    expect run_command("decide out bo cents 1 '-2 for the label'") == CommandResult {
+      exit_code: 0,
+      stdout: """
+        student  arithmetic    ending        total
+        ann      2/5           0/1 (1 held)  2/6 (1 held)
+        bo       1/5 (2 held)  0/1 (1 held)  1/6 (3 held)
+
+        """,
+    }
+
+    expect read_file("out/students/bo.txt")?.contains("  TEACHER: -2 for the label\n") == true
+    expect run_command("accept out bo Fine").stdout.ends_with(" 4/6\n")
+    expect read_file("out/marks.csv")?.contains("bo,arithmetic,3,2,0") == true
+    expect read_file("out/review.txt") == "ann: which total?\n  in: no input\n"
+    for case in ["cents", "round", "'no input'"] {
+      expect run_command("undo out bo {case}").exit_code == 0
+    }
+
+    expect reports() == before
+  })
+}
+
+test "a command that's refused prints no table and changes nothing" with scenarios {
+  with_grading(() => {
+    write_file("out/marks.csv", "edited by hand")
+    before = reports()
+    expect run_command("accept out cy Fine") == refusal("there's no student `cy`")
+    expect run_command("accept out bo ' '") == refusal("REASON can't be blank")
+    expect run_command("undo out bo pence") == refusal("there's no case `pence`")
+    expect run_command("undo out bo cents")
+      == refusal("there's nothing to undo: bo has no decision on `cents`")
+    for points in ["4", "-1", "1.5", "one", "''", "99999999999999999999"] {
+      ended = run_command("decide out bo cents {points} Why")
+      expect ended.exit_code == 2 and ended.stdout == "" and ended.stderr.contains("POINTS")
+    }
+
+    for folder in ["class", "nowhere"] {
+      expect run_command("accept {folder} bo Fine")
+        == refusal("{folder} has no saved grading that can be read, so grade again first")
+    }
+
+    expect reports() == before
+  })
+}
+
+test "damaged decisions stop every command, and a grading before it runs anything" with scenarios {
+  with_grading(() => {
+    write_file("out/decisions.dat", "")
+    for command in [
+      "decide out bo cents 1 Why",
+      "accept out bo Why",
+      "undo out bo cents",
+      "tip.json class out",
+    ] {
+      ended = run_command(command)
+      expect ended.exit_code == 2 and ended.stdout == "" and ended.stderr.contains("are damaged")
+    }
+
+    expect read_file("out/decisions.dat") == ""
+  })
+}
+
+test "grading again replaces a damaged grading, and keeps the decisions" with scenarios {
+  with_grading(() => {
+    expect run_command("accept out bo Fine").exit_code == 0
+    write_file("out/grading.dat", "damaged")
+    expect run_command("accept out ann Fine").stderr.contains("grade again")
+    expect run_command("regrade").exit_code == 0
+    expect run_command("accept out ann Fine").stdout.ends_with(" 6/6\n")
+  })
+}
+
+test "commands at once, or with a grading, all take effect" with scenarios {
+  with_grading(() => {
+    scenarios.check_concurrent("decide out bo cents 1 Why", each("accept out bo Fine", "regrade"))
   })
 }

@@ -25,6 +25,40 @@ pub fn save_grading(folder: Path, book: Gradebook) -> Decisions {
   decided
 }
 
+// Changes the decisions on the last grading, and returns the class's table.
+pub fn change_decisions(folder: Path, change: fn(Gradebook, edit Decisions) fails Refusal) -> Text {
+  _lock = io.lock("{folder}/") catch io.Error { reason: :missing, .. } {
+    fail no_grading_in(folder)
+  }
+
+  var decided = load_decisions(folder)
+  book = load_gradebook(folder)
+  change(book, edit decided)
+  save_decisions(folder, decided)
+  save_reports(folder, book, decided) catch e {
+    fail Refusal {
+      message: "the decisions are saved, but the reports aren't up to date: {e.unquoted()}",
+    }
+  }
+
+  report.summary(book, decided)
+}
+
+fn load_gradebook(folder: Path) -> Gradebook {
+  saved = io.read(gradebook_path(folder)) catch io.Error { reason: :missing, .. } {
+    fail no_grading_in(folder)
+  }
+
+  contents = unsealed(saved) else fail no_grading_in(folder)
+  bytes.try_decode<Gradebook>(contents) else fail no_grading_in(folder)
+}
+
+fn no_grading_in(folder: Path) -> Refusal {
+  Refusal {
+    message: "{folder.display()} has no saved grading that can be read, so grade again first",
+  }
+}
+
 // This needs no lock, since the decisions are saved before the first gradebook, and read after it.
 pub fn load_decisions(folder: Path) -> Decisions {
   was_graded = io.exists(gradebook_path(folder))
