@@ -136,3 +136,25 @@ test "commands at once, or with a grading, all take effect" with scenarios {
     scenarios.check_concurrent("decide out bo cents 1 Why", each("accept out bo Fine", "regrade"))
   })
 }
+
+test "a command that's killed makes all of its decisions or none" with scenarios {
+  with_grading(() => {
+    expect run_command("decide out bo cents 1 Why").exit_code == 0
+
+    // Ann has nothing left to accept, so from now on that only prints the table.
+    expect run_command("accept out ann Fine").exit_code == 0
+    scenarios.check_all_or_nothing(each("accept out bo Fine", "regrade"), reads: [
+      "accept out ann Fine",
+    ])
+  })
+}
+
+test "after a kill, even a command that's refused brings every report up to date" with scenarios {
+  with_grading(() => {
+    undecided = reports()
+    expect run_command("decide out bo cents 1 Why").exit_code == 0
+    _ = simulate(() => run_command("undo out bo cents"))
+    _ = run_command("undo out bo cents")
+    expect reports() == undecided
+  })
+}

@@ -13,10 +13,14 @@ fn gradebook_path(folder: Path) -> Path { "{folder}/grading.dat" }
 fn decisions_path(folder: Path) -> Path { "{folder}/decisions.dat" }
 fn review_path(folder: Path) -> Path { "{folder}/review.txt" }
 
+// This file is there while the reports may be behind what's saved.
+fn unfinished_path(folder: Path) -> Path { "{folder}/.unfinished" }
+
 // Returns the decisions as they are by now, since some may have been made during the grading.
 pub fn save_grading(folder: Path, book: Gradebook) -> Decisions {
   _lock = io.lock("{folder}/")
   decided = load_decisions(folder)
+  io.save(unfinished_path(folder), "")
 
   // There's a file even for no decisions, so that one that goes missing is noticed.
   save_decisions(folder, decided)
@@ -33,7 +37,12 @@ pub fn change_decisions(folder: Path, change: fn(Gradebook, edit Decisions) fail
 
   var decided = load_decisions(folder)
   book = load_gradebook(folder)
+
+  // Even a command that's then refused finishes for one that was killed. It may be the same `undo`.
+  if io.exists(unfinished_path(folder)) { save_reports(folder, book, decided) }
+
   change(book, edit decided)
+  io.save(unfinished_path(folder), "")
   save_decisions(folder, decided)
   save_reports(folder, book, decided) catch e {
     fail Refusal {
@@ -109,6 +118,11 @@ fn save_reports(folder: Path, book: Gradebook, decided: Decisions) {
 
   save_if_changed(review_path(folder), report.review(book, decided))
   save_if_changed("{folder}/marks.csv", report.spreadsheet(book, decided))
+
+  // A file that looked current may be from a run that was stopped before it could sync the name.
+  io.sync("{folder}/students")
+  io.sync(folder)
+  io.remove(unfinished_path(folder))
 }
 
 // Reading a file is far quicker than saving it. One that can't be read is left to the save, which
