@@ -166,11 +166,15 @@ pub fn feedback(book: Gradebook, decided: Decisions, sheet: Sheet) -> Text {
   text
 }
 
+const reason_tag = "  TEACHER: "
+
+pub fn mentions_decision(report: [u8]) -> Bool { report.contains("\n{reason_tag}") }
+
 fn heading(entry: Entry, decision: Decision?) -> Text {
   title = "== {entry.case} ({entry.skill})"
   if decision is some(made) {
     return line_of("{title}: {award(made)}, decided by the teacher")
-      + line_of("  TEACHER: {made.reason}")
+      + line_of("{reason_tag}{made.reason}")
   }
 
   line_of("{title}: {entry.basis.points.with_noun("point", "points")} {entry.outcome.name}")

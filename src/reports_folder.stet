@@ -24,9 +24,24 @@ pub fn save_grading(folder: Path, book: Gradebook) -> Decisions {
 
   // There's a file even for no decisions, so that one that goes missing is noticed.
   save_decisions(folder, decided)
+  clear_former_reports(folder, book)
   io.save(gradebook_path(folder), sealed(bytes.encode(book)))
   save_reports(folder, book, decided)
   decided
+}
+
+// A student who's gone from `book` keeps their last report, but its decisions are now set aside.
+fn clear_former_reports(folder: Path, book: Gradebook) {
+  earlier = load_gradebook(folder) catch Refusal(_) { return }
+  names = report_names(earlier.sheets.map(sheet => sheet.student))
+  for at, sheet in earlier.sheets {
+    if book.sheet(sheet.student) is not none { continue }
+    path: Path = "{folder}/students/{names[at]}"
+    shown = io.read(path) catch io.Error { reason: :missing, .. } { continue }
+    if report.mentions_decision(shown) {
+      io.save(path, report.feedback(earlier, Decisions.new(), sheet))
+    }
+  }
 }
 
 // Changes the decisions on the last grading, and returns the class's table.

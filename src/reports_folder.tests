@@ -43,3 +43,19 @@ test "decisions with any byte changed, cut short or missing stop a grading" {
   io.remove("out/grading.dat")
   expect save_grading("out", small_class()) == Decisions.new()
 }
+
+test "a student who's gone keeps a report, which no longer mentions the decision" {
+  _ = decided_class()
+  _ = save_grading("out", small_class())
+  io.save("out/students/ann.txt", "edited by hand")
+  _ = save_grading("out", Gradebook { ..small_class(), sheets: [] })
+  expect io.read_text("out/students/bo.txt")
+    == report.feedback(small_class(), Decisions.new(), small_class().sheets[1])
+  expect io.read_text("out/students/ann.txt") == "edited by hand"
+  expect io.read_text("out/review.txt") == """
+    Nothing is held.
+    bo: the decision on cents is set aside, since the submission is gone
+      1 of 3 points: Say which
+
+    """
+}
