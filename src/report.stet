@@ -12,6 +12,9 @@ import ./transcript { Event }
 import ./verdict { Note, has_place }
 
 pub fn write_up(lesson: Exercise, class: [Graded]) -> Gradebook {
+  claim result.sheets.size == class.size
+    and every at, graded in class { is_sheet_of(result.sheets[at], graded) }
+
   Gradebook {
     title: lesson.title,
     skills: skills_of(lesson.cases),
@@ -19,17 +22,32 @@ pub fn write_up(lesson: Exercise, class: [Graded]) -> Gradebook {
   }
 }
 
+spec fn is_sheet_of(sheet: Sheet, graded: Graded) -> Bool {
+  sheet.student == graded.student
+    and sheet.entries.size == graded.attempts.size
+    and every at, attempt in graded.attempts { is_entry_of(sheet.entries[at], attempt) }
+}
+
+// No note is left out, however much a long conversation is shortened.
+spec fn is_entry_of(entry: Entry, attempt: Attempt) -> Bool {
+  entry.case == attempt.name
+    and entry.skill == attempt.mark.skill
+    and entry.basis == attempt.basis
+    and entry.outcome == attempt.mark.outcome
+    and shows_notes(entry.conversation, attempt)
+    and every note in attempt.notes {
+      if attempt.mark.outcome is :held and note.outcome is :held { entry.questions.has(note.text) }
+    }
+}
+
 fn sheet_for(graded: Graded) -> Sheet {
+  claim is_sheet_of(result, graded)
+
   Sheet { student: graded.student, entries: graded.attempts.map(attempt => entry_for(attempt)) }
 }
 
 fn entry_for(attempt: Attempt) -> Entry {
-  // No note is left out, however much a long conversation is shortened.
-  claim shows_notes(result.conversation, attempt)
-
-  claim every note in attempt.notes {
-    if attempt.mark.outcome is :held and note.outcome is :held { result.questions.has(note.text) }
-  }
+  claim is_entry_of(result, attempt)
 
   is_held = attempt.mark.outcome is :held
   Entry {
@@ -82,6 +100,7 @@ pub fn spreadsheet(book: Gradebook, decided: Decisions) -> Text {
 pub fn review(book: Gradebook, decided: Decisions) -> Text {
   // Each note that holds a case is there, under its student's name, until the case is decided.
   claim every sheet in book.sheets { lists_questions(result, decided, sheet) }
+  claim every aside in decided.set_aside(book) { result.contains(set_aside_lines(aside)) }
 
   var text = ""
   for sheet in book.sheets { text.add(questions_for(decided, sheet)) }
@@ -164,6 +183,18 @@ pub fn feedback(book: Gradebook, decided: Decisions, sheet: Sheet) -> Text {
   }
 
   text
+}
+
+// A student's report has every note, whatever the teacher decides.
+pub proof fn no_note_is_left_out(
+  book: Gradebook,
+  decided: Decisions,
+  sheet: Sheet,
+  graded: Graded,
+) {
+  require is_sheet_of(sheet, graded)
+
+  claim every attempt in graded.attempts { shows_notes(feedback(book, decided, sheet), attempt) }
 }
 
 const reason_tag = "  TEACHER: "

@@ -18,6 +18,13 @@ fn unfinished_path(folder: Path) -> Path { "{folder}/.unfinished" }
 
 // Returns the decisions as they are by now, since some may have been made during the grading.
 pub fn save_grading(folder: Path, book: Gradebook) -> Decisions {
+  // A grading neither drops nor changes a decision, and writes nothing if they can't be read.
+  claim before save_decisions(_, saved) {
+    last load_decisions returned found and identical(saved, found)
+  }
+
+  claim before io.save(_, _, _) { load_decisions returned _ }
+
   _lock = io.lock("{folder}/")
   decided = load_decisions(folder)
   io.save(unfinished_path(folder), "")
@@ -143,6 +150,11 @@ fn save_reports(folder: Path, book: Gradebook, decided: Decisions) {
 // Reading a file is far quicker than saving it. One that can't be read is left to the save, which
 // replaces it or says what's wrong.
 fn save_if_changed(path: Path, contents: [u8]) {
+  claim if succeeds {
+    any io.save(to, saved, _) returned _ { to == path and saved == contents }
+      or any io.read(from, _) returned found { from == path and found == contents }
+  }
+
   is_current = (io.read(path, max_bytes: contents.size) == contents) catch _ { false }
   if not is_current { io.save(path, contents) }
 }
