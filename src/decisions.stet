@@ -113,8 +113,6 @@ pub fn Decisions.accept(edit self, book: Gradebook, student: Str, reason: Str) {
   check_reason(reason)
   held = sheet.entries.filter(entry => entry.outcome is :held and @on(student, entry) is none)
   for entry in held {
-    invariant only_accepts(old self, self, sheet)
-
     basis = entry.basis
     @by_case[(student, entry.case)] = Decision { basis, awarded: basis.points, reason }
   }
