@@ -138,6 +138,7 @@ test "commands at once, or with a grading, all take effect" with scenarios {
 }
 
 test "a command that's killed makes all of its decisions or none" with scenarios {
+  set_time_limit(120s)
   with_grading(() => {
     expect run_command("decide out bo cents 1 Why").exit_code == 0
 
