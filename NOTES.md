@@ -1,13 +1,10 @@
 # Notes
 
 ## Open questions about the spec
-- **Is a decision on a submission that can't be read kept when I grade again?** Nothing shows that
-  its files are as they were, so by rule 11 it counts only until the next grading, and is then set
-  aside as changed. One that can be read but not started keeps its decisions like any other.
-- **Does a command that fails tidy up after one that was killed?** The ticket says both that a
-  failure changes nothing and that the next command brings every report up to date. It does tidy up,
-  or a killed `undo` that's given again would leave the reports wrong. With nothing left unfinished,
-  it changes nothing.
+- **Do I fail if only my held points keep me under the pass mark?** The ticket has just `pass` and
+  `fail`, and doesn't mention held points. But those who fail do the exercise again, and by rules 2
+  and 9 a hold costs me nothing, while by rule 13 it can't pass me either. So my result is `held`
+  until the teacher has settled enough to tell. If I'd fall short even with all that's held, I fail.
 
 ## Rules that must always hold
 1. The echo of what the grader typed never earns me credit as a result.
@@ -24,6 +21,9 @@
 10. Turning down a valid answer never earns me a result, with the two exceptions in README.md.
 11. A decision counts only for the work and the case that it was made on.
 12. A decision is never lost, unless it's undone or replaced.
+13. Nobody passes without having earned the pass mark.
+14. The table and my report give the same result.
+15. A pass mark changes nobody's points.
 
 Rules 1 to 4 and 7 to 10 bind the grader, and not the teacher, who may decide any case.
 
@@ -120,6 +120,8 @@ Rules 1 to 4 and 7 to 10 bind the grader, and not the teacher, who may decide an
 - A student has one decision on a case at most. So `decide` replaces one that's set aside, and so
   does `accept` if the case is held.
 - A case is known by its name, and a student by their submission's. One that's renamed is gone.
+- A decision on a submission that can't be read is set aside as changed at the next grading, since
+  nothing shows that it's the same work. One that can be read but not started keeps its decisions.
 - A submission's modes, links, empty folders and the contents of its .git aren't part of its work.
 - In a case, the order of members doesn't matter, one answer is the same as a list of one, an empty
   list is the same as none, and `"points": 1` is the same as leaving it out. Answers and results are
@@ -127,6 +129,8 @@ Rules 1 to 4 and 7 to 10 bind the grader, and not the teacher, who may decide an
 - A command that's given during a grading decides on the grading before it. The new one then keeps
   that decision or sets it aside, like any other.
 - A command rewrites each report that differs from what it should say, so edits by hand don't last.
+- Even a command that's refused finishes the reports for one that was killed. With nothing left
+  unfinished, it changes nothing.
 - Decisions that are missing beside a saved grading are damaged. A saved grading that's damaged stops
   only the commands, and grading again replaces it.
 - If the reports can't be written once a decision is saved, the command says so and exits with 2,
@@ -144,3 +148,4 @@ Rules 1 to 4 and 7 to 10 bind the grader, and not the teacher, who may decide an
   hundreds of thousands of folders may be left behind then.
 - Reports are saved once the whole class is graded. An earlier run's are replaced, but never removed.
   If a student is gone, their last report stays, with the grader's marks in place of any decisions.
+  Its result goes by those marks, and by the pass mark of the last grading that they were in.
