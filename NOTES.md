@@ -116,6 +116,10 @@ Rules 1 to 4 and 7 to 10 bind the grader, and not the teacher, who may decide an
 - A result that comes partway through a repeat of a list holds the case only if the case expects it.
 - A submission that can't be read or started is held.
 
+**The pass mark**
+- Like `points`, it's written without a point or an exponent, so 70.0 is refused. `null` is the same
+  as leaving it out.
+
 **Decisions**
 - A student has one decision on a case at most. So `decide` replaces one that's set aside, and so
   does `accept` if the case is held.

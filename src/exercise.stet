@@ -15,6 +15,7 @@ pub data Exercise {
   complaints: Vocabulary,
   must_ask_again: Bool,
   limits: Limits,
+  pass_mark: PassMark?,
 }
 
 // Whether just one of the results is a number, which then needs no label.
@@ -67,6 +68,7 @@ pub fn Plan.is_partway_through_repeat(self, given: Size) -> Bool {
 pub type Expected = number(written: Text, exact: Number, tolerance: Number) | choice(Text)
 
 pub type Points = Int where 1 <= it <= 1_000_000
+pub type PassMark = Int where 1 <= it <= 100  // a percentage of all the points
 type Limit = Int where 1 <= it <= 1_000_000
 type Name = Text where not it.is_blank(), "can't be blank"
 type CommandWords = List<Text> where not it.is_empty(), "can't be empty"
@@ -111,6 +113,7 @@ data ExerciseFile is Json {
   complaints: List<Phrase> = [],
   must_ask_again: Bool = false,
   limits: Limits = Limits {},
+  pass_mark: PassMark?,
 }
 
 pub data Mistake { message: Text }
@@ -150,6 +153,7 @@ pub fn parse(source: [u8]) -> Exercise {
     complaints: Vocabulary.of(usual_complaints + file.complaints),
     must_ask_again: file.must_ask_again,
     limits: file.limits,
+    pass_mark: file.pass_mark,
   }
 }
 

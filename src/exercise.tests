@@ -39,6 +39,17 @@ test "mistakes that would spoil the marks are refused" {
     .contains("unknown value `y`")
 }
 
+test "a pass mark is a whole percentage, and may be left out" {
+  percent = each(1, 70, 100)
+  expect samples.tip_with("\"pass_mark\": {percent}").pass_mark == percent
+  expect samples.tip().pass_mark is none
+}
+
+test "any other pass mark is refused by its name" {
+  written = each("0", "101", "-70", "70.5", "0.7", "1e99", "99999999999999999999", `"70"`, "true")
+  expect mistake_with(`"title"`, "\"pass_mark\": {written}, \"title\"").contains("pass_mark")
+}
+
 test "a list and a bad answer for one value need a result to check" {
   expect mistake_with(`"bad": { "bill"`, `"answers": { "bill": ["10", "4"] }, "bad": { "bill"`)
     == "case `a word for the bill`: `bill` has a list of answers and a bad one, so it needs `expect`"
