@@ -1,5 +1,5 @@
-// Adds up a student's points by skill.
-import ./exercise { Points }
+// Adds up a student's points by skill, and tells whether they've passed.
+import ./exercise { PassMark, Points }
 import ./verdict { Outcome }
 
 // How one case went. If the teacher has `awarded` some of its points, the grader's `outcome` counts
@@ -66,6 +66,19 @@ pub proof fn a_case_costs_only_itself(before: [Mark], mark: Mark, after: [Mark])
     points_with(outcome, before + [mark] + after) - points_with(outcome, before + after)
       == share_of(outcome, mark)
   }
+}
+
+pub table Standing | word: Str {
+  passed           | "pass"
+  failed           | "fail"
+  held             | "held"
+}
+
+// Held points are neither earned nor lost, so while the result turns on them, it's held too.
+pub fn standing(total: Tally, pass_mark: PassMark) -> Standing {
+  needed = pass_mark * total.possible()
+  if 100 * total.earned >= needed { return :passed }
+  if 100 * (total.earned + total.held) >= needed { :held } else { :failed }
 }
 
 // The skills, in the order that the cases first name them.

@@ -33,4 +33,24 @@ test "what the teacher awards is earned and the rest is lost, whatever the grade
   expect tally_skill([mark], "a") == Tally { earned: awarded, lost: 3 - awarded, held: 0 }
 }
 
+fn word_for(earned: Int, lost: Int, held: Int, pass_mark: PassMark) -> Text {
+  standing(Tally { earned, lost, held }, pass_mark).word
+}
+
+test word_for {
+  3, 3, 0, 50        => "pass"
+  3, 3, 0, 51        => "fail"
+  2, 1, 0, 66        => "pass"
+  2, 1, 0, 67        => "fail"
+  29, 71, 0, 29      => "pass"
+  0, 1, 0, 1         => "fail"
+  6, 0, 0, 100       => "pass"
+  999_999, 1, 0, 100 => "fail"
+  3, 0, 3, 50        => "pass"
+  2, 3, 1, 50        => "held"
+  2, 3, 1, 51        => "fail"
+  0, 0, 6, 1         => "held"
+  5, 0, 1, 100       => "held"
+}
+
 expect skills_of(samples.tip().cases) == ["arithmetic", "bad answers", "end of input"]
