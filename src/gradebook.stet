@@ -1,9 +1,16 @@
 // All that the reports need of one grading, without the exercise or the class.
 import bytes { Bytes }
+import ./exercise { PassMark }
 import ./grading { Basis }
 import ./verdict { Outcome }
 
-pub data Gradebook { title: Text, skills: List<Text>, sheets: List<Sheet> }
+pub data Gradebook {
+  title: Text,
+  skills: List<Text>,
+  sheets: List<Sheet>,
+  pass_mark: PassMark? = none,
+}
+
 pub Gradebook is Bytes { is_saved = true }
 
 pub data Sheet { student: Text, entries: List<Entry> }

@@ -1,5 +1,6 @@
 // These run the real main on a simulated machine, which has no /proc. The scripts in test/ grade
 // real programs.
+import codec
 import server/scenarios { CommandResult, read_file, run_command, write_file }
 import ./samples
 
@@ -157,5 +158,37 @@ test "after a kill, even a command that's refused brings every report up to date
     _ = simulate(() => run_command("undo out bo cents"))
     _ = run_command("undo out bo cents")
     expect reports() == undecided
+  })
+}
+
+// The version before pass marks saved these, in base64. Cy earned the 2 points of "round", lost the
+// 3 of "cents", and was then awarded one of those.
+const old_grading = """
+  g2wtybmX8ENUaXBhSmFyaXRobWV0aWOhAhExq+1CY3miBlgOIxpVNQiBlKPg/YP4iVbSU9tYIIVXiy7+bjMJW5/dhnrR
+  Fvkw10Eo8mjqgfBnQywnzdg3WCCt7v5UVYEUhp7AL2vIDZqT4N0PIa3enefeo8aLtiunWAJKYXJpdGhtZXRpY2DANzpF
+  cm91bmRYOSAgfCBCaWxsOgogID4gODAgICBbYmlsbF0KICB8IFRpcDogMTIKICBvazogdGlwIGlzIHJpZ2h0CoP4iVbS
+  U9tYIIVXiy7+bjMJW5/dhnrRFvkw10Eo8mjqgfBnQywnzdg3WCCzP6NwiuCo8Q4A7YUm6wMvZ0gI97Oyn/dc84W0iooq
+  TgNKYXJpdGhtZXRpY2DAD5FFY2VudHNYSCAgfCBCaWxsOgogID4gNTAgICBbYmlsbF0KICB8IFRpcDogNwogIFdST05H
+  OiB0aXAgc2hvdWxkIGJlIDcuNTAsIG5vdCA3Cpqqo8w=
+  """
+
+const old_decisions = """
+  gZ0SYmJCY3lFY2VudHODWA6KhLqmg/iJVtJT21gghVeLLv5uMwlbn92GetEW+TDXQSjyaOqB8GdDLCfN2DdYILM/o3CK
+  4KjxDgDthSbrAy9nSAj3s7Kf91zzhbSKiipOAwFOT25seSB0aGUgY2VudHP4X8MV
+  """
+
+test "reports from before pass marks take commands, and keep their decisions" with scenarios {
+  with_grading(() => {
+    for (name, saved) in [("grading.dat", old_grading), ("decisions.dat", old_decisions)] {
+      write_file("out/{name}", codec.from_base64(saved) else panic("it's base64"))
+    }
+
+    expect run_command("decide out cy round 1 Copied") == CommandResult {
+      exit_code: 0,
+      stdout: "student  arithmetic  total\ncy       2/5         2/5\n",
+    }
+
+    expect read_file("out/students/cy.txt")?.contains("total       2/5\n\n") == true
+    expect read_file("out/students/cy.txt")?.contains("  TEACHER: Only the cents\n") == true
   })
 }

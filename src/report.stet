@@ -6,7 +6,7 @@ import ./decisions { Decision, Decisions, SetAside }
 import ./exercise { Exercise }
 import ./gradebook { Entry, Gradebook, Sheet }
 import ./grading { Attempt, Graded }
-import ./marks { Tally, skills_of, tally, tally_skill }
+import ./marks { Standing, Tally, skills_of, standing, tally, tally_skill }
 import ./screen
 import ./transcript { Event }
 import ./verdict { Note, has_place }
@@ -19,6 +19,7 @@ pub fn write_up(lesson: Exercise, class: [Graded]) -> Gradebook {
     title: lesson.title,
     skills: skills_of(lesson.cases),
     sheets: class.map(graded => sheet_for(graded)),
+    pass_mark: lesson.pass_mark,
   }
 }
 
@@ -65,14 +66,23 @@ fn entry_for(attempt: Attempt) -> Entry {
 // A table with a row for each student, and a column for each skill.
 pub fn summary(book: Gradebook, decided: Decisions) -> Text {
   var rows = List<List<Text>>()
-  rows.push(["student"] + book.skills + ["total"])
+  var headings = ["student"] + book.skills + ["total"]
+  if book.pass_mark is not none { headings.push("result") }
+  rows.push(headings)
   for sheet in book.sheets {
     marks = decided.marks(sheet)
     by_skill = book.skills.map(skill => score(tally_skill(marks, skill)))
-    rows.push([printf.replace_control_chars(sheet.student)] + by_skill + [score(tally(marks))])
+    var row = [printf.replace_control_chars(sheet.student)] + by_skill + [score(tally(marks))]
+    if result_of(book, decided, sheet) is some(reached) { row.push(reached.word) }
+    rows.push(row)
   }
 
   unicode.format_table(rows, [])
+}
+
+// Both the table and the student's report give this, if there's a pass mark.
+fn result_of(book: Gradebook, decided: Decisions, sheet: Sheet) -> Standing? {
+  standing(tally(decided.marks(sheet)), try book.pass_mark)
 }
 
 fn score(points: Tally) -> Text {
@@ -169,6 +179,7 @@ pub fn feedback(book: Gradebook, decided: Decisions, sheet: Sheet) -> Text {
   var rows = List<List<Text>>()
   for skill in book.skills { rows.push([skill, score(tally_skill(marks, skill))]) }
   rows.push(["total", score(tally(marks))])
+  if result_of(book, decided, sheet) is some(reached) { rows.push(["result", reached.word]) }
 
   var text = line_of("{book.title}: {sheet.student}") + "\n" + unicode.format_table(rows, [])
   if tally(marks).held > 0 {

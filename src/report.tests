@@ -130,3 +130,61 @@ test "only the teacher sees a decision that's set aside" {
 
     """
 }
+
+test "a pass mark adds a last column to the table, and a row under the report's total" {
+  book = Gradebook { ..small_class(), pass_mark: 51 }
+  expect summary(book, Decisions.new()) == """
+    student  arithmetic    ending        total         result
+    ann      2/5           0/1 (1 held)  2/6 (1 held)  fail
+    bo       0/5 (5 held)  0/1 (1 held)  0/6 (6 held)  held
+
+    """
+  expect feedback(book, Decisions.new(), book.sheets[0]).starts_with("""
+    Tip: ann
+
+    arithmetic  2/5
+    ending      0/1 (1 held)
+    total       2/6 (1 held)
+    result      fail
+
+    Held points
+    """)
+}
+
+test "a tied prompt neither passes a student nor fails them" {
+  attempts = [attempt("round numbers", "Tip on the bill?|")]
+  book = write_up(samples.tip_with(`"pass_mark": 70`), [Graded { student: "ann", attempts }])
+  expect summary(book, Decisions.new()).ends_with("0/2 (2 held)  held\n")
+}
+
+type Award = Int where 0 <= it <= 3
+
+test "the table and the report give the result that the points call for, and no points change" (
+  pass_mark: exercise.PassMark,
+  outcomes: [verdict.Outcome; 3],
+  awarded: Award?,
+) {
+  var plain = small_class(), decided = Decisions.new()
+  for at, outcome in outcomes { plain.sheets[1].entries[at].outcome = outcome }
+  if awarded is some(points) { decided.decide(plain, "bo", "cents", points, "Why") }
+  book = Gradebook { ..plain, pass_mark }
+
+  // Bo's cases have six points in all.
+  total = tally(decided.marks(plain.sheets[1]))
+  needed = (6 * pass_mark).ceil_div(100)
+  word = if total.earned >= needed {
+    "pass"
+  } else if total.lost > 6 - needed {
+    "fail"
+  } else {
+    "held"
+  }
+
+  expect summary(book, decided).lines()[2].words().list()
+    == (summary(plain, decided).lines()[2] + " {word}").words().list()
+  expect feedback(book, decided, book.sheets[1]).replace("\nresult      {word}\n", "\n")
+    == feedback(plain, decided, plain.sheets[1])
+  expect feedback(book, decided, book.sheets[1]).lines()[5] == "result      {word}"
+  expect spreadsheet(book, decided) == spreadsheet(plain, decided)
+  expect review(book, decided) == review(plain, decided)
+}

@@ -59,3 +59,16 @@ test "a student who's gone keeps a report, which no longer mentions the decision
 
     """
 }
+
+test "a student who's gone no longer passes by a decision that's set aside" {
+  io.make_folders("out")
+  _ = save_grading("out", Gradebook { ..small_class(), pass_mark: 60 })
+  _ = change_decisions(
+    "out",
+    (book, edit decided) => decided.decide(book, "ann", "cents", 2, "Close"),
+  )
+  expect io.read_text("out/students/ann.txt").contains("\nresult      pass\n")
+
+  _ = save_grading("out", Gradebook { ..small_class(), sheets: [], pass_mark: 10 })
+  expect io.read_text("out/students/ann.txt").contains("\nresult      fail\n")
+}
