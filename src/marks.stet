@@ -74,11 +74,37 @@ pub table Standing | word: Str {
   held             | "held"
 }
 
+spec fn reaches(points: Int, possible: Int, percent: Int) -> Bool {
+  points * 100 >= possible * percent
+}
+
 // Held points are neither earned nor lost, so while the result turns on them, it's held too.
 pub fn standing(total: Tally, pass_mark: PassMark) -> Standing {
+  claim (result is :passed) == reaches(total.earned, total.possible(), pass_mark)
+  claim (result is :failed)
+    == (result is not :passed
+      and not reaches(total.possible() - total.lost, total.possible(), pass_mark))
+
   needed = pass_mark * total.possible()
   if 100 * total.earned >= needed { return :passed }
   if 100 * (total.earned + total.held) >= needed { :held } else { :failed }
+}
+
+// However the teacher settles what's held, a pass stays a pass, and a fail couldn't have been one.
+// So nobody passes on held points, and nobody does the exercise again for them.
+pub proof fn held_points_decide_nothing(total: Tally, awarded: Int, pass_mark: PassMark) {
+  require 0 <= awarded <= total.held
+  require total.earned >= 0 and total.lost >= 0 and 100 * total.possible() <= Int.max_value()
+
+  spec settled = Tally {
+    earned: total.earned + awarded,
+    lost: total.lost + total.held - awarded,
+    held: 0,
+  }
+
+  claim standing(settled, pass_mark) is not :held
+  claim standing(total, pass_mark) is :held
+    or standing(total, pass_mark) == standing(settled, pass_mark)
 }
 
 // The skills, in the order that the cases first name them.

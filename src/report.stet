@@ -14,6 +14,7 @@ import ./verdict { Note, has_place }
 pub fn write_up(lesson: Exercise, class: [Graded]) -> Gradebook {
   claim result.sheets.size == class.size
     and every at, graded in class { is_sheet_of(result.sheets[at], graded) }
+  claim result.pass_mark == lesson.pass_mark
 
   Gradebook {
     title: lesson.title,
@@ -65,6 +66,13 @@ fn entry_for(attempt: Attempt) -> Entry {
 
 // A table with a row for each student, and a column for each skill.
 pub fn summary(book: Gradebook, decided: Decisions) -> Text {
+  // Each student's row ends with their result.
+  claim before unicode.format_table(rows, _) {
+    rows.size == book.sheets.size + 1 and every at, sheet in book.sheets {
+      if result_of(book, decided, sheet) is some(reached) { rows[at + 1].last() == reached.word }
+    }
+  }
+
   var rows = List<List<Text>>()
   var headings = ["student"] + book.skills + ["total"]
   if book.pass_mark is not none { headings.push("result") }
@@ -82,6 +90,17 @@ pub fn summary(book: Gradebook, decided: Decisions) -> Text {
 
 // Both the table and the student's report give this, if there's a pass mark.
 fn result_of(book: Gradebook, decided: Decisions, sheet: Sheet) -> Standing? {
+  claim (result is none) == (book.pass_mark is none)
+  claim if book.pass_mark is some(percent) {
+    (result is some(:passed))
+      == (100 * tally(decided.marks(sheet)).earned
+        >= percent * sheet.entries.sum(entry => entry.basis.points))
+  }
+
+  claim if book.pass_mark is some(percent) {
+    result == standing(tally(decided.marks(sheet)), percent)
+  }
+
   standing(tally(decided.marks(sheet)), try book.pass_mark)
 }
 
@@ -174,6 +193,9 @@ fn award(decision: Decision) -> Text {
 // One student's marks by skill, and each case's conversation with notes on it.
 pub fn feedback(book: Gradebook, decided: Decisions, sheet: Sheet) -> Text {
   claim every entry in sheet.entries { result.contains(entry.conversation) }
+  claim before unicode.format_table(rows, _) {
+    if result_of(book, decided, sheet) is some(reached) { rows.last() == ["result", reached.word] }
+  }
 
   marks = decided.marks(sheet)
   var rows = List<List<Text>>()
