@@ -1,10 +1,7 @@
 # Notes
 
 ## Open questions about the spec
-- **Do I fail if only my held points keep me under the pass mark?** The ticket has just `pass` and
-  `fail`, and doesn't mention held points. But those who fail do the exercise again, and by rules 2
-  and 9 a hold costs me nothing, while by rule 13 it can't pass me either. So my result is `held`
-  until the teacher has settled enough to tell. If I'd fall short even with all that's held, I fail.
+None.
 
 ## Rules that must always hold
 1. The echo of what the grader typed never earns me credit as a result.
