@@ -69,3 +69,83 @@ test in_fahrenheit {
   -40, "That is -40.0 Fahrenheit or 233.15 Kelvin" => :earned
   -40, "That is -72.0 Fahrenheit or 233.15 Kelvin" => :lost
 }
+
+// Ways to say that <a> is the larger, and what a line may go on to say.
+const assertions: List<Text> = [
+  "The larger is <a>",
+  "THE LARGER NUMBER IS $<a>",
+  "The larger of 4 and 9 is <a>",
+  "<a> is larger",
+  "So <a> is the larger one",
+  "Between 4 and 9, <a> is larger",
+  "<b> is smaller and <a> is larger",
+  "<b> is the smaller while the larger is <a>",
+]
+
+const afterthoughts: List<Text> = [
+  "",
+  " by 5",
+  " of the 2 numbers",
+  " (took 0.01s)",
+  " while the smaller is <b>",
+  " whereas <b> is smaller",
+  " (the other was <b>)",
+  " - smaller: <b>",
+  ", and <b> is smaller",
+]
+
+fn each_of(texts: [Text]) -> Text { texts[each(0..texts.size)] }
+fn filled(layout: Str, a: Str, b: Str) -> Text { layout.replace("<a>", a).replace("<b>", b) }
+
+test "whatever a line goes on to say, a typed result earns if it's right, and not if it's backward" {
+  layout = each_of(assertions) + each_of(afterthoughts)
+  lesson = each(larger_of(4, 9), larger_of(9, 4))
+  (right, backward) = (filled(layout, "9", "4"), filled(layout, "4", "9"))
+  expect outcome_on(lesson, "First?|Second?|{backward}", backward) != :earned
+
+  // By itself, an answer after "," or "and" may be the end of a list.
+  may_end_list = layout.contains(", <a>") or layout.contains("and <a>")
+  is_alone = layout.ends_with("is larger") or layout.contains("larger, ")
+  expect outcome_on(lesson, "First?|Second?|{right}", right)
+    == if may_end_list and is_alone { :held } else { :earned }
+}
+
+test "a conversion is marked alike whether or not it comes to what was typed" (fives: i8) {
+  celsius = each(-40, Int(fives) * 5)
+  layout = each(
+    "That is <a> Fahrenheit or <b> Kelvin",
+    "It converts to <a> degrees Fahrenheit or about <b> Kelvin",
+    "{celsius} Celsius is <a>° Fahrenheit or <b> Kelvin",
+    "In Fahrenheit it is <a> while in Kelvin it is <b>",
+  )
+  right = celsius * 9 / 5 + 32
+  expect in_fahrenheit(celsius, filled(layout, "{right}", "0.15")) == :earned
+  expect in_fahrenheit(celsius, filled(layout, "{right + 1}", "0.15")) != :earned
+}
+
+test "a typed number that only leads up to the result never takes its label" {
+  layout = each(
+    "-40 is your answer so the Fahrenheit is <a>",
+    "-40 is the one whose Fahrenheit is <a>",
+    "-40 is in Fahrenheit <a>",
+    "-40 is your answer (Fahrenheit: <a>)",
+    "-40 is not in Fahrenheit but <a> is",
+    "The result for -40 is a Fahrenheit reading of <a>",
+    "-40 in Fahrenheit or so is <a>",
+    "Fahrenheit is -40 of those = <a>",
+  )
+  expect in_fahrenheit(-40, filled(layout, "-8", "")) == :lost
+  expect in_fahrenheit(100, filled(layout.replace("-40", "100"), "212", "")) == :earned
+}
+
+test "a typed number that's added to another isn't their sum" {
+  working = "The sum is 9{each(" + ", "+", " plus ", " - ")}0{each(" = ", ", which is ", " -> ")}"
+  lesson = exercise_of([("first", "9"), ("second", "0")], [("sum", "9")])
+  expect verdict_on(lesson, "First?|Second?|{working}90").outcome == :lost
+}
+
+test "a prompt's words make no label for a typed number to keep" {
+  line = filled(each_of(assertions) + each_of(afterthoughts), "9", "4")
+  expect verdict_on(larger_of(4, 9), "First (the smaller)?|Second (the larger)?|{line}").outcome
+    != :earned
+}
