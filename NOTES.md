@@ -57,6 +57,11 @@ Rules 1 to 4 and 7 to 10 bind the grader, and not the teacher, who may decide an
   smallest I take is 1".
 - A number's label is the words before it in its clause, or else those after it. If the exercise has
   only one result that's a number, it needs no label.
+- A typed number keeps no label if only an operator stands between it and the next number, as in
+  "The sum is 4 + 9, which is 13".
+- In "N is … LABEL", the label has to come before any "while", "so", "not", bracket or the like, and
+  not lead up to the next number. So "4 is smaller so the largest is 9" states 9. Nor does N keep a
+  label right after "of", "for" or "to", or at the end of a list of answers.
 - The last statement of a result counts. The right answer in an earlier one, or under an unclear
   label, holds the case. For a choice that's right only in an earlier one, the last is quoted.
   Nothing printed before the first answer counts.

@@ -1,5 +1,5 @@
 // Picks out what a program stated in its replies, and which result each statement is about.
-part named_answers
+part kept_labels, named_answers
 
 import unicode
 import ./exercise { Exercise, ResultKind }
@@ -8,8 +8,8 @@ import ./numbers { Number, Numeral, numerals_in }
 import ./refusals { ends_in_refusal, refused_labels }
 import ./transcript { Answer, Event, is_shell_error }
 import ./vocabulary {
-  Candidate, Vocabulary, Words, has_denying_word, has_one_of, is_bare_denial, is_blanked_from,
-  is_unit_sign, leaders, words_of,
+  Candidate, Place, Vocabulary, Words, has_denying_word, has_one_of, is_bare_denial,
+  is_blanked_from, is_unit_sign, leaders, words_of,
 }
 
 // `at` is the position of the statement's line among the events. One that `may_be_refusal` comes
@@ -257,6 +257,7 @@ fn read_numbers(lesson: Exercise, line: Str, typed: [Answer]) -> List<Mention> {
   })
 
   last_denial = gaps.find_last_where(gap => has_denying_word(gap))
+  last_equals = gaps.find_last_where(gap => gap.has('='))
   for at, numeral in numerals {
     lead = text[if at > 0 { numerals[at - 1].end } else { 0 }..numeral.start]
     gap = gaps[at]
@@ -273,10 +274,35 @@ fn read_numbers(lesson: Exercise, line: Str, typed: [Answer]) -> List<Mention> {
       :unlabeled
     }
 
+    follows_operand = found.last() is some(previous) and previous.1 is :operand
+    precedes_answer = not repeated.is_empty()
+      and numerals.get(at + 1) is some(next)
+      and typed.any(answer => has_number(answer.text, next.number))
+
+    // In "The sum is 4 + 9 = 13", the 4 is only part of the working.
+    is_working = last_equals is some(last) and at <= last
+    own: (Text, Words)? = if shares_clause and not repeated.is_empty() and not is_working {
+      // The comma of "Between 4 and 9, 9 is larger" comes after its list has ended.
+      is_past_list = lead.trim() == "," and gaps.get(at - 2)?.trim() == "and"
+      kept_label(lesson, repeated, Surroundings {
+        before,
+        lead,
+        gap,
+        next_gap: gaps[at + 1],
+        ends_list: follows_operand and is_joiner(lead) and not is_past_list,
+        precedes_answer,
+      })
+    } else {
+      none
+    }
+
     var label = Label.operand
     if between is not :unlabeled {
       label = between
       before = if shares_clause { [] } else { words_of(parts[parts.size - 1]) }
+    } else if own is some((name, rest)) {
+      label = :result(name)
+      before = copy rest
     } else if shares_clause and not introduces(lead) and not repeated.is_empty() {
       // In "Total with 15% tip: 92", the 15 is only part of the next number's label.
       before.append(after.filter(word => word != "%"))
@@ -289,18 +315,14 @@ fn read_numbers(lesson: Exercise, line: Str, typed: [Answer]) -> List<Mention> {
       }
     }
 
-    if not repeated.is_empty() and between is :unlabeled {
+    if not repeated.is_empty() and between is :unlabeled and own is none {
       // Answers that are only listed, as in "the largest of 3 9", are operands too.
-      follows_operand = found.last() is some(previous) and previous.1 is :operand
       is_subject = after.first() == "is"
         and not is_joiner(lead)
         and label_of(lesson, after, repeated) is :result(_)
       goes_on_list = not is_subject
         and (ends_in_open_of(lead) or (follows_operand and not ends_list(lesson, lead, repeated)))
-      opens_list = numerals.get(at + 1) is some(next)
-        and typed.any(answer => has_number(answer.text, next.number))
-        and is_joiner(gap)
-        and is_joiner(clauses(gaps[at + 1])[0])
+      opens_list = precedes_answer and is_joiner(gap) and is_joiner(clauses(gaps[at + 1])[0])
       if leads_to_operand(lead) or goes_on_list or opens_list {
         label = :operand
       } else if label is :unlabeled {
@@ -420,6 +442,16 @@ fn label_of(lesson: Exercise, words: [Text], repeated: [Answer]) -> Label {
   names = leaders(scored)
   [name] = names else return if names.is_empty() { :unlabeled } else { :doubtful }
   if outscores_values(lesson, name, own, repeated) { :result(name) } else { :doubtful }
+}
+
+// Where the labels of the results that are numbers stand among these words.
+fn label_places(lesson: Exercise, words: [Text]) -> List<Place> {
+  var places = List<Place>()
+  for _, kind in lesson.results {
+    if kind.choices.is_empty() { places.append(kind.label.places_in(words)) }
+  }
+
+  places
 }
 
 spec fn was_asked(word: Str, answers: [Answer]) -> Bool {

@@ -58,6 +58,7 @@ test after_4_and_9 {
   "9 is larger by 5"                       => :earned
   "4 is larger by 5"                       => :lost
   "The larger is 9 or 4"                   => :held
+  "The larger was 4 while the other was 9" => :earned  // the limit that README.md gives
 }
 
 fn in_fahrenheit(celsius: Int, line: Str) -> Outcome {
