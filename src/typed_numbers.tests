@@ -150,3 +150,18 @@ test "a prompt's words make no label for a typed number to keep" {
   expect verdict_on(larger_of(4, 9), "First (the smaller)?|Second (the larger)?|{line}").outcome
     != :earned
 }
+
+fn factorial_of(n: Int, factorial: Int) -> Exercise {
+  exercise_of([("number", "{n}")], [("factorial", "{factorial}")])
+}
+
+fn after_2(reply: Str) -> Outcome { verdict_on(factorial_of(2, 2), "Number?|{reply}").outcome }
+
+test after_2 {
+  "Calculating factorial(2)...\nResult: 28"   => :lost
+  "Calculating factorial(2)\nResult: 28"      => :lost
+  "Calculating 2 factorial...\nResult: 28"    => :lost
+  "Calculating factorial(2)..."               => :held
+  "Calculating factorial(2)...\nFactorial: 2" => :earned
+  "factorial(2) = 2"                          => :earned
+}
