@@ -165,3 +165,47 @@ test after_2 {
   "Calculating factorial(2)...\nFactorial: 2" => :earned
   "factorial(2) = 2"                          => :earned
 }
+
+// Ways to show that a program is working on <a>.
+const progress_lines: List<Text> = [
+  "Calculating factorial(<a>)",
+  "factorial( <a> )",
+  "factorial[<a>]",
+  "Calling factorial(n=<a>) now",
+  "Calling factorial(abs(x) + (<a>))",
+  "print(the factorial is <a>)",
+  "Calculating <a> factorial...",
+  "Factorial <a>…",
+  "Working out factorial: <a> ...  ",
+  "Factorial:\n<a>....",
+  "The factorial is <a> while I think...",
+  "<a> is the factorial to find...\nNo",
+]
+
+test "a progress line is marked as \"the factorial of\" is, whatever follows it" {
+  (n, factorial) = each((1, 1), (2, 2), (5, 120))
+  lesson = factorial_of(n, factorial)
+  progress = filled(each_of(progress_lines), "{n}", "")
+  reply = each("Result: 28", "Factorial: 28", "Result: {factorial}", "Factorial: {factorial}")
+  expect verdict_on(lesson, "Number?|{progress}\n{reply}").outcome
+    == verdict_on(lesson, "Number?|Calculating the factorial of {n}\n{reply}").outcome
+}
+
+test "a progress line by itself is held, even if the program goes round" {
+  progress = filled(each_of(progress_lines), "2", "")
+  judged = verdict_on(factorial_of(2, 2), "Number?|{progress}{each("", "\nNumber?|")}")
+  expect judged.outcome == :held
+  expect judged.notes.any(note => progress.lines().all(line => note.text.contains(line.trim())))
+}
+
+test "a result after a call, or one that wasn't typed, is read as ever" {
+  (n, factorial) = each((1, 1), (2, 2), (5, 120))
+  call = each("factorial(<a>) = <b>", "factorial(n=<a>) is <b>", "Factorial(s): <b>")
+  lesson = factorial_of(n, factorial)
+  expect verdict_on(lesson, "Number?|{filled(call, "{n}", "{factorial}")}").outcome == :earned
+  expect verdict_on(lesson, "Number?|{filled(call, "{n}", "28")}").outcome == :lost
+
+  line = each("The factorial is 120...", "factorial(120)")
+  expect verdict_on(factorial_of(5, 120), "Number?|{line}").outcome == :earned
+  expect after_2("The factorial (2)") == :earned
+}
