@@ -62,6 +62,8 @@ Rules 1 to 4 and 7 to 10 bind the grader, and not the teacher, who may decide an
 - In "N is … LABEL", the label has to come before any "while", "so", "not", bracket or the like, and
   not lead up to the next number. So "4 is smaller so the largest is 9" states 9. Nor does N keep a
   label right after "of", "for" or "to", or at the end of a list of answers.
+- The brackets around a typed number in a progress line may be round, square or curly, nested, or
+  never closed. The word that they touch has to have a letter.
 - The last statement of a result counts. The right answer in an earlier one, or under an unclear
   label, holds the case. For a choice that's right only in an earlier one, the last is quoted.
   Nothing printed before the first answer counts.
@@ -105,7 +107,8 @@ Rules 1 to 4 and 7 to 10 bind the grader, and not the teacher, who may decide an
   again after a valid answer, with no result, loses the case. But it's held if it replied to that
   answer, and what it printed may be the expected choice, or is a denied comparison, even if that
   reads like a complaint. If the case expects no result and the exercise has choices, any line but a
-  complaint holds it.
+  complaint holds it. So does a typed number that may be the result, in a reply with no complaint
+  and a typed number in a progress line.
 - Before another round, a plain choice or a right number is a result even in a line that reads like
   a complaint, unless the program printed the same line after a bad answer. But one that can't earn
   for its complaint holds the case, even if it expects no result. Any other such line that may be a

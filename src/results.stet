@@ -101,7 +101,7 @@ pub fn find(stated: [Statement], name: Str, expected: Expected, is_only: Bool) -
   near_miss = stated.last_where(statement => {
     is_possible = match statement.label {
       :result(other) => other == name or labeled is none
-      :operand => last is none
+      :operand | :progress => last is none
       :unlabeled | :doubtful => true
     }
 

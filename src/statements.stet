@@ -1,5 +1,5 @@
 // Picks out what a program stated in its replies, and which result each statement is about.
-part kept_labels, named_answers
+part kept_labels, named_answers, progress
 
 import unicode
 import ./exercise { Exercise, ResultKind }
@@ -22,6 +22,7 @@ pub type Label =
   | result(Text)
   | unlabeled
   | operand   // a typed number that the sentence works on, as in "the sum of 3 and 9"
+  | progress  // the same, in "factorial(3)" or in a line that ends in dots
   | doubtful  // in a prompt, a tie between results, or perhaps just a typed answer shown again
 
 // Whether the line asserts what it says.
@@ -234,12 +235,14 @@ fn read_line(lesson: Exercise, text: Str, line: Str, typed: [Answer]) -> List<Me
   claim every mention in result { is_labeled_or_new(mention, typed) }
 
   words = words_outside_greetings(lesson, text, line)
-  read_numbers(lesson, text, typed) + read_choices(lesson, text, words, typed)
+  numbers = read_numbers(lesson, text, dotted_size(text, line), typed)
+  numbers + read_choices(lesson, text, words, typed)
 }
 
 // A number's label is the words before it in its clause, or failing that, the words after it. In
-// "A is larger than B", the words between the numbers come first, and they label A.
-fn read_numbers(lesson: Exercise, line: Str, typed: [Answer]) -> List<Mention> {
+// "A is larger than B", the words between the numbers come first, and they label A. A typed
+// number is no result in the first `dotted` bytes.
+fn read_numbers(lesson: Exercise, line: Str, dotted: Size, typed: [Answer]) -> List<Mention> {
   claim every mention in result {
     mention.0 is :number(_, exact) and (mention.2 is not :plain or asserts_number(line, exact))
   }
@@ -258,6 +261,7 @@ fn read_numbers(lesson: Exercise, line: Str, typed: [Answer]) -> List<Mention> {
 
   last_denial = gaps.find_last_where(gap => has_denying_word(gap))
   last_equals = gaps.find_last_where(gap => gap.has('='))
+  in_call = in_calls(line)
   for at, numeral in numerals {
     lead = text[if at > 0 { numerals[at - 1].end } else { 0 }..numeral.start]
     gap = gaps[at]
@@ -265,6 +269,7 @@ fn read_numbers(lesson: Exercise, line: Str, typed: [Answer]) -> List<Mention> {
     after = words_of(parts[0])
     shares_clause = parts.size == 1 and at + 1 < numerals.size
     repeated = typed.filter(answer => has_number(answer.text, numeral.number))
+    is_argument = in_call[numeral.start]
 
     is_compared = kept[at].1 or follows_than(lead, at > 0, not repeated.is_empty())
     than_at = if is_compared { none } else { after.find("than") }
@@ -274,13 +279,13 @@ fn read_numbers(lesson: Exercise, line: Str, typed: [Answer]) -> List<Mention> {
       :unlabeled
     }
 
-    follows_operand = found.last() is some(previous) and previous.1 is :operand
+    follows_operand = found.last() is some(previous) and previous.1 is :operand | :progress
     precedes_answer = not repeated.is_empty()
       and numerals.get(at + 1) is some(next)
       and typed.any(answer => has_number(answer.text, next.number))
 
     // In "The sum is 4 + 9 = 13", the 4 is only part of the working.
-    is_working = last_equals is some(last) and at <= last
+    is_working = is_argument or (last_equals is some(last) and at <= last)
     own: (Text, Words)? = if shares_clause and not repeated.is_empty() and not is_working {
       // The comma of "Between 4 and 9, 9 is larger" comes after its list has ended.
       is_past_list = lead.trim() == "," and gaps.get(at - 2)?.trim() == "and"
@@ -303,7 +308,7 @@ fn read_numbers(lesson: Exercise, line: Str, typed: [Answer]) -> List<Mention> {
     } else if own is some((name, rest)) {
       label = :result(name)
       before = copy rest
-    } else if shares_clause and not introduces(lead) and not repeated.is_empty() {
+    } else if shares_clause and (is_argument or not introduces(lead)) and not repeated.is_empty() {
       // In "Total with 15% tip: 92", the 15 is only part of the next number's label.
       before.append(after.filter(word => word != "%"))
     } else {
@@ -329,6 +334,8 @@ fn read_numbers(lesson: Exercise, line: Str, typed: [Answer]) -> List<Mention> {
         label = :doubtful
       }
     }
+
+    if not repeated.is_empty() and (is_argument or numeral.start < dotted) { label = :progress }
 
     // A denial may come after its comparison, as in "3 is larger than 9? False".
     is_denied = (is_compared or than_at is not none)

@@ -13,7 +13,7 @@ fn summary(lesson: Exercise, case: Str, script: Str) -> Text {
       match statement.label {
         :result(name) => "{said}={name}"
         :unlabeled => "{said}-"
-        :operand => "({said})"
+        :operand | :progress => "({said})"
         :doubtful => "{said}?"
       }
     })

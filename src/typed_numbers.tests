@@ -164,6 +164,9 @@ test after_2 {
   "Calculating factorial(2)..."               => :held
   "Calculating factorial(2)...\nFactorial: 2" => :earned
   "factorial(2) = 2"                          => :earned
+  "The factorial is 2..."                     => :held
+  "Calculating factorial 2"                   => :earned  // the limits that README.md gives
+  "Calculating 2 factorial... done"           => :earned
 }
 
 // Ways to show that a program is working on <a>.

@@ -495,11 +495,24 @@ fn Evidence.extra_question_note(self, case: Case, value: Str, is_same_question: 
   })
 
   is_refusal = reaction.has_complaint or (is_same_question and not reaction.has_other_number)
-  if is_refusal and not has_right_answer {
+  echo = if reaction.has_complaint { none } else { @possible_echo(last, case) }
+  if is_refusal and not has_right_answer and echo is none {
     return at_end(:lost, "it asked for {value} again, after a valid answer")
   }
 
-  at_end(:held, "it seemed to ask for {value} again, but did it mean something else?")
+  said = if (possible.last()?.at else echo) is some(at) { " It said \"{@quote(at)}\"" } else { "" }
+  at_end(:held, "it seemed to ask for {value} again, but did it mean something else?{said}")
+}
+
+// The last line after an answer with a typed number that may be the result, if the program showed
+// its progress there.
+fn Evidence.possible_echo(self, answer_at: Size, case: Case) -> Size? {
+  reply = @stated.filter(each => each.at > answer_at and @events[each.at] is :output(_))
+  if not reply.any(statement => statement.label is :progress) { return none }
+  reply.last_where(statement => {
+    case.expected.is_empty()
+      or case.expected.any((name, expected) => results.agrees(statement, name, expected))
+  })?.at
 }
 
 // What was stated after an answer that may be a result, even in a line that reads like a complaint.
