@@ -212,3 +212,20 @@ test "a result after a call, or one that wasn't typed, is read as ever" {
   expect verdict_on(factorial_of(5, 120), "Number?|{line}").outcome == :earned
   expect after_2("The factorial (2)") == :earned
 }
+
+fn largest_of(list: Str, largest: Str) -> Exercise {
+  exercise_of([("numbers", "{list}")], [("largest", "{largest}")])
+}
+
+fn after_list(list: Str, largest: Str, line: Str) -> Outcome {
+  outcome_on(largest_of(list, largest), "Numbers?|{line}", line)
+}
+
+test after_list {
+  "12,30,45", "45", "You entered [12, 30, 45]"        => :held
+  "120,300,450", "450", "You entered [120, 300, 450]" => :held
+  "120,300,450", "450", "You ended with 450"          => :held
+  "120,300,450", "450", "Largest: 450"                => :earned
+  "120,300,450", "450", "Largest: 120"                => :lost
+  "1,000", "1000", "You entered 1000"                 => :held
+}
