@@ -229,3 +229,23 @@ test after_list {
   "120,300,450", "450", "Largest: 120"                => :lost
   "1,000", "1000", "You entered 1000"                 => :held
 }
+
+test "no part of a typed list earns when it's printed back" (first: i16, others: [u16; 2]) {
+  // A comma before exactly three digits may also stand between thousands.
+  shown = ["{first % 1000}"] + others.map(n => "{n % 2000}{if n % 7 == 0 { ".5" } else { "" }}")
+  list = shown.join(",")
+  part = each_of(shown)
+  expect after_list(list, part, "You entered [{shown.join(", ")}]") == :held
+  expect after_list(list, part, "Got {part}") == :held
+  expect after_list(list, part, "Largest: {part}") == :earned
+}
+
+test "a list is read alike with and without spaces after its commas" {
+  line = each("450", "450 is the largest", "The largest of 120, 300 and 450", "Largest: 450 of 3")
+  expect after_list("120,300,450", "450", line) == after_list("120, 300, 450", "450", line)
+}
+
+test "a program that goes round loses nothing for giving part of a list with no label" {
+  line = each("450", "Result: 450")
+  expect outcome_on(largest_of("120,300,450", "450"), "Numbers?|{line}\nNumbers?|", line) == :held
+}
