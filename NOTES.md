@@ -107,8 +107,8 @@ Rules 1 to 4 and 7 to 10 bind the grader, and not the teacher, who may decide an
   again after a valid answer, with no result, loses the case. But it's held if it replied to that
   answer, and what it printed may be the expected choice, or is a denied comparison, even if that
   reads like a complaint. If the case expects no result and the exercise has choices, any line but a
-  complaint holds it. So does a typed number that may be the result, in a reply with no complaint
-  and a typed number in a progress line.
+  complaint holds it. With no complaint, so does a typed number that may be the result, if an answer
+  had a comma or the reply has a typed number in a progress line.
 - Before another round, a plain choice or a right number is a result even in a line that reads like
   a complaint, unless the program printed the same line after a bad answer. But one that can't earn
   for its complaint holds the case, even if it expects no result. Any other such line that may be a

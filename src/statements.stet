@@ -427,9 +427,11 @@ fn introduces(text: Str) -> Bool {
   last_word is some(':' | '=')
 }
 
+// Whether an answer has this number. "120,300" may be one number or a list, so it has all three.
 fn has_number(text: Str, number: Number?) -> Bool {
   wanted = number else return false
-  numerals_in(text).any(numeral => numeral.number is some(other) and other.equals(wanted))
+  readings = if text.has(',') { "{text} {text.replace(",", " ")}" } else { "{text}" }
+  numerals_in(readings).any(numeral => numeral.number is some(other) and other.equals(wanted))
 }
 
 // `repeated` has the answers that the statement repeats. A program or its line editor may just be

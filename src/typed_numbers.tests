@@ -228,6 +228,8 @@ test after_list {
   "120,300,450", "450", "Largest: 450"                => :earned
   "120,300,450", "450", "Largest: 120"                => :lost
   "1,000", "1000", "You entered 1000"                 => :held
+  "1,000", "1", "1"                                   => :held  // the limits that README.md gives
+  "120,300,450", "450", "You entered 120,300,450"     => :lost
 }
 
 test "no part of a typed list earns when it's printed back" (first: i16, others: [u16; 2]) {

@@ -505,10 +505,11 @@ fn Evidence.extra_question_note(self, case: Case, value: Str, is_same_question: 
 }
 
 // The last line after an answer with a typed number that may be the result, if the program showed
-// its progress there.
+// its progress there or was given a list with commas.
 fn Evidence.possible_echo(self, answer_at: Size, case: Case) -> Size? {
   reply = @stated.filter(each => each.at > answer_at and @events[each.at] is :output(_))
-  if not reply.any(statement => statement.label is :progress) { return none }
+  has_list = @events.any(event => event is :answer(answer) and answer.text.has(','))
+  if not (has_list or reply.any(statement => statement.label is :progress)) { return none }
   reply.last_where(statement => {
     case.expected.is_empty()
       or case.expected.any((name, expected) => results.agrees(statement, name, expected))
