@@ -251,3 +251,22 @@ test "a program that goes round loses nothing for giving part of a list with no 
   line = each("450", "Result: 450")
   expect outcome_on(largest_of("120,300,450", "450"), "Numbers?|{line}\nNumbers?|", line) == :held
 }
+
+// The total is asked for by `word`, and is to be split into hours, minutes and seconds.
+fn split_time(word: Str, total: Int, line: Str) -> Outcome {
+  parts: List<(Text, Text)> = [
+    ("hours", "{total / 3600}"),
+    ("minutes", "{total / 60 % 60}"),
+    ("seconds", "{total % 60}"),
+  ]
+  outcome_on(exercise_of([("{word}", "{total}")], parts), "{word}?|{line}", line)
+}
+
+fn after_7530(line: Str) -> Outcome { split_time("seconds", 7530, line) }
+
+test after_7530 {
+  "7530 seconds is 2 hours 5 minutes and 30 seconds" => :earned
+  "7530 seconds is 30 hours 2 minutes 5 seconds"     => :lost
+  "2 hours 5 minutes 30 seconds make 7530 seconds"   => :earned
+  "hours 2 minutes 5 seconds 30"                     => :earned
+}
