@@ -270,3 +270,47 @@ test after_7530 {
   "2 hours 5 minutes 30 seconds make 7530 seconds"   => :earned
   "hours 2 minutes 5 seconds 30"                     => :earned
 }
+
+// Where a line may have the typed total <a> and its parts <b>.
+const time_layouts: List<Text> = [
+  "<a> seconds is <b>",
+  "Your <a> seconds come to <b>.",
+  "<a> seconds = <b>",
+  "<a> seconds (<b>)",
+  "<b> make <a> seconds",
+  "<b> (<a> seconds)",
+  "It's <b>",
+]
+
+test "numbers before their units earn exactly when each has its own" {
+  units: List<Text> = ["hours", "minutes", "seconds"]
+  numbers = [2, 5, 30]
+  (unit_shift, number_shift, step) = (each(0..3), each(0..3), each(1, 2))
+  parts = List.filled_by(3, at => {
+    "{numbers[(number_shift + at * step) % 3]} {units[(unit_shift + at * step) % 3]}"
+  })
+
+  (first, second) = each((" ", " "), (" ", " and "), (", ", " "))
+  line = filled(each_of(time_layouts), "7530", "{parts[0]}{first}{parts[1]}{second}{parts[2]}")
+  expect split_time(each("seconds", "total"), 7530, line)
+    == if unit_shift == number_shift { :earned } else { :lost }
+}
+
+test "a typed total with its unit doesn't stand in for a part that's left out or wrong" {
+  layout = each_of(time_layouts)
+  word = each("seconds", "total")
+  expect split_time(word, 45, filled(layout, "45", "0 hours 0 minutes")) != :earned
+  expect split_time(word, 45, filled(layout, "45", "0 hours 0 minutes 44 seconds")) != :earned
+
+  // A prompt's own word can't show that the second 45 is no echo.
+  expect split_time(word, 45, filled(layout, "45", "0 hours 0 minutes 45 seconds"))
+    == if word == "total" { :earned } else { :held }
+}
+
+test "a conversion that comes to what was typed earns on either side of its echo" {
+  lesson = exercise_of([("celsius", "-40")], [("celsius", "-40"), ("fahrenheit", "-40")])
+  line = each("-40 Celsius is -40 Fahrenheit", "-40 Fahrenheit is -40 Celsius")
+  notes = verdict_on(lesson, "Celsius?|{line}").notes
+  expect notes.filter(note => note.outcome is :earned).map(note => note.text)
+    == ["fahrenheit is right"]
+}
