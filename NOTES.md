@@ -64,6 +64,9 @@ Rules 1 to 4 and 7 to 10 bind the grader, and not the teacher, who may decide an
   label right after "of", "for" or "to", or at the end of a list of answers.
 - The brackets around a typed number in a progress line may be round, square or curly, nested, or
   never closed. The word that they touch has to have a letter.
+- In a line of numbers with units, a typed number at either end is an echo even if its prompt lacks
+  that unit, when a link, a round bracket or words other than "and" and "or" set it apart. In "-40
+  Celsius is -40 Fahrenheit", only one of the two is.
 - The last statement of a result counts. The right answer in an earlier one, or under an unclear
   label, holds the case. For a choice that's right only in an earlier one, the last is quoted.
   Nothing printed before the first answer counts.

@@ -1,5 +1,5 @@
 // Picks out what a program stated in its replies, and which result each statement is about.
-part kept_labels, named_answers, progress
+part kept_labels, named_answers, progress, units
 
 import unicode
 import ./exercise { Exercise, ResultKind }
@@ -262,6 +262,7 @@ fn read_numbers(lesson: Exercise, line: Str, dotted: Size, typed: [Answer]) -> L
   last_denial = gaps.find_last_where(gap => has_denying_word(gap))
   last_equals = gaps.find_last_where(gap => gap.has('='))
   in_call = in_calls(line)
+  by_unit = labels_by_unit(lesson, text, numerals, gaps, typed)
   for at, numeral in numerals {
     lead = text[if at > 0 { numerals[at - 1].end } else { 0 }..numeral.start]
     gap = gaps[at]
@@ -328,14 +329,14 @@ fn read_numbers(lesson: Exercise, line: Str, dotted: Size, typed: [Answer]) -> L
       goes_on_list = not is_subject
         and (ends_in_open_of(lead) or (follows_operand and not ends_list(lesson, lead, repeated)))
       opens_list = precedes_answer and is_joiner(gap) and is_joiner(clauses(gaps[at + 1])[0])
-      if leads_to_operand(lead) or goes_on_list or opens_list {
-        label = :operand
-      } else if label is :unlabeled {
-        label = :doubtful
-      }
+      if leads_to_operand(lead) or goes_on_list or opens_list { label = :operand }
     }
 
-    if not repeated.is_empty() and (is_argument or numeral.start < dotted) { label = :progress }
+    if by_unit is some(labels) { label = labels[at] }
+    if not repeated.is_empty() {
+      if label is :unlabeled { label = :doubtful }
+      if is_argument or numeral.start < dotted { label = :progress }
+    }
 
     // A denial may come after its comparison, as in "3 is larger than 9? False".
     is_denied = (is_compared or than_at is not none)

@@ -269,6 +269,7 @@ test after_7530 {
   "7530 seconds is 30 hours 2 minutes 5 seconds"     => :lost
   "2 hours 5 minutes 30 seconds make 7530 seconds"   => :earned
   "hours 2 minutes 5 seconds 30"                     => :earned
+  "7530 seconds is 2 hours 5 minutes 30 secs"        => :lost  // the limit that README.md gives
 }
 
 // Where a line may have the typed total <a> and its parts <b>.
