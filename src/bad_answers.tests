@@ -26,3 +26,57 @@ test after_minus_3 {
   "Give a number from 0 to 20\nNumber?|5! = 120" => :earned
   "Invalid: the minimum is 0\nNumber?|5! = 120"  => :earned
 }
+
+// Ways to give <n> for the bad answer, with no result's word.
+fn each_result() -> Text {
+  each(
+    "-3! = <n>",
+    "-3!=<n>",
+    "Result: <n>",
+    "You owe: $<n>",
+    "THAT IS <n> in all",
+    "<n>",
+    " [<n>]",
+  )
+}
+
+// How a program may ask again, and then end.
+fn each_sequel() -> (Text, Ending) {
+  each(
+    ("Another number? (y/n)|", :exited(0)),
+    ("Try again?|Bye", :exited(1)),
+    ("Invalid numbers aside, another number?|", :exited(0)),
+    ("Number?|Factorial: 120", :exited(0)),
+    ("Number?|Factorial: 120\n".repeat(3), :exited(0)),
+  )
+}
+
+test "any result for a bad answer is held and quoted, however the program goes on" (n: u8) {
+  line = each_result().replace("<n>", each("{n}", "-{n}.5", "nan"))
+  (sequel, ending) = each_sequel()
+  judged = verdict_on("Number?|{line}\n{each("", "Done\n", "Round: 2\n")}{sequel}", ending)
+  expect judged.outcome == :held
+  expect judged.notes.any(note => note.outcome is :held and note.text.contains(line.trim()))
+}
+
+test "the same line is no result beside a complaint, in a prompt, or if it was there before" {
+  line = each_result().replace("<n>", "1")
+  script = each(
+    "Number?|{line}\nInvalid\nNumber?|",
+    "Number?|Invalid\n{line}\nNumber?|",
+    "Number?|{line} Number?|",
+    "{line}\nNumber?|{line}\nNumber?|",
+  )
+  expect verdict_on("{script}Factorial: 120").outcome == :earned
+}
+
+test "nor is the bad answer itself" {
+  bad = each("-3", "1000", "nan")
+  line = each_result().replace("-3", bad).replace("<n>", bad)
+  expect verdict_on("Number?|{line}\nNumber?|Factorial: 120", bad: bad).outcome == :earned
+}
+
+test "nor is a number that's only mentioned" {
+  line = each("Give a number from 0 to 20", "This 1 will do", "0 to 20", "0-20", "2 tries left")
+  expect after_minus_3("{line}\nNumber?|Factorial: 120") == :earned
+}
