@@ -106,6 +106,8 @@ Rules 1 to 4 and 7 to 10 bind the grader, and not the teacher, who may decide an
   after a bad answer, a result that's denied is still a result.
 - A program that goes round asks again after every answer. So if it meets a bad one with no
   complaint, but with a number, or any new line in an exercise with choices, the case is held.
+- A number that may be a result for a bad answer can have a unit's sign, a bracket or a quote before
+  it. It's alone if its line has no letter and no other number. The first five such lines are quoted.
 - A program that starts another round after its results is stopped, at no cost. One that asks
   again after a valid answer, with no result, loses the case. But it's held if it replied to that
   answer, and what it printed may be the expected choice, or is a denied comparison, even if that

@@ -25,6 +25,7 @@ test after_minus_3 {
   "Result: 1\nTry again?|"                       => :held
   "Give a number from 0 to 20\nNumber?|5! = 120" => :earned
   "Invalid: the minimum is 0\nNumber?|5! = 120"  => :earned
+  "-3 gives 1\nNumber?|5 gives 120"              => :earned  // the limit that README.md gives
 }
 
 // Ways to give <n> for the bad answer, with no result's word.

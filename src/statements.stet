@@ -13,8 +13,16 @@ import ./vocabulary {
 }
 
 // `at` is the position of the statement's line among the events. One that `may_be_refusal` comes
-// with a complaint, as the 1 of "It must be at least 1" does.
-pub data Statement { at: Size, said: Said, label: Label, stance: Stance, may_be_refusal: Bool }
+// with a complaint, as the 1 of "It must be at least 1" does. One that `looks_like_result` is in a
+// line such as "-3! = 1", whatever its label.
+pub data Statement {
+  at: Size,
+  said: Said,
+  label: Label,
+  stance: Stance,
+  may_be_refusal: Bool,
+  looks_like_result: Bool,
+}
 
 pub type Said = number(written: Text, exact: Number?) | choice(result: Text, name: Text)
 
@@ -200,8 +208,9 @@ fn statements_at(lesson: Exercise, events: [Event], at: Size, typed: [Answer]) -
       mentions = read_line(lesson, text, line, typed)
       if mentions.is_empty() { return [] }
       refused = refused_labels(lesson, text, ends_in_refusal(lesson, events[..at]))
+      looks_like_result = sets_off_new_number(line, typed)
       mentions.map(((said, label, stance)) => {
-        Statement { at, said, label, stance, may_be_refusal: refused.has(label) }
+        Statement { at, said, label, stance, may_be_refusal: refused.has(label), looks_like_result }
       })
     }
     :prompt(line) => read_line(lesson, line, line, typed).map(((said, _, _)) => Statement {
@@ -210,8 +219,25 @@ fn statements_at(lesson: Exercise, events: [Event], at: Size, typed: [Answer]) -
       label: :doubtful,
       stance: :plain,
       may_be_refusal: false,
+      looks_like_result: false,
     })
     :echo(_) | :answer(_) | :enter(..) | :end_of_input(_) => []
+  }
+}
+
+// Whether a number that wasn't typed comes right after "=", ":" or "is", or is alone in this line.
+fn sets_off_new_number(line: Str, typed: [Answer]) -> Bool {
+  numerals = numerals_in(line)
+  any at, numeral in numerals {
+    lead = line[numerals.get(at - 1)?.end else 0..numeral.start]
+    is_alone =
+      numerals.size == 1 and not (lead + line[numeral.end..]).chars.any(c => unicode.is_letter(c))
+    (is_alone or ends_in_is(lead) or without_openers(lead).bytes.last() is some('=' | ':'))
+      and not typed.any(answer => {
+        // "nan" equals no number, not even itself.
+        has_number(answer.text, numeral.number)
+          or answer.text.equals_no_case_ascii(line[numeral.start..numeral.end])
+      })
   }
 }
 

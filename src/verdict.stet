@@ -9,7 +9,7 @@ import ./numbers { run_on_numbers }
 import ./printed { a_right_statement_is_printed, is_given_at, is_printed }
 import ./prompts { is_plain_pause }
 import ./results
-import ./right_run { has_bad_answer, is_right_run }
+import ./right_run { has_bad_answer, is_right_run, only_asks_again }
 import ./statements { Said, Statement, is_borne_out, is_from_program, statements_in, under_heading }
 import ./transcript { Ending, Event, Transcript, is_shell_error, valid_answers_in }
 import ./vocabulary { is_bare_denial }
@@ -58,6 +58,9 @@ pub fn judge(lesson: Exercise, case: Case, record: Transcript) -> Verdict {
     result.outcome is :earned
   }
 
+  // One that seems to give a result for a bad answer earns nothing by asking again.
+  claim if only_asks_again(lesson, record.events, stated) { result.outcome is not :earned }
+
   // If all that's amiss is a choice that can't be told, the case is held and the line is quoted.
   claim if is_only_in_doubt(lesson, case, record.events, stated, record.ending) {
     result.outcome is :held and shows_doubts(result.notes, case, record.events, stated)
@@ -88,6 +91,10 @@ fn notes_on(lesson: Exercise, case: Case, record: Transcript) -> List<Note> {
 
   claim if is_right_run(lesson, case, record.events, stated, record.ending) {
     result.all(note => note.outcome is :earned)
+  }
+
+  claim if only_asks_again(lesson, record.events, stated) {
+    result.any(note => note.outcome is not :earned)
   }
 
   claim if is_only_in_doubt(lesson, case, record.events, stated, record.ending) {
@@ -253,6 +260,10 @@ fn Evidence.notes(self, case: Case, ending: Ending) -> List<Note> {
     result.all(note => note.outcome is :earned)
   }
 
+  claim if only_asks_again(@lesson, @events, @stated) {
+    result.any(note => note.outcome is not :earned)
+  }
+
   claim if is_only_in_doubt(@lesson, case, @events, @stated, ending) {
     shows_doubts(result, case, @events, @stated)
   }
@@ -263,16 +274,18 @@ fn Evidence.notes(self, case: Case, ending: Ending) -> List<Note> {
   var notes = List<Note>()
   for at, event in @events {
     invariant not is_in_doubt or notes.all(note => note.outcome is not :lost)
+    invariant every done, earlier in @events[..at] {
+      if earlier is :answer(answer)
+          and answer.is_bad
+          and right_run.seems_accepted(@lesson, done, answer.value, @events, @stated) {
+        notes.any(note => note.outcome is :held)
+      }
+    }
 
     if event is :answer(answer) and answer.is_bad {
       handling = @handling_of(at, answer.value, ending)
       outcome = if handling is :quit and @lesson.must_ask_again { :lost } else { handling.outcome }
-      reply = if handling is :unsure {
-        @quoted_reply(at, @next_response(at, answer.value))
-      } else {
-        ""
-      }
-
+      reply = if handling is :unsure { @quoted_handling(at, answer.value) } else { "" }
       notes.push(Note { at, outcome, text: "{handling.description}{reply}" })
 
       // It was within its rights to stop there, so the rest of the case doesn't apply.
@@ -372,19 +385,34 @@ data Reaction {
   has_complaint: Bool,
   has_result: Bool,
   has_other_number: Bool,
-  has_statement: Bool,  // any number or choice in a line of its own, however it's labeled
+  has_statement: Bool,       // any number or choice in a line of its own, however it's labeled
+  result_lines: List<Size>,  // those that have a result, or look as if they do
   has_new_line: Bool,
   is_silent: Bool,
 }
+
+fn Reaction.seems_to_accept(self) -> Bool { not @result_lines.is_empty() and not @has_complaint }
 
 // Lines that are among `earlier` too aren't results either.
 fn Evidence.reaction(self, from: Size, to: Size, earlier: [Event] = []) -> Reaction {
   claim if right_run.has_no_result(@stated, from - 1, to) { not result.has_result }
   claim if right_run.states_nothing(@events, @stated, from - 1) { not result.has_statement }
+  claim result.has_result
+    or result.seems_to_accept()
+      == right_run.seems_to_give_result(@lesson, from, to, earlier, @events, @stated)
 
   familiar = Set.of(earlier.filter_map(event => event.printed()))
   var complaints = Set<Int>(), repeats = Set<Int>()
   for at in from..to {
+    invariant every done in from..at {
+      repeats.has(done) == right_run.is_among(done, @events, earlier)
+    }
+
+    invariant every repeat in repeats { repeat < at }
+    invariant complaints.is_empty() == every done in from..at {
+      not (@events.get(done) is some(:output(line)) and @lesson.is_complaint(line))
+    }
+
     :output(line) = @events[at] else continue
     if @lesson.is_complaint(line) { complaints.add(at) }
     if familiar.has(line) { repeats.add(at) }
@@ -393,11 +421,16 @@ fn Evidence.reaction(self, from: Size, to: Size, earlier: [Event] = []) -> React
   stated = @stated.filter(
     each => from <= each.at < to and not complaints.has(each.at) and not repeats.has(each.at)
   )
+  var result_lines = stated
+    .filter(statement => statement.looks_like_result or statement.label is :result(_))
+    .map(statement => statement.at)
+  result_lines.dedup()
   Reaction {
     has_complaint: not complaints.is_empty(),
     has_result: stated.any(statement => statement.label is :result(_)),
     has_other_number: stated.any(statement => statement.label is :unlabeled),
     has_statement: stated.any(statement => @events[statement.at] is :output(_)),
+    result_lines,
     has_new_line: @events[from..to].any(event => event is :output(line) and not familiar.has(line)),
     is_silent: not @events[from..to].any(event => event is :output(_)),
   }
@@ -424,9 +457,24 @@ fn Evidence.quoted_reply(self, at: Size, end: Size?) -> Text {
   " It said \"{line}\""
 }
 
+const max_quoted_results = 5
+
+// The same for a bad answer. If the program seemed to accept it and then asked again, this quotes
+// what looked like its results.
+fn Evidence.quoted_handling(self, at: Size, value: Str) -> Text {
+  next = @next_response(at, value)
+  reaction = @reaction(at + 1, next else @events.size, earlier: @events[..at])
+  if next is none or not reaction.seems_to_accept() { return @quoted_reply(at, next) }
+  quoted = reaction.result_lines.first_items(max_quoted_results).map(line => "\"{@quote(line)}\"")
+  " It said {quoted.join(" and ")}"
+}
+
 fn Evidence.handling_of(self, at: Size, value: Str, ending: Ending) -> Handling {
+  spec is_accepted = right_run.seems_accepted(@lesson, at, value, @events, @stated)
+
+  claim if is_accepted { result is :unsure }
   claim if right_run.asks_again(at, value, @events, @stated) {
-    result is :asked_again or (result is :unsure and ending is :out_of_answers(..))
+    result is :asked_again or (result is :unsure and (is_accepted or ending is :out_of_answers(..)))
   }
 
   next = @next_response(at, value)
@@ -437,7 +485,8 @@ fn Evidence.handling_of(self, at: Size, value: Str, ending: Ending) -> Handling 
     // A program that goes round asks again after any answer, so that alone shows nothing.
     may_be_result = reaction.has_statement or (reaction.has_new_line and @lesson.has_choices())
     is_next_round = ending is :out_of_answers(..) and may_be_result and not reaction.has_complaint
-    return if reaction.has_result or is_next_round { :unsure } else { :asked_again }
+    is_unsure = reaction.has_result or reaction.seems_to_accept() or is_next_round
+    return if is_unsure { :unsure } else { :asked_again }
   }
 
   if reaction.has_result {
