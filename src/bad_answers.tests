@@ -81,3 +81,9 @@ test "nor is a number that's only mentioned" {
   line = each("Give a number from 0 to 20", "This 1 will do", "0 to 20", "0-20", "2 tries left")
   expect after_minus_3("{line}\nNumber?|Factorial: 120") == :earned
 }
+
+test "a result under a progress line is quoted too, if the program then ends" {
+  judged = verdict_on("Number?|Calculating factorial(-3)...\nResult: 1\nBye")
+  expect judged.notes.map(note => note.text)
+    == [`did it turn this bad answer down? It said "Result: 1"`]
+}

@@ -459,12 +459,12 @@ fn Evidence.quoted_reply(self, at: Size, end: Size?) -> Text {
 
 const max_quoted_results = 5
 
-// The same for a bad answer. If the program seemed to accept it and then asked again, this quotes
-// what looked like its results.
+// The same for a bad answer. If the program seemed to accept it, this quotes what looked like its
+// results.
 fn Evidence.quoted_handling(self, at: Size, value: Str) -> Text {
   next = @next_response(at, value)
   reaction = @reaction(at + 1, next else @events.size, earlier: @events[..at])
-  if next is none or not reaction.seems_to_accept() { return @quoted_reply(at, next) }
+  if not reaction.seems_to_accept() { return @quoted_reply(at, next) }
   quoted = reaction.result_lines.first_items(max_quoted_results).map(line => "\"{@quote(line)}\"")
   " It said {quoted.join(" and ")}"
 }
