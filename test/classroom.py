@@ -3,8 +3,11 @@ import json
 import os
 import re
 import subprocess
+import tempfile
 import textwrap
 from pathlib import Path
+
+TOP = os.getcwd()
 
 # Add two numbers. In the last case the right answer is also one of those that were typed.
 EXERCISE = {
@@ -54,3 +57,17 @@ def expect(student, outcomes, *phrases):
     assert found == outcomes, f"expected {outcomes}, but got {found}:\n{report}"
     for phrase in phrases:
         assert phrase in report, f"expected {phrase!r} in:\n{report}"
+
+
+def grade_anew(students, **exercise):
+    os.chdir(tempfile.mkdtemp(dir=TOP))
+    grade(students, **exercise)
+
+
+def expect_quoted(student, outcomes, line):
+    """Checks the outcomes, and that the student's report and the review list quote the line."""
+    expect(student, outcomes, f'"{line}"')
+    review = Path("reports/review.txt").read_text()
+    assert any(
+        entry.startswith(f"{student}: ") and f'"{line}"' in entry for entry in review.splitlines()
+    ), f"expected {line!r} for {student} in:\n{review}"

@@ -1,28 +1,9 @@
 #!/usr/bin/env python3
 """Real programs that word their results in ways that are easy to misread."""
-import os
 import sys
-import tempfile
-from pathlib import Path
 
 sys.dont_write_bytecode = True
-from classroom import expect, grade
-
-TOP = os.getcwd()
-
-
-def grade_anew(students, **exercise):
-    os.chdir(tempfile.mkdtemp(dir=TOP))
-    grade(students, **exercise)
-
-
-def expect_quoted(student, outcomes, line):
-    """Checks the outcomes, and that the student's report and the review list quote the line."""
-    expect(student, outcomes, f'"{line}"')
-    review = Path("reports/review.txt").read_text()
-    assert any(
-        entry.startswith(f"{student}: ") and f'"{line}"' in entry for entry in review.splitlines()
-    ), f"expected {line!r} for {student} in:\n{review}"
+from classroom import expect, expect_quoted, grade_anew
 
 
 def leap_year(*more_phrases):
