@@ -58,7 +58,8 @@ Rules 1 to 4 and 7 to 10 bind the grader, and not the teacher, who may decide an
 - A number's label is the words before it in its clause, or else those after it. If the exercise has
   only one result that's a number, it needs no label.
 - A typed number keeps no label if only an operator stands between it and the next number, as in
-  "The sum is 4 + 9, which is 13".
+  "The sum is 4 + 9, which is 13", or if "% of" or "percent of" follows it. "Is 9 larger or 4?" only
+  lists its answers.
 - In "N is … LABEL", the label has to come before any "while", "so", "not", bracket or the like, and
   not lead up to the next number. So "4 is smaller so the largest is 9" states 9. Nor does N keep a
   label right after "of", "for" or "to", or at the end of a list of answers.

@@ -13,24 +13,26 @@ type Surroundings {
 
 // The label of N in "N LABEL or", "LABEL is N" and "N is … LABEL", with the words that are then
 // left to label the next number.
-fn kept_label(lesson: Exercise, repeated: [Answer], around: Surroundings) -> (Text, Words)? {
+fn kept_label(lesson: Exercise, repeated: [Answer], around: Surroundings) -> (Label, Words)? {
   if is_operator(around.gap) or is_only_listed(around) { return none }
   after = words_of(around.gap)
   if after.find("or") is some(end)
       and is_unit(lesson, after[..end])
       and label_of(lesson, after[..end], repeated) is :result(name) {
-    return (name, copy after[end..])
+    // "Is 9 larger or 4?" only lists the answers.
+    is_choice = around.precedes_answer and is_joiner(clauses(around.next_gap)[0])
+    return (if is_choice { :operand } else { :result(name) }, copy after[end..])
   }
 
   if ends_in_is(around.lead) and label_of(lesson, around.before, repeated) is :result(name) {
-    return (name, after)
+    return (:result(name), after)
   }
 
   is_operand = around.ends_list or leads_to_operand(last_clause(around.lead))
   if is_operand or not begins_with_is(around.gap) or after.has("than") { return none }
   end = predicate_end(lesson, around.gap, around.next_gap)
   :result(name) = label_of(lesson, words_of(around.gap[..end]), repeated) else return none
-  (name, words_of(around.gap[end..]))
+  (:result(name), words_of(around.gap[end..]))
 }
 
 // As the 9 is in "The largest is 9 or 4", but not in "The largest is 9 and 4 is the smallest".
@@ -75,8 +77,9 @@ fn ends_in_is(text: Str) -> Bool {
   rest[last_word_start(rest)..].equals_no_case_ascii("is")
 }
 
-// Whether two numbers are only the terms of a sum, a product or the like.
+// Whether two numbers are only the terms of a sum, a product or the like, such as "15% of 80".
 fn is_operator(gap: Str) -> Bool {
+  if words_of(gap) is ["%" | "percent", "of", ..] { return true }
   gap.trim().lower_ascii() is "+" | "*" | "/" | "x" | "×" | "plus" | "minus" | "times"
     | "divided by"
 }

@@ -313,7 +313,7 @@ fn read_numbers(lesson: Exercise, line: Str, dotted: Size, typed: [Answer]) -> L
 
     // In "The sum is 4 + 9 = 13", the 4 is only part of the working.
     is_working = is_argument or (last_equals is some(last) and at <= last)
-    own: (Text, Words)? = if shares_clause and not repeated.is_empty() and not is_working {
+    own: (Label, Words)? = if shares_clause and not repeated.is_empty() and not is_working {
       // The comma of "Between 4 and 9, 9 is larger" comes after its list has ended.
       is_past_list = lead.trim() == "," and gaps.get(at - 2)?.trim() == "and"
       kept_label(lesson, repeated, Surroundings {
@@ -332,8 +332,8 @@ fn read_numbers(lesson: Exercise, line: Str, dotted: Size, typed: [Answer]) -> L
     if between is not :unlabeled {
       label = between
       before = if shares_clause { [] } else { words_of(parts[parts.size - 1]) }
-    } else if own is some((name, rest)) {
-      label = :result(name)
+    } else if own is some((own_label, rest)) {
+      label = own_label
       before = copy rest
     } else if shares_clause and (is_argument or not introduces(lead)) and not repeated.is_empty() {
       // In "Total with 15% tip: 92", the 15 is only part of the next number's label.

@@ -145,6 +145,20 @@ test "a typed number that's added to another isn't their sum" {
   expect verdict_on(lesson, "First?|Second?|{working}90").outcome == :lost
 }
 
+test "a typed percentage of something isn't what it comes to" {
+  working = "The tip is 15{each("% of $100: ", "% of the bill: ", " percent of 100, which is ")}"
+  lesson = exercise_of([("bill", "100"), ("rate", "15")], [("tip", "15")])
+  expect verdict_on(lesson, "Bill?|Rate?|{working}99").outcome == :lost
+
+  lesson_of_80 = exercise_of([("bill", "80"), ("rate", "15")], [("tip", "12")])
+  expect verdict_on(lesson_of_80, "Bill?|Rate?|{working.replace("100", "80")}12").outcome == :earned
+  expect verdict_on(lesson_of_80, "Bill?|Rate?|The tip is 15% (12.00)").outcome == :held
+}
+
+test "a question that only lists the answers earns neither" {
+  expect after_4_and_9(each("Is 9 larger or 4?", "Is 4 larger or 9?")) == :held
+}
+
 test "a prompt's words make no label for a typed number to keep" {
   line = filled(each_of(assertions) + each_of(afterthoughts), "9", "4")
   expect verdict_on(larger_of(4, 9), "First (the smaller)?|Second (the larger)?|{line}").outcome
