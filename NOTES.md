@@ -1,7 +1,13 @@
 # Notes
 
 ## Open questions about the spec
-None.
+- **A program that goes round, and gives a typed number as its result with no label.** With 2 typed
+  and 2 expected, "Result: 2" is held if the program then ends. Should it be held if the program asks
+  for another number too? Today that loses, for asking again after a valid answer. It's held only
+  where a progress line or an answer with commas is involved, as "Cases" says below.
+- **Does "however the program ends" excuse a fault after a result for a bad answer?** It's taken to
+  mean whether the program goes round or exits. A crash, an endless loop, or a result that's wrong or
+  missing for the valid answers still loses the case, as it does beside any other hold.
 
 ## Rules that must always hold
 1. The echo of what the grader typed never earns me credit as a result.
