@@ -74,6 +74,11 @@ pub fn judge(lesson: Exercise, case: Case, record: Transcript) -> Verdict {
 
   notes = notes_on(lesson, case, record)
 
+  // A doubt is quoted by a note that holds the case.
+  prove if is_only_in_doubt(lesson, case, record.events, stated, record.ending) {
+    notes.any(note => note.outcome is :held)
+  }
+
   // Enter was only a guess at such a prompt, and whatever went wrong may have come of that.
   if worst(notes) is :lost and guessed_enter_in(record.events, notes) is some(doubt) {
     return Verdict { outcome: :held, notes: [doubt] + notes.map(note => excused(note)) }
