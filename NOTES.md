@@ -1,14 +1,5 @@
 # Notes
 
-## Open questions about the spec
-- **A program that goes round, and gives a typed number as its result with no label.** With 2 typed
-  and 2 expected, "Result: 2" is held if the program then ends. Should it be held if the program asks
-  for another number too? Today that loses, for asking again after a valid answer. It's held only
-  where a progress line or an answer with commas is involved, as "Cases" says below.
-- **Does "however the program ends" excuse a fault after a result for a bad answer?** It's taken to
-  mean whether the program goes round or exits. A crash, an endless loop, or a result that's wrong or
-  missing for the valid answers still loses the case, as it does beside any other hold.
-
 ## Rules that must always hold
 1. The echo of what the grader typed never earns me credit as a result.
 2. If my prompt fits two values equally well, the grader doesn't guess, and I lose nothing for it.
@@ -103,9 +94,14 @@ Rules 1 to 4 and 7 to 10 bind the grader, and not the teacher, who may decide an
   to score.
 - To the grader, a case is all or nothing. A plain fault loses it even if another of its results is
   in doubt, but an unclear prompt holds it whatever came before.
-- A crash loses the case: death by a signal, or an exit code other than 0 with a runtime's error
-  report. Such a code alone doesn't. A shell's error, as in "./tip.sh: line 3: …", is such a report
-  if it's the last line, and is never a complaint or a result.
+- A crash loses the case: death by a signal, or an exit code other than 0 with the error report of
+  Python, Java, Go, Rust, Node, C# or Ruby. Such a code alone doesn't, and Perl's report is read as
+  any other line is.
+- A shell's error that names a script, by a path or by ".sh", as "./tip.sh: line 3: …" does, is such
+  a report if it's the last line, and is never a complaint or a result. Any other, such as "sh: 1:
+  pause: not found", is read as the program's own line.
+- A result for a bad answer holds the case whether the program then goes round or exits. A crash, an
+  endless loop, or a result that's wrong or missing for the valid answers still loses it.
 - A bad answer is turned down if the program asks for that value again, or complains and quits,
   without giving a result. Quitting ends the case, so its later answers and results aren't checked.
 - At the end of input a program has to end, and give no further result unless the case expects one.
@@ -120,7 +116,8 @@ Rules 1 to 4 and 7 to 10 bind the grader, and not the teacher, who may decide an
   answer, and what it printed may be the expected choice, or is a denied comparison, even if that
   reads like a complaint. If the case expects no result and the exercise has choices, any line but a
   complaint holds it. With no complaint, so does a typed number that may be the result, if an answer
-  had a comma or the reply has a typed number in a progress line.
+  had a comma or the reply has a typed number in a progress line. Any other typed number with no
+  label doesn't, so with 2 typed and expected, "Result: 2" loses if the program goes round.
 - Before another round, a plain choice or a right number is a result even in a line that reads like
   a complaint, unless the program printed the same line after a bad answer. But one that can't earn
   for its complaint holds the case, even if it expects no result. Any other such line that may be a
@@ -131,7 +128,8 @@ Rules 1 to 4 and 7 to 10 bind the grader, and not the teacher, who may decide an
   the program complains and quits partway through it after a bad one. Then only a crash or an
   endless loop loses the case, and any other fault holds it.
 - A result that comes partway through a repeat of a list holds the case only if the case expects it.
-- A submission that can't be read or started is held.
+- A submission is held if it can't be read, or if the first word of its command can't be started.
+  What that command then fails to start, such as the compiler in `sh -c "cc …"`, counts against it.
 
 **The pass mark**
 - Like `points`, it's written without a point or an exponent, so 70.0 is refused. `null` is the same
@@ -170,3 +168,4 @@ Rules 1 to 4 and 7 to 10 bind the grader, and not the teacher, who may decide an
 - Reports are saved once the whole class is graded. An earlier run's are replaced, but never removed.
   If a student is gone, their last report stays, with the grader's marks in place of any decisions.
   Its result goes by those marks, and by the pass mark of the last grading that they were in.
+  But if the saved grading is damaged or missing when they go, their report is left as it was.
