@@ -46,8 +46,26 @@ def submit(students, **changes):
     return [os.environ["PROGRAM"], "exercise.json", "class", "reports"]
 
 
+def run(command, code=0):
+    """Runs a command to its end, and checks its exit code."""
+    ended = subprocess.run(command, capture_output=True, text=True, timeout=300)
+    assert ended.returncode == code, ended
+    return ended
+
+
 def grade(students, *options, **changes):
-    subprocess.run(submit(students, **changes) + list(options), check=True, timeout=300)
+    return run(submit(students, **changes) + list(options))
+
+
+def grade_anew(students, *options, **changes):
+    """Grades in a new folder, which has no earlier class or reports."""
+    os.chdir(tempfile.mkdtemp(dir=TOP))
+    return grade(students, *options, **changes)
+
+
+def expect_table(ended, *lines):
+    """Checks the whole table that a command printed, and that it warned of nothing."""
+    assert (ended.stdout, ended.stderr) == ("\n".join(lines) + "\n", ""), ended
 
 
 def expect(student, outcomes, *phrases):
@@ -57,11 +75,6 @@ def expect(student, outcomes, *phrases):
     assert found == outcomes, f"expected {outcomes}, but got {found}:\n{report}"
     for phrase in phrases:
         assert phrase in report, f"expected {phrase!r} in:\n{report}"
-
-
-def grade_anew(students, **exercise):
-    os.chdir(tempfile.mkdtemp(dir=TOP))
-    grade(students, **exercise)
 
 
 def expect_quoted(student, outcomes, line):
