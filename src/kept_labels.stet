@@ -69,14 +69,6 @@ fn predicate_end(lesson: Exercise, gap: Str, next_gap: Str) -> Size {
   predicate.size
 }
 
-fn begins_with_is(text: Str) -> Bool { words_of(text).first() == "is" }
-
-// Whether the number after `text` comes right after the word "is".
-fn ends_in_is(text: Str) -> Bool {
-  rest = without_openers(text)
-  rest[last_word_start(rest)..].equals_no_case_ascii("is")
-}
-
 // Whether two numbers are only the terms of a sum, a product or the like, such as "15% of 80".
 fn is_operator(gap: Str) -> Bool {
   if words_of(gap) is ["%" | "percent", "of", ..] { return true }

@@ -83,12 +83,6 @@ fn is_name_word(lesson: Exercise, word: Str, repeated: [Answer]) -> Bool {
   })
 }
 
-// Any character outside ASCII counts as a letter.
-fn last_word_start(text: Str) -> Size {
-  gap = text.bytes.find_last_where(c => c < 128 and not (c.is_letter() or c.is_digit() or c == '_'))
-  if gap is some(at) { at + 1 } else { 0 }
-}
-
 // A line's numerals, but for those in a name, such as the 1 of "num_1". Each comes with whether
 // it's right after "than". `text` is the line without its names.
 fn numerals_outside_names(line: Str, text: Str) -> List<(Numeral, Bool)> {

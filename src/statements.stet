@@ -5,6 +5,10 @@ import unicode
 import ./exercise { Exercise, ResultKind }
 import ./greetings { words_outside_greetings }
 import ./numbers { Number, Numeral, numerals_in }
+import ./phrasing {
+  begins_with_is, clauses, ends_in_is, ends_in_open_of, ends_in_than, has_link, introduces,
+  is_joiner, is_list_separator, last_clause, last_word_start, leads_to_operand, without_openers,
+}
 import ./refusals { ends_in_refusal, refused_labels }
 import ./transcript { Answer, Event, is_shell_error }
 import ./vocabulary {
@@ -385,73 +389,12 @@ fn follows_than(lead: Str, follows_number: Bool, was_typed: Bool) -> Bool {
   has_subject or was_typed or not text.ends_with(":")
 }
 
-fn ends_in_than(text: Str) -> Bool {
-  words_of(text).last_where(word => not word.chars.all(c => is_unit_sign(c))) is some(word)
-    and word == "than"
-}
-
-// Leaves off the signs, brackets and quotes that belong to the number after `text`.
-fn without_openers(text: Str) -> Text {
-  var kept = copy text
-  while kept.pop() is some(c) {
-    if not is_unit_sign(c) and c is not ' ' | '(' | '[' | '"' | '\'' | '*' {
-      kept.push_char(c)
-      break
-    }
-  }
-
-  kept
-}
-
-const clause_ends: List<Text> = [". ", ", ", "; ", "! ", "? ", " and "]
-
-fn clauses(text: Str) -> List<Text> {
-  // Dots in a row lead the eye from a label to its number, so they end nothing.
-  var marked = text.replace(".. ", "..")
-  for end in clause_ends { marked = marked.replace(end, "\n") }
-  marked.split('\n').map(clause => "{clause}")
-}
-
-fn last_clause(text: Str) -> Text { clauses(text).pop() else panic("there's always one") }
-
-fn is_list_separator(gap: Str) -> Bool { gap.trim() is "," | "and" | ", and" }
-
-fn leads_to_operand(text: Str) -> Bool {
-  last = text.words().last() else return false
-  last.lower_ascii() is "of" | "for" | "on" | "to" | "by" | "and" | "plus" | "," | "+" | "*" | "/"
-}
-
-const joiners = Vocabulary.of(["and", "or", "vs", "versus"])
-const links = Vocabulary.of(["is", "are", "was", "be", "equals", "gives", "makes"])
-
-// Whether nothing but a joining word or sign stands between two numbers.
-fn is_joiner(gap: Str) -> Bool {
-  not has_link(gap) and words_of(gap).all(word => {
-    joiners.appears_in(word) or word.chars.all(c => is_unit_sign(c))
-  })
-}
-
-// Whether a text leads to a result, as "is" does in "the larger of 3 and 9 is 9".
-fn has_link(text: Str) -> Bool {
-  text.chars.any(c => c is ':' | '=' | '-' | '>' | '→') or links.appears_in(text)
-}
-
-// As in "the largest of the numbers", with no "is" to make the next number its result.
-fn ends_in_open_of(text: Str) -> Bool {
-  last_clause(text).split_text(" of ").list() is [_, .., rest] and not has_link(rest)
-}
-
 // Whether the words after a list of answers set the next number apart from it.
 fn ends_list(lesson: Exercise, lead: Str, repeated: [Answer]) -> Bool {
   has_link(lead)
     or lead.contains("..")
     or clauses(lead).size > 1
     or label_of(lesson, words_of(lead), repeated) is not :unlabeled
-}
-
-fn introduces(text: Str) -> Bool {
-  last_word = text.chars.filter(c => c is ':' | '=' or unicode.is_letter(c)).last()
-  last_word is some(':' | '=')
 }
 
 // Whether an answer has this number. "120,300" may be one number or a list, so it has all three.
