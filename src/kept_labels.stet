@@ -13,7 +13,7 @@ type Surroundings {
 
 // The label of N in "N LABEL or", "LABEL is N" and "N is … LABEL", with the words that are then
 // left to label the next number.
-fn kept_label(lesson: Exercise, repeated: [Answer], around: Surroundings) -> (Label, Words)? {
+fn kept_label(lesson: Exercise, repeated: [read Answer], around: Surroundings) -> (Label, Words)? {
   if is_operator(around.gap) or is_only_listed(around) { return none }
   after = words_of(around.gap)
   if after.find("or") is some(end)

@@ -42,10 +42,10 @@ fn named_answers(lesson: Exercise, line: Str, typed: [Answer]) -> List<NamedAnsw
 }
 
 // The answers that a text begins by repeating, and where that repeat ends.
-fn leading_answer(text: Str, typed: [Answer]) -> (Size, List<Answer>)? {
+fn leading_answer(text: Str, typed: [Answer]) -> (Size, List<read Answer>)? {
   if numerals_in(text).first() is some(numeral)
       and without_openers(text[..numeral.start]).is_empty() {
-    repeated = typed.filter(answer => has_number(answer.text, numeral.number))
+    repeated = answers_repeated_by(numeral, typed)
     return if repeated.is_empty() { none } else { (numeral.end, repeated) }
   }
 
@@ -58,7 +58,7 @@ const name_openers = Vocabulary.of(["the", "your", "number", "value"])
 
 // A name is the last word of `lead`, with any before it that belong to it, as in "the first
 // number". A result's label is no name, so "largest=9" keeps its meaning.
-fn name_start(lesson: Exercise, lead: Str, repeated: [Answer]) -> Size? {
+fn name_start(lesson: Exercise, lead: Str, repeated: [read Answer]) -> Size? {
   var start = last_word_start(lead.trim_end())
   loop {
     before = lead[..start].trim_end()
@@ -75,7 +75,7 @@ fn name_start(lesson: Exercise, lead: Str, repeated: [Answer]) -> Size? {
   if is_label { none } else { start }
 }
 
-fn is_name_word(lesson: Exercise, word: Str, repeated: [Answer]) -> Bool {
+fn is_name_word(lesson: Exercise, word: Str, repeated: [read Answer]) -> Bool {
   if is_joiner(word) or has_link(word) or leads_to_operand(word) { return false }
   name_openers.appears_in(word) or repeated.any(answer => {
     lesson.values[answer.value].appears_in(word)
@@ -91,8 +91,8 @@ fn numerals_outside_names(line: Str, text: Str) -> List<(Numeral, Bool)> {
   numerals = numerals_in(line)
   var kept = List<(Numeral, Bool)>()
   for at, numeral in numerals {
-    lead = line[if at > 0 { numerals[at - 1].end } else { 0 }..numeral.start]
-    if text[numeral.start] != ' ' { kept.push((numeral, ends_in_than(lead))) }
+    if text[numeral.start] == ' ' { continue }
+    kept.push((numeral, ends_in_than(lead_of(line, numerals, at))))
   }
 
   kept

@@ -44,6 +44,13 @@ pub fn numerals_in(line: Str) -> List<Numeral> {
   found
 }
 
+// The text between one of a line's numerals and the one before it, or the start of the line.
+pub fn lead_of(line: Str, numerals: [Numeral], at: Size) -> Str {
+  from line
+
+  line[if at > 0 { numerals[at - 1].end } else { 0 }..numerals[at].start]
+}
+
 // The 2 of "m2" is no number, but the 8.55 of "R8.55" is.
 fn is_part_of_word(line: Str, numeral: Numeral) -> Bool {
   follows_letter(line, numeral.start) and not line[numeral.start..numeral.end].has('.')

@@ -1,10 +1,10 @@
 // Picks out what a program stated in its replies, and which result each statement is about.
-part kept_labels, named_answers, progress, units
+part comparisons, kept_labels, named_answers, occurrences, progress, units
 
 import unicode
 import ./exercise { Exercise, ResultKind }
 import ./greetings { words_outside_greetings }
-import ./numbers { Number, Numeral, numerals_in }
+import ./numbers { Number, Numeral, lead_of, numerals_in }
 import ./phrasing {
   begins_with_is, clauses, ends_in_is, ends_in_open_of, ends_in_than, has_link, introduces,
   is_joiner, is_list_separator, last_clause, last_word_start, leads_to_operand, without_openers,
@@ -233,7 +233,7 @@ fn statements_at(lesson: Exercise, events: [Event], at: Size, typed: [Answer]) -
 fn sets_off_new_number(line: Str, typed: [Answer]) -> Bool {
   numerals = numerals_in(line)
   any at, numeral in numerals {
-    lead = line[numerals.get(at - 1)?.end else 0..numeral.start]
+    lead = lead_of(line, numerals, at)
     is_alone =
       numerals.size == 1 and not (lead + line[numeral.end..]).chars.any(c => unicode.is_letter(c))
     (is_alone or ends_in_is(lead) or without_openers(lead).bytes.last() is some('=' | ':'))
@@ -280,51 +280,29 @@ fn read_numbers(lesson: Exercise, line: Str, dotted: Size, typed: [Answer]) -> L
   claim every mention in result { is_labeled_or_new(mention, typed) }
 
   text = without_names(lesson, line, typed)
-  kept = numerals_outside_names(line, text)
-  numerals = kept.map(((numeral, _)) => numeral)
-  first = numerals.first() else return []
+  numbers = occurrences_in(line, text, dotted, typed)
+  first = numbers.first() else return []
   var found = List<Mention>()
-  var before = words_of(last_clause(text[..first.start]))
-  gaps = List.filled_by(numerals.size, at => {
-    "{text[numerals[at].end..numerals.get(at + 1)?.start else text.size]}"
-  })
-
-  last_denial = gaps.find_last_where(gap => has_denying_word(gap))
-  last_equals = gaps.find_last_where(gap => gap.has('='))
-  in_call = in_calls(line)
-  by_unit = labels_by_unit(lesson, text, numerals, gaps, typed)
-  for at, numeral in numerals {
-    lead = text[if at > 0 { numerals[at - 1].end } else { 0 }..numeral.start]
-    gap = gaps[at]
-    parts: List<Text> = if is_list_separator(gap) { [""] } else { clauses(gap) }
-    after = words_of(parts[0])
-    shares_clause = parts.size == 1 and at + 1 < numerals.size
-    repeated = typed.filter(answer => has_number(answer.text, numeral.number))
-    is_argument = in_call[numeral.start]
-
-    is_compared = kept[at].1 or follows_than(lead, at > 0, not repeated.is_empty())
-    than_at = if is_compared { none } else { after.find("than") }
-    between: Label = if than_at is some(end) {
-      label_of(lesson, after[..end + 1], repeated)
-    } else {
-      :unlabeled
-    }
-
+  var before = words_of(last_clause(first.lead))
+  by_unit = labels_by_unit(lesson, numbers)
+  for at, number in numbers {
+    (lead, gap, shares_clause) = (number.lead, number.gap, number.shares_clause)
+    after = number.after
+    repeated = number.repeated
+    between = comparison_label(lesson, number)
     follows_operand = found.last() is some(previous) and previous.1 is :operand | :progress
-    precedes_answer = not repeated.is_empty()
-      and numerals.get(at + 1) is some(next)
-      and typed.any(answer => has_number(answer.text, next.number))
+    precedes_answer = number.was_typed() and numbers.get(at + 1)?.was_typed() == true
 
     // In "The sum is 4 + 9 = 13", the 4 is only part of the working.
-    is_working = is_argument or (last_equals is some(last) and at <= last)
-    own: (Label, Words)? = if shares_clause and not repeated.is_empty() and not is_working {
+    is_working = number.is_argument or number.precedes_equals
+    own: (Label, Words)? = if shares_clause and number.was_typed() and not is_working {
       // The comma of "Between 4 and 9, 9 is larger" comes after its list has ended.
-      is_past_list = lead.trim() == "," and gaps.get(at - 2)?.trim() == "and"
+      is_past_list = lead.trim() == "," and numbers.get(at - 2)?.gap.trim() == "and"
       kept_label(lesson, repeated, Surroundings {
         before,
         lead,
         gap,
-        next_gap: gaps[at + 1],
+        next_gap: numbers[at + 1].gap,
         ends_list: follows_operand and is_joiner(lead) and not is_past_list,
         precedes_answer,
       })
@@ -333,81 +311,64 @@ fn read_numbers(lesson: Exercise, line: Str, dotted: Size, typed: [Answer]) -> L
     }
 
     var label = Label.operand
-    if between is not :unlabeled {
-      label = between
-      before = if shares_clause { [] } else { words_of(parts[parts.size - 1]) }
+    if between is some(compared) {
+      label = compared
+      before = if shares_clause { [] } else { number.last_words() }
     } else if own is some((own_label, rest)) {
       label = own_label
       before = copy rest
-    } else if shares_clause and (is_argument or not introduces(lead)) and not repeated.is_empty() {
+    } else if shares_clause
+        and (number.is_argument or not introduces(lead))
+        and number.was_typed() {
       // In "Total with 15% tip: 92", the 15 is only part of the next number's label.
       before.append(after.filter(word => word != "%"))
     } else {
       label = label_of(lesson, before, repeated)
-      before = words_of(parts[parts.size - 1])
-      if label is :unlabeled and than_at is none and not (shares_clause and introduces(gap)) {
+      before = number.last_words()
+      if label is :unlabeled
+          and number.side is not :first
+          and not (shares_clause and introduces(gap)) {
         label = label_of(lesson, after, repeated)
         if shares_clause and label is not :unlabeled { before.clear() }
       }
     }
 
-    if not repeated.is_empty() and between is :unlabeled and own is none {
+    if number.was_typed() and between is none and own is none {
       // Answers that are only listed, as in "the largest of 3 9", are operands too.
       is_subject = after.first() == "is"
         and not is_joiner(lead)
         and label_of(lesson, after, repeated) is :result(_)
       goes_on_list = not is_subject
         and (ends_in_open_of(lead) or (follows_operand and not ends_list(lesson, lead, repeated)))
-      opens_list = precedes_answer and is_joiner(gap) and is_joiner(clauses(gaps[at + 1])[0])
+      opens_list = precedes_answer and is_joiner(gap) and is_joiner(clauses(numbers[at + 1].gap)[0])
       if leads_to_operand(lead) or goes_on_list or opens_list { label = :operand }
     }
 
     if by_unit is some(labels) { label = labels[at] }
-    if not repeated.is_empty() {
+    if number.was_typed() {
       if label is :unlabeled { label = :doubtful }
-      if is_argument or numeral.start < dotted { label = :progress }
+      if number.is_argument or number.is_dotted { label = :progress }
     }
 
-    // A denial may come after its comparison, as in "3 is larger than 9? False".
-    is_denied = (is_compared or than_at is not none)
-      and ((last_denial is some(last) and at <= last) or has_denying_word(last_clause(lead)))
-    stance: Stance = if is_denied { :denied } else if is_compared { :compared } else { :plain }
-    found.push((:number(line[numeral.start..numeral.end], numeral.number), label, stance))
+    numeral = number.numeral
+    found.push((:number(line[numeral.start..numeral.end], numeral.number), label, number.stance()))
   }
 
   found
 }
 
-// Whether the number after `lead` is the B of "than B", "than the number B" or "than the other, B".
-fn follows_than(lead: Str, follows_number: Bool, was_typed: Bool) -> Bool {
-  if ends_in_than(lead) { return true }
-  text = without_openers(lead).trim_suffix(",")
-  if not words_of(last_clause(text)).has("than") { return false }
-
-  // "Scores higher than average: 2" compares no numbers. It's only a label.
-  has_subject = follows_number and clauses(text).size == 1
-  has_subject or was_typed or not text.ends_with(":")
-}
-
 // Whether the words after a list of answers set the next number apart from it.
-fn ends_list(lesson: Exercise, lead: Str, repeated: [Answer]) -> Bool {
+fn ends_list(lesson: Exercise, lead: Str, repeated: [read Answer]) -> Bool {
   has_link(lead)
     or lead.contains("..")
     or clauses(lead).size > 1
     or label_of(lesson, words_of(lead), repeated) is not :unlabeled
 }
 
-// Whether an answer has this number. "120,300" may be one number or a list, so it has all three.
-fn has_number(text: Str, number: Number?) -> Bool {
-  wanted = number else return false
-  readings = if text.has(',') { "{text} {text.replace(",", " ")}" } else { "{text}" }
-  numerals_in(readings).any(numeral => numeral.number is some(other) and other.equals(wanted))
-}
-
 // `repeated` has the answers that the statement repeats. A program or its line editor may just be
 // showing those again, so then the words of their prompts don't count toward a label, and it has to
 // fit a result better than it fits their values.
-fn label_of(lesson: Exercise, words: [Text], repeated: [Answer]) -> Label {
+fn label_of(lesson: Exercise, words: [Text], repeated: [read Answer]) -> Label {
   claim if result is :result(name) {
     lesson.results.get(name) is some(kind)
       and kind.choices.is_empty()
@@ -433,18 +394,18 @@ fn label_places(lesson: Exercise, words: [Text]) -> List<Place> {
   places
 }
 
-spec fn was_asked(word: Str, answers: [Answer]) -> Bool {
+spec fn was_asked(word: Str, answers: [read Answer]) -> Bool {
   any answer in answers { words_of(answer.question).has(word) }
 }
 
-fn without_prompts(words: [Text], repeated: [Answer]) -> Words {
+fn without_prompts(words: [Text], repeated: [read Answer]) -> Words {
   claim result == words.filter(word => not was_asked(word, repeated))
 
   asked = repeated.flat_map(answer => words_of(answer.question))
   words.filter(word => not asked.has(word))
 }
 
-fn outscores_values(lesson: Exercise, name: Str, words: [Text], repeated: [Answer]) -> Bool {
+fn outscores_values(lesson: Exercise, name: Str, words: [Text], repeated: [read Answer]) -> Bool {
   score = lesson.results[name].label.score(words)
   repeated.all(answer => score > lesson.values[answer.value].score(words))
 }
@@ -483,7 +444,7 @@ fn read_choice(
   best = leaders(choices_scored(kind, words))
   var found = List<Mention>()
   for choice in best {
-    repeated = typed.filter(answer => kind.choices[choice].appears_in(answer.text))
+    repeated = answers_where(typed, text => kind.choices[choice].appears_in(text))
     is_clear =
       best.size == 1 and outscores_values(lesson, name, without_prompts(words, repeated), repeated)
     label: Label = if is_clear { :result(name) } else { :doubtful }

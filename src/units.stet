@@ -6,27 +6,21 @@ part of statements
 data Unit { words: Words, ends_run: Bool }
 
 // Labels each number by its unit, if there are several, each has one, and no result's word comes
-// before the first. `gaps` has the text after each number.
-fn labels_by_unit(
-  lesson: Exercise,
-  text: Str,
-  numerals: [Numeral],
-  gaps: [Text],
-  typed: [Answer],
-) -> List<Label>? {
-  [first, .., _] = numerals else return none
+// before the first.
+fn labels_by_unit(lesson: Exercise, numbers: [Occurrence]) -> List<Label>? {
+  [first, .., _] = numbers else return none
   var units = List<Unit>()
-  for gap in gaps { units.push(try leading_unit(lesson, gap)) }
-  if not label_places(lesson, words_of(text[..first.start])).is_empty() { return none }
+  for number in numbers { units.push(try leading_unit(lesson, number.gap)) }
+  if not label_places(lesson, words_of(first.lead)).is_empty() { return none }
 
-  repeats = numerals.map(numeral => typed.filter(answer => has_number(answer.text, numeral.number)))
-  var labels = List.filled_by(units.size, at => label_of(lesson, units[at].words, repeats[at]))
+  var labels =
+    List.filled_by(units.size, at => label_of(lesson, units[at].words, numbers[at].repeated))
 
   // A typed number is an echo if it stands apart at one end, as in "7530 seconds is 2 hours" and
   // "2 hours make 7530 seconds". Only one end is, in "-40 Celsius is -40 Fahrenheit".
   last = units.size - 1
-  opens_line = not repeats[0].is_empty() and units[0].ends_run
-  closes_line = not repeats[last].is_empty() and units[last - 1].ends_run
+  opens_line = first.was_typed() and units[0].ends_run
+  closes_line = numbers[last].was_typed() and units[last - 1].ends_run
   if closes_line and not (opens_line and labels[last] is :result(_)) {
     labels[last] = :operand
   } else if opens_line {

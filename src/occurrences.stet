@@ -1,0 +1,97 @@
+// Finds each number in a line, and works out once what the rules for reading it need to know.
+part of statements
+
+// A number in a line. The text around it has spaces in place of the names of listed answers.
+type Occurrence {
+  numeral: Numeral,
+  lead: Str,                    // the text since the number before it
+  gap: Str,                     // the text up to the next number, or to the end of the line
+  after: Words,                 // the words of `gap` that are in its own clause
+  shares_clause: Bool,          // whether the next number is in that clause too
+  repeated: List<read Answer>,  // the answers that have this number
+  side: Side,
+  is_argument: Bool,      // whether it's in brackets that touch a word, as in "factorial(3)"
+  is_dotted: Bool,        // whether its line ends in dots
+  precedes_equals: Bool,  // whether "=" comes anywhere after it
+  precedes_denial: Bool,  // whether a denying word does
+}
+
+fn Occurrence.was_typed(self) -> Bool { not @repeated.is_empty() }
+
+// The words that lead up to the next number, in that one's clause.
+fn Occurrence.last_words(self) -> Words {
+  if @shares_clause { return @after }
+  words_of(last_clause(@gap))
+}
+
+// `text` is `line` without its names. Its first `dotted` bytes belong to a line that ends in dots.
+fn occurrences_in(line: Str, text: Str, dotted: Size, typed: [Answer]) -> List<Occurrence> {
+  claim every number in result {
+    number.side is :second or asserts_number(line, number.numeral.number)
+  }
+
+  claim every number in result {
+    number.was_typed()
+      or every answer in typed { not has_number(answer.text, number.numeral.number) }
+  }
+
+  kept = numerals_outside_names(line, text)
+  if kept.is_empty() { return [] }
+  numerals = kept.map(((numeral, _)) => numeral)
+  var gaps = List<Str>()
+  for at, numeral in numerals {
+    gaps.push(text[numeral.end..numerals.get(at + 1)?.start else text.size])
+  }
+
+  last_equals = gaps.find_last_where(gap => gap.has('='))
+  last_denial = gaps.find_last_where(gap => has_denying_word(gap))
+  in_call = in_calls(line)
+  var found = List<Occurrence>()
+  for at, (numeral, is_after_than) in kept {
+    (lead, gap) = (lead_of(text, numerals, at), gaps[at])
+    parts: List<Text> = if is_list_separator(gap) { [""] } else { clauses(gap) }
+    after = words_of(parts[0])
+    repeated = answers_repeated_by(numeral, typed)
+    is_second = is_after_than or follows_than(lead, at > 0, not repeated.is_empty())
+    found.push(Occurrence {
+      numeral,
+      lead,
+      gap,
+      side: if is_second { :second } else if after.has("than") { :first } else { :neither },
+      after,
+      shares_clause: parts.size == 1 and at + 1 < kept.size,
+      repeated,
+      is_argument: in_call[numeral.start],
+      is_dotted: numeral.start < dotted,
+      precedes_equals: last_equals is some(last) and at <= last,
+      precedes_denial: last_denial is some(last) and at <= last,
+    })
+  }
+
+  found
+}
+
+fn answers_repeated_by(numeral: Numeral, typed: [Answer]) -> List<read Answer> {
+  from typed
+
+  answers_where(typed, text => has_number(text, numeral.number))
+}
+
+// They're borrowed, since a long line may repeat a long answer thousands of times.
+fn answers_where(typed: [Answer], is_repeated: fn(Str) -> Bool) -> List<read Answer> {
+  from typed
+
+  var repeated = List<read Answer>()
+  for answer in typed {
+    if is_repeated(answer.text) { repeated.push(answer) }
+  }
+
+  repeated
+}
+
+// Whether an answer has this number. "120,300" may be one number or a list, so it has all three.
+fn has_number(text: Str, number: Number?) -> Bool {
+  wanted = number else return false
+  readings = if text.has(',') { "{text} {text.replace(",", " ")}" } else { "{text}" }
+  numerals_in(readings).any(numeral => numeral.number is some(other) and other.equals(wanted))
+}
