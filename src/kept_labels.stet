@@ -1,45 +1,54 @@
 // Tells when a typed number keeps a label that it would otherwise pass on to the next number.
 part of statements
 
-// What's around a typed number that shares its clause with the next one.
-type Surroundings {
-  before: [Text],  // the words that may label it from the left
-  lead: Str,       // the text since the number before it
-  gap: Str,        // the text up to the next number
-  next_gap: Str,
-  ends_list: Bool,
-  precedes_answer: Bool,
+// The label of a typed N in "N LABEL or", "LABEL is N" and "N is … LABEL", if the next number is in
+// the same clause.
+fn kept_label(lesson: Exercise, number: Occurrence, around: Neighbors) -> Labeling? {
+  if not (number.was_typed() and number.shares_clause) { return none }
+  if is_part_of_working(number) or is_in_bare_list(number, around) { return none }
+  label_before_or(lesson, number, around)
+    else label_before_is(lesson, number, around)
+    else label_after_is(lesson, number, around)
 }
 
-// The label of N in "N LABEL or", "LABEL is N" and "N is … LABEL", with the words that are then
-// left to label the next number.
-fn kept_label(lesson: Exercise, repeated: [read Answer], around: Surroundings) -> (Label, Words)? {
-  if is_operator(around.gap) or is_only_listed(around) { return none }
-  after = words_of(around.gap)
-  if after.find("or") is some(end)
-      and is_unit(lesson, after[..end])
-      and label_of(lesson, after[..end], repeated) is :result(name) {
-    // "Is 9 larger or 4?" only lists the answers.
-    is_choice = around.precedes_answer and is_joiner(clauses(around.next_gap)[0])
-    return (if is_choice { :operand } else { :result(name) }, copy after[end..])
-  }
-
-  if ends_in_is(around.lead) and label_of(lesson, around.before, repeated) is :result(name) {
-    return (:result(name), after)
-  }
-
-  is_operand = around.ends_list or leads_to_operand(last_clause(around.lead))
-  if is_operand or not begins_with_is(around.gap) or after.has("than") { return none }
-  end = predicate_end(lesson, around.gap, around.next_gap)
-  :result(name) = label_of(lesson, words_of(around.gap[..end]), repeated) else return none
-  (:result(name), words_of(around.gap[end..]))
+// As the 4 is in "The sum is 4 + 9 = 13".
+fn is_part_of_working(number: Occurrence) -> Bool {
+  number.is_argument or number.precedes_equals or is_operator(number.gap)
 }
 
 // As the 9 is in "The largest is 9 or 4", but not in "The largest is 9 and 4 is the smallest".
-fn is_only_listed(around: Surroundings) -> Bool {
+fn is_in_bare_list(number: Occurrence, around: Neighbors) -> Bool {
   around.precedes_answer
-    and (is_joiner(around.gap) or around.gap.trim() == "-")
+    and (is_joiner(number.gap) or number.gap.trim() == "-")
     and words_of(around.next_gap) is not ["is", _, ..]
+}
+
+// Reads "-40 Fahrenheit or 233.15 Kelvin".
+fn label_before_or(lesson: Exercise, number: Occurrence, around: Neighbors) -> Labeling? {
+  end = try number.after.find("or")
+  if not is_unit(lesson, number.after[..end]) { return none }
+  :result(name) = label_of(lesson, number.after[..end], number.repeated) else return none
+
+  // "Is 9 larger or 4?" only lists the answers.
+  is_choice = around.precedes_answer and is_joiner(clauses(around.next_gap)[0])
+  Labeling { label: if is_choice { :operand } else { :result(name) }, rest: number.after[end..] }
+}
+
+// Reads "The largest is 9 while the smallest is 4".
+fn label_before_is(lesson: Exercise, number: Occurrence, around: Neighbors) -> Labeling? {
+  if not ends_in_is(number.lead) { return none }
+  :result(name) = label_of(lesson, around.before, number.repeated) else return none
+  Labeling { label: :result(name), rest: words_of(number.gap) }
+}
+
+// Reads "9 is larger by 5".
+fn label_after_is(lesson: Exercise, number: Occurrence, around: Neighbors) -> Labeling? {
+  if number.after.first() != "is" or number.after.has("than") { return none }
+  ends_list = around.follows_operand and is_joiner(number.lead) and not around.is_past_list
+  if ends_list or leads_to_operand(last_clause(number.lead)) { return none }
+  end = predicate_end(lesson, number.gap, around.next_gap)
+  :result(name) = label_of(lesson, words_of(number.gap[..end]), number.repeated) else return none
+  Labeling { label: :result(name), rest: words_of(number.gap[end..]) }
 }
 
 // Whether these words are only a result's label, as "Fahrenheit" and "degrees Fahrenheit" are.

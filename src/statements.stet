@@ -1,5 +1,5 @@
 // Picks out what a program stated in its replies, and which result each statement is about.
-part comparisons, kept_labels, named_answers, occurrences, progress, units
+part comparisons, kept_labels, labels, named_answers, occurrences, progress, units
 
 import unicode
 import ./exercise { Exercise, ResultKind }
@@ -269,9 +269,7 @@ fn read_line(lesson: Exercise, text: Str, line: Str, typed: [Answer]) -> List<Me
   numbers + read_choices(lesson, text, words, typed)
 }
 
-// A number's label is the words before it in its clause, or failing that, the words after it. In
-// "A is larger than B", the words between the numbers come first, and they label A. A typed
-// number is no result in the first `dotted` bytes.
+// A typed number is no result in the first `dotted` bytes. labels.stet has the rules for labels.
 fn read_numbers(lesson: Exercise, line: Str, dotted: Size, typed: [Answer]) -> List<Mention> {
   claim every mention in result {
     mention.0 is :number(_, exact) and (mention.2 is not :plain or asserts_number(line, exact))
@@ -281,133 +279,15 @@ fn read_numbers(lesson: Exercise, line: Str, dotted: Size, typed: [Answer]) -> L
 
   text = without_names(lesson, line, typed)
   numbers = occurrences_in(line, text, dotted, typed)
-  first = numbers.first() else return []
+  labels = labels_by_unit(lesson, numbers) else labels_by_wording(lesson, numbers)
   var found = List<Mention>()
-  var before = words_of(last_clause(first.lead))
-  by_unit = labels_by_unit(lesson, numbers)
   for at, number in numbers {
-    (lead, gap, shares_clause) = (number.lead, number.gap, number.shares_clause)
-    after = number.after
-    repeated = number.repeated
-    between = comparison_label(lesson, number)
-    follows_operand = found.last() is some(previous) and previous.1 is :operand | :progress
-    precedes_answer = number.was_typed() and numbers.get(at + 1)?.was_typed() == true
-
-    // In "The sum is 4 + 9 = 13", the 4 is only part of the working.
-    is_working = number.is_argument or number.precedes_equals
-    own: (Label, Words)? = if shares_clause and number.was_typed() and not is_working {
-      // The comma of "Between 4 and 9, 9 is larger" comes after its list has ended.
-      is_past_list = lead.trim() == "," and numbers.get(at - 2)?.gap.trim() == "and"
-      kept_label(lesson, repeated, Surroundings {
-        before,
-        lead,
-        gap,
-        next_gap: numbers[at + 1].gap,
-        ends_list: follows_operand and is_joiner(lead) and not is_past_list,
-        precedes_answer,
-      })
-    } else {
-      none
-    }
-
-    var label = Label.operand
-    if between is some(compared) {
-      label = compared
-      before = if shares_clause { [] } else { number.last_words() }
-    } else if own is some((own_label, rest)) {
-      label = own_label
-      before = copy rest
-    } else if shares_clause
-        and (number.is_argument or not introduces(lead))
-        and number.was_typed() {
-      // In "Total with 15% tip: 92", the 15 is only part of the next number's label.
-      before.append(after.filter(word => word != "%"))
-    } else {
-      label = label_of(lesson, before, repeated)
-      before = number.last_words()
-      if label is :unlabeled
-          and number.side is not :first
-          and not (shares_clause and introduces(gap)) {
-        label = label_of(lesson, after, repeated)
-        if shares_clause and label is not :unlabeled { before.clear() }
-      }
-    }
-
-    if number.was_typed() and between is none and own is none {
-      // Answers that are only listed, as in "the largest of 3 9", are operands too.
-      is_subject = after.first() == "is"
-        and not is_joiner(lead)
-        and label_of(lesson, after, repeated) is :result(_)
-      goes_on_list = not is_subject
-        and (ends_in_open_of(lead) or (follows_operand and not ends_list(lesson, lead, repeated)))
-      opens_list = precedes_answer and is_joiner(gap) and is_joiner(clauses(numbers[at + 1].gap)[0])
-      if leads_to_operand(lead) or goes_on_list or opens_list { label = :operand }
-    }
-
-    if by_unit is some(labels) { label = labels[at] }
-    if number.was_typed() {
-      if label is :unlabeled { label = :doubtful }
-      if number.is_argument or number.is_dotted { label = :progress }
-    }
-
     numeral = number.numeral
-    found.push((:number(line[numeral.start..numeral.end], numeral.number), label, number.stance()))
+    said = Said.number(line[numeral.start..numeral.end], numeral.number)
+    found.push((said, wary_of_echo(number, labels[at]), number.stance()))
   }
 
   found
-}
-
-// Whether the words after a list of answers set the next number apart from it.
-fn ends_list(lesson: Exercise, lead: Str, repeated: [read Answer]) -> Bool {
-  has_link(lead)
-    or lead.contains("..")
-    or clauses(lead).size > 1
-    or label_of(lesson, words_of(lead), repeated) is not :unlabeled
-}
-
-// `repeated` has the answers that the statement repeats. A program or its line editor may just be
-// showing those again, so then the words of their prompts don't count toward a label, and it has to
-// fit a result better than it fits their values.
-fn label_of(lesson: Exercise, words: [Text], repeated: [read Answer]) -> Label {
-  claim if result is :result(name) {
-    lesson.results.get(name) is some(kind)
-      and kind.choices.is_empty()
-      and has_one_of(without_prompts(words, repeated), kind.label.phrases)
-  }
-
-  own = without_prompts(words, repeated)
-  scored = lesson.results
-    .filter((_, kind) => kind.choices.is_empty())
-    .map((name, kind) => Candidate { name, score: kind.label.score(own) })
-  names = leaders(scored)
-  [name] = names else return if names.is_empty() { :unlabeled } else { :doubtful }
-  if outscores_values(lesson, name, own, repeated) { :result(name) } else { :doubtful }
-}
-
-// Where the labels of the results that are numbers stand among these words.
-fn label_places(lesson: Exercise, words: [Text]) -> List<Place> {
-  var places = List<Place>()
-  for _, kind in lesson.results {
-    if kind.choices.is_empty() { places.append(kind.label.places_in(words)) }
-  }
-
-  places
-}
-
-spec fn was_asked(word: Str, answers: [read Answer]) -> Bool {
-  any answer in answers { words_of(answer.question).has(word) }
-}
-
-fn without_prompts(words: [Text], repeated: [read Answer]) -> Words {
-  claim result == words.filter(word => not was_asked(word, repeated))
-
-  asked = repeated.flat_map(answer => words_of(answer.question))
-  words.filter(word => not asked.has(word))
-}
-
-fn outscores_values(lesson: Exercise, name: Str, words: [Text], repeated: [read Answer]) -> Bool {
-  score = lesson.results[name].label.score(words)
-  repeated.all(answer => score > lesson.values[answer.value].score(words))
 }
 
 // A line states the choice that it fits best, so "not a leap year" outweighs "leap year". Only
