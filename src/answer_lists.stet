@@ -44,7 +44,7 @@ fn Evidence.is_out_of_step(self, value: Str, plan: Plan) -> Bool {
 
   first_repeat = given.get(plan.valid.size)
   reaction = @reaction(0, first_repeat else @events.size)
-  if reaction.has_result or reaction.has_other_number { return false }
+  if reaction.has_result() or reaction.has_unlabeled_number() { return false }
   first_repeat is not none
     or (reaction.has_complaint and not plan.bad.is_empty() and 0 < given.size < plan.valid.size)
 }

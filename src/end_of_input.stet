@@ -10,11 +10,11 @@ fn Evidence.end_of_input_note(self, value: Str, expects_results: Bool) -> Note {
   at = @events.find_where(event => event is :end_of_input(wanted) and wanted == value)
     else return at_end(:lost, "it never asked for the {value} at which the input was to end")
   reaction = @reaction(at + 1, @events.size)
-  if expects_results or not (reaction.has_result or reaction.has_statement) {
+  if expects_results or reaction.stated.is_empty() {
     return Note { at, outcome: :earned, text: "it ended cleanly when the input did" }
   }
 
-  if not reaction.has_result {
+  if not reaction.has_result() {
     text = "is what it printed after the input ended a result?{@quoted_reply(at, none)}"
     return Note { at, outcome: :held, text }
   }

@@ -57,30 +57,33 @@ fn Evidence.last_reply(self) -> Size? {
   if @last_answer is some(answer_at) and at < answer_at { none } else { at }
 }
 
-// What a program printed over a stretch of the conversation. The numbers in a complaint, as in "The
-// tip must be under 100", aren't results.
+// What a program printed over a stretch of the conversation, leaving out its prompts.
 data Reaction {
+  novelty: Novelty,
   has_complaint: Bool,
-  has_result: Bool,
-  has_other_number: Bool,
-  has_statement: Bool,       // any number or choice in a line of its own, however it's labeled
-  result_lines: List<Size>,  // those that have a result, or look as if they do
-  has_new_line: Bool,
-  is_silent: Bool,
+
+  // What it stated in new lines with no complaint. The 100 of "It must be under 100" is no result.
+  stated: List<Statement>,
 }
 
-fn Reaction.seems_to_accept(self) -> Bool { not @result_lines.is_empty() and not @has_complaint }
+type Novelty = silence | only_old_lines | new_lines
 
-// Lines that are among `earlier` too aren't results either.
+fn Reaction.has_result(self) -> Bool { @stated.any(statement => statement.label is :result(_)) }
+
+fn Reaction.has_unlabeled_number(self) -> Bool {
+  @stated.any(statement => statement.label is :unlabeled)
+}
+
+// The stretch is `from..to`, and a line in it is old if it's among `earlier` too.
 fn Evidence.reaction(self, from: Size, to: Size, earlier: [Event] = []) -> Reaction {
-  claim if right_run.has_no_result(@stated, from - 1, to) { not result.has_result }
-  claim if right_run.states_nothing(@events, @stated, from - 1) { not result.has_statement }
-  claim result.has_result
+  claim if right_run.has_no_result(@stated, from - 1, to) { not result.has_result() }
+  claim if right_run.states_nothing(@events, @stated, from - 1) { result.stated.is_empty() }
+  claim result.has_result()
     or result.seems_to_accept()
       == right_run.seems_to_give_result(@lesson, from, to, earlier, @events, @stated)
 
   familiar = Set.of(earlier.filter_map(event => event.printed()))
-  var complaints = Set<Int>(), repeats = Set<Int>()
+  var complaints = Set<Int>(), repeats = Set<Int>(), novelty = Novelty.silence
   for at in from..to {
     invariant every done in from..at {
       repeats.has(done) == right_run.is_among(done, @events, earlier)
@@ -93,23 +96,20 @@ fn Evidence.reaction(self, from: Size, to: Size, earlier: [Event] = []) -> React
 
     :output(line) = @events[at] else continue
     if @lesson.is_complaint(line) { complaints.add(at) }
-    if familiar.has(line) { repeats.add(at) }
+    if familiar.has(line) {
+      repeats.add(at)
+      if novelty is :silence { novelty = :only_old_lines }
+    } else {
+      novelty = :new_lines
+    }
   }
 
-  stated = @stated.filter(
-    each => from <= each.at < to and not complaints.has(each.at) and not repeats.has(each.at)
-  )
-  var result_lines = stated
-    .filter(statement => statement.looks_like_result or statement.label is :result(_))
-    .map(statement => statement.at)
-  result_lines.dedup()
-  Reaction {
-    has_complaint: not complaints.is_empty(),
-    has_result: stated.any(statement => statement.label is :result(_)),
-    has_other_number: stated.any(statement => statement.label is :unlabeled),
-    has_statement: stated.any(statement => @events[statement.at] is :output(_)),
-    result_lines,
-    has_new_line: @events[from..to].any(event => event is :output(line) and not familiar.has(line)),
-    is_silent: not @events[from..to].any(event => event is :output(_)),
-  }
+  stated = @stated.filter(each => {
+    from <= each.at < to
+      and @events[each.at] is :output(_)
+      and not complaints.has(each.at)
+      and not repeats.has(each.at)
+  })
+
+  Reaction { novelty, has_complaint: not complaints.is_empty(), stated }
 }

@@ -12,7 +12,7 @@ fn Evidence.next_round_note(self, case: Case, value: Str) -> Note? {
 
   last = @last_answer else panic("answers run out only after one was given")
   sure = @possible_results(last).filter(statement => @is_sure_result(statement, case))
-  if @reaction(last + 1, @events.size).has_result or sure.any(each => not each.may_be_refusal) {
+  if @reaction(last + 1, @events.size).has_result() or sure.any(each => not each.may_be_refusal) {
     return at_end(:earned, "it began another round, and was stopped")
   }
 
@@ -47,7 +47,7 @@ fn Evidence.extra_question_note(self, case: Case, value: Str, is_same_question: 
       and case.expected.any((name, expected) => results.agrees(statement, name, expected))
   })
 
-  is_refusal = reaction.has_complaint or (is_same_question and not reaction.has_other_number)
+  is_refusal = reaction.has_complaint or (is_same_question and not reaction.has_unlabeled_number())
   echo = if reaction.has_complaint { none } else { @possible_echo(last, case) }
   if is_refusal and not has_right_answer and echo is none {
     return at_end(:lost, "it asked for {value} again, after a valid answer")

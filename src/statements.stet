@@ -48,7 +48,7 @@ type Mention = (Said, Label, Stance)
 pub spec fn is_from_program(statement: Statement, events: [Event]) -> Bool {
   match events.get(statement.at) {
     some(:output(_)) => true
-    some(:prompt(_)) => statement.label is :doubtful
+    some(:prompt(_)) => statement.label is :doubtful and not statement.looks_like_result
     else => false
   }
 }

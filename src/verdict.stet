@@ -215,10 +215,8 @@ fn Evidence.notes(self, case: Case, ending: Ending) -> List<Note> {
     }
 
     if event is :answer(answer) and answer.is_bad {
-      handling = @handling_of(at, answer.value, ending)
-      outcome = if handling is :quit and @lesson.must_ask_again { :lost } else { handling.outcome }
-      reply = if handling is :unsure { @quoted_handling(at, answer.value) } else { "" }
-      notes.push(Note { at, outcome, text: "{handling.description}{reply}" })
+      (handling, note) = @handling_of(at, answer.value, ending)
+      notes.push(note)
 
       // It was within its rights to stop there, so the rest of the case doesn't apply.
       if handling is :quit { return notes }
