@@ -30,7 +30,7 @@ pub spec fn is_last_own_line(at: Int, events: [Event]) -> Bool {
     and every other in 0..events.size { other <= at or not is_own_line(other, events) }
 }
 
-// Whether that line comes after all that the grader typed.
+// Whether the program's last own line comes after all that the grader typed.
 pub spec fn ends_with_own_line(events: [Event]) -> Bool {
   any at in 0..events.size {
     is_last_own_line(at, events)

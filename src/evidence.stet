@@ -1,6 +1,7 @@
 // What the notes on a case are drawn from, and what a program printed in each stretch of it.
 part of verdict
 
+// One conversation, with what the program stated in it.
 type Evidence {
   lesson: read Exercise,
   events: [Event],
@@ -51,7 +52,7 @@ fn Evidence.last_own_line(self, skips_greetings: Bool = false) -> Size? {
   if at > response { at } else { none }
 }
 
-// That line, if it came after the last answer.
+// The program's last own line, if it came after the last answer.
 fn Evidence.last_reply(self) -> Size? {
   at = try @last_own_line()
   if @last_answer is some(answer_at) and at < answer_at { none } else { at }

@@ -2,8 +2,7 @@
 // begun another round, or turned a valid answer down.
 part of verdict
 
-// The program wanted a value once more than the case has answers for it. Returns none unless it had
-// stated a result first.
+// A note on the extra question for `value`, if a result came before it. Otherwise it's none.
 fn Evidence.next_round_note(self, case: Case, value: Str) -> Note? {
   claim if result is some(note) { has_place(note, @events) and note.outcome is not :lost }
   claim if right_run.ends_with_result(case, @events, @stated) {
@@ -20,53 +19,85 @@ fn Evidence.next_round_note(self, case: Case, value: Str) -> Note? {
   @unclear_note(refusal.at, "it seemed to ask for {value} again")
 }
 
-// The same, where it hadn't.
+// What the grader makes of an extra question that had no sure result before it.
+type ExtraQuestion =
+  | refusal  // the program turned a valid answer down
+  | after_unclear_line(Size)  // this line may be a result, in a case that expects none
+  | unexplained(Size?)  // it may be another round or another question, perhaps after this line
+
+// A note on the extra question for `value`, if no sure result came before it.
 fn Evidence.extra_question_note(self, case: Case, value: Str, is_same_question: Bool) -> Note {
   claim has_place(result, @events) and result.outcome is not :earned
 
   last = @last_answer else panic("answers run out only after one was given")
   reaction = @reaction(last + 1, @events.size)
-  possible = @possible_results(last)
-
-  // With nothing to compare it to, "Sorry, the tip is 12" reads like "Sorry, tips stop at 12".
-  expects_results = not case.expected.is_empty()
-  if reaction.has_complaint and not expects_results and possible.last() is some(statement) {
-    return @unclear_note(statement.at, "it seemed to ask for {value} again")
+  question = if reaction.has_complaint {
+    @question_after_complaint(case, last)
+  } else {
+    @question_without_complaint(case, last, reaction, is_same_question)
   }
 
-  // With no result expected, no other note would show the teacher a choice in other words.
-  if not expects_results
-      and not reaction.has_complaint
-      and @lesson.has_choices()
-      and @last_reply() is some(at) {
-    return @unclear_note(at, "it seemed to ask for {value} again")
+  match question {
+    :refusal => at_end(:lost, "it asked for {value} again, after a valid answer")
+    :after_unclear_line(at) => @unclear_note(at, "it seemed to ask for {value} again")
+    :unexplained(line) => {
+      said = if line is some(at) { " It said \"{@quote(at)}\"" } else { "" }
+      at_end(:held, "it seemed to ask for {value} again, but did it mean something else?{said}")
+    }
   }
-
-  has_right_answer = possible.any(statement => {
-    statement.stance is :plain
-      and case.expected.any((name, expected) => results.agrees(statement, name, expected))
-  })
-
-  is_refusal = reaction.has_complaint or (is_same_question and not reaction.has_unlabeled_number())
-  echo = if reaction.has_complaint { none } else { @possible_echo(last, case) }
-  if is_refusal and not has_right_answer and echo is none {
-    return at_end(:lost, "it asked for {value} again, after a valid answer")
-  }
-
-  said = if (possible.last()?.at else echo) is some(at) { " It said \"{@quote(at)}\"" } else { "" }
-  at_end(:held, "it seemed to ask for {value} again, but did it mean something else?{said}")
 }
 
-// The last line after an answer with a typed number that may be the result, if the program showed
-// its progress there or was given a list with commas.
+// A complaint and a question make a refusal, unless the reply may have had a result in it.
+fn Evidence.question_after_complaint(self, case: Case, answer_at: Size) -> ExtraQuestion {
+  possible = @possible_results(answer_at)
+  last = possible.last() else return :refusal
+
+  // With nothing to compare it to, "Sorry, the tip is 12" reads like "Sorry, tips stop at 12".
+  if case.expected.is_empty() { return :after_unclear_line(last.at) }
+  if has_right_answer(possible, case) { :unexplained(last.at) } else { :refusal }
+}
+
+// With no complaint, only the very same question makes a refusal, and only if nothing before it may
+// have been a result.
+fn Evidence.question_without_complaint(
+  self,
+  case: Case,
+  answer_at: Size,
+  reaction: Reaction,
+  is_same_question: Bool,
+) -> ExtraQuestion {
+  // With no result expected, no other note would show the teacher a choice in other words.
+  if case.expected.is_empty() and @lesson.has_choices() and @last_reply() is some(at) {
+    return :after_unclear_line(at)
+  }
+
+  possible = @possible_results(answer_at)
+  echo = @possible_echo(answer_at, case)
+  may_have_answered =
+    reaction.has_unlabeled_number() or has_right_answer(possible, case) or echo is not none
+  if is_same_question and not may_have_answered { return :refusal }
+  :unexplained(possible.last()?.at else echo)
+}
+
+fn has_right_answer(stated: [Statement], case: Case) -> Bool {
+  stated.any(statement => statement.stance is :plain and is_expected(statement, case))
+}
+
+fn is_expected(statement: Statement, case: Case) -> Bool {
+  case.expected.any((name, expected) => results.agrees(statement, name, expected))
+}
+
+// The last line after an answer that may be the result, though it was taken for an echo.
+//
+// A progress line and an answer with commas are where the grader is most ready to see an echo: it
+// distrusts every typed number in the one, and counts each part of the other as typed. A right
+// program that goes round mustn't lose for that caution, so it's held. Anywhere else, an echo is no
+// excuse for asking again, which is the known limit on "Result: 2" in README.md.
 fn Evidence.possible_echo(self, answer_at: Size, case: Case) -> Size? {
   reply = @stated.filter(each => each.at > answer_at and @events[each.at] is :output(_))
   has_list = @events.any(event => event is :answer(answer) and answer.text.has(','))
   if not (has_list or reply.any(statement => statement.label is :progress)) { return none }
-  reply.last_where(statement => {
-    case.expected.is_empty()
-      or case.expected.any((name, expected) => results.agrees(statement, name, expected))
-  })?.at
+  reply.last_where(statement => case.expected.is_empty() or is_expected(statement, case))?.at
 }
 
 // What was stated after an answer that may be a result, even in a line that reads like a complaint.

@@ -1,7 +1,7 @@
 // Quotes a program's lines in notes, since the teacher's review list has no conversations.
 part of verdict
 
-// The review list has no conversations, so the note itself quotes the line.
+// A note that holds the case, and asks the teacher what the line at `at` means.
 fn Evidence.unclear_note(self, at: Size, context: Str) -> Note {
   claim has_place(result, @events)
   claim quotes(result, at, @events)

@@ -34,7 +34,7 @@ pub type Label =
   | result(Text)
   | unlabeled
   | operand   // a typed number that the sentence works on, as in "the sum of 3 and 9"
-  | progress  // the same, in "factorial(3)" or in a line that ends in dots
+  | progress  // a typed number in "factorial(3)", or in a line that ends in dots
   | doubtful  // in a prompt, a tie between results, or perhaps just a typed answer shown again
 
 // Whether the line asserts what it says.
