@@ -24,8 +24,20 @@ fn comparison_label(lesson: Exercise, number: Occurrence) -> Label? {
 }
 
 // Only a comparison can be denied. Its denial may come after it, as in "3 is larger than 9? False".
-fn Occurrence.stance(self) -> Stance {
-  if @side is :neither { return :plain }
-  if @precedes_denial or has_denying_word(last_clause(@lead)) { return :denied }
-  if @side is :second { :compared } else { :plain }
+fn stances_of(numbers: [Occurrence]) -> List<Stance> {
+  claim result.size == numbers.size
+  claim every at, number in numbers { number.side is not :second or result[at] is not :plain }
+
+  if numbers.all(number => number.side is :neither) { return List.filled(numbers.size, :plain) }
+  last_denial = numbers.find_last_where(number => has_denying_word(number.gap))
+  List.filled_by(
+    numbers.size,
+    at => stance_of(numbers[at], last_denial is some(last) and at <= last),
+  )
+}
+
+fn stance_of(number: Occurrence, precedes_denial: Bool) -> Stance {
+  if number.side is :neither { return :plain }
+  if precedes_denial or has_denying_word(last_clause(number.lead)) { return :denied }
+  if number.side is :second { :compared } else { :plain }
 }

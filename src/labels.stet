@@ -12,7 +12,11 @@
 part of statements
 
 // What the wording makes of one number, and the words that it leaves to label the next.
-data Labeling { label: Label, rest: Words }
+data Labeling {
+  label: Label,
+  rest: Words,
+  passes_on: Bool = false,  // whether the words before it are left too, in front of `rest`
+}
 
 // What the other numbers in its line mean for a number.
 type Neighbors {
@@ -35,7 +39,7 @@ fn labels_by_wording(lesson: Exercise, numbers: [Occurrence]) -> List<Label> {
   first = numbers.first() else return []
   var labels = List<Label>(), before = words_of(last_clause(first.lead)), follows_operand = false
   for at, number in numbers {
-    Labeling { label, rest } = labeling_of(lesson, number, Neighbors {
+    labeling = labeling_of(lesson, number, Neighbors {
       before,
       follows_operand,
       precedes_answer: numbers.get(at + 1) is some(next) and next.was_typed(),
@@ -43,9 +47,10 @@ fn labels_by_wording(lesson: Exercise, numbers: [Occurrence]) -> List<Label> {
       is_past_list: number.lead.trim() == "," and numbers.get(at - 2)?.gap.trim() == "and",
     })
 
-    before = rest
-    follows_operand = wary_of_echo(number, label) is :operand | :progress
-    labels.push(label)
+    if not labeling.passes_on { before.clear() }
+    before.append(take labeling.rest)
+    follows_operand = wary_of_echo(number, labeling.label) is :operand | :progress
+    labels.push(labeling.label)
   }
 
   labels
@@ -54,15 +59,13 @@ fn labels_by_wording(lesson: Exercise, numbers: [Occurrence]) -> List<Label> {
 // Applies rules 3 to 7.
 fn labeling_of(lesson: Exercise, number: Occurrence, around: Neighbors) -> Labeling {
   if comparison_label(lesson, number) is some(label) {
-    return Labeling { label, rest: if number.shares_clause { [] } else { number.last_words() } }
+    return Labeling { label, rest: if number.shares_clause { [] } else { number.next_words } }
   }
 
   if kept_label(lesson, number, around) is some(kept) { return kept }
   if passes_label_on(number) {
-    return Labeling {
-      label: :operand,
-      rest: around.before + number.after.filter(word => word != "%"),
-    }
+    rest = number.after.filter(word => word != "%")
+    return Labeling { label: :operand, rest, passes_on: true }
   }
 
   // An operand still uses up the words that would have labeled it.
@@ -111,12 +114,12 @@ fn nearest_label(lesson: Exercise, number: Occurrence, before: [Text]) -> Labeli
   // The words after it may be a comparison's, or the next number's label, as in "4 Tip: 12".
   is_right_taken = number.side is :first or (number.shares_clause and introduces(number.gap))
   if from_left is not :unlabeled or is_right_taken {
-    return Labeling { label: from_left, rest: number.last_words() }
+    return Labeling { label: from_left, rest: number.next_words }
   }
 
   from_right = label_of(lesson, number.after, number.repeated)
   is_used_up = number.shares_clause and from_right is not :unlabeled
-  Labeling { label: from_right, rest: if is_used_up { [] } else { number.last_words() } }
+  Labeling { label: from_right, rest: if is_used_up { [] } else { number.next_words } }
 }
 
 // `repeated` has the answers that the statement repeats. A program or its line editor may just be

@@ -7,22 +7,16 @@ type Occurrence {
   lead: Str,                    // the text since the number before it
   gap: Str,                     // the text up to the next number, or to the end of the line
   after: Words,                 // the words of `gap` that are in its own clause
-  shares_clause: Bool,          // whether the next number is in that clause too
+  next_words: Words,            // and those that are in the next number's
+  shares_clause: Bool,          // whether those two are the same clause
   repeated: List<read Answer>,  // the answers that have this number
   side: Side,
   is_argument: Bool,      // whether it's in brackets that touch a word, as in "factorial(3)"
   is_dotted: Bool,        // whether its line ends in dots
   precedes_equals: Bool,  // whether "=" comes anywhere after it
-  precedes_denial: Bool,  // whether a denying word does
 }
 
 fn Occurrence.was_typed(self) -> Bool { not @repeated.is_empty() }
-
-// The words that lead up to the next number, in that one's clause.
-fn Occurrence.last_words(self) -> Words {
-  if @shares_clause { return @after }
-  words_of(last_clause(@gap))
-}
 
 // `text` is `line` without its names. Its first `dotted` bytes belong to a line that ends in dots.
 fn occurrences_in(line: Str, text: Str, dotted: Size, typed: [Answer]) -> List<Occurrence> {
@@ -44,13 +38,13 @@ fn occurrences_in(line: Str, text: Str, dotted: Size, typed: [Answer]) -> List<O
   }
 
   last_equals = gaps.find_last_where(gap => gap.has('='))
-  last_denial = gaps.find_last_where(gap => has_denying_word(gap))
   in_call = in_calls(line)
   var found = List<Occurrence>()
   for at, (numeral, is_after_than) in kept {
     (lead, gap) = (lead_of(text, numerals, at), gaps[at])
     parts: List<Text> = if is_list_separator(gap) { [""] } else { clauses(gap) }
     after = words_of(parts[0])
+    has_next = at + 1 < kept.size
     repeated = answers_repeated_by(numeral, typed)
     is_second = is_after_than or follows_than(lead, at > 0, not repeated.is_empty())
     found.push(Occurrence {
@@ -58,13 +52,13 @@ fn occurrences_in(line: Str, text: Str, dotted: Size, typed: [Answer]) -> List<O
       lead,
       gap,
       side: if is_second { :second } else if after.has("than") { :first } else { :neither },
+      next_words: if has_next { words_of(parts[parts.size - 1]) } else { [] },
       after,
-      shares_clause: parts.size == 1 and at + 1 < kept.size,
+      shares_clause: has_next and parts.size == 1,
       repeated,
       is_argument: in_call[numeral.start],
       is_dotted: numeral.start < dotted,
       precedes_equals: last_equals is some(last) and at <= last,
-      precedes_denial: last_denial is some(last) and at <= last,
     })
   }
 

@@ -280,11 +280,12 @@ fn read_numbers(lesson: Exercise, line: Str, dotted: Size, typed: [Answer]) -> L
   text = without_names(lesson, line, typed)
   numbers = occurrences_in(line, text, dotted, typed)
   labels = labels_by_unit(lesson, numbers) else labels_by_wording(lesson, numbers)
+  stances = stances_of(numbers)
   var found = List<Mention>()
   for at, number in numbers {
     numeral = number.numeral
     said = Said.number(line[numeral.start..numeral.end], numeral.number)
-    found.push((said, wary_of_echo(number, labels[at]), number.stance()))
+    found.push((said, wary_of_echo(number, labels[at]), stances[at]))
   }
 
   found
