@@ -47,6 +47,7 @@ spec fn has_only_plain_pauses(events: [Event]) -> Bool {
   }
 }
 
+// The claims here are the ones that students rely on. Those on its helpers are steps toward them.
 pub fn judge(lesson: Exercise, case: Case, record: Transcript) -> Verdict {
   spec stated = statements_in(lesson, record.events)
 
@@ -96,6 +97,11 @@ pub fn judge(lesson: Exercise, case: Case, record: Transcript) -> Verdict {
   Verdict { outcome: worst(notes), notes }
 }
 
+// The notes on a case, allowing for how it ended and for lists of answers that got out of step.
+//
+// Five of `judge`'s claims are repeated here and on `Evidence.notes`, in terms of the notes. Each
+// of the three adds or excuses notes, so each could break them, and each one's proof starts from
+// the claims of the one that it calls. To add such a claim, add it to all three.
 fn notes_on(lesson: Exercise, case: Case, record: Transcript) -> List<Note> {
   spec stated = statements_in(lesson, record.events)
 
@@ -183,6 +189,8 @@ fn describe_unclear(question: Str, tied: [Text]) -> Text {
   "the prompt \"{question}\" fits {tied.join(" and ")} equally well"
 }
 
+// The notes on each bad answer, an extra question, the end of input and each result, in that order.
+// This is where `judge`'s claims are first made true. `notes_on` says why they're repeated.
 fn Evidence.notes(self, case: Case, ending: Ending) -> List<Note> {
   claim if result.all(note => note.outcome is :earned) and not has_bad_answer(@events) {
     every name, expected in case.expected { is_printed(@lesson, @events, name, expected) }
