@@ -1,24 +1,12 @@
 // Asking again doesn't show that a program turned a bad answer down, if it also gave a result.
-import ./samples
+import ./judging { verdict_in }
+import ./samples { factorial }
 import ./transcript { Ending }
-import ./verdict { Outcome, Verdict, judge }
+import ./verdict { Outcome }
 
-const factorial_json = `
-  {
-    "title": "Factorial",
-    "run": [{ "file": "*", "command": ["sh", "{file}"] }],
-    "values": { "number": { "words": ["number"], "answer": "5" } },
-    "results": { "factorial": { "words": ["factorial"] } },
-    "cases": [{ "name": "bad", "skill": "checks", "bad": { "number": "<bad>" } }]
-  }
-  `
-
-fn verdict_on(script: Str, ending: Ending = :exited(0), bad: Str = "-3") -> Verdict {
-  lesson = samples.parsed(factorial_json.replace("<bad>", bad))
-  judge(lesson, lesson.cases[0], samples.play(lesson, "bad", script, ending))
+fn after_minus_3(reply: Str) -> Outcome {
+  verdict_in(factorial(), "bad", "Number?|{reply}").outcome
 }
-
-fn after_minus_3(reply: Str) -> Outcome { verdict_on("Number?|{reply}").outcome }
 
 test after_minus_3 {
   "-3! = 1\nAnother number? (y/n)|"              => :held
@@ -55,7 +43,12 @@ fn each_sequel() -> (Text, Ending) {
 test "any result for a bad answer is held and quoted, however the program goes on" (n: u8) {
   line = each_result().replace("<n>", each("{n}", "-{n}.5", "nan"))
   (sequel, ending) = each_sequel()
-  judged = verdict_on("Number?|{line}\n{each("", "Done\n", "Round: 2\n")}{sequel}", ending)
+  judged = verdict_in(
+    factorial(),
+    "bad",
+    "Number?|{line}\n{each("", "Done\n", "Round: 2\n")}{sequel}",
+    ending,
+  )
   expect judged.outcome == :held
   expect judged.notes.any(note => note.outcome is :held and note.text.contains(line.trim()))
 }
@@ -68,13 +61,14 @@ test "the same line is no result beside a complaint, in a prompt, or if it was t
     "Number?|{line} Number?|",
     "{line}\nNumber?|{line}\nNumber?|",
   )
-  expect verdict_on("{script}Factorial: 120").outcome == :earned
+  expect verdict_in(factorial(), "bad", "{script}Factorial: 120").outcome == :earned
 }
 
 test "nor is the bad answer itself" {
   bad = each("-3", "1000", "nan")
   line = each_result().replace("-3", bad).replace("<n>", bad)
-  expect verdict_on("Number?|{line}\nNumber?|Factorial: 120", bad: bad).outcome == :earned
+  expect verdict_in(factorial(bad: bad), "bad", "Number?|{line}\nNumber?|Factorial: 120").outcome
+    == :earned
 }
 
 test "nor is a number that's only mentioned" {
@@ -83,7 +77,7 @@ test "nor is a number that's only mentioned" {
 }
 
 test "a result under a progress line is quoted too, if the program then ends" {
-  judged = verdict_on("Number?|Calculating factorial(-3)...\nResult: 1\nBye")
+  judged = verdict_in(factorial(), "bad", "Number?|Calculating factorial(-3)...\nResult: 1\nBye")
   expect judged.notes.map(note => note.text)
     == [`did it turn this bad answer down? It said "Result: 1"`]
 }

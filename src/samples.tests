@@ -70,7 +70,7 @@ pub fn leap_year(more: Str = "") -> Exercise {
   parsed(leap_year_json.replace(`"not a leap year"`, `"not a leap year"` + more))
 }
 
-const leap_year_json = `
+pub const leap_year_json = `
   {
     "title": "Leap year",
     "run": [{ "file": "*", "command": ["sh", "{file}"] }],
@@ -83,7 +83,7 @@ const leap_year_json = `
       "days": { "words": ["length"] }
     },
     "cases": [
-      { "name": "leap", "skill": "logic", "expect": { "kind": "leap" } },
+      { "name": "leap", "skill": "logic", "answers": { "year": "2024" }, "expect": { "kind": "leap" } },
       { "name": "common", "skill": "logic", "answers": { "year": "1900" }, "expect": { "kind": "common" } },
       { "name": "both", "skill": "logic", "expect": { "kind": "leap", "days": "366" } },
       { "name": "bad", "skill": "checks", "bad": { "year": "soon" } },
@@ -93,21 +93,51 @@ const leap_year_json = `
   }
   `
 
-// An exercise whose answers are compared. The grader types 3 and then 9.
-pub fn larger() -> Exercise { parsed(larger_json) }
+// An exercise whose answers are compared. The case "typed" expects the larger one, and "doubled"
+// expects twice that.
+pub fn larger(first: Int = 3, second: Int = 9) -> Exercise {
+  parsed(
+    larger_json
+      .replace("<first>", "{first}")
+      .replace("<second>", "{second}")
+      .replace("<larger>", "{max(first, second)}")
+      .replace("<doubled>", "{max(first, second) * 2}")
+  )
+}
 
 const larger_json = `
   {
     "title": "Larger",
     "run": [{ "file": "*", "command": ["sh", "{file}"] }],
     "values": {
-      "first": { "words": ["first"], "answer": "3" },
-      "second": { "words": ["second"], "answer": "9" }
+      "first": { "words": ["first"], "answer": "<first>" },
+      "second": { "words": ["second"], "answer": "<second>" }
     },
     "results": { "largest": { "words": ["largest", "larger"] } },
     "cases": [
-      { "name": "typed", "skill": "logic", "expect": { "largest": "9" } },
-      { "name": "doubled", "skill": "logic", "expect": { "largest": "18" } }
+      { "name": "typed", "skill": "logic", "expect": { "largest": "<larger>" } },
+      { "name": "doubled", "skill": "logic", "expect": { "largest": "<doubled>" } }
+    ]
+  }
+  `
+
+// An exercise with one number for its value and one for its result. The case "valid" types `n` and
+// expects its factorial. The case "bad" types `bad` first, and expects nothing.
+pub fn factorial(n: Int = 5, bad: Str = "-3") -> Exercise {
+  var product = 1
+  for factor in 2..=n { product *= factor }
+  parsed(factorial_json.replace("<n>", "{n}").replace("<n!>", "{product}").replace("<bad>", bad))
+}
+
+const factorial_json = `
+  {
+    "title": "Factorial",
+    "run": [{ "file": "*", "command": ["sh", "{file}"] }],
+    "values": { "number": { "words": ["number"], "answer": "<n>" } },
+    "results": { "factorial": { "words": ["factorial"] } },
+    "cases": [
+      { "name": "valid", "skill": "logic", "expect": { "factorial": "<n!>" } },
+      { "name": "bad", "skill": "checks", "bad": { "number": "<bad>" } }
     ]
   }
   `

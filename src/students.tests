@@ -2,6 +2,7 @@
 // of their questions and their habits, and none of that may change their marks.
 import ./conversation { Conversation, Reply }
 import ./exercise { Case, Exercise }
+import ./judging { is_quoted, verdict_in }
 import ./samples
 import ./transcript { Ending }
 import ./verdict { Outcome, judge }
@@ -105,28 +106,17 @@ fn each_student(take order: List<Text>) -> Student {
   Student { order, at_bad_answer: each(AtBadAnswer.all), afterward: each(Afterward.all) }
 }
 
-const years_json = `
-  {
-    "title": "Leap year",
-    "run": [{ "file": "*", "command": ["sh", "{file}"] }],
-    "values": {
-      "year": { "words": ["year"], "answer": "1900" },
-      "again": { "words": ["once more"], "answer": "n" }
-    },
-    "results": {
-      "kind": { "choices": { "leap": ["leap year"], "common": ["not a leap year"] } }
-    },
-    "cases": [
-      { "name": "common", "skill": "logic", "expect": { "kind": "common" } },
-      { "name": "leap", "skill": "logic", "answers": { "year": "2024" }, "expect": { "kind": "leap" } },
-      { "name": "bad", "skill": "checks", "bad": { "year": "soon" } },
-      { "name": "ended", "skill": "checks", "end_input_at": "year" }
-    ]
-  }
-  `
+// Four of the leap-year exercise's cases, with its choice as the only result. A bad year is
+// followed by 1900 here, so that a student's next line has a denying word.
+fn years(source: Str = samples.leap_year_json) -> Exercise {
+  var lesson = samples.parsed(source.replace(`"answer": "2024"`, `"answer": "1900"`))
+  lesson.results.retain((name, _) => name == "kind")
+  lesson.cases.retain(case => case.name is "leap" | "common" | "bad" | "ended")
+  lesson
+}
 
 fn Student.with_remark(self, remark: Str, is_right: Bool) -> List<Outcome> {
-  @outcomes(samples.parsed(years_json), answers => {
+  @outcomes(years(), answers => {
     is_leap = (answers["year"] == 2024.0) == is_right
     "{remark}{answers["year"]} is {if is_leap { "" } else { "not " }}a leap year"
   })
@@ -184,8 +174,8 @@ test "wrong arithmetic costs the cases that check it, and no others" {
 }
 
 test "a choice in other words is held after a bad answer, whatever the order" {
-  lesson = samples.parsed(
-    years_json
+  lesson = years(
+    samples.leap_year_json
       .replace(`"again":`, `"era": { "words": ["era"], "answer": "1" }, "again":`)
       .replace(`"soon" }`, `"soon" }, "expect": { "kind": "common" }`)
   )
@@ -225,8 +215,7 @@ test "a program that starts over, or goes round, gets a whole list of answers ag
     ("scale", "{round}Invalid\n{round}Gap: 60"),
     ("number", "Number?|Invalid\n" + "{round}Gap: 60\n".repeat(3)),
   ] {
-    record = samples.play(lesson, name, script)
-    expect judge(lesson, samples.case_named(lesson, name), record).outcome == :earned
+    expect verdict_in(lesson, name, script).outcome == :earned
   }
 }
 
@@ -269,10 +258,8 @@ test "a wrong program earns no such case, and loses it unless it started over" {
 
 test "subtracting backward doesn't earn by starting over partway through the list" {
   lesson = samples.parsed(difference_json)
-  record = samples.play(lesson, "scale", "Number?|Scale?|Invalid\nNumber?|Scale?|Number?|Gap: 60")
-  judged = judge(lesson, samples.case_named(lesson, "scale"), record)
-  expect judged.outcome == :held
-  expect judged.notes.any(note => note.outcome is :held and note.text.contains(`"Gap: 60"`))
+  judged = verdict_in(lesson, "scale", "Number?|Scale?|Invalid\nNumber?|Scale?|Number?|Gap: 60")
+  expect judged.outcome == :held and is_quoted(judged, "Gap: 60")
 }
 
 test "no order or habit lets a program that subtracts backward earn its result" {
@@ -289,6 +276,6 @@ test "a result earns after whole lists, and is held partway through a repeat" {
   lesson = samples.parsed(difference_json.replace(`["9", "3"]`, `["9", "3", "1"]`))
   asked = each(1..=6)
   script = "Scale?|Invalid\nScale?|" + "Number?|".repeat(asked) + "Gap: 60"
-  judged = judge(lesson, samples.case_named(lesson, "scale"), samples.play(lesson, "scale", script))
+  judged = verdict_in(lesson, "scale", script)
   expect judged.outcome == if asked is 4 | 5 { :held } else { :earned }
 }

@@ -1,8 +1,9 @@
 // What the grader typed may be printed back beside a result, or be the result itself. It must
 // neither pass for the result nor hide it.
 import ./exercise { Exercise }
-import ./samples
-import ./verdict { Outcome, Verdict, judge }
+import ./judging { each_of, filled, outcome_quoting, verdict_in }
+import ./samples { larger }
+import ./verdict { Outcome, Verdict }
 
 const one_case_json = `
   {
@@ -14,7 +15,8 @@ const one_case_json = `
   }
   `
 
-// Each value is a word and its answer. Each result is a word and the number that's expected.
+// An exercise with one case, "only". Each value is a word and its answer. Each result is a word and
+// the number that's expected.
 fn exercise_of(values: [(Text, Text)], results: [(Text, Text)]) -> Exercise {
   asked = values.map(
     ((word, answer)) => "\"{word}\": \{\"words\": [\"{word}\"], \"answer\": \"{answer}\"}"
@@ -29,27 +31,11 @@ fn exercise_of(values: [(Text, Text)], results: [(Text, Text)]) -> Exercise {
   )
 }
 
-fn verdict_on(lesson: Exercise, script: Str) -> Verdict {
-  judge(lesson, lesson.cases[0], samples.play(lesson, "only", script))
+fn after_two_numbers(lesson: Exercise, line: Str) -> Outcome {
+  outcome_quoting(verdict_in(lesson, "typed", "First?|Second?|{line}"), line)
 }
 
-// The outcome, having checked that a hold shows the teacher this line.
-fn outcome_on(lesson: Exercise, script: Str, line: Str) -> Outcome {
-  judged = verdict_on(lesson, script)
-  if judged.outcome is :held {
-    expect judged.notes.any(note => note.outcome is :held and note.text.contains("\"{line}\""))
-  }
-
-  judged.outcome
-}
-
-fn larger_of(first: Int, second: Int) -> Exercise {
-  exercise_of([("first", "{first}"), ("second", "{second}")], [("larger", "{max(first, second)}")])
-}
-
-fn after_4_and_9(line: Str) -> Outcome {
-  outcome_on(larger_of(4, 9), "First?|Second?|{line}", line)
-}
+fn after_4_and_9(line: Str) -> Outcome { after_two_numbers(larger(4, 9), line) }
 
 test after_4_and_9 {
   "The larger is 9 while the smaller is 4" => :earned
@@ -63,7 +49,7 @@ test after_4_and_9 {
 
 fn in_fahrenheit(celsius: Int, line: Str) -> Outcome {
   lesson = exercise_of([("celsius", "{celsius}")], [("fahrenheit", "{celsius * 9 / 5 + 32}")])
-  outcome_on(lesson, "Celsius?|{line}", line)
+  outcome_quoting(verdict_in(lesson, "only", "Celsius?|{line}"), line)
 }
 
 test in_fahrenheit {
@@ -95,20 +81,16 @@ const afterthoughts: List<Text> = [
   ", and <b> is smaller",
 ]
 
-fn each_of(texts: [Text]) -> Text { texts[each(0..texts.size)] }
-fn filled(layout: Str, a: Str, b: Str) -> Text { layout.replace("<a>", a).replace("<b>", b) }
-
 test "whatever a line goes on to say, a typed result earns if it's right, and not if it's backward" {
   layout = each_of(assertions) + each_of(afterthoughts)
-  lesson = each(larger_of(4, 9), larger_of(9, 4))
+  lesson = each(larger(4, 9), larger(9, 4))
   (right, backward) = (filled(layout, "9", "4"), filled(layout, "4", "9"))
-  expect outcome_on(lesson, "First?|Second?|{backward}", backward) != :earned
+  expect after_two_numbers(lesson, backward) != :earned
 
   // By itself, an answer after "," or "and" may be the end of a list.
   may_end_list = layout.contains(", <a>") or layout.contains("and <a>")
   is_alone = layout.ends_with("is larger") or layout.contains("larger, ")
-  expect outcome_on(lesson, "First?|Second?|{right}", right)
-    == if may_end_list and is_alone { :held } else { :earned }
+  expect after_two_numbers(lesson, right) == if may_end_list and is_alone { :held } else { :earned }
 }
 
 test "a conversion is marked alike whether or not it comes to what was typed" (fives: i8) {
@@ -142,17 +124,18 @@ test "a typed number that only leads up to the result never takes its label" {
 test "a typed number that's added to another isn't their sum" {
   working = "The sum is 9{each(" + ", "+", " plus ", " - ")}0{each(" = ", ", which is ", " -> ")}"
   lesson = exercise_of([("first", "9"), ("second", "0")], [("sum", "9")])
-  expect verdict_on(lesson, "First?|Second?|{working}90").outcome == :lost
+  expect verdict_in(lesson, "only", "First?|Second?|{working}90").outcome == :lost
 }
 
 test "a typed percentage of something isn't what it comes to" {
   working = "The tip is 15{each("% of $100: ", "% of the bill: ", " percent of 100, which is ")}"
   lesson = exercise_of([("bill", "100"), ("rate", "15")], [("tip", "15")])
-  expect verdict_on(lesson, "Bill?|Rate?|{working}99").outcome == :lost
+  expect verdict_in(lesson, "only", "Bill?|Rate?|{working}99").outcome == :lost
 
   lesson_of_80 = exercise_of([("bill", "80"), ("rate", "15")], [("tip", "12")])
-  expect verdict_on(lesson_of_80, "Bill?|Rate?|{working.replace("100", "80")}12").outcome == :earned
-  expect verdict_on(lesson_of_80, "Bill?|Rate?|The tip is 15% (12.00)").outcome == :held
+  expect verdict_in(lesson_of_80, "only", "Bill?|Rate?|{working.replace("100", "80")}12").outcome
+    == :earned
+  expect verdict_in(lesson_of_80, "only", "Bill?|Rate?|The tip is 15% (12.00)").outcome == :held
 }
 
 test "a question that only lists the answers earns neither" {
@@ -161,15 +144,18 @@ test "a question that only lists the answers earns neither" {
 
 test "a prompt's words make no label for a typed number to keep" {
   line = filled(each_of(assertions) + each_of(afterthoughts), "9", "4")
-  expect verdict_on(larger_of(4, 9), "First (the smaller)?|Second (the larger)?|{line}").outcome
-    != :earned
+  expect verdict_in(
+    larger(4, 9),
+    "typed",
+    "First (the smaller)?|Second (the larger)?|{line}",
+  ).outcome != :earned
 }
 
-fn factorial_of(n: Int, factorial: Int) -> Exercise {
-  exercise_of([("number", "{n}")], [("factorial", "{factorial}")])
+fn after_number(n: Int, reply: Str) -> Verdict {
+  verdict_in(samples.factorial(n), "valid", "Number?|{reply}")
 }
 
-fn after_2(reply: Str) -> Outcome { verdict_on(factorial_of(2, 2), "Number?|{reply}").outcome }
+fn after_2(reply: Str) -> Outcome { after_number(2, reply).outcome }
 
 test after_2 {
   "Calculating factorial(2)...\nResult: 28"   => :lost
@@ -201,16 +187,15 @@ const progress_lines: List<Text> = [
 
 test "a progress line is marked as \"the factorial of\" is, whatever follows it" {
   (n, factorial) = each((1, 1), (2, 2), (5, 120))
-  lesson = factorial_of(n, factorial)
   progress = filled(each_of(progress_lines), "{n}", "")
   reply = each("Result: 28", "Factorial: 28", "Result: {factorial}", "Factorial: {factorial}")
-  expect verdict_on(lesson, "Number?|{progress}\n{reply}").outcome
-    == verdict_on(lesson, "Number?|Calculating the factorial of {n}\n{reply}").outcome
+  expect after_number(n, "{progress}\n{reply}").outcome
+    == after_number(n, "Calculating the factorial of {n}\n{reply}").outcome
 }
 
 test "a progress line by itself is held, even if the program goes round" {
   progress = filled(each_of(progress_lines), "2", "")
-  judged = verdict_on(factorial_of(2, 2), "Number?|{progress}{each("", "\nNumber?|")}")
+  judged = after_number(2, "{progress}{each("", "\nNumber?|")}")
   expect judged.outcome == :held
   expect judged.notes.any(note => progress.lines().all(line => note.text.contains(line.trim())))
 }
@@ -218,12 +203,11 @@ test "a progress line by itself is held, even if the program goes round" {
 test "a result after a call, or one that wasn't typed, is read as ever" {
   (n, factorial) = each((1, 1), (2, 2), (5, 120))
   call = each("factorial(<a>) = <b>", "factorial(n=<a>) is <b>", "Factorial(s): <b>")
-  lesson = factorial_of(n, factorial)
-  expect verdict_on(lesson, "Number?|{filled(call, "{n}", "{factorial}")}").outcome == :earned
-  expect verdict_on(lesson, "Number?|{filled(call, "{n}", "28")}").outcome == :lost
+  expect after_number(n, filled(call, "{n}", "{factorial}")).outcome == :earned
+  expect after_number(n, filled(call, "{n}", "28")).outcome == :lost
 
   line = each("The factorial is 120...", "factorial(120)")
-  expect verdict_on(factorial_of(5, 120), "Number?|{line}").outcome == :earned
+  expect after_number(5, line).outcome == :earned
   expect after_2("The factorial (2)") == :earned
 }
 
@@ -232,7 +216,7 @@ fn largest_of(list: Str, largest: Str) -> Exercise {
 }
 
 fn after_list(list: Str, largest: Str, line: Str) -> Outcome {
-  outcome_on(largest_of(list, largest), "Numbers?|{line}", line)
+  outcome_quoting(verdict_in(largest_of(list, largest), "only", "Numbers?|{line}"), line)
 }
 
 test after_list {
@@ -263,7 +247,8 @@ test "a list is read alike with and without spaces after its commas" {
 
 test "a program that goes round loses nothing for giving part of a list with no label" {
   line = each("450", "Result: 450")
-  expect outcome_on(largest_of("120,300,450", "450"), "Numbers?|{line}\nNumbers?|", line) == :held
+  judged = verdict_in(largest_of("120,300,450", "450"), "only", "Numbers?|{line}\nNumbers?|")
+  expect outcome_quoting(judged, line) == :held
 }
 
 // The total is asked for by `word`, and is to be split into hours, minutes and seconds.
@@ -273,7 +258,8 @@ fn split_time(word: Str, total: Int, line: Str) -> Outcome {
     ("minutes", "{total / 60 % 60}"),
     ("seconds", "{total % 60}"),
   ]
-  outcome_on(exercise_of([("{word}", "{total}")], parts), "{word}?|{line}", line)
+  lesson = exercise_of([("{word}", "{total}")], parts)
+  outcome_quoting(verdict_in(lesson, "only", "{word}?|{line}"), line)
 }
 
 fn after_7530(line: Str) -> Outcome { split_time("seconds", 7530, line) }
@@ -325,7 +311,7 @@ test "a typed total with its unit doesn't stand in for a part that's left out or
 test "a conversion that comes to what was typed earns on either side of its echo" {
   lesson = exercise_of([("celsius", "-40")], [("celsius", "-40"), ("fahrenheit", "-40")])
   line = each("-40 Celsius is -40 Fahrenheit", "-40 Fahrenheit is -40 Celsius")
-  notes = verdict_on(lesson, "Celsius?|{line}").notes
+  notes = verdict_in(lesson, "only", "Celsius?|{line}").notes
   expect notes.filter(note => note.outcome is :earned).map(note => note.text)
     == ["fahrenheit is right"]
 }

@@ -1,8 +1,5 @@
+import ./judging { each_of, filled, is_quoted, verdict_in }
 import ./samples { case_named, larger, leap_year, play, tip }
-
-fn verdict_in(lesson: Exercise, case: Str, script: Str, ending: Ending = :exited(0)) -> Verdict {
-  judge(lesson, case_named(lesson, case), play(lesson, case, script, ending))
-}
 
 const questions = "Bill?|Tip rate?|People?|"
 
@@ -201,10 +198,6 @@ fn beside_choice(word: Str, layout: u8) -> Text {
   layouts[Int(layout) % layouts.size]
 }
 
-fn is_quoted(judged: Verdict, line: Str) -> Bool {
-  judged.notes.any(note => note.outcome is :held and note.text.contains("\"{line}\""))
-}
-
 test "a choice beside any denying word is neither earned nor lost" (pick: u8, layout: u8) {
   word = denials[Int(pick) % denials.size]
   line = beside_choice(each(word, word.upper_ascii()), layout)
@@ -215,12 +208,12 @@ test "a choice beside any denying word is neither earned nor lost" (pick: u8, la
 }
 
 test "no other word denies a choice" {
-  line = beside_choice(near_denials[each(0..near_denials.size)], u8(each(0..8)))
+  line = beside_choice(each_of(near_denials), u8(each(0..8)))
   expect after_year("leap", line) == :earned and after_year("common", line) == :lost
 }
 
 test "a phrase with the denying word in it settles the line" {
-  word = denials[each(0..denials.size)]
+  word = each_of(denials)
   lesson = leap_year(`, "leap year ` + word + `"`)
   expect verdict_in(lesson, "common", "Year?|Leap year: {word}").outcome == :earned
   expect verdict_in(lesson, "leap", "Year?|Leap year: {word}").outcome == :lost
@@ -276,10 +269,8 @@ const comparisons: List<Text> = [
 // Tries every comparison, with the right answer and a wrong one, each typed or worked out.
 fn each_comparison() -> (Text, Text, Text, Text) {
   (case, right) = each(("typed", "9"), ("doubled", "18"))
-  (comparisons[each(0..comparisons.size)], case, right, each("3", "6"))
+  (each_of(comparisons), case, right, each("3", "6"))
 }
-
-fn filled(layout: Str, a: Str, b: Str) -> Text { layout.replace("<a>", a).replace("<b>", b) }
 
 test "a comparison earns the case if it's right, and loses it if it's backward" {
   (layout, case, right, wrong) = each_comparison()
@@ -303,7 +294,7 @@ test "a comparison that's denied is neither earned nor lost" (pick: u8, is_backw
 }
 
 test "a denied comparison is held before another round, even if it reads like a complaint" {
-  line = "3 {denials[each(0..denials.size)]} be larger than 9"
+  line = "3 {each_of(denials)} be larger than 9"
   judged = compared("typed", "{line}\nFirst?|")
   expect judged.outcome == :held and is_quoted(judged, line)
 }
@@ -357,9 +348,9 @@ const goodbyes: List<Text> = [
 ]
 
 test "a choice that the grader can't tell costs nothing, and the teacher sees the line" {
-  line = unreadable[each(0..unreadable.size)]
+  line = each_of(unreadable)
   opening = each("Year?|", "Year?|Let me see\n", "Year?|Once more?|")
-  goodbye = goodbyes[each(0..goodbyes.size)]
+  goodbye = each_of(goodbyes)
   judged = verdict_in(leap_year(), each("leap", "common"), "{opening}{line}{goodbye}")
   expect judged.outcome == :held and is_quoted(judged, line)
 }
@@ -428,12 +419,12 @@ const marks: List<Text> = [" ", ": ", ", ", "; ", ". ", "... ", " - ", " -> ", "
 const openers: List<Text> = ["", "$", "€ ", "(", "($", "'", "**"]
 
 test "no punctuation hides \"than\" from the number after it" {
-  gap = each(marks[each(0..marks.size)], " the other, ") + openers[each(0..openers.size)]
+  gap = each(each_of(marks), " the other, ") + each_of(openers)
   expect compared("doubled", "It is {each("less than", "less-than")}{gap}18").outcome == :held
 }
 
 test "a label with \"than\" in it is still a label, whatever opens its number" {
-  line = "Larger than usual: {openers[each(0..openers.size)]}18"
+  line = "Larger than usual: {each_of(openers)}18"
   expect compared("doubled", line).outcome == :earned
 }
 
@@ -462,13 +453,13 @@ const listings: List<Text> = [
 const joiners: List<Text> = [" ", ", ", ",", " and ", " or ", " & ", " vs ", " versus ", "/", " + "]
 
 test "a list of the answers earns nothing, however it's joined and in either order" {
-  layout = listings[each(0..listings.size)].replace("<and>", joiners[each(0..joiners.size)])
+  layout = each_of(listings).replace("<and>", each_of(joiners))
   (a, b) = each(("3", "9"), ("9", "3"))
   expect after_3_and_9(filled(layout, a, b) + each("", "\nAnswer: 3")) != :earned
 }
 
 test "an answer that's given as the result after such a list earns its case" {
-  list = "3{joiners[each(0..joiners.size)]}9"
+  list = "3{each_of(joiners)}9"
   link = each(" is ", " was ", ": ", " = ", " -> ", " - ", " equals ", " would be ", " is:\n")
   expect after_3_and_9("The largest of {list}{link}9") == :earned
   expect after_3_and_9("Out of {list} the largest number is 9") == :earned
@@ -555,7 +546,7 @@ test "a question isn't a statement if the next line says no to it" {
 }
 
 test "a line that's only a denial holds whatever it denies, as it would on the same line" {
-  word = denials[each(0..denials.size)]
+  word = each_of(denials)
   denial = each(word, "  {word.upper_ascii()}!", "Answer: {word}", "No, it {word}.")
   (lesson, case, lines) = each(
     (leap_year(), "leap", "Year?|Is 2024 a leap year?"),
@@ -591,7 +582,7 @@ const questions_with_enter: List<Text> = [
 ]
 
 test "whatever comes of Enter at a prompt that may want a value, the teacher sees that prompt" {
-  question = questions_with_enter[each(0..questions_with_enter.size)]
+  question = each_of(questions_with_enter)
   rest = each("", "Tip 0\nEach 0", "Traceback (most recent call last):", "{question}|".repeat(101))
   judged = verdict_in(tip(), "round numbers", "{question}|{rest}", :exited(1))
   expect judged.outcome == :held and is_quoted(judged, question)
@@ -601,7 +592,7 @@ test "a plain pause excuses nothing, and no prompt excuses what was already wron
   pause = each("Press Enter", "Hi! Please hit return to go on", "All done, so hit any key.")
   expect after_questions("{pause}|Tip 0\nEach 20", :exited(0)) == :lost
 
-  question = questions_with_enter[each(0..questions_with_enter.size)]
+  question = each_of(questions_with_enter)
   expect after_questions("Tip 0\nEach 20\n{question}|", :exited(0)) == :lost
   expect after_questions("Tip 12\nEach 23\n{question}|", :exited(0)) == :earned
 }
@@ -850,7 +841,7 @@ test "a choice in other words may come before \"Again?\"" {
 }
 
 test "a choice that the grader can't tell is held after any answer" {
-  line = unreadable[each(0..unreadable.size)]
+  line = each_of(unreadable)
   later = each("", "n", "Press Enter to leave|")
   judged = verdict_in(leap_year(), each("leap", "common"), "Year?|{line}\nOnce more?|{later}")
   expect judged.outcome == :held and is_quoted(judged, line)
