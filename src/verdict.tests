@@ -1,11 +1,8 @@
-import ./judging { each_of, filled, is_quoted, verdict_in }
-import ./samples { case_named, larger, leap_year, play, tip }
-
-const questions = "Bill?|Tip rate?|People?|"
-
-fn after_questions(reply: Str, ending: Ending) -> Outcome {
-  verdict_in(tip(), "round numbers", questions + reply, ending).outcome
+import ./judging {
+  after_3_and_9, after_questions, after_year, compared, denials, each_of, filled, is_quoted,
+  questions, verdict_in,
 }
+import ./samples { larger, leap_year, play, tip }
 
 test after_questions {
   "Tip 12\nEach 23", :exited(0)            => :earned
@@ -147,10 +144,6 @@ test "any conversation can be judged, and every note has a line to go with" (pic
   }
 }
 
-fn after_year(case: Str, reply: Str) -> Outcome {
-  verdict_in(leap_year(), case, "Year?|{reply}").outcome
-}
-
 test after_year {
   "common", "1900 isn't a leap year"                          => :held
   "common", "Not leap year."                                  => :held
@@ -175,11 +168,6 @@ test "a line that's read with its heading is quoted with it" {
   judged = verdict_in(leap_year(), "common", "Year?|Not leap year:\n1900")
   expect judged.notes[0].text == `kind should be common, but what does "Not leap year: 1900" mean?`
 }
-
-const denials: List<Text> = [
-  "not", "no", "non", "never", "false", "cannot", "isnt", "isn't", "isn’t", "can't", "won’t",
-  "shouldn't",
-]
 
 const near_denials: List<Text> = ["note", "nots", "know", "none", "now", "want", "falsely", "knot"]
 
@@ -219,12 +207,6 @@ test "a phrase with the denying word in it settles the line" {
   expect verdict_in(lesson, "leap", "Year?|Leap year: {word}").outcome == :lost
   expect verdict_in(lesson, "common", "Year?|{word}: leap year").outcome == :held
 }
-
-fn compared(case: Str, reply: Str) -> Verdict {
-  verdict_in(larger(), case, "First?|Second?|{reply}")
-}
-
-fn after_3_and_9(reply: Str) -> Outcome { compared("typed", reply).outcome }
 
 test after_3_and_9 {
   "9 is larger than 3"                         => :earned
@@ -372,32 +354,6 @@ test "a line that fits two choices equally well is held and quoted" {
   expect judged.outcome == :held and is_quoted(judged, line)
 }
 
-test "a result that reads like a complaint is still a result, before another round" {
-  expect after_year("common", "Sorry, 1900 is not a leap year\nYear?|") == :earned
-  expect after_questions("Sorry, the tip is 12 and each pays 23\nBill?|", :exited(0)) == :earned
-  expect compared("doubled", each("18", "Sorry\n18") + "\nFirst?|").outcome == :earned
-
-  backward = verdict_in(leap_year(), "leap", "Year?|Sorry, 2024 is not a leap year\nYear?|")
-  expect backward.outcome == :lost and backward.notes[1].text == "kind should be leap, not common"
-}
-
-test "a complaint that may be a result is held" {
-  expect after_questions("Sorry, that's 12 extra and 23 from you\nBill?|", :exited(0)) == :held
-  expect compared("doubled", "Sorry, 18\nFirst?|").outcome == :held
-
-  line = each("Sorry, it isn't a leap year", "Sorry, its length is 365")
-  judged = verdict_in(leap_year(), "bad", "Year?|Invalid\nYear?|" + "{line}\nYear?|".repeat(2))
-  expect judged.outcome == :held and is_quoted(judged, line)
-}
-
-test "turning down a valid answer still loses, even in words that fit a result" {
-  expect after_questions("Sorry, the tip must be under 10\nTip rate?|", :exited(0)) == :lost
-  expect after_3_and_9("Sorry, 9 is invalid\nSecond?|") == :lost
-
-  refusal = each("Invalid input for the leap year test", "The length must be under 5")
-  expect after_year("bad", "{refusal}\nYear?|".repeat(3)) == :lost
-}
-
 fn after_tied_pause(reply: Str, ending: Ending) -> Outcome {
   after_questions("Press Enter to get the tip on your bill|{reply}", ending)
 }
@@ -431,40 +387,6 @@ test "a label with \"than\" in it is still a label, whatever opens its number" {
 test "a right choice that a later line seems to take back is held, and that line is quoted" {
   judged = verdict_in(leap_year(), "common", "Year?|Not a leap year\nThe leap year checker is done")
   expect judged.outcome == :held and is_quoted(judged, "The leap year checker is done")
-}
-
-test "answers that are only listed after a result's word earn nothing" {
-  expect after_3_and_9("Finding the largest of 3 9\nAnswer: 3") == :held
-  expect after_3_and_9("Which is larger 3 or 9?") == :held
-  expect after_3_and_9("Finding the largest of: 9, 3\n3") == :held
-}
-
-// Lines that name the result and list the answers, and don't say which of them it is.
-const listings: List<Text> = [
-  "Finding the largest of <a><and><b>",
-  "Finding the largest of: <a><and><b>",
-  "Looking for the largest: <a><and><b>...",
-  "Which is larger <a><and><b>?",
-  "Is <a><and><b> larger?",
-  "Checking whether <a><and><b> is larger",
-  "The largest of first number <a><and>second number <b>",
-]
-
-const joiners: List<Text> = [" ", ", ", ",", " and ", " or ", " & ", " vs ", " versus ", "/", " + "]
-
-test "a list of the answers earns nothing, however it's joined and in either order" {
-  layout = each_of(listings).replace("<and>", each_of(joiners))
-  (a, b) = each(("3", "9"), ("9", "3"))
-  expect after_3_and_9(filled(layout, a, b) + each("", "\nAnswer: 3")) != :earned
-}
-
-test "an answer that's given as the result after such a list earns its case" {
-  list = "3{each_of(joiners)}9"
-  link = each(" is ", " was ", ": ", " = ", " -> ", " - ", " equals ", " would be ", " is:\n")
-  expect after_3_and_9("The largest of {list}{link}9") == :earned
-  expect after_3_and_9("Out of {list} the largest number is 9") == :earned
-  expect after_3_and_9("The largest of {list}... 9") == :earned
-  expect after_3_and_9("{each("Out of the two", "9 > 3 so")} 9 is larger") == :earned
 }
 
 test "a hint in the next prompt isn't a refusal of the bad answer before it" {
@@ -671,169 +593,8 @@ test "a word that the choices use begins no greeting, though the others still do
   expect verdict_in(lesson, "leap", "Year?|Bye, leap year fans").outcome == :held
 }
 
-test "a refusal of a valid answer isn't its result" {
-  expect compared("doubled", "Invalid: it must be at least 18\nSecond?|").outcome == :held
-  expect after_year("leap", "Invalid leap year\nYear?|") == :held
-}
-
-// Words that turn an answer down, and go on to a number or a choice.
-fn each_complaint() -> Text {
-  each("Invalid", "ERROR:", "Oops,", "It must be", "Sorry, that's a bad", "Try again with")
-}
-
-// What a program may do once it has turned an answer down.
-fn each_sequel(question: Str) -> Text { each("", "\nBye", "\n{question}|") }
-
-test "no complaint earns the number or the choice in it, and the teacher sees its line" {
-  (lesson, case, opening, said, question) = each(
-    (larger(), "doubled", "First?|Second?|", "18", "Second?"),
-    (larger(), "doubled", "First?|Second?|", "largest 18", "Second?"),
-    (larger(), "typed", "First?|Second?|", "largest: 9", "First?"),
-    (leap_year(), "leap", "Year?|", "leap year", "Year?"),
-  )
-  line = each("{each_complaint()} {said}", "{said} (wrong input)")
-  judged = verdict_in(lesson, case, opening + line + each_sequel(question))
-  expect judged.outcome == :held and is_quoted(judged, line)
-}
-
-test "a complaint with a wrong answer in it still loses" {
-  expect compared("doubled", "{each_complaint()} 17{each_sequel("Second?")}").outcome == :lost
-  expect after_year("common", "{each_complaint()} leap year{each_sequel("Year?")}") == :lost
-}
-
-test "a refusal may take two lines, but a labeled result stands by itself" {
-  complaint = each("Invalid input.", "Error:")
-  expect compared("doubled", "{complaint}\n18{each_sequel("Second?")}").outcome == :held
-  expect compared("doubled", "{complaint}\nStart from 18").outcome == :held
-  expect compared("doubled", "{complaint}\nLargest: 18").outcome == :earned
-  expect after_year("leap", "{complaint}\nA leap year") == :earned
-}
-
-test "a complaint of the teacher's counts too" {
-  lesson = samples.tip_with(`"complaints": ["too much"]`)
-  script = "{questions}Too much, the top tip is 12\nEach 23"
-  expect verdict_in(lesson, "round numbers", script).outcome == :held
-}
-
-test "refusing a valid answer isn't another round, in a case that expects no result" {
-  line = "{each_complaint()} leap year"
-  judged = verdict_in(leap_year(), "bad", "Year?|Not a number\nYear?|" + "{line}\nYear?|".repeat(2))
-  expect judged.outcome == :held and is_quoted(judged, line)
-}
-
-test "a refusal excuses no other fault" {
-  expect after_questions("The tip must be under 12\nTip rate?|", :exited(0)) == :lost
-
-  script = "Year?|" + "Invalid leap year\nYear?|".repeat(3)
-  lesson = leap_year()
-  case = Case { ..case_named(lesson, "bad"), expected: case_named(lesson, "leap").expected }
-  expect judge(lesson, case, play(lesson, "bad", script)).outcome == :lost
-}
-
-test "\"sorry\" alone spoils only a number that has no label" {
-  sequel = each_sequel("First?")
-  expect compared("doubled", "Sorry, the largest is 18{sequel}").outcome == :earned
-  expect compared("doubled", "Sorry, I start from 18{sequel}").outcome == :held
-}
-
-// These are among the phrases for a common year.
-fn with_invalid_years(reply: Str) -> Outcome {
-  verdict_in(
-    leap_year(`, "invalid leap year", "valid common year"`),
-    "common",
-    "Year?|{reply}",
-  ).outcome
-}
-
-test with_invalid_years {
-  "Invalid leap year"                          => :earned
-  "Invalid leap year\nYear?|"                  => :earned
-  "Sorry, invalid leap year"                   => :earned
-  "That is a valid common year"                => :earned
-  "Invalid leap year, as 100 makes it invalid" => :earned
-  "Error: invalid leap year"                   => :held
-  "Invalid input, so not a leap year"          => :held
-  "Not a number, so not a leap year"           => :held
-}
-
-test "a number's own label makes no complaint, but another result's does" {
-  lesson = samples.parsed(samples.tip_json().replace(`["tip", "gratuity"]`, `["error"]`))
-  expect verdict_in(lesson, "round numbers", "{questions}Error: 12\nEach 23").outcome == :earned
-  expect verdict_in(lesson, "round numbers", "{questions}Error: 12, each 23").outcome == :held
-}
-
-test "answers that are listed by name aren't the result" {
-  expect after_3_and_9("The largest of b=9 and a=3 is 3") == :lost
-  expect after_3_and_9("The largest of a=3 and b=9 is 9") == :earned
-}
-
-// The two answers, each with a name and "=" before it.
-fn each_naming(a: Str, b: Str) -> (Text, Text) {
-  (first, second) =
-    each(("a=", "b="), ("x = ", "y = "), ("num1=", "num2="), ("num_1=", "num_2="), ("año=", "mes="))
-  (first + a, second + b)
-}
-
-test "a list of named answers is marked as it would be without the names" {
-  list = "<a>{each(", ", " and ", " ", " vs ", " + ")}<b>"
-  layout = each(
-    "The largest of {list}",
-    "The largest of {list} is 9",
-    "The largest of {list} = 3",
-    "Looking for the largest: {list}",
-    "Which is larger {list}?",
-    "{list}. Largest: 9",
-    "{list}, largest=3",
-  )
-  (a, b) = each(("3", "9"), ("9", "3"), ("$9", "$3"))
-  (named_a, named_b) = each_naming(a, b)
-  expect after_3_and_9(filled(layout, named_a, named_b)) == after_3_and_9(filled(layout, a, b))
-}
-
-test "such a list alone earns nothing, and the teacher sees it" {
-  (a, b) = each(each_naming("9", "3"), ("second number=9", "first number=3"))
-  line = "The largest of {a} and {b}"
-  judged = compared("typed", line)
-  expect judged.outcome == :held and is_quoted(judged, line)
-}
-
-fn with_names(reply: Str) -> Outcome { after_3_and_9(reply) }
-
-test with_names {
-  "The largest of second number=9 and first number=3 is 3" => :lost
-  "The largest of the second=9 and the first=3 is 3"       => :lost
-  "The largest of n=9 is 3"                                => :lost
-  "The largest of n=3 is 9"                                => :earned
-  "smallest=3, largest=9"                                  => :earned
-  "a=3 b=9 largest=9"                                      => :earned
-  "Largest number=9 smallest number=3"                     => :earned
-  "The largest of the two = 9"                             => :earned
-  "The largest is b=9, not a=3"                            => :earned
-  "The largest of a=3 and b=9 is b=9"                      => :earned
-}
-
-test "an answer that's no number may be in such a list" {
-  script = "Number?|Number?|Name?|The largest of b=9, name=Ann, a=3 is 3"
-  expect verdict_in(samples.largest(), "two", script).outcome != :earned
-}
-
 test "\"at least\" turns a bad answer down" {
   expect after_nobody("You need at least 1 person to share with") == :earned
-}
-
-test "a least value is a complaint wherever \"must be\" is one" {
-  layout = each(
-    "Each needs <words> 1",
-    "<words> 1 to share\nPeople?|Tip 12\nEach 23",
-    "<words> 1, please:|Tip 12\nEach 23",
-    "The tip: <words> 12\nEach 23",
-  )
-  script = questions + layout.replace("<words>", each("at least", "At Least"))
-  usual = questions + layout.replace("<words>", "must be")
-  for case in tip().cases {
-    expect verdict_in(tip(), case.name, script).outcome
-      == verdict_in(tip(), case.name, usual).outcome
-  }
 }
 
 test "a choice in other words may come before \"Again?\"" {
@@ -850,11 +611,4 @@ test "a choice that the grader can't tell is held after any answer" {
 test "an earlier line doesn't excuse asking again after a valid answer" {
   expect after_year("common", "A normal year\nOnce more?|Once more?|") == :lost
   expect after_year("bad", "Invalid\nYear?|Year?|Year?|") == :lost
-}
-
-test "a name may have several words of its prompt" {
-  script = "Size of the first box:|Size of the second box:|"
-  line = "The largest of box two=9 and box one=3 is"
-  expect verdict_in(larger(), "typed", "{script}{line} 3").outcome == :lost
-  expect verdict_in(larger(), "typed", "{script}{line} 9").outcome == :earned
 }
