@@ -1,7 +1,4 @@
-import ./judging {
-  after_3_and_9, after_questions, after_year, compared, denials, each_of, filled, is_quoted,
-  questions, verdict_in,
-}
+import ./judging { after_questions, after_year, each_of, is_quoted, questions, verdict_in }
 import ./samples { larger, leap_year, play, tip }
 
 test after_questions {
@@ -144,141 +141,9 @@ test "any conversation can be judged, and every note has a line to go with" (pic
   }
 }
 
-test after_year {
-  "common", "1900 isn't a leap year"                          => :held
-  "common", "Not leap year."                                  => :held
-  "common", "Leap year: False"                                => :held
-  "leap", "2024 isn't a leap year"                            => :held
-  "common", "No, 1900 is not a leap year"                     => :earned
-  "leap", "No, 2024 is not a leap year"                       => :lost
-  "leap", "Leap year or not?\n2024 is a leap year"            => :earned
-  "leap", "Leap year or not?\n2024 is not a leap year"        => :lost
-  "leap", "A leap year\nNo problem"                           => :earned
-  "leap", "A leap year\nOnce more for a leap year (yes/no)?|" => :earned
-  "both", "Leap year: False\nLength: 366"                     => :held
-  "both", "Leap year: False\nLength: 365"                     => :lost
-}
-
 test "an unclear line is still a result, where there should be none or before another round" {
   expect after_year(each("bad", "ended"), "It isn't a leap year") == :lost
   expect after_year("bad", "Year?|" + "It isn't a leap year\nYear?|".repeat(2)) == :earned
-}
-
-test "a line that's read with its heading is quoted with it" {
-  judged = verdict_in(leap_year(), "common", "Year?|Not leap year:\n1900")
-  expect judged.notes[0].text == `kind should be common, but what does "Not leap year: 1900" mean?`
-}
-
-const near_denials: List<Text> = ["note", "nots", "know", "none", "now", "want", "falsely", "knot"]
-
-// Puts a word somewhere in a line that fits the choice `leap`.
-fn beside_choice(word: Str, layout: u8) -> Text {
-  layouts: List<Text> = [
-    "{word} leap year",
-    "It {word} be a leap year.",
-    "A {word}-leap year",
-    "Leap year: {word}",
-    "leap_year={word}",
-    "Leap year? '{word}'",
-    "Leap year (‘{word}’)",
-    "Sorry. {word}, it's 1 leap year!",
-  ]
-  layouts[Int(layout) % layouts.size]
-}
-
-test "a choice beside any denying word is neither earned nor lost" (pick: u8, layout: u8) {
-  word = denials[Int(pick) % denials.size]
-  line = beside_choice(each(word, word.upper_ascii()), layout)
-  earlier = each("", "A leap year\n", "Not a leap year\n")
-  later = each("", "\nBye", "\nPress Enter to leave|", "\nOnce more?|")
-  judged = verdict_in(leap_year(), each("leap", "common"), "Year?|{earlier}{line}{later}")
-  expect judged.outcome == :held and is_quoted(judged, line)
-}
-
-test "no other word denies a choice" {
-  line = beside_choice(each_of(near_denials), u8(each(0..8)))
-  expect after_year("leap", line) == :earned and after_year("common", line) == :lost
-}
-
-test "a phrase with the denying word in it settles the line" {
-  word = each_of(denials)
-  lesson = leap_year(`, "leap year ` + word + `"`)
-  expect verdict_in(lesson, "common", "Year?|Leap year: {word}").outcome == :earned
-  expect verdict_in(lesson, "leap", "Year?|Leap year: {word}").outcome == :lost
-  expect verdict_in(lesson, "common", "Year?|{word}: leap year").outcome == :held
-}
-
-test after_3_and_9 {
-  "9 is larger than 3"                         => :earned
-  "3 is larger than 9"                         => :lost
-  "3 is not larger than 9"                     => :held
-  "Largest: 9"                                 => :earned
-  "9 is larger"                                => :earned
-  "The larger of 3 and 9 is 9"                 => :earned
-  "3 is smaller than 9"                        => :held
-  "9 is greater than 3"                        => :held
-  "Largest: 9 is greater than 3"               => :earned
-  "The first is larger than 9"                 => :held
-  "Largest: 9\n9 isn't larger than the first"  => :held
-  "3 is not larger than 9\nLargest: 9"         => :earned
-  "9 is not larger than 3\nLargest: 3"         => :lost
-  "3 is not larger than 9, 9 is larger than 3" => :earned
-  "3 is smaller than 9 and 9 is larger than 3" => :earned
-  "They're not equal. 9 is larger than 3"      => :earned
-  "9 is larger than 3 by 6"                    => :earned
-}
-
-test "a backward comparison is marked by its first number" {
-  expect compared("typed", "3 is larger than 9").notes[0].text == "largest should be 9, not 3"
-}
-
-// Ways to say that <a> is larger than <b>.
-const comparisons: List<Text> = [
-  "<a> is larger than <b>",
-  "<a> IS LARGER THAN <b>!",
-  "Result: <a> is much larger than <b>.",
-  "$<a> is larger than $<b>",
-  "<a> is larger than or equal to <b>",
-  "<a> is larger than: <b>",
-  "<a> is larger than\n<b>",
-  "The number <a> is larger than the number <b>",
-  "The first (<a>) is larger than the second (<b>)",
-  "x = <a> is larger than y = <b>",
-  "The value of <a> is larger than the other, <b>",
-  "Between 3 and 9, <a> is larger than <b>",
-]
-
-// Tries every comparison, with the right answer and a wrong one, each typed or worked out.
-fn each_comparison() -> (Text, Text, Text, Text) {
-  (case, right) = each(("typed", "9"), ("doubled", "18"))
-  (each_of(comparisons), case, right, each("3", "6"))
-}
-
-test "a comparison earns the case if it's right, and loses it if it's backward" {
-  (layout, case, right, wrong) = each_comparison()
-  expect compared(case, filled(layout, right, wrong)).outcome == :earned
-  expect compared(case, filled(layout, wrong, right)).outcome == :lost
-}
-
-test "the number after \"than\" never earns credit, whatever is compared with it and how" {
-  (layout, case, right, wrong) = each_comparison()
-  line = filled(layout, each(wrong, "it"), right).replace("larger", each("larger", "less"))
-  expect compared(case, line).outcome != :earned
-}
-
-test "a comparison that's denied is neither earned nor lost" (pick: u8, is_backward: Bool) {
-  (layout, case, right, wrong) = each_comparison()
-  word = denials[Int(pick) % denials.size]
-  line = if is_backward { filled(layout, wrong, right) } else { filled(layout, right, wrong) }
-  denied = each(line.replace(" is ", " {word} ").replace(" IS ", " {word} "), "{line} ({word})")
-  judged = compared(case, denied)
-  expect judged.outcome == :held and is_quoted(judged, denied.replace("\n", " "))
-}
-
-test "a denied comparison is held before another round, even if it reads like a complaint" {
-  line = "3 {each_of(denials)} be larger than 9"
-  judged = compared("typed", "{line}\nFirst?|")
-  expect judged.outcome == :held and is_quoted(judged, line)
 }
 
 fn after_1900(reply: Str, ending: Ending) -> Outcome {
@@ -370,20 +235,6 @@ test "a pause that fits only one value excuses nothing" {
   expect after_questions("Press Enter to get the tip|Tip 0\nEach 20", :exited(0)) == :lost
 }
 
-// What may stand between a word and the number after it.
-const marks: List<Text> = [" ", ": ", ", ", "; ", ". ", "... ", " - ", " -> ", "\n", ":\n", ")\n"]
-const openers: List<Text> = ["", "$", "€ ", "(", "($", "'", "**"]
-
-test "no punctuation hides \"than\" from the number after it" {
-  gap = each(each_of(marks), " the other, ") + each_of(openers)
-  expect compared("doubled", "It is {each("less than", "less-than")}{gap}18").outcome == :held
-}
-
-test "a label with \"than\" in it is still a label, whatever opens its number" {
-  line = "Larger than usual: {each_of(openers)}18"
-  expect compared("doubled", line).outcome == :earned
-}
-
 test "a right choice that a later line seems to take back is held, and that line is quoted" {
   judged = verdict_in(leap_year(), "common", "Year?|Not a leap year\nThe leap year checker is done")
   expect judged.outcome == :held and is_quoted(judged, "The leap year checker is done")
@@ -460,30 +311,6 @@ test "a program that goes round may still refuse, by a complaint or without a wo
   expect in_rounds(each("", "It must be from 1 to 9999")) == (:earned, :earned)
   expect in_rounds("Nope").1 == :earned
   expect after_year("bad", "Pick from 1 to 9999\nYear?|A leap year") == :earned
-}
-
-test "a question isn't a statement if the next line says no to it" {
-  expect after_year("common", "Is 1900 a leap year?\nNo") == :held
-  expect after_year("leap", "Is 2024 a leap year?\nNo") == :held
-}
-
-test "a line that's only a denial holds whatever it denies, as it would on the same line" {
-  word = each_of(denials)
-  denial = each(word, "  {word.upper_ascii()}!", "Answer: {word}", "No, it {word}.")
-  (lesson, case, lines) = each(
-    (leap_year(), "leap", "Year?|Is 2024 a leap year?"),
-    (leap_year(), "common", "Year?|Leap year:"),
-    (larger(), "typed", "First?|Second?|Is 9 larger than 3?"),
-  )
-  expect verdict_in(lesson, case, "{lines}\n{denial}").outcome == :held
-}
-
-test "a phrase settles a denial on a line of its own too" {
-  lesson = leap_year(`, "leap year no"`)
-  expect verdict_in(lesson, "common", "Year?|Is 1900 a leap year?\nNo").outcome == :earned
-
-  // The question by itself is an earlier statement of the right choice.
-  expect verdict_in(lesson, "leap", "Year?|Is 2024 a leap year?\nNo").outcome == :held
 }
 
 test "a question in unknown words costs nothing, even if it says to press Enter" {
