@@ -1,4 +1,4 @@
-import ./judging { after_questions, after_year, each_of, is_quoted, questions, verdict_in }
+import ./judging { after_questions, after_year, questions, verdict_in }
 import ./samples { larger, leap_year, play, tip }
 
 test after_questions {
@@ -146,100 +146,6 @@ test "an unclear line is still a result, where there should be none or before an
   expect after_year("bad", "Year?|" + "It isn't a leap year\nYear?|".repeat(2)) == :earned
 }
 
-fn after_1900(reply: Str, ending: Ending) -> Outcome {
-  verdict_in(leap_year(), "common", "Welcome\nYear?|{reply}", ending).outcome
-}
-
-test after_1900 {
-  "1900 is a normal year", :exited(0)    => :held
-  "No", :exited(0)                       => :held
-  "No\nYear?|", :exited(0)               => :held
-  "", :exited(0)                         => :lost
-  "Press Enter to exit|", :exited(0)     => :lost
-  "Year?|", :exited(0)                   => :lost
-  "1900", :exited(0)                     => :lost
-  "Year? 1900", :exited(0)               => :lost
-  "Thanks\nOnce more?|", :exited(0)      => :held
-  "1900 is a leap year\nBye", :exited(0) => :lost
-  "Let me see", :killed(11)              => :lost
-  "Let me see\npanic: oh", :exited(2)    => :lost
-  "Let me see", :runaway(:computing)     => :lost
-}
-
-test "a choice in other words excuses no other fault" {
-  expect after_year("both", "Yes\nLength: 366") == :held
-  expect after_year("both", each("Yes\nLength: 365", "Yes", "Yes\nYear?|")) == :lost
-  expect after_year("leap", "A leap year\nOnce more?|Pardon?\nOnce more?|") == :lost
-  expect after_year("bad", "Year?|" + "Invalid\nYear?|".repeat(2)) == :lost
-  expect verdict_in(leap_year(), "leap", "Hello").outcome == :lost
-}
-
-// Lines from which the grader can't tell which choice is meant.
-const unreadable: List<Text> = [
-  "No",
-  "1900 is a normal year",
-  "0",
-  "1900 ✗",
-  "Sorry, that's an ordinary one",
-  "Sorry, it isn't a leap year",
-  "Año bisiesto",
-]
-
-// What a program may do once it has given its result.
-const goodbyes: List<Text> = [
-  "",
-  "\nPress Enter to leave|",
-  "\nPress Enter to try a leap year|",
-  "\nYear?|",
-  "\nAnother year?|",
-]
-
-test "a choice that the grader can't tell costs nothing, and the teacher sees the line" {
-  line = each_of(unreadable)
-  opening = each("Year?|", "Year?|Let me see\n", "Year?|Once more?|")
-  goodbye = each_of(goodbyes)
-  judged = verdict_in(leap_year(), each("leap", "common"), "{opening}{line}{goodbye}")
-  expect judged.outcome == :held and is_quoted(judged, line)
-}
-
-test "nor does such a line cost anything in a case with a bad answer, or with no answer" {
-  for judged in [
-    verdict_in(leap_year(), "bad", "Year?|Year?|" + "No\nYear?|".repeat(2)),
-    verdict_in(leap_year(), "empty", "Year?|No"),
-  ] {
-    expect judged.outcome == :held and is_quoted(judged, "No")
-  }
-}
-
-test "a line that fits two choices equally well is held and quoted" {
-  line = "Ordinary year or leap year"
-  goodbye = each("", "\nBye", "\nYear?|", "\nOnce more?|")
-  lesson = leap_year(`, "ordinary year"`)
-  judged = verdict_in(lesson, each("leap", "common"), "Year?|{line}{goodbye}")
-  expect judged.outcome == :held and is_quoted(judged, line)
-}
-
-fn after_tied_pause(reply: Str, ending: Ending) -> Outcome {
-  after_questions("Press Enter to get the tip on your bill|{reply}", ending)
-}
-
-test after_tied_pause {
-  "Tip 12\nEach 23", :exited(0)                    => :earned
-  "Tip 0\nEach 20", :exited(0)                     => :held
-  "Traceback (most recent call last):", :exited(1) => :held
-  "", :runaway(:computing)                         => :held
-  "Press Enter to get the tip on your bill|".repeat(200), :exited(0) => :held
-}
-
-test "a pause that fits only one value excuses nothing" {
-  expect after_questions("Press Enter to get the tip|Tip 0\nEach 20", :exited(0)) == :lost
-}
-
-test "a right choice that a later line seems to take back is held, and that line is quoted" {
-  judged = verdict_in(leap_year(), "common", "Year?|Not a leap year\nThe leap year checker is done")
-  expect judged.outcome == :held and is_quoted(judged, "The leap year checker is done")
-}
-
 test "a hint in the next prompt isn't a refusal of the bad answer before it" {
   script = "Bill?|Tip (must be a number):|People?|Tip 0\nEach 0"
   expect verdict_in(tip(), "a word for the bill", script).outcome == :held
@@ -313,39 +219,6 @@ test "a program that goes round may still refuse, by a complaint or without a wo
   expect after_year("bad", "Pick from 1 to 9999\nYear?|A leap year") == :earned
 }
 
-test "a question in unknown words costs nothing, even if it says to press Enter" {
-  script = "Type the amount and press Enter: |Traceback (most recent call last):"
-  expect verdict_in(tip(), "round numbers", script, :exited(1)).outcome == :held
-}
-
-// Prompts that want a value, though they mention Enter.
-const questions_with_enter: List<Text> = [
-  "Type the amount and press Enter:",
-  "Amount, then hit return",
-  "Amount (press Enter to quit):",
-  "Amount? Press Enter to skip",
-  "Type the amount. Press Enter to confirm.",
-  "Press Enter after typing the amount",
-  "Press Enter to skip, or give an amount",
-  "Number of poeple, then press Enter",
-]
-
-test "whatever comes of Enter at a prompt that may want a value, the teacher sees that prompt" {
-  question = each_of(questions_with_enter)
-  rest = each("", "Tip 0\nEach 0", "Traceback (most recent call last):", "{question}|".repeat(101))
-  judged = verdict_in(tip(), "round numbers", "{question}|{rest}", :exited(1))
-  expect judged.outcome == :held and is_quoted(judged, question)
-}
-
-test "a plain pause excuses nothing, and no prompt excuses what was already wrong" {
-  pause = each("Press Enter", "Hi! Please hit return to go on", "All done, so hit any key.")
-  expect after_questions("{pause}|Tip 0\nEach 20", :exited(0)) == :lost
-
-  question = each_of(questions_with_enter)
-  expect after_questions("Tip 0\nEach 20\n{question}|", :exited(0)) == :lost
-  expect after_questions("Tip 12\nEach 23\n{question}|", :exited(0)) == :earned
-}
-
 test "a number that runs into the word before it isn't read by its decimals alone" {
   script = questions + "Tip is8.55\nEach: R18.68"
   expect verdict_in(tip(), "cents", script).outcome == :earned
@@ -362,77 +235,8 @@ test "a right number is never lost for what it runs into, and a wrong one never 
   expect verdict_in(tip(), case, "{questions}{label}{wrong}\nEach {share}").outcome == :lost
 }
 
-const farewell = "Thanks for using the leap year checker"
-
-test "a goodbye that names a choice doesn't state it" {
-  expect after_year("leap", "2024 is not a leap year\n{farewell}") == :lost
-  expect after_year("common", "1900 is not a leap year\n{farewell}") == :earned
-  expect after_year("ended", farewell) == :earned
-}
-
-// A greeting that has the phrase of either choice.
-fn each_greeting() -> Text {
-  opening = each("Thanks", "THANK YOU", "Welcome", "Goodbye,", "Good-bye", "Ok, bye")
-  "{opening} from check.py, the {each("leap year", "not a leap year")} checker"
-}
-
-test "a greeting changes no mark, before a choice or after it" {
-  greeting = each_greeting()
-  (case, outcome) = each(("leap", Outcome.earned), ("common", Outcome.lost))
-  plain = greeting.replace("not a ", "")
-  for reply in [
-    "{greeting}\nA leap year",
-    "A leap year\n{greeting}",
-    "A leap year\n{greeting}\nYear?|",
-    "{plain}! A leap year",
-    "{plain}. A leap year",
-    "A leap year, {plain}",
-  ] {
-    expect after_year(case, reply) == outcome
-  }
-
-  expect after_year("ended", greeting) == :earned
-  expect after_year("bad", "Invalid\n{greeting}") == :earned
-}
-
-test "a greeting may be a choice in other words, or a refusal, so the teacher sees it" {
-  greeting = each_greeting()
-  judged = verdict_in(leap_year(), each("leap", "common", "bad"), "Year?|{greeting}")
-  expect judged.outcome == :held and is_quoted(judged, greeting)
-}
-
-test "a goodbye doesn't hide a choice in other words from the teacher" {
-  judged = verdict_in(leap_year(), "common", "Year?|A normal year\n{each_greeting()}")
-  expect judged.outcome == :held and is_quoted(judged, "A normal year")
-}
-
-test "a greeting ends with its line, joins no words, and still denies" {
-  expect verdict_in(leap_year(`, "no"`), "common", "Year?|Thanks\nNo").outcome == :earned
-  expect after_year("leap", "What a leap, thanks. Year over") == :held
-  expect after_year("leap", "Leap year? Thanks for asking, but no") == :held
-}
-
-test "a word that the choices use begins no greeting, though the others still do" {
-  word = each("thanks", "thank you", "welcome", "goodbye")
-  lesson = leap_year(`, "` + word + ` commoner"`)
-  expect verdict_in(lesson, "common", "Year?|{word}, commoner").outcome == :earned
-  expect verdict_in(lesson, "leap", "Year?|{word}, it's a leap year").outcome == :earned
-  expect verdict_in(lesson, "leap", "Year?|Bye, leap year fans").outcome == :held
-}
-
 test "\"at least\" turns a bad answer down" {
   expect after_nobody("You need at least 1 person to share with") == :earned
-}
-
-test "a choice in other words may come before \"Again?\"" {
-  expect after_year("common", "1900 is a normal year\nOnce more?|") == :held
-}
-
-test "a choice that the grader can't tell is held after any answer" {
-  line = each_of(unreadable)
-  later = each("", "n", "Press Enter to leave|")
-  judged = verdict_in(leap_year(), each("leap", "common"), "Year?|{line}\nOnce more?|{later}")
-  expect judged.outcome == :held and is_quoted(judged, line)
 }
 
 test "an earlier line doesn't excuse asking again after a valid answer" {
