@@ -50,3 +50,8 @@ pub const denials: List<Text> = [
   "not", "no", "non", "never", "false", "cannot", "isnt", "isn't", "isn’t", "can't", "won’t",
   "shouldn't",
 ]
+
+// Ways to state a number: labeled, unlabeled, under two labels, and equal to what was typed.
+pub fn each_amount() -> Text {
+  each("Tip: <n>", "You owe <n>", "<n>", "Each one's total: <n>").replace("<n>", each("20", "80"))
+}
