@@ -82,22 +82,22 @@ pub fn Conversation.respond(edit self, lesson: Exercise, case: Case, reply: Repl
 
   // What's typed depends only on the value that's asked for, and on how often that one has been
   // answered. So the order of the questions changes none of the answers.
-  claim every prompts.interpret(_, _) returned reading {
-    if reading is :value(name) and next_planned(case, name, old @answers) is some(text) {
+  claim every prompts.interpret(_, _) returned meaning {
+    if meaning is :value(name) and next_planned(case, name, old @answers) is some(text) {
       result == :type_line(text) and @answers.last()?.value == name
     }
   }
 
   // A tie that reads as a pause gets only Enter, and goes on the record.
-  claim every prompts.interpret(_, prompt) returned reading {
-    if reading is :pause(tied) {
+  claim every prompts.interpret(_, prompt) returned meaning {
+    if meaning is :pause(tied) {
       result is :stop(:runaway(:pausing))
         or (result == :type_line("") and @events.last() == :enter(prompt.question, tied))
     }
   }
 
   lines = printed_lines(reply.output)
-  question_at = prompts.question_line(lesson, lines)
+  question_at = prompts.find_question(lesson, lines)
   @record(reply.echo, lines, question_at)
 
   // A terminal forgets Ctrl-D after one read, but input that has ended has to stay that way.

@@ -13,8 +13,8 @@ pub Decisions is Bytes { is_saved = true }
 
 pub fn Decisions.new() -> Decisions { Decisions {} }
 
-// Why the teacher's command can't be carried out.
-pub data Refusal { message: Text }
+// Why the teacher's command or grading can't be carried out on what's saved.
+pub data CommandError { message: Text }
 
 spec fn is_made_on(decision: Decision, entry: Entry) -> Bool {
   decision.basis.work == entry.basis.work
@@ -83,7 +83,7 @@ pub fn Decisions.decide(
 
   basis = entry_in(sheet_in(book, student), case).basis
   if not (0 <= awarded <= basis.points) {
-    fail Refusal { message: "POINTS has to be a whole number from 0 to {basis.points}" }
+    fail CommandError { message: "POINTS has to be a whole number from 0 to {basis.points}" }
   }
 
   check_reason(reason)
@@ -125,22 +125,22 @@ pub fn Decisions.undo(edit self, book: Gradebook, student: Str, case: Str) {
 
   if @by_case.swap_remove((student, case)) is none {
     _ = entry_in(sheet_in(book, student), case)
-    fail Refusal { message: "there's nothing to undo: {student} has no decision on `{case}`" }
+    fail CommandError { message: "there's nothing to undo: {student} has no decision on `{case}`" }
   }
 }
 
 fn sheet_in(book: Gradebook, student: Str) -> read Sheet {
-  book.sheet(student) else fail Refusal { message: "there's no student `{student}`" }
+  book.sheet(student) else fail CommandError { message: "there's no student `{student}`" }
 }
 
 fn entry_in(sheet: Sheet, case: Str) -> read Entry {
-  sheet.entry(case) else fail Refusal { message: "there's no case `{case}`" }
+  sheet.entry(case) else fail CommandError { message: "there's no case `{case}`" }
 }
 
 fn check_reason(reason: Str) {
-  if unicode.trim(reason).is_empty() { fail Refusal { message: "REASON can't be blank" } }
+  if unicode.trim(reason).is_empty() { fail CommandError { message: "REASON can't be blank" } }
   if reason.has_controls() {
-    fail Refusal { message: "REASON can't have a control character" }
+    fail CommandError { message: "REASON can't have a control character" }
   }
 }
 

@@ -31,13 +31,13 @@ test "accepting decides only what's still held" {
   expect decisions == before
 }
 
-fn refusal(student: Str, case: Str, awarded: Int, reason: Str) -> Text {
+fn command_error(student: Str, case: Str, awarded: Int, reason: Str) -> Text {
   var decisions = Decisions.new()
   decisions.decide(small_class(), student, case, awarded, reason) catch e { return e.message }
   "accepted"
 }
 
-test refusal {
+test command_error {
   "cy", "cents", 1, "Why"             => "there's no student `cy`"
   "bo", "Cents", 1, "Why"             => "there's no case `Cents`"
   "bo", "cents", 4, "Why"             => "POINTS has to be a whole number from 0 to 3"
@@ -68,7 +68,7 @@ test "a decision is set aside while its work or its case differs, and can still 
 
   decisions.undo(later, "bo", "cents")
   expect decisions == Decisions.new()
-  expect decisions.undo(later, "bo", "cents") fails Refusal { .. }
+  expect decisions.undo(later, "bo", "cents") fails CommandError { .. }
 }
 
 test "a decision counts under the case's skill, whatever the grader now finds" {

@@ -87,7 +87,7 @@ fn Evidence.reaction(self, from: Size, to: Size, earlier: [Event] = []) -> React
   var complaints = Set<Int>(), repeats = Set<Int>(), novelty = Novelty.silence
   for at in from..to {
     invariant every done in from..at {
-      repeats.has(done) == right_run.is_among(done, @events, earlier)
+      repeats.has(done) == right_run.was_printed_earlier(done, @events, earlier)
     }
 
     invariant every repeat in repeats { repeat < at }

@@ -8,7 +8,7 @@ import sockets
 import system
 import tasks
 import unix
-import ./decisions { Refusal }
+import ./decisions { CommandError }
 import ./exercise
 import ./grading
 import ./processes { Kernel }
@@ -128,7 +128,7 @@ fn main() -> u8 {
     run(options) catch e {
       return match e {
         Problem(problem) => report_error(problem.message)
-        Refusal(refusal) => report_error(refusal.message)
+        CommandError(error) => report_error(error.message)
         io.Error(failure) => report_error(failure.unquoted())
         terminal.Interrupted(_) => report_error("interrupted, so nothing was saved")
       }

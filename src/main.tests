@@ -16,19 +16,20 @@ fn with_tool(scene: fn()) {
   scenarios.run(main, autostart: false, files: files, scene)
 }
 
-fn refusal(message: Str) -> CommandResult {
+fn command_error(message: Str) -> CommandResult {
   CommandResult { exit_code: 2, stderr: "fairmarks: {message}\n" }
 }
 
 test "what would spoil every mark is refused before any grading" with scenarios {
   with_tool(() => {
-    expect run_command("nowhere.json class out") == refusal("nowhere.json: no such file or folder")
+    expect run_command("nowhere.json class out")
+      == command_error("nowhere.json: no such file or folder")
     expect run_command("broken.json class out")
-      == refusal("broken.json: case `round numbers`: `lots` isn't a number")
-    expect run_command("tip.json empty out") == refusal("empty has no submissions")
+      == command_error("broken.json: case `round numbers`: `lots` isn't a number")
+    expect run_command("tip.json empty out") == command_error("empty has no submissions")
     expect run_command("tip.json class out").stderr.contains("can't watch programs on this machine")
     expect run_command("tip.json class class/out")
-      == refusal("the reports would be written among the submissions")
+      == command_error("the reports would be written among the submissions")
     expect run_command("--help").stdout.contains("usage")
   })
 }
@@ -86,11 +87,11 @@ test "a command that's refused prints no table and changes nothing" with scenari
   with_grading(() => {
     write_file("out/marks.csv", "edited by hand")
     before = reports()
-    expect run_command("accept out cy Fine") == refusal("there's no student `cy`")
-    expect run_command("accept out bo ' '") == refusal("REASON can't be blank")
-    expect run_command("undo out bo pence") == refusal("there's no case `pence`")
+    expect run_command("accept out cy Fine") == command_error("there's no student `cy`")
+    expect run_command("accept out bo ' '") == command_error("REASON can't be blank")
+    expect run_command("undo out bo pence") == command_error("there's no case `pence`")
     expect run_command("undo out bo cents")
-      == refusal("there's nothing to undo: bo has no decision on `cents`")
+      == command_error("there's nothing to undo: bo has no decision on `cents`")
     for points in ["4", "-1", "1.5", "one", "''", "99999999999999999999"] {
       ended = run_command("decide out bo cents {points} Why")
       expect ended.exit_code == 2 and ended.stdout == "" and ended.stderr.contains("POINTS")
@@ -98,7 +99,7 @@ test "a command that's refused prints no table and changes nothing" with scenari
 
     for folder in ["class", "nowhere"] {
       expect run_command("accept {folder} bo Fine")
-        == refusal("{folder} has no saved grading that can be read, so grade again first")
+        == command_error("{folder} has no saved grading that can be read, so grade again first")
     }
 
     expect reports() == before

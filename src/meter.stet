@@ -27,7 +27,7 @@ pub type Meter {
   answered: List<Reader> = [],  // at the last time that the program was waiting
 }
 
-pub type Reading = working | waiting | over(Ending)
+pub type Status = working | waiting | over(Ending)
 
 pub fn Meter.new(limits: Limits) -> Meter { Meter { limits } }
 
@@ -39,7 +39,7 @@ spec fn Meter.is_within_limits(self, seen: Snapshot) -> Bool {
 }
 
 // Takes a look, the bytes of output since the last one, and the time between the two.
-pub fn Meter.record(edit self, seen: Snapshot, new_bytes: Size, interval: Duration) -> Reading {
+pub fn Meter.record(edit self, seen: Snapshot, new_bytes: Size, interval: Duration) -> Status {
   // A program goes on only while it's within every limit, and is an endless loop only if it isn't.
   claim if result is not :over(_) { @is_within_limits(seen) }
   claim if result is :over(:runaway(_)) { not @is_within_limits(seen) }
@@ -52,7 +52,7 @@ pub fn Meter.record(edit self, seen: Snapshot, new_bytes: Size, interval: Durati
   @output_bytes += new_bytes
 
   // Typing takes a moment to arrive, and until then its reader looks just as it did before.
-  fresh = seen.readers.filter(reader => not is_among(reader, @answered))
+  fresh = seen.readers.filter(reader => not has_same_read(reader, @answered))
   is_reading = not fresh.is_empty()
   if new_bytes > 0 { @slept += replace(edit @quiet, 0s) }
   if not seen.is_busy {
@@ -74,7 +74,7 @@ pub fn Meter.record(edit self, seen: Snapshot, new_bytes: Size, interval: Durati
   :waiting
 }
 
-fn is_among(reader: Reader, readers: [Reader]) -> Bool {
+fn has_same_read(reader: Reader, readers: [Reader]) -> Bool {
   readers.any(other => other.thread == reader.thread and other.reads == reader.reads)
 }
 

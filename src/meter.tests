@@ -3,7 +3,7 @@ fn reading(reads: Int, is_sure: Bool = true) -> Snapshot {
 }
 
 // Repeats one look until something comes of it, and returns that with the time that it took.
-fn watch(edit meter: Meter, seen: Snapshot, interval: Duration = 10ms) -> (Reading, Duration) {
+fn watch(edit meter: Meter, seen: Snapshot, interval: Duration = 10ms) -> (Status, Duration) {
   var passed = 0s
   loop {
     passed += interval
@@ -12,7 +12,7 @@ fn watch(edit meter: Meter, seen: Snapshot, interval: Duration = 10ms) -> (Readi
   }
 }
 
-fn first_of(seen: Snapshot) -> (Reading, Duration) {
+fn first_of(seen: Snapshot) -> (Status, Duration) {
   var meter = Meter.new(Limits {})
   watch(edit meter, seen)
 }

@@ -12,7 +12,7 @@ pub data Prompt {
   has_complained: Bool,  // whether the program has complained since that answer
 }
 
-pub type Reading =
+pub type Meaning =
   | value(Text)
   // `tied` is empty unless its words also fit several values equally well
   | pause(tied: List<Text>)
@@ -32,7 +32,7 @@ const pause_openers = Vocabulary.of(["press enter to", "hit enter to", "press an
 // Returns where the question is among the lines before a wait. That's the last line, unless it only
 // marks the place to type, as "> " and "Your answer:" do. Looking any further up would take a
 // banner's words for the question's.
-pub fn question_line(lesson: Exercise, lines: [Text]) -> Size? {
+pub fn find_question(lesson: Exercise, lines: [Text]) -> Size? {
   lines.find_last_where(line => says_something(lesson, line))
 }
 
@@ -74,7 +74,7 @@ spec fn joins(words: [Text], before: Vocabulary, after: Vocabulary) -> Bool {
   }
 }
 
-pub fn interpret(lesson: Exercise, prompt: Prompt) -> Reading {
+pub fn interpret(lesson: Exercise, prompt: Prompt) -> Meaning {
   // Typos count only if nothing fits exactly.
   spec exactly = candidates(lesson, prompt, :exact)
   spec scored = if fits_nothing(exactly) { candidates(lesson, prompt, :one_typo) } else { exactly }
@@ -109,7 +109,7 @@ pub fn interpret(lesson: Exercise, prompt: Prompt) -> Reading {
   exact = best_fit(candidates(lesson, prompt, :exact))
   joined =
     joined_values(lesson, words_of(prompt.question), if exact is none { :one_typo } else { :exact })
-  fit: Reading? = if joined.is_empty() {
+  fit: Meaning? = if joined.is_empty() {
     exact else best_fit(candidates(lesson, prompt, :one_typo))
   } else {
     :tie(joined)
@@ -119,7 +119,7 @@ pub fn interpret(lesson: Exercise, prompt: Prompt) -> Reading {
     return :pause(if fit is some(:tie(names)) { names } else { [] })
   }
 
-  if fit is some(reading) { return reading }
+  if fit is some(meaning) { return meaning }
   if prompt.has_complained and prompt.bad_value is some(name) { return :value(name) }
   :unknown
 }
@@ -227,7 +227,7 @@ fn retry_score(lesson: Exercise, name: Str, own: Int, words: [Text], spelling: S
   if has_rival { min(score, max(own, best_other)) } else { score }
 }
 
-fn best_fit(scored: [Candidate]) -> Reading? {
+fn best_fit(scored: [Candidate]) -> Meaning? {
   claim if is_tied(scored) { result is some(:tie(tied)) and not tied.is_empty() }
   claim every at, candidate in scored {
     if leads_alone(at, scored) { result is some(:value(name)) and name == candidate.name }

@@ -4,9 +4,9 @@ fn asking(question: Str) -> Prompt {
   Prompt { student: "ann", question, bad_value: none, has_complained: false }
 }
 
-fn reading_of(question: Str) -> Reading { interpret(samples.tip(), asking(question)) }
+fn meaning_of(question: Str) -> Meaning { interpret(samples.tip(), asking(question)) }
 
-test reading_of {
+test meaning_of {
   "What was the bill? $"                => :value("bill")
   "COST OF MEAL:"                       => :value("bill")
   "What percent tip on the bill?"       => :value("percent")
@@ -23,7 +23,7 @@ test reading_of {
   ""                                    => :unknown
 }
 
-fn after_bad_bill(question: Str, has_complained: Bool) -> Reading {
+fn after_bad_bill(question: Str, has_complained: Bool) -> Meaning {
   interpret(samples.tip(), Prompt { ..asking(question), bad_value: "bill", has_complained })
 }
 
@@ -53,9 +53,9 @@ test "a word that's spelled right is never taken for a typo of another" {
 
 test "the question is the last line that says something" {
   tip = samples.tip()
-  expect question_line(tip, ["Tip calculator", "Name?"]) == 1
-  expect question_line(tip, ["Tip calculator", "Bill?", "-----", "Your answer:", "$ "]) == 1
-  expect question_line(tip, ["> "]) is none
+  expect find_question(tip, ["Tip calculator", "Name?"]) == 1
+  expect find_question(tip, ["Tip calculator", "Bill?", "-----", "Your answer:", "$ "]) == 1
+  expect find_question(tip, ["> "]) is none
 }
 
 const hints: List<Text> = [
@@ -77,7 +77,7 @@ test "a complaint that fits no other value as well asks for the same one again" 
 }
 
 test "a prompt for two values is a tie" {
-  expect reading_of("Bill and tip percent:") == :tie(["bill", "percent"])
+  expect meaning_of("Bill and tip percent:") == :tie(["bill", "percent"])
 }
 
 test "\"and\" between the words of two values makes a tie, whatever they score" {
@@ -85,17 +85,17 @@ test "\"and\" between the words of two values makes a tie, whatever they score" 
   percent = each("tip", "your tip percent, please")
   joiner = each(" and ", ", AND then ", " and tax and ")
   question = each(bill + joiner + percent, percent + joiner + bill)
-  expect reading_of(question) == :tie(["bill", "percent"])
+  expect meaning_of(question) == :tie(["bill", "percent"])
   expect after_bad_bill("Invalid. {question}", true) == :tie(["bill", "percent"])
-  expect reading_of("Press Enter to see {question}") == :pause(["bill", "percent"])
+  expect meaning_of("Press Enter to see {question}") == :pause(["bill", "percent"])
 
   ruling = "\"rulings\": [\{\"prompt\": \"{question}\", \"value\": \"bill\"}]"
   expect interpret(samples.tip_with(ruling), asking(question)) == :value("bill")
 }
 
-fn reading_with_and(question: Str) -> Reading { reading_of(question) }
+fn meaning_with_and(question: Str) -> Meaning { meaning_of(question) }
 
-test reading_with_and {
+test meaning_with_and {
   "Bill for food and drink"              => :value("bill")
   "The meal and its price"               => :value("bill")
   "And what percent tip on the bill?"    => :value("percent")

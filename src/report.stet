@@ -143,7 +143,7 @@ spec fn lists_questions(text: [u8], decided: Decisions, sheet: Sheet) -> Bool {
   every entry in sheet.entries {
     every question in entry.questions {
       if decided.on(sheet.student, entry) is none {
-        text.contains(question_line(sheet.student, question))
+        text.contains(review_line(sheet.student, question))
       }
     }
   }
@@ -155,14 +155,14 @@ fn questions_for(decided: Decisions, sheet: Sheet) -> Text {
   by_question = cases_by_question(decided, sheet)
   var text = ""
   for question, cases in by_question {
-    text.add(question_line(sheet.student, question))
+    text.add(review_line(sheet.student, question))
     text.add(line_of("  in: {cases.join("; ")}"))
   }
 
   text
 }
 
-fn question_line(student: Str, question: Str) -> Text { line_of("{student}: {question}") }
+fn review_line(student: Str, question: Str) -> Text { line_of("{student}: {question}") }
 
 fn cases_by_question(decided: Decisions, sheet: Sheet) -> Map<Text, List<Text>> {
   claim every entry in sheet.entries {

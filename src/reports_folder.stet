@@ -4,7 +4,7 @@
 import bytes
 import crc
 import io
-import ./decisions { Decisions, Refusal }
+import ./decisions { Decisions, CommandError }
 import ./gradebook { Gradebook }
 import ./report
 import ./report_names { report_names }
@@ -39,7 +39,7 @@ pub fn save_grading(folder: Path, book: Gradebook) -> Decisions {
 
 // A student who's gone from `book` keeps their last report, but its decisions are now set aside.
 fn clear_former_reports(folder: Path, book: Gradebook) {
-  earlier = load_gradebook(folder) catch Refusal(_) { return }
+  earlier = load_gradebook(folder) catch CommandError(_) { return }
   names = report_names(earlier.sheets.map(sheet => sheet.student))
   for at, sheet in earlier.sheets {
     if book.sheet(sheet.student) is not none { continue }
@@ -52,7 +52,10 @@ fn clear_former_reports(folder: Path, book: Gradebook) {
 }
 
 // Changes the decisions on the last grading, and returns the class's table.
-pub fn change_decisions(folder: Path, change: fn(Gradebook, edit Decisions) fails Refusal) -> Text {
+pub fn change_decisions(
+  folder: Path,
+  change: fn(Gradebook, edit Decisions) fails CommandError,
+) -> Text {
   _lock = io.lock("{folder}/") catch io.Error { reason: :missing, .. } {
     fail no_grading_in(folder)
   }
@@ -67,7 +70,7 @@ pub fn change_decisions(folder: Path, change: fn(Gradebook, edit Decisions) fail
   io.save(unfinished_path(folder), "")
   save_decisions(folder, decided)
   save_reports(folder, book, decided) catch e {
-    fail Refusal {
+    fail CommandError {
       message: "the decisions are saved, but the reports aren't up to date: {e.unquoted()}",
     }
   }
@@ -84,8 +87,8 @@ fn load_gradebook(folder: Path) -> Gradebook {
   bytes.try_decode<Gradebook>(contents) else fail no_grading_in(folder)
 }
 
-fn no_grading_in(folder: Path) -> Refusal {
-  Refusal {
+fn no_grading_in(folder: Path) -> CommandError {
+  CommandError {
     message: "{folder.display()} has no saved grading that can be read, so grade again first",
   }
 }
@@ -102,8 +105,8 @@ pub fn load_decisions(folder: Path) -> Decisions {
   bytes.try_decode<Decisions>(contents) else fail damage_in(folder)
 }
 
-fn damage_in(folder: Path) -> Refusal {
-  Refusal {
+fn damage_in(folder: Path) -> CommandError {
+  CommandError {
     message: "the saved decisions in {folder.display()} are damaged. Restore decisions.dat from a backup, or "
       + "to give them all up, remove both it and grading.dat and grade again",
   }

@@ -33,13 +33,13 @@ test "decisions with any byte changed, cut short or missing stop a grading" {
     flipped[at] ^= 1
     for damaged in [flipped, copy whole[..at]] {
       io.save("out/decisions.dat", damaged)
-      expect save_grading("out", small_class()) fails Refusal { .. }
+      expect save_grading("out", small_class()) fails CommandError { .. }
       expect io.read("out/decisions.dat") == damaged
     }
   }
 
   io.remove("out/decisions.dat")
-  expect save_grading("out", small_class()) fails Refusal { .. }
+  expect save_grading("out", small_class()) fails CommandError { .. }
   io.remove("out/grading.dat")
   expect save_grading("out", small_class()) == Decisions.new()
 }

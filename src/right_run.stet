@@ -88,11 +88,11 @@ pub spec fn seems_to_give_result(
     and any statement in stated {
       from <= statement.at < to
         and statement.looks_like_result
-        and not is_among(statement.at, events, earlier)
+        and not was_printed_earlier(statement.at, events, earlier)
     }
 }
 
-pub spec fn is_among(at: Int, events: [Event], earlier: [Event]) -> Bool {
+pub spec fn was_printed_earlier(at: Int, events: [Event], earlier: [Event]) -> Bool {
   events.get(at) is some(:output(line)) and any event in earlier { event.printed() == line }
 }
 

@@ -163,14 +163,14 @@ pub spec fn stands_at(words: [Text], start: Int, phrase: [Text]) -> Bool {
     and every offset in 0..phrase.size { words[start + offset] == phrase[offset] }
 }
 
-pub spec fn is_among(places: [Place], start: Int, phrase: [Text]) -> Bool {
+pub spec fn has_phrase_place(places: [Place], start: Int, phrase: [Text]) -> Bool {
   any place in places { place.start == start and place.end == start + phrase.size }
 }
 
 pub fn Vocabulary.places_in(self, words: [Text], spelling: Spelling = :exact) -> List<Place> {
   claim every phrase in @phrases {
     every start in 0..=words.size {
-      if stands_at(words, start, phrase) { is_among(result, start, phrase) }
+      if stands_at(words, start, phrase) { has_phrase_place(result, start, phrase) }
     }
   }
 
@@ -182,7 +182,7 @@ pub fn Vocabulary.places_in(self, words: [Text], spelling: Spelling = :exact) ->
 
 fn places_of(words: [Text], phrase: [Text], spelling: Spelling) -> List<Place> {
   claim every start in 0..=words.size {
-    if stands_at(words, start, phrase) { is_among(result, start, phrase) }
+    if stands_at(words, start, phrase) { has_phrase_place(result, start, phrase) }
   }
 
   var places = List<Place>()
