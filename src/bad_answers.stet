@@ -12,7 +12,7 @@ table Handling | outcome: Outcome | description: Str {
 
 // Judges the bad answer that was given for `value` at `at`.
 fn Evidence.handling_of(self, at: Size, value: Str, ending: Ending) -> (Handling, Note) {
-  spec is_accepted = right_run.seems_accepted(@lesson, at, value, @events, @stated)
+  spec is_accepted = acceptance.seems_accepted(@lesson, at, value, @events, @stated)
 
   claim if is_accepted { result.0 is :unsure }
   claim if right_run.asks_again(at, value, @events, @stated) {

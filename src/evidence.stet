@@ -81,13 +81,13 @@ fn Evidence.reaction(self, from: Size, to: Size, earlier: [Event] = []) -> React
   claim if right_run.states_nothing(@events, @stated, from - 1) { result.stated.is_empty() }
   claim result.has_result()
     or result.seems_to_accept()
-      == right_run.seems_to_give_result(@lesson, from, to, earlier, @events, @stated)
+      == acceptance.seems_to_give_result(@lesson, from, to, earlier, @events, @stated)
 
   familiar = Set.of(earlier.filter_map(event => event.printed()))
   var complaints = Set<Int>(), repeats = Set<Int>(), novelty = Novelty.silence
   for at in from..to {
     invariant every done in from..at {
-      repeats.has(done) == right_run.was_printed_earlier(done, @events, earlier)
+      repeats.has(done) == acceptance.was_printed_earlier(done, @events, earlier)
     }
 
     invariant every repeat in repeats { repeat < at }

@@ -1,6 +1,7 @@
 // What a right program's conversation looks like, for the claim that it earns its case.
 //
 // Nothing here depends on the order of its questions, or on the other words in its lines.
+import ./acceptance { seems_to_accept_one }
 import ./exercise { Case, Exercise }
 import ./results { agrees, is_last_and_right }
 import ./statements { Statement }
@@ -39,61 +40,6 @@ pub spec fn has_no_result(stated: [Statement], after: Int, before: Int) -> Bool 
   every statement in stated {
     not (after < statement.at < before and statement.label is :result(_))
   }
-}
-
-// It asks again after each bad answer, but seems to have given a result for one of them.
-pub spec fn only_asks_again(lesson: Exercise, events: [Event], stated: [Statement]) -> Bool {
-  turns_down_bad_answers(events, stated) and seems_to_accept_one(lesson, events, stated)
-}
-
-spec fn seems_to_accept_one(lesson: Exercise, events: [Event], stated: [Statement]) -> Bool {
-  any at, event in events {
-    event is :answer(answer)
-      and answer.is_bad
-      and seems_accepted(lesson, at, answer.value, events, stated)
-  }
-}
-
-// It seems to give a result before it next asks for this value.
-pub spec fn seems_accepted(
-  lesson: Exercise,
-  at: Int,
-  value: Str,
-  events: [Event],
-  stated: [Statement],
-) -> Bool {
-  events.slice(0, at) is some(earlier) and any again, event in events {
-    again > at
-      and event.responds_to(value)
-      and (every other, between in events {
-        not (at < other < again and between.responds_to(value))
-      })
-      and seems_to_give_result(lesson, at + 1, again, earlier, events, stated)
-  }
-}
-
-// This stretch has no complaint, and has a line that looks like a result and isn't among `earlier`.
-pub spec fn seems_to_give_result(
-  lesson: Exercise,
-  from: Int,
-  to: Int,
-  earlier: [Event],
-  events: [Event],
-  stated: [Statement],
-) -> Bool {
-  opaque
-  (every at in from..to {
-    not (events.get(at) is some(:output(line)) and lesson.is_complaint(line))
-  })
-    and any statement in stated {
-      from <= statement.at < to
-        and statement.looks_like_result
-        and not was_printed_earlier(statement.at, events, earlier)
-    }
-}
-
-pub spec fn was_printed_earlier(at: Int, events: [Event], earlier: [Event]) -> Bool {
-  events.get(at) is some(:output(line)) and any event in earlier { event.printed() == line }
 }
 
 // It asks for each value that has a bad answer, and for the one at which the input is to end.

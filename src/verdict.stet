@@ -8,6 +8,7 @@ part further_rounds
 part quoting
 part result_notes
 
+import ./acceptance { seems_to_accept_yet_asks_again }
 import ./doubts {
   ends_with_own_line, is_last_own_line, is_only_in_doubt, leaves_in_doubt, quotes, quotes_doubts,
   shows_doubts,
@@ -18,7 +19,7 @@ import ./numbers { run_on_numbers }
 import ./printed { a_right_statement_is_printed, is_given_at, is_printed }
 import ./prompts { is_plain_pause }
 import ./results
-import ./right_run { has_bad_answer, is_right_run, only_asks_again }
+import ./right_run { has_bad_answer, is_right_run }
 import ./statements { Said, Statement, is_borne_out, is_from_program, statements_in, under_heading }
 import ./transcript { Ending, Event, Transcript, is_shell_error, valid_answers_in }
 import ./vocabulary { is_bare_denial }
@@ -69,7 +70,9 @@ pub fn judge(lesson: Exercise, case: Case, record: Transcript) -> Verdict {
   }
 
   // One that seems to give a result for a bad answer earns nothing by asking again.
-  claim if only_asks_again(lesson, record.events, stated) { result.outcome is not :earned }
+  claim if seems_to_accept_yet_asks_again(lesson, record.events, stated) {
+    result.outcome is not :earned
+  }
 
   // If all that's amiss is a choice that can't be told, the case is held and the line is quoted.
   claim if is_only_in_doubt(lesson, case, record.events, stated, record.ending) {
@@ -113,7 +116,7 @@ fn notes_on(lesson: Exercise, case: Case, record: Transcript) -> List<Note> {
     result.all(note => note.outcome is :earned)
   }
 
-  claim if only_asks_again(lesson, record.events, stated) {
+  claim if seems_to_accept_yet_asks_again(lesson, record.events, stated) {
     result.any(note => note.outcome is not :earned)
   }
 
@@ -200,7 +203,7 @@ fn Evidence.notes(self, case: Case, ending: Ending) -> List<Note> {
     result.all(note => note.outcome is :earned)
   }
 
-  claim if only_asks_again(@lesson, @events, @stated) {
+  claim if seems_to_accept_yet_asks_again(@lesson, @events, @stated) {
     result.any(note => note.outcome is not :earned)
   }
 
@@ -217,7 +220,7 @@ fn Evidence.notes(self, case: Case, ending: Ending) -> List<Note> {
     invariant every done, earlier in @events[..at] {
       if earlier is :answer(answer)
           and answer.is_bad
-          and right_run.seems_accepted(@lesson, done, answer.value, @events, @stated) {
+          and acceptance.seems_accepted(@lesson, done, answer.value, @events, @stated) {
         notes.any(note => note.outcome is :held)
       }
     }
