@@ -1,5 +1,6 @@
 // Finds numbers in a program's output, and compares them exactly.
 import big { Integer }
+import ./vocabulary { is_currency_sign }
 
 // Stands for `digits` divided by ten to the power of `places`.
 pub type Number { digits: Integer, places: Size }
@@ -75,7 +76,6 @@ pub fn run_on_numbers(line: Str) -> List<Number> {
 const digit_bytes = ascii_set("0123456789")
 const letter_bytes = ascii_set_where(c => c.is_letter())
 const non_numbers: List<Text> = ["nan", "inf", "infinity"]
-const currency_signs: List<Text> = ["$", "€", "£", "¥", "₹"]
 
 // Three digits are enough for any float that a program can print.
 const max_exponent_digits = 3
@@ -97,9 +97,7 @@ fn numeral_at(line: Str, start: Size) -> Numeral? {
     if start > 0 and bytes[start - 1] == '-' { return none }  // It ends a rule, as in "Tip ---5".
     digits.push('-')
     at += 1
-    if currency_signs.first_where(sign => bytes[at..].starts_with(sign)) is some(sign) {
-      at += sign.size
-    }
+    if bytes.decode_char(at) is some((sign, size)) and is_currency_sign(sign) { at += size }
   }
 
   // Here a dot is a leader, as in "Tip.....5", and not a decimal point.

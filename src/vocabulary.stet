@@ -23,7 +23,8 @@ pub fn words_of(text: Str) -> Words {
   words
 }
 
-pub fn is_unit_sign(c: Char) -> Bool { c is '%' | '°' | '$' | '€' | '£' | '¥' | '₹' }
+pub fn is_unit_sign(c: Char) -> Bool { c is '%' | '°' or is_currency_sign(c) }
+pub fn is_currency_sign(c: Char) -> Bool { c is '$' | '€' | '£' | '¥' | '₹' }
 
 fn end_word(edit words: Words, edit word: Text) {
   if word.size > 3 and word.ends_with("s") and not word.ends_with("ss") { _ = word.pop() }
