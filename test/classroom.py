@@ -63,9 +63,24 @@ def grade_anew(students, *options, **changes):
     return grade(students, *options, **changes)
 
 
+def teacher(name, *operands, code=0):
+    """Gives one of the teacher's commands on the last grading."""
+    return run([os.environ["PROGRAM"], name, "reports", *operands], code)
+
+
 def expect_table(ended, *lines):
     """Checks the whole table that a command printed, and that it warned of nothing."""
     assert (ended.stdout, ended.stderr) == ("\n".join(lines) + "\n", ""), ended
+
+
+def expect_rows(ended, *rows, set_aside=0):
+    """Checks some rows of the table, without their padding, and how many decisions are set aside."""
+    printed = [" ".join(row.split()) for row in ended.stdout.splitlines()]
+    assert all(row in printed for row in rows), ended.stdout
+    if set_aside:
+        assert f"{set_aside} decision" in ended.stderr and "set aside" in ended.stderr, ended.stderr
+    else:
+        assert not ended.stderr, ended.stderr
 
 
 def expect(student, outcomes, *phrases):

@@ -7,7 +7,7 @@ import time
 from pathlib import Path
 
 sys.dont_write_bytecode = True
-from classroom import submit
+from classroom import expect_rows, grade, submit, teacher
 
 ASKS = 'read -p "Bill: " b || exit 0\nread -p "Percent: " p || exit 0\n'
 PRINTS = 'printf "%s: %%d.%%02d\\n" $((b * p / 100)) $((b * p %% 100))\n'
@@ -27,28 +27,12 @@ tip = {
 }
 
 
-def run(command, code=0):
-    ended = subprocess.run(command, capture_output=True, text=True, timeout=300)
-    assert ended.returncode == code, ended
-    return ended
-
-
-def teacher(name, *operands, code=0):
-    return run([os.environ["PROGRAM"], name, "reports", *operands], code)
-
-
-def expect_rows(ended, *rows, set_aside=0):
-    printed = [" ".join(row.split()) for row in ended.stdout.splitlines()]
-    assert all(row in printed for row in rows), ended.stdout
-    assert (f"{set_aside} decision" in ended.stderr and "set aside" in ended.stderr) if set_aside else not ended.stderr, ended.stderr
-
-
 def saved(name):
     return Path("reports", name).read_text()
 
 
 expect_rows(
-    run(submit(students, **tip)),
+    grade(students, **tip),
     "ann.sh 5/5 1/1 6/6",
     "bo.sh 0/5 (5 held) 1/1 1/6 (5 held)",
     "cy.sh 2/5 1/1 3/6",
@@ -66,24 +50,24 @@ submit(changed, **tip)
 expect_rows(teacher("decide", "cy.sh", "cents", "2", "Only the cents are dropped"), "cy.sh 4/5 1/1 5/6")
 tip["values"]["name"] = {"words": ["name"], "answer": "Sam"}
 tip["cases"] = [cents, whole, ending]
-expect_rows(run(submit(students | changed, **tip)), "bo.sh 3/5 1/1 4/6", "cy.sh 0/5 1/1 1/6", "dee.sh 5/5 1/1 6/6", set_aside=1)
+expect_rows(grade(students | changed, **tip), "bo.sh 3/5 1/1 4/6", "cy.sh 0/5 1/1 1/6", "dee.sh 5/5 1/1 6/6", set_aside=1)
 assert "since the submission changed\n  2 of 3 points: Only the cents are dropped\n" in saved("review.txt")
 assert "TEACHER" not in saved("students/cy.sh.txt")
 
 whole["points"] = 4
-expect_rows(run(submit(students, **tip)), "bo.sh 1/7 (4 held) 1/1 2/8 (4 held)", "cy.sh 6/7 1/1 7/8", set_aside=1)
+expect_rows(grade(students, **tip), "bo.sh 1/7 (4 held) 1/1 2/8 (4 held)", "cy.sh 6/7 1/1 7/8", set_aside=1)
 assert "since the case changed\n  2 of 2 points: The tip is right\n" in saved("review.txt")
 expect_rows(teacher("undo", "bo.sh", "cents"), "bo.sh 0/7 (7 held) 1/1 1/8 (7 held)")
 teacher("undo", "bo.sh", "round")
 
 # Work that can't be started has decisions too, which go by its files and not by the rules in `run`.
 odd = {"eve/tip.txt": ASKS, os.fsdecode(b"-\xff" + b"x" * 253): ASKS}
-run(submit(odd, **tip))
+grade(odd, **tip)
 for name in odd:
     teacher("accept", name.split("/")[0], "Read by hand")
 tip["run"] = [{"file": "*", "command": ["bash", "{file}"]}]
-expect_rows(run(submit({}, **tip)), "eve 7/7 1/1 8/8")
-expect_rows(run(submit({"eve/more.txt": ""}, **tip)), "eve 0/7 (7 held) 0/1 (1 held) 0/8 (8 held)", set_aside=3)
+expect_rows(grade({}, **tip), "eve 7/7 1/1 8/8")
+expect_rows(grade({"eve/more.txt": ""}, **tip), "eve 0/7 (7 held) 0/1 (1 held) 0/8 (8 held)", set_aside=3)
 Path("class/eve/more.txt").unlink()
 
 # Assistants decide at once, during a grading whose last program is waiting for them.

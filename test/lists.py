@@ -1,10 +1,9 @@
 #!/usr/bin/env python3
 """Real programs that ask for one value twice, and meet a bad answer in between."""
-import subprocess
 import sys
 
 sys.dont_write_bytecode = True
-from classroom import expect, grade, submit
+from classroom import expect, grade, run, submit
 
 A, B, OP = 'read -p "Number: " a', 'read -p "Number: " b', 'read -p "Operator: " o'
 STARTS_OVER = "if [[ $o != - ]]; then echo Invalid; continue; fi"
@@ -34,5 +33,5 @@ expect("stays.sh", "earned")
 expect("whole.sh", "earned")
 
 unchecked = listed | {"name": "letters", "bad": {"number": "abc"}}
-refused = subprocess.run(submit(students, **exercise, cases=[unchecked]), capture_output=True, text=True)
-assert (refused.returncode, refused.stdout) == (2, "") and "letters" in refused.stderr, refused
+refused = run(submit(students, **exercise, cases=[unchecked]), code=2)
+assert refused.stdout == "" and "letters" in refused.stderr, refused

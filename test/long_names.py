@@ -1,20 +1,18 @@
 #!/usr/bin/env python3
 """A submission is graded and gets a report of its own, however long its name is."""
 import os
-import subprocess
 import sys
 from pathlib import Path
 
 sys.dont_write_bytecode = True
-from classroom import submit
+from classroom import grade
 
 ADDS = "read -p First a; read -p Second b; echo Sum $((a + b + %d))"
 
 
 def reports_of(names):
     """Grades a class in which every other student is wrong, and returns each one's report's name."""
-    command = submit({name: ADDS % (at % 2) for at, name in enumerate(names)})
-    table = subprocess.run(command, check=True, capture_output=True, text=True).stdout
+    table = grade({name: ADDS % (at % 2) for at, name in enumerate(names)}).stdout
     marks = Path("reports/marks.csv").read_text()
     reports = {path.read_text().split("\n")[0]: path.name for path in Path("reports/students").iterdir()}
     assert len(os.listdir("reports/students")) >= len(names)

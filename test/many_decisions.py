@@ -1,14 +1,12 @@
 #!/usr/bin/env python3
 """With 500 students and 20 cases, whose conversations are as long as a report shows, a command is quick."""
-import os
 import resource
-import subprocess
 import sys
 import time
 from pathlib import Path
 
 sys.dont_write_bytecode = True
-from classroom import grade
+from classroom import grade, teacher
 
 CHATTY = f"for n in {{1..70}}; do echo {'la' * 100}; done; read -p 'First or second? ' a"
 cases = [{"name": f"case {n}", "skill": f"skill {n % 4}", "expect": {"sum": "42"}} for n in range(20)]
@@ -27,7 +25,7 @@ for name, operands, earned, result in [
     ("undo", ["case 0"], 18, "held"),
 ]:
     began, used = time.monotonic(), cpu_seconds()
-    table = subprocess.check_output([os.environ["PROGRAM"], name, "reports", "99.sh", *operands], text=True)
+    table = teacher(name, "99.sh", *operands).stdout
     used = cpu_seconds() - used
     print(f"{name}: {time.monotonic() - began:.2f} s, and {used:.2f} s of CPU")
     assert used < 1.5

@@ -1,13 +1,11 @@
 #!/usr/bin/env python3
 """A pass mark gives each student a result, which follows the teacher's decisions."""
-import os
 import shutil
-import subprocess
 import sys
 from pathlib import Path
 
 sys.dont_write_bytecode = True
-from classroom import submit
+from classroom import expect_table, grade, run, submit, teacher
 
 ASKS = 'read -p "Bill: " b || exit 0\nread -p "Percent: " p || exit 0\n'
 PRINTS = 'printf "Tip: %d.%02d\\n" $((b * p / 100)) $((b * p % 100))\n'
@@ -25,18 +23,9 @@ tip = {
 }
 
 
-def grading(**changes):
-    return submit(students, **tip, **changes)
-
-
-def teacher(name, *operands):
-    return [os.environ["PROGRAM"], name, "reports", *operands]
-
-
-def expect(command, *table):
-    """Checks the table, that each report has the same result or none, and that nothing is set aside."""
-    ended = subprocess.run(command, capture_output=True, text=True, timeout=300)
-    assert (ended.returncode, ended.stdout, ended.stderr) == (0, "\n".join(table) + "\n", ""), ended
+def expect_results(ended, *table):
+    """Checks the table, and that each student's report has the same result as their row, or none."""
+    expect_table(ended, *table)
     for row in table[1:]:
         cells = row.split()
         lines = Path("reports/students", cells[0] + ".txt").read_text().splitlines()
@@ -46,46 +35,46 @@ def expect(command, *table):
 
 HEADINGS = "student  arithmetic  ending  total  result"
 ANN = "ann.sh   5/5         1/1     6/6    pass"
-expect(grading(pass_mark=50), HEADINGS, ANN, "cy.sh    2/5         1/1     3/6    pass", "eve.sh   0/5         1/1     1/6    fail")
+expect_results(grade(students, **tip, pass_mark=50), HEADINGS, ANN, "cy.sh    2/5         1/1     3/6    pass", "eve.sh   0/5         1/1     1/6    fail")
 
 # The commands go by the saved grading's pass mark, and not by the one that the exercise has now.
-grading(pass_mark=90)
+submit(students, **tip, pass_mark=90)
 EVE = "eve.sh   2/5         1/1     3/6    pass"
-expect(teacher("decide", "eve.sh", "cents", "2", "Only the order of the division is wrong"), HEADINGS, ANN, "cy.sh    2/5         1/1     3/6    pass", EVE)
+expect_results(teacher("decide", "eve.sh", "cents", "2", "Only the order of the division is wrong"), HEADINGS, ANN, "cy.sh    2/5         1/1     3/6    pass", EVE)
 CY = "cy.sh    2/5         0/1     2/6    fail"
-expect(teacher("decide", "cy.sh", "no input", "0", "Say something before you quit"), HEADINGS, ANN, CY, EVE)
+expect_results(teacher("decide", "cy.sh", "no input", "0", "Say something before you quit"), HEADINGS, ANN, CY, EVE)
 
 # Changing, removing and adding a pass mark leave the decisions and marks.csv as they were.
 marks = Path("reports/marks.csv").read_bytes()
-expect(grading(pass_mark=100), HEADINGS, ANN, CY, "eve.sh   2/5         1/1     3/6    fail")
-expect(
-    grading(),
+expect_results(grade(students, **tip, pass_mark=100), HEADINGS, ANN, CY, "eve.sh   2/5         1/1     3/6    fail")
+expect_results(
+    grade(students, **tip),
     "student  arithmetic  ending  total",
     "ann.sh   5/5         1/1     6/6",
     "cy.sh    2/5         0/1     2/6",
     "eve.sh   2/5         1/1     3/6",
 )
 assert Path("reports/marks.csv").read_bytes() == marks
-expect(grading(pass_mark=50), HEADINGS, ANN, CY, EVE)
-expect(teacher("undo", "eve.sh", "cents"), HEADINGS, ANN, CY, "eve.sh   0/5         1/1     1/6    fail")
+expect_results(grade(students, **tip, pass_mark=50), HEADINGS, ANN, CY, EVE)
+expect_results(teacher("undo", "eve.sh", "cents"), HEADINGS, ANN, CY, "eve.sh   0/5         1/1     1/6    fail")
 
 # Nothing is rounded.
 shutil.rmtree("reports")
 whole["points"] = cents["points"] = 1
 for pass_mark, result in [(66, "pass"), (67, "fail")]:
-    expect(
-        grading(pass_mark=pass_mark),
+    expect_results(
+        grade(students, **tip, pass_mark=pass_mark),
         HEADINGS,
         "ann.sh   2/2         1/1     3/3    pass",
         "cy.sh    1/2         1/1     2/3    " + result,
         "eve.sh   0/2         1/1     1/3    fail",
     )
 
-ended = subprocess.run(grading(pass_mark=101), capture_output=True, text=True, timeout=300)
-assert (ended.returncode, ended.stdout) == (2, "") and "pass_mark" in ended.stderr, ended
+ended = run(submit(students, **tip, pass_mark=101), code=2)
+assert ended.stdout == "" and "pass_mark" in ended.stderr, ended
 
 # A prompt that fits two values leaves the result to the teacher.
 shutil.rmtree("class")
 students = {"dee.sh": ASKS.replace("Percent", "Percent of the bill") + PRINTS}
-expect(grading(pass_mark=67), "student  arithmetic    ending  total         result", "dee.sh   0/2 (2 held)  1/1     1/3 (2 held)  held")
-expect(teacher("accept", "dee.sh", "It's right"), HEADINGS, "dee.sh   2/2         1/1     3/3    pass")
+expect_results(grade(students, **tip, pass_mark=67), "student  arithmetic    ending  total         result", "dee.sh   0/2 (2 held)  1/1     1/3 (2 held)  held")
+expect_results(teacher("accept", "dee.sh", "It's right"), HEADINGS, "dee.sh   2/2         1/1     3/3    pass")
