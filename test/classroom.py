@@ -90,12 +90,3 @@ def expect(student, outcomes, *phrases):
     assert found == outcomes, f"expected {outcomes}, but got {found}:\n{report}"
     for phrase in phrases:
         assert phrase in report, f"expected {phrase!r} in:\n{report}"
-
-
-def expect_quoted(student, outcomes, line):
-    """Checks the outcomes, and that the student's report and the review list quote the line."""
-    expect(student, outcomes, f'"{line}"')
-    review = Path("reports/review.txt").read_text()
-    assert any(
-        entry.startswith(f"{student}: ") and f'"{line}"' in entry for entry in review.splitlines()
-    ), f"expected {line!r} for {student} in:\n{review}"

@@ -3,20 +3,15 @@
 import sys
 
 sys.dont_write_bytecode = True
-from classroom import expect, expect_quoted, grade_anew
+from rows import Row, cases, check, results, values
+
+YEARS = [{"expect": {"kind": "leap"}}, {"answers": {"year": "1900"}, "expect": {"kind": "common"}}]
+IS, IS_NOT = "$y is a leap year", "$y is not a leap year"
 
 
 def leap_year(*more_phrases):
     choices = {"leap": ["leap year"], "common": ["not a leap year", *more_phrases]}
-    century = {"answers": {"year": "1900"}, "expect": {"kind": "common"}}
-    return {
-        "values": {"year": {"words": ["year"], "answer": "2024"}},
-        "results": {"kind": {"choices": choices}},
-        "cases": [
-            {"name": "leap", "skill": "logic", "expect": {"kind": "leap"}},
-            {"name": "century", "skill": "logic"} | century,
-        ],
-    }
+    return dict(values=values(year="2024"), results={"kind": {"choices": choices}}, cases=cases(*YEARS))
 
 
 def says(if_leap, if_common):
@@ -29,70 +24,56 @@ def says(if_leap, if_common):
     """
 
 
-denials = {
-    "backward.sh": says("$y isn't a leap year", "$y is a leap year"),
-    "bool.sh": says("Leap year: True", "Leap year: False"),
-    "isnt.sh": says("$y is a leap year", "$y isn't a leap year"),
-    "short.sh": says("Leap year.", "Not leap year."),
-    "curly.sh": says("$y is a leap year", "$y ISN’T a leap year"),
-    "no.sh": says("Yes, $y is a leap year", "No, $y is not a leap year"),
-    "non.sh": says("$y is a leap year", "$y is a non-leap year"),
-    "wrong.sh": says("$y is not a leap year", "$y is a leap year"),
-}
-grade_anew(denials, **leap_year())
-expect_quoted("backward.sh", "held lost", "2024 isn't a leap year")
-expect_quoted("bool.sh", "earned held", "Leap year: False")
-expect_quoted("isnt.sh", "earned held", "1900 isn't a leap year")
-expect_quoted("short.sh", "earned held", "Not leap year.")
-expect_quoted("curly.sh", "earned held", "1900 ISN’T a leap year")
-expect_quoted("non.sh", "earned held", "1900 is a non-leap year")
-expect("no.sh", "earned earned")
-expect("wrong.sh", "lost lost")
+def forever(program):
+    return f"while :; do{program}done"
+
+
+# A choice that's denied in words that its phrases lack is held.
+BACKWARD = says("$y isn't a leap year", IS)
+BOOLEAN = says("Leap year: True", "Leap year: False")
+CONTRACTED = says(IS, "$y isn't a leap year")
+check(
+    leap_year(),
+    Row(BACKWARD, "held lost", quotes="2024 isn't a leap year"),
+    Row(BOOLEAN, "earned held", quotes="Leap year: False"),
+    Row(CONTRACTED, "earned held", quotes="1900 isn't a leap year"),
+    Row(says("Leap year.", "Not leap year."), "earned held", quotes="Not leap year."),
+    Row(says(IS, "$y ISN’T a leap year"), "earned held", quotes="1900 ISN’T a leap year"),
+    Row(says(IS, "$y is a non-leap year"), "earned held", quotes="1900 is a non-leap year"),
+    Row(says(f"Yes, {IS}", f"No, {IS_NOT}"), "earned earned"),
+    Row(says(IS_NOT, IS), "lost lost"),
+)
 
 # The teacher adds phrases, and grades again.
-grade_anew(denials, **leap_year("isn't a leap year", "leap year false"))
-expect("backward.sh", "lost lost")
-expect("bool.sh", "earned earned")
-expect("isnt.sh", "earned earned")
-
-grade_anew(
-    {
-        "crash.sh": 'read -p "Year: " y; echo "Let me see"; kill -SEGV $$',
-        "normal.sh": says("$y is a leap year", "$y is a normal year"),
-        "pause.sh": 'read -p "Year: " y; read -p "Press Enter to exit"',
-        "silent.sh": 'echo Welcome; read -p "Year: " y',
-        "yesno.sh": says("Yes", "No"),
-    },
-    **leap_year(),
+check(
+    leap_year("isn't a leap year", "leap year false"),
+    Row(BACKWARD, "lost lost"),
+    Row(BOOLEAN, "earned earned"),
+    Row(CONTRACTED, "earned earned"),
 )
-expect_quoted("normal.sh", "earned held", "1900 is a normal year")
-expect_quoted("yesno.sh", "held held", "No")
-for student in ["crash.sh", "pause.sh", "silent.sh"]:
-    expect(student, "lost lost")
+
+# A choice in other words is held, but a crash or no line at all loses.
+check(
+    leap_year(),
+    Row(says(IS, "$y is a normal year"), "earned held", quotes="1900 is a normal year"),
+    Row(says("Yes", "No"), "held held", quotes="No"),
+    Row('read -p "Year: " y; echo "Let me see"; kill -SEGV $$', "lost lost"),
+    Row('read -p "Year: " y; read -p "Press Enter to exit"', "lost lost"),
+    Row('echo Welcome; read -p "Year: " y', "lost lost"),
+)
 
 # "Sorry" is also how a program turns an answer down, and these two ask for a year again.
-grade_anew(
-    {
-        "sorry.sh": "while :; do" + says("$y is a leap year", "Sorry, $y is not a leap year") + "done",
-        "wrong.sh": "while :; do" + says("$y is a leap year", "Sorry, $y is a leap year") + "done",
-    },
-    **leap_year(),
+check(
+    leap_year(),
+    Row(forever(says(IS, f"Sorry, {IS_NOT}")), "earned earned", says="it began another round"),
+    Row(forever(says(IS, f"Sorry, {IS}")), "earned lost", says="kind should be common, not leap"),
 )
-expect("sorry.sh", "earned earned", "it began another round")
-expect("wrong.sh", "earned lost", "kind should be common, not leap")
 
-
-LARGEST = {
-    "values": {
-        "first": {"words": ["first"], "answer": "3"},
-        "second": {"words": ["second"], "answer": "9"},
-    },
-    "results": {"largest": {"words": ["largest", "larger"]}},
-    "cases": [
-        {"name": "second", "skill": "logic", "expect": {"largest": "9"}},
-        {"name": "first", "skill": "logic", "answers": {"first": "12"}, "expect": {"largest": "12"}},
-    ],
-}
+LARGEST = dict(
+    values=values(first="3", second="9"),
+    results={"largest": {"words": ["largest", "larger"]}},
+    cases=cases({"expect": {"largest": "9"}}, {"answers": {"first": "12"}, "expect": {"largest": "12"}}),
+)
 
 
 def compares(last_line):
@@ -104,42 +85,33 @@ def compares(last_line):
     """
 
 
-grade_anew(
-    {
-        "backward.sh": compares('echo "$lo is larger than $hi"'),
-        "right.sh": compares('echo "$hi is larger than $lo"'),
-        "after.sh": compares('echo "$hi is larger"'),
-        "denied.sh": compares('(( a > b )) || no="not "; echo "$a is ${no}larger than $b"'),
-        "label.sh": compares('echo "Largest: $hi"'),
-        "of.sh": compares('echo "The larger of $a and $b is $hi"'),
-    },
-    **LARGEST,
+# Only the first number of a comparison is its result.
+check(
+    LARGEST,
+    Row(compares('echo "$lo is larger than $hi"'), "lost lost", says="largest should be 9, not 3"),
+    Row(
+        compares('(( a > b )) || no="not "; echo "$a is ${no}larger than $b"'),
+        "held earned",
+        quotes="3 is not larger than 9",
+    ),
+    Row(compares('echo "$hi is larger than $lo"'), "earned earned"),
+    Row(compares('echo "$hi is larger"'), "earned earned"),
+    Row(compares('echo "Largest: $hi"'), "earned earned"),
+    Row(compares('echo "The larger of $a and $b is $hi"'), "earned earned"),
 )
-expect("backward.sh", "lost lost", "largest should be 9, not 3")
-expect_quoted("denied.sh", "held earned", "3 is not larger than 9")
-for student in ["right.sh", "after.sh", "label.sh", "of.sh"]:
-    expect(student, "earned earned")
 
 # What a real shell says of a bad answer isn't the student's own complaint.
 ASKS = 'printf "First: "; read a; printf "Second: "; read b\n'
-grade_anew(
-    {
-        "bash.sh": ASKS + "echo $((a / b))",
-        "dash.run": "#!/bin/sh\n" + ASKS + "echo $((a / b))",
-        "checks.sh": ASKS + '[ "$b" -gt 0 ] || { echo Invalid; exit 1; }',
-    },
-    cases=[
-        {"name": "zero", "skill": "checks", "bad": {"second": "0"}},
-        {"name": "words", "skill": "checks", "bad": {"second": "a lot"}},
-    ],
+check(
+    dict(cases=cases({"bad": {"second": "0"}}, {"bad": {"second": "a lot"}})),
+    Row(ASKS + "echo $((a / b))", "lost lost", says="it crashed here"),
+    Row("#!/bin/sh\n" + ASKS + "echo $((a / b))", "lost lost", says="it crashed here"),
+    Row(ASKS + '[ "$b" -gt 0 ] || { echo Invalid; exit 1; }', "earned earned"),
 )
-expect("bash.sh", "lost lost", "it crashed here")
-expect("dash.run", "lost lost", "it crashed here")
-expect("checks.sh", "earned earned")
 
 # A goodbye that names the exercise states no choice.
 FAREWELL = "Thanks for using the leap year checker"
-IS, IS_NOT = "$y is a leap year", "$y is not a leap year"
+ENDING = dict(leap_year(), values=values(year="2024", again="n"), cases=cases(*YEARS, {"end_input_at": "year"}))
 
 
 def says_or_leaves(if_leap, if_common, at_end="exit 0"):
@@ -150,33 +122,20 @@ def thanks(if_leap, if_common):
     return says_or_leaves(if_leap, if_common, f"echo {FAREWELL}; exit 0") + f"echo {FAREWELL}"
 
 
-ending = leap_year()
-ending["values"]["again"] = {"words": ["again"], "answer": "n"}
-ending["cases"].append({"name": "no input", "skill": "ending", "end_input_at": "year"})
-grade_anew(
-    {
-        "backward.sh": thanks(IS_NOT, IS),
-        "goodbye.sh": says_or_leaves(f"{IS}. Goodbye!", f"Thanks! {IS_NOT}"),
-        "only.sh": thanks("", ""),
-        "right.sh": thanks(IS, IS_NOT),
-    },
-    **ending,
+check(
+    ENDING,
+    Row(thanks(IS, IS_NOT), "earned earned earned"),
+    Row(thanks(IS_NOT, IS), "lost lost earned"),
+    Row(thanks("", ""), "held held earned", quotes=FAREWELL),
+    Row(says_or_leaves(f"{IS}. Goodbye!", f"Thanks! {IS_NOT}"), "earned earned earned"),
 )
-expect("backward.sh", "lost lost earned")
-expect("goodbye.sh", "earned earned earned")
-expect_quoted("only.sh", "held held earned", FAREWELL)
-expect("right.sh", "earned earned earned")
 
 # A refusal that happens to have the right answer in it.
-grade_anew(
-    {
-        "refuses.sh": 'while read -p "Year: " y; do echo "Invalid leap year"; done',
-        "sorry.sh": "while :; do" + says_or_leaves(IS, f"Sorry, {IS_NOT}") + "done",
-    },
-    **ending,
+check(
+    ENDING,
+    Row('while read -p "Year: " y; do echo "Invalid leap year"; done', "held lost earned", quotes="Invalid leap year"),
+    Row(forever(says_or_leaves(IS, f"Sorry, {IS_NOT}")), "earned earned earned"),
 )
-expect_quoted("refuses.sh", "held lost earned", "Invalid leap year")
-expect("sorry.sh", "earned earned earned")
 
 
 def factorial(at_zero, label="Factorial:"):
@@ -188,55 +147,38 @@ def factorial(at_zero, label="Factorial:"):
 
 
 REFUSAL = "Invalid: it must be at least 1"
-grade_anew(
-    {
-        "asks.sh": factorial(f"echo {REFUSAL}"),
-        "bare.sh": factorial("break", "It comes to"),
-        "quits.sh": factorial(f"echo {REFUSAL}; exit 0"),
-        "sorry.sh": factorial("echo Sorry, I start from 1; exit 0"),
-    },
-    values={"n": {"words": ["number"], "answer": "5"}},
-    results={"factorial": {"words": ["factorial"]}},
-    cases=[
-        {"name": "five", "skill": "logic", "expect": {"factorial": "120"}},
-        {"name": "zero", "skill": "logic", "answers": {"n": "0"}, "expect": {"factorial": "1"}},
-    ],
+check(
+    dict(
+        values=values(number="5"),
+        results=results("factorial"),
+        cases=cases({"expect": {"factorial": "120"}}, {"answers": {"number": "0"}, "expect": {"factorial": "1"}}),
+    ),
+    Row(factorial(f"echo {REFUSAL}"), "earned held", quotes=REFUSAL),
+    Row(factorial(f"echo {REFUSAL}; exit 0"), "earned held", quotes=REFUSAL),
+    Row(factorial("echo Sorry, I start from 1; exit 0"), "earned held", quotes="Sorry, I start from 1"),
+    Row(factorial("break", "It comes to"), "earned earned"),
 )
-expect_quoted("asks.sh", "earned held", REFUSAL)
-expect("bare.sh", "earned earned")
-expect_quoted("quits.sh", "earned held", REFUSAL)
-expect_quoted("sorry.sh", "earned held", "Sorry, I start from 1")
 
+# A choice's own words make no complaint.
 CHECKS = 'read -p "Password: " p; if (( ${#p} >= 8 )); then echo %s; else echo %s; fi'
-grade_anew(
-    {
-        "backward.sh": CHECKS % ("Invalid password", "Valid password"),
-        "right.sh": CHECKS % ("That is a valid password", "Invalid password"),
-    },
-    values={"password": {"words": ["password"], "answer": "longenough"}},
-    results={"verdict": {"choices": {"good": ["valid password"], "poor": ["invalid password"]}}},
-    cases=[
-        {"name": "long", "skill": "logic", "expect": {"verdict": "good"}},
-        {"name": "short", "skill": "logic", "answers": {"password": "abc"}, "expect": {"verdict": "poor"}},
-    ],
+check(
+    dict(
+        values=values(password="longenough"),
+        results={"verdict": {"choices": {"good": ["valid password"], "poor": ["invalid password"]}}},
+        cases=cases({"expect": {"verdict": "good"}}, {"answers": {"password": "abc"}, "expect": {"verdict": "poor"}}),
+    ),
+    Row(CHECKS % ("That is a valid password", "Invalid password"), "earned earned"),
+    Row(CHECKS % ("Invalid password", "Valid password"), "lost lost"),
 )
-expect("backward.sh", "lost lost")
-expect("right.sh", "earned earned")
 
 # The answers are printed back, each after a name.
-grade_anew(
-    {
-        "label.sh": compares('echo "largest=$hi"'),
-        "listed.sh": compares('echo "The largest of a=$a and b=$b"'),
-        "right.sh": compares('echo "The largest of a=$a and b=$b is $hi"'),
-        "wrong.sh": compares('echo "The largest of a=$a and b=$b is $lo"'),
-    },
-    **LARGEST,
+check(
+    LARGEST,
+    Row(compares('echo "largest=$hi"'), "earned earned"),
+    Row(compares('echo "The largest of a=$a and b=$b"'), "held held", quotes="The largest of a=12 and b=9"),
+    Row(compares('echo "The largest of a=$a and b=$b is $hi"'), "earned earned"),
+    Row(compares('echo "The largest of a=$a and b=$b is $lo"'), "lost lost"),
 )
-expect("label.sh", "earned earned")
-expect_quoted("listed.sh", "held held", "The largest of a=12 and b=9")
-expect("right.sh", "earned earned")
-expect("wrong.sh", "lost lost")
 
 
 def splits(questions):
@@ -250,30 +192,27 @@ def splits(questions):
 
 
 # A prompt may ask for two values, or only seem to.
-grade_anew(
-    {
-        "both.sh": splits('read -p "Bill and tip percent: " b p'),
-        "one.sh": splits(
-            'read -p "Type the bill for food and drink: " b; read -p "What percent tip on the bill? " p'
-        ),
-        "ruled.sh": splits('read -p "Bill before tax and tip percent: " b; read -p "Tip: " p'),
-    },
-    values={
-        "bill": {"words": ["bill"], "answer": "80"},
-        "percent": {"words": ["tip", "percent"], "answer": "15"},
-        "people": {"words": ["people"], "answer": "4"},
-    },
-    results={"tip": {"words": ["tip"]}, "share": {"words": ["share"]}},
-    rulings=[{"prompt": "Bill before tax and tip percent:", "value": "bill"}],
-    cases=[
-        {"name": "round", "skill": "sums", "expect": {"tip": "12", "share": "23"}},
-        {"name": "nobody", "skill": "checks", "bad": {"people": "0"}},
-    ],
+check(
+    dict(
+        values=values(bill="80") | {"percent": {"words": ["tip", "percent"], "answer": "15"}} | values(people="4"),
+        results=results("tip", "share"),
+        rulings=[{"prompt": "Bill before tax and tip percent:", "value": "bill"}],
+        cases=cases({"expect": {"tip": "12", "share": "23"}}, {"bad": {"people": "0"}}),
+    ),
+    Row(splits('read -p "Bill and tip percent: " b p'), "held held", quotes="Bill and tip percent:"),
+    Row(
+        splits('read -p "Type the bill for food and drink: " b; read -p "What percent tip on the bill? " p'),
+        "earned earned",
+    ),
+    Row(splits('read -p "Bill before tax and tip percent: " b; read -p "Tip: " p'), "earned earned"),
 )
-expect_quoted("both.sh", "held held", "Bill and tip percent:")
-expect("one.sh", "earned earned")
-expect("ruled.sh", "earned earned")
 
 # A choice in other words, with nothing after the last answer.
-grade_anew({"again.sh": says_or_leaves(IS, "$y is a normal year") + 'read -p "Again? " a'}, **ending)
-expect_quoted("again.sh", "earned held earned", "1900 is a normal year")
+check(
+    ENDING,
+    Row(
+        says_or_leaves(IS, "$y is a normal year") + 'read -p "Again? " a',
+        "earned held earned",
+        quotes="1900 is a normal year",
+    ),
+)
