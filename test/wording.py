@@ -1,6 +1,8 @@
 #!/usr/bin/env python3
 """Real programs that word their results in ways that are easy to misread."""
+import json
 import sys
+from pathlib import Path
 
 sys.dont_write_bytecode = True
 from rows import Row, cases, check, results, values
@@ -215,4 +217,35 @@ check(
         "earned held earned",
         quotes="1900 is a normal year",
     ),
+)
+
+# A value and a ruling answer a question that the example didn't plan for, as README.md says. The
+# last row is one of its known limits.
+TIP = json.loads((Path(__file__).parent.parent / "examples/tip/exercise.json").read_text())
+TIP["cases"] = TIP["cases"][:1]
+TIP["values"] |= {
+    "menu": {"words": ["choice"], "answer": "1"},
+    "name": {"words": ["name"], "answer": "Sam"},
+    "split": {"words": ["split it"], "answer": "y"},
+}
+TIP["rulings"] = [
+    {"prompt": "Pick one:", "value": "menu"},
+    {"prompt": "Who is paying?", "value": "name"},
+    {"prompt": "Split? (y/n)", "value": "split"},
+]
+BILL = 'read -p "Bill: " b; read -p "Percent: " p'
+
+
+def insists(question, answer):
+    return splits(f'{BILL}; echo "2) Quit"; read -p "{question} " a; [ "$a" = {answer} ] || exit 0')
+
+
+check(
+    TIP,
+    Row(insists("Pick one:", "1"), "earned"),
+    Row(insists("Enter your choice:", "1"), "earned"),
+    Row(insists("Who is paying?", "Sam"), "earned"),
+    Row(insists("Split? (y/n)", "y"), "earned"),
+    Row(splits(BILL), "earned"),
+    Row(BILL + "; echo 'Your total is $80 + $12 tip = $92'; echo Each 23", "lost", says="tip should be 12, not 92"),
 )
