@@ -67,6 +67,9 @@ fn occurrences_in(line: Str, text: Str, dotted: Size, typed: [Answer]) -> List<O
 
 fn answers_repeated_by(numeral: Numeral, typed: [Answer]) -> List<read Answer> {
   from typed
+  claim if result.is_empty() {
+    every answer in typed { not has_number(answer.text, numeral.number) }
+  }
 
   answers_where(typed, text => has_number(text, numeral.number))
 }

@@ -330,6 +330,7 @@ fn read_choice(
       best.size == 1 and outscores_values(lesson, name, without_prompts(words, repeated), repeated)
     label: Label = if is_clear { :result(name) } else { :doubtful }
     is_denied = has_denying_word(line) and not kind.choices[choice].fits_by_denial(words)
+    prove is_denied or asserts_choice(lesson, line, name, choice)
     found.push((:choice(name, choice), label, if is_denied { :denied } else { :plain }))
   }
 
