@@ -32,16 +32,12 @@ fn occurrences_in(line: Str, text: Str, dotted: Size, typed: [Answer]) -> List<O
   kept = numerals_outside_names(line, text)
   if kept.is_empty() { return [] }
   numerals = kept.map(((numeral, _)) => numeral)
-  var gaps = List<Str>()
-  for at, numeral in numerals {
-    gaps.push(text[numeral.end..numerals.get(at + 1)?.start else text.size])
-  }
-
-  last_equals = gaps.find_last_where(gap => gap.has('='))
+  last_equals = text.find_last('=')
   in_call = in_calls(line)
   var found = List<Occurrence>()
   for at, (numeral, is_after_than) in kept {
-    (lead, gap) = (lead_of(text, numerals, at), gaps[at])
+    lead = lead_of(text, numerals, at)
+    gap = text[numeral.end..numerals.get(at + 1)?.start else text.size]
     parts: List<Text> = if is_list_separator(gap) { [""] } else { clauses(gap) }
     after = words_of(parts[0])
     has_next = at + 1 < kept.size
@@ -58,7 +54,7 @@ fn occurrences_in(line: Str, text: Str, dotted: Size, typed: [Answer]) -> List<O
       repeated,
       is_argument: in_call[numeral.start],
       is_dotted: numeral.start < dotted,
-      precedes_equals: last_equals is some(last) and at <= last,
+      precedes_equals: last_equals is some(last) and last >= numeral.end,
     })
   }
 
